@@ -1,0 +1,25 @@
+// Helpers for tests that run the real server on a simulated network, disk and clock. A scene starts
+// on Monday 2027-03-01, just after 09:00 UTC.
+import json
+import server/scenarios { Reply, TestClient, anonymous, as_user }
+import ./main
+
+// Runs a scene on a new server, whose first supervisor is Sabine.
+pub fn with_server(scene: fn()) {
+  settings = ["SUPERVISOR_NAME=sabine", "SUPERVISOR_PASSWORD=sabine password"]
+  scenarios.run(main.main, settings: settings, scene)
+}
+
+pub fn sign_up(name: Str) -> TestClient {
+  as_user(name).with_login(anonymous().post("/join", "name={name}&password={name}+password", :form))
+}
+
+pub fn log_in(name: Str) -> TestClient {
+  as_user(name)
+    .with_login(anonymous().post("/login", "name={name}&password={name}+password", :form))
+}
+
+pub fn add_component(client: TestClient, code: Str, parent: Str? = none) -> Reply {
+  body = json.object().put("code", code).put("name", "The {code}").put("parent", parent)
+  client.post("/components", body.finish())
+}

@@ -1,0 +1,20 @@
+// These tests break each rule in `State.rules` on purpose. The routes never do, so nothing else
+// would notice if a rule were weakened.
+
+// Returns whether the rules let Ann, in this role, make the edit.
+fn is_allowed(before: State, role: Role, make_edit: fn(edit State)) -> Bool {
+  var after = copy before, tx = saved_state.fake_tx("ann", Moment.epoch(), role: role.rank)
+  make_edit(edit after)
+  saved_state.run_rules(before, after, edit tx)
+  tx.broken_rule is none
+}
+
+test "supervisors add components, which then never change" {
+  doors = Component { name: "Doors", lineage: ["doors"] }
+  var saved = State {}
+  expect is_allowed(saved, :supervisor, state => state.components.put("doors", doors))
+  expect not is_allowed(saved, :mechanic, state => state.components.put("doors", doors))
+
+  saved.components.put("doors", doors)
+  expect not is_allowed(saved, :supervisor, state => state.components.remove("doors"))
+}
