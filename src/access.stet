@@ -9,4 +9,10 @@ pub table Role | rank: Int {
   supervisor   | 2
 }
 
+pub fn Role.of_rank(rank: Int) -> Role {
+  Role.all.first_where(role => role.rank == rank) else panic("an account's rank is a role's")
+}
+
+// Callers who have at least that role.
+pub type Mechanic = verbs.HasRole<Text, 1>
 pub type Supervisor = verbs.HasRole<Text, 2>

@@ -19,6 +19,20 @@ pub fn log_in(name: Str) -> TestClient {
     .with_login(anonymous().post("/login", "name={name}&password={name}+password", :form))
 }
 
+pub fn member_id(name: Str) -> Text {
+  anonymous().post("/login", "name={name}&password={name}+password", :form).text_at("id")
+}
+
+pub fn set_role(client: TestClient, id: Str, role: Str) -> Reply {
+  client.put("/members/{id}/role", json.object().put("role", role).finish())
+}
+
+pub fn hire(supervisor: TestClient, name: Str, role: Str) -> TestClient {
+  hired = sign_up(name)
+  expect set_role(supervisor, member_id(name), role).status() == 204
+  hired
+}
+
 pub fn add_component(client: TestClient, code: Str, parent: Str? = none) -> Reply {
   body = json.object().put("code", code).put("name", "The {code}").put("parent", parent)
   client.post("/components", body.finish())

@@ -11,6 +11,10 @@ test "a supervisor builds the tree from the top down" {
     expect add_component(sabine, "belt", "doors").json_at("lineage") == `["doors","belt"]`
     expect add_component(sabine, "doors", "belt").status() == 409
     expect add_component(sign_up("ann"), "drive").status() == 403
+
+    first = sabine.get("/components?limit=1")
+    expect first.text_at("items.0.code") == "belt"
+    expect sabine.get("/components?from={first.text_at("next")}").text_at("items.0.code") == "doors"
   })
 }
 
