@@ -1,0 +1,73 @@
+// What a mechanic did on a visit, and what that costs.
+import ./german_time
+import ./money { Amount, Euros, Percent, Price }
+import ./names { Name }
+
+pub const longest_visit = 168h
+
+// A plan covers each class to its own degree.
+pub type PartClass = minor | major
+pub type Quantity = Int where 1 <= it <= 1_000
+pub data Part { name: Name, class: PartClass, quantity: Quantity, unit_price: Price }
+pub type Parts = List<Part> where it.size <= 50
+
+// A release is the freeing of a trapped passenger, and comes before any repair.
+pub type Job = repair | release | release_then_repair(freed_at: Moment)
+
+pub data Work { started_at: Moment, finished_at: Moment, job: Job, parts: Parts }
+
+// The surcharge is on the hourly rate.
+pub data Rates { travel_fee: Price, hourly_rate: Price, weekend_surcharge_percent: Percent }
+
+// `release` is all that it cost to free a passenger, with the travel fee and its part of the
+// weekend surcharge. The other lines are for the repair.
+pub data Cost {
+  release: Amount,
+  travel: Amount,
+  labor: Amount,
+  weekend_surcharge: Amount,
+  minor_parts: Amount,
+  major_parts: Amount,
+}
+
+pub fn Cost.parts(self) -> Amount { @minor_parts + @major_parts }
+
+pub fn Cost.total(self) -> Amount { @release + @travel + @labor + @weekend_surcharge + @parts() }
+
+pub fn Work.cost(self, rates: Rates) -> Cost {
+  repair_start = match @job {
+    :repair => @started_at
+    :release => @finished_at
+    :release_then_repair(freed_at) => freed_at
+  }
+
+  is_rescue = @job is not :repair
+  release_time =
+    rates.labor(repair_start - @started_at) + rates.surcharge(@started_at, repair_start)
+  Cost {
+    release: if is_rescue { rates.travel_fee + release_time } else { 0 },
+    travel: if is_rescue { 0 } else { rates.travel_fee },
+    labor: rates.labor(@finished_at - repair_start),
+    weekend_surcharge: rates.surcharge(repair_start, @finished_at),
+    minor_parts: @parts_cost(:minor),
+    major_parts: @parts_cost(:major),
+  }
+}
+
+fn Work.parts_cost(self, class: PartClass) -> Amount {
+  var total: Euros = 0
+  for fitted in @parts {
+    if fitted.class == class { total += fitted.unit_price * fitted.quantity }
+  }
+
+  total
+}
+
+fn Rates.labor(self, worked: Duration) -> Amount {
+  rate: Euros = @hourly_rate
+  rate.mul_div(worked.ms(), 1h.ms(), :half_up) else panic("a visit lasts a week at most")
+}
+
+fn Rates.surcharge(self, start: Moment, end: Moment) -> Amount {
+  money.percent_of(@labor(german_time.weekend_time(start, end)), @weekend_surcharge_percent)
+}

@@ -1,0 +1,36 @@
+import ./samples { at }
+
+const rates = Rates { travel_fee: 50, hourly_rate: 100, weekend_surcharge_percent: 50 }
+
+fn two_hours(start: Str, job: Job) -> Work {
+  Work { started_at: at(start), finished_at: at(start) + 2h, job, parts: [] }
+}
+
+test "a repair costs its travel, its time and its parts" {
+  var work = two_hours("2027-01-05T09:00:00+01:00", :repair)
+  work.finished_at += 1m
+  work.parts = [
+    Part { name: "Roller", class: :minor, quantity: 3, unit_price: 9.99 },
+    Part { name: "Motor", class: :major, quantity: 1, unit_price: 800 },
+    Part { name: "Clip", class: :minor, quantity: 2, unit_price: 0.10 },
+  ]
+
+  cost = work.cost(rates)
+  expect cost.travel == 50 and cost.labor == 201.67
+  expect cost.minor_parts == 30.17 and cost.major_parts == 800
+  expect cost.total() == 1081.84
+}
+
+test "only the time on a weekend has a surcharge" {
+  expect two_hours("2027-01-08T22:30:00+01:00", :repair).cost(rates).weekend_surcharge == 25
+}
+
+test "a release takes in the travel, and the time and surcharge until the passenger is free" {
+  saturday = "2027-01-09T09:00:00+01:00"
+  alone = two_hours(saturday, :release).cost(rates)
+  expect alone.release == 350 and alone.total() == 350
+
+  both = two_hours(saturday, :release_then_repair(at(saturday) + 30m)).cost(rates)
+  expect both.release == 125 and both.labor == 150 and both.weekend_surcharge == 75
+  expect both.total() == 350
+}
