@@ -7,3 +7,14 @@ pub const max_depth = 12
 pub type Lineage = List<Code> where 1 <= it.size <= max_depth
 
 pub data Component { name: Name, lineage: Lineage }
+
+// Two components are related if one is or contains the other, or if they have the same parent.
+pub fn are_related(a: Lineage, b: Lineage) -> Bool {
+  // A fault in one system is never taken for a fault in another.
+  claim if result { a[0] == b[0] }
+  claim if a == b { result }
+
+  // Siblings differ in their last code. Two systems have no parent, so they aren't siblings.
+  compared = if a.size == b.size and a.size > 1 { a.size - 1 } else { min(a.size, b.size) }
+  a[..compared] == b[..compared]
+}

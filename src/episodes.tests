@@ -1,0 +1,76 @@
+import ./samples
+
+const belt = "doors/operator/belt"
+const lock = "doors/landing/lock"
+
+// A visit that takes no time, and whose repair has to hold for 30 days or 1,000 trips.
+fn repair(day: Int, path: Str, cause: Cause = :wear, trips: Trips = 0) -> Finding {
+  moment = Moment.epoch() + 24h * day
+  Finding {
+    failed_at: moment,
+    finished_at: moment,
+    trip_counter: trips,
+    component: samples.lineage(path),
+    cause,
+    is_repair: true,
+    window: RepeatWindow { days: 30, trips: 1_000 },
+  }
+}
+
+fn release(day: Int, path: Str, cause: Cause = :wear) -> Finding {
+  Finding { ..repair(day, path, cause), is_repair: false }
+}
+
+// Each visit's episode, with an r if it's a return.
+fn grouped(findings: [Finding]) -> Text {
+  group(findings).map(it => "{it.episode}{if it.is_return { "r" } else { "" }}").join(" ")
+}
+
+expect grouped([]) == ""
+
+test "two faults keep their own episodes" {
+  motor = "doors/operator/motor"
+  expect grouped([repair(0, belt), repair(1, lock), repair(2, motor), repair(2, lock)])
+    == "0 1 0r 1r"
+}
+
+test "the window closes just after its days or its trips" {
+  last = repair(30, belt, trips: 1_000)
+  expect grouped([repair(0, belt), last]) == "0 0r"
+  expect grouped([repair(0, belt), Finding { ..last, failed_at: last.failed_at + 1s }]) == "0 1"
+  expect grouped([repair(0, belt), Finding { ..last, trip_counter: 1_001 }]) == "0 1"
+}
+
+test "each visit opens a new window" {
+  expect grouped([repair(0, belt), repair(25, belt), repair(50, belt), repair(81, belt)])
+    == "0 0r 0r 3"
+}
+
+test "a second visit for the same call is a return, however late it is" {
+  late = Finding { ..repair(90, belt), failed_at: Moment.epoch() - 1h }
+  expect grouped([repair(0, belt), late]) == "0 0r"
+}
+
+test "time alone decides after the trip counter has gone backward" {
+  expect grouped([repair(0, belt, trips: 90_000), repair(30, belt, trips: 5)]) == "0 0r"
+  expect grouped([repair(0, belt, trips: 90_000), repair(31, belt, trips: 5)]) == "0 1"
+}
+
+test "new damage is a new fault, but its repair has to hold too" {
+  cause = each(Cause.misuse, Cause.external)
+  expect grouped([repair(0, belt), repair(1, belt, cause), repair(2, belt, cause), repair(3, belt)])
+    == "0 1 2 2r"
+}
+
+test "the first repair after a release is in its episode, and isn't a return" {
+  cause = each(Cause.all)
+  expect grouped([release(0, "doors"), repair(1, belt, cause), release(2, belt)]) == "0 0 0r"
+}
+
+test "a release in between doesn't hide a failed repair" {
+  expect grouped([repair(0, belt), release(1, belt, :misuse), repair(2, belt)]) == "0 1 0r"
+}
+
+test "a fault that trapped someone inside the window is repaired as a return after it" {
+  expect grouped([repair(0, belt), release(30, belt), repair(32, belt)]) == "0 0r 0r"
+}
