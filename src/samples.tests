@@ -1,6 +1,7 @@
 // Values that the tests of several modules use.
 import time
 import ./component { Lineage }
+import ./contract { Contract, Coverage, Plan }
 import ./names { Code }
 
 pub fn at(timestamp: Str) -> Moment { time.parse(timestamp) else panic("that's a timestamp") }
@@ -10,4 +11,13 @@ pub fn lineage(path: Str) -> Lineage {
   var codes = List<Code>()
   for code in path.split('/') { codes.push(code) }
   codes
+}
+
+pub fn date(text: Str) -> time.Date { time.Date.parse(text) else panic("that's a date") }
+
+// A contract with no weekends, all minor parts and half of the major ones.
+pub fn contract_from(starts_on: Str, callouts: Int) -> Contract {
+  coverage = Coverage { minor_parts_percent: 100, major_parts_percent: 50, weekends: false }
+  plan = Plan { name: "Basis", base_callouts: callouts, trips_per_extra_callout: 100_000, coverage }
+  Contract { starts_on: date(starts_on), plan, trips_per_year: 0 }
 }
