@@ -11,11 +11,13 @@ import server/saved_state
 import ./access { Role }
 import ./routes/accounts
 import ./routes/components
+import ./routes/terms
 import ./state { database }
 
 fn add_routes(edit router: http.Router<Text>) {
   accounts.add_routes(edit router)
   components.add_routes(edit router)
+  terms.add_routes(edit router)
   router.health("/healthz", () => true)
 }
 

@@ -2,7 +2,15 @@
 import time
 import ./component { Lineage }
 import ./contract { Contract, Coverage, Plan }
+import ./episodes { RepeatWindow }
 import ./names { Code }
+import ./tariff { Tariff }
+import ./work { Rates }
+
+pub const terms = Tariff {
+  rates: Rates { travel_fee: 50, hourly_rate: 100, weekend_surcharge_percent: 50 },
+  repeat_window: RepeatWindow { days: 30, trips: 1_000 },
+}
 
 pub fn at(timestamp: Str) -> Moment { time.parse(timestamp) else panic("that's a timestamp") }
 

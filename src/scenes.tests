@@ -37,3 +37,17 @@ pub fn add_component(client: TestClient, code: Str, parent: Str? = none) -> Repl
   body = json.object().put("code", code).put("name", "The {code}").put("parent", parent)
   client.post("/components", body.finish())
 }
+
+pub const basis_plan = `
+  {"code":"basis","name":"Basis","base_callouts":1,
+  "trips_per_extra_callout":100000,
+  "coverage":{"minor_parts_percent":100,"major_parts_percent":50,"weekends":false}}
+  `
+
+pub fn tariff_from(starts_on: Str, hourly_rate: Str) -> Text {
+  template = `
+    {"starts_on":"DAY","repeat_window":{"days":30,"trips":1000},
+    "rates":{"travel_fee":50,"hourly_rate":RATE,"weekend_surcharge_percent":50}}
+    `
+  template.replace("DAY", starts_on).replace("RATE", hourly_rate)
+}

@@ -1,11 +1,16 @@
 // The stored data, and the rules that every change to it has to pass.
+import time { Date }
 import server/saved_state { Tx }
 import server/store
 import ./access { Role }
 import ./component { Component }
+import ./contract { Plan }
+import ./tariff { Tariff }
 
 pub type State {
   pub components: store.Table<Text, Component> = store.Table(),  // by code
+  pub tariffs: store.Table<Date, Tariff> = store.Table(),        // by first day
+  pub plans: store.Table<Text, Plan> = store.Table(),            // by code
 }
 
 pub State is store.Tables
@@ -17,13 +22,19 @@ pub State is saved_state.Stored {
 
   fn rules(before: State, after: State, edit tx: Tx) {
     // A new table won't compile until it's listed here.
-    State { components } = after
+    State { components, tariffs, plans } = after
     is_supervisor = tx.role >= Role.supervisor.rank
 
     // Moving a component would regroup the visits of every elevator.
     tx.guard_rule(
       "supervisors add components, which then never change",
       components.all_changes(before.components, (_, was, _) => is_supervisor and was is none),
+    )
+
+    tx.guard_rule(
+      "only supervisors change the terms",
+      tariffs.all_changes(before.tariffs, (_, _, _) => is_supervisor)
+        and plans.all_changes(before.plans, (_, _, _) => is_supervisor),
     )
   }
 }

@@ -1,5 +1,6 @@
 // These tests break each rule in `State.rules` on purpose. The routes never do, so nothing else
 // would notice if a rule were weakened.
+import ./samples
 
 // Returns whether the rules let Ann, in this role, make the edit.
 fn is_allowed(before: State, role: Role, make_edit: fn(edit State)) -> Bool {
@@ -17,4 +18,12 @@ test "supervisors add components, which then never change" {
 
   saved.components.put("doors", doors)
   expect not is_allowed(saved, :supervisor, state => state.components.remove("doors"))
+}
+
+test "only supervisors change the terms" {
+  (role, year) = (each(Role.all), samples.contract_from("2027-01-01", 1))
+  may = role is :supervisor
+  expect is_allowed(State {}, role, state => state.plans.put("basis", year.plan)) == may
+  expect is_allowed(State {}, role, state => state.tariffs.put(year.starts_on, samples.terms))
+    == may
 }
