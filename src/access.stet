@@ -1,5 +1,10 @@
 // Who may do what.
+import error
+import server/http { SignedIn }
+import server/private_rows { Private, Reader }
+import server/store
 import server/verbs
+import ./state { State }
 
 // Each role may do all that those before it may. Whoever signs up starts as a building manager,
 // who has no elevators. The accounts store the rank.
@@ -16,3 +21,40 @@ pub fn Role.of_rank(rank: Int) -> Role {
 // Callers who have at least that role.
 pub type Mechanic = verbs.HasRole<Text, 1>
 pub type Supervisor = verbs.HasRole<Text, 2>
+
+// The right to read one elevator's rows.
+pub check Viewer { reader: Reader }
+
+// Someone else's elevator gets 404, as if it didn't exist.
+pub fn viewer_for(state: State, caller: SignedIn<Text>, elevator: Str) -> Viewer {
+  claim if succeeds { result.reader.owner == elevator }
+  claim if succeeds and caller.role == Role.manager.rank {
+    state.managers.row(elevator) == some(caller.id)
+  }
+
+  may_see = is_staff(caller) or (state.managers.get(elevator) is some(id) and id == caller.id)
+  if not (may_see and state.elevators.has(elevator)) { fail error.not_found() }
+  Viewer { reader: private_rows.read_as(elevator) }
+}
+
+fn is_staff(caller: SignedIn<Text>) -> Bool { caller.role >= Role.mechanic.rank }
+
+pub fn Viewer.elevator(self) -> Str { @reader.owner }
+
+pub fn Viewer.open<T: Copy>(self, stored: Private<T>) -> read T {
+  stored.read(@reader) else panic("a row is kept under its own elevator")
+}
+
+// Returns a page of codes.
+pub fn visible_elevators(
+  state: State,
+  caller: SignedIn<Text>,
+  from: Str,
+  limit: Int,
+) -> store.Page<Text> {
+  if is_staff(caller) {
+    return state.elevators.all().page<Text>(from, limit, (code, _) => code)
+  }
+
+  state.managers.all_with_key(it => it.member, caller.id).page<Text>(from, limit, (code, _) => code)
+}

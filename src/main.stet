@@ -7,17 +7,23 @@ import server/auth
 import server/config
 import server/http
 import server/members
+import server/private_rows
 import server/saved_state
 import ./access { Role }
 import ./routes/accounts
 import ./routes/components
+import ./routes/elevators
 import ./routes/terms
 import ./state { database }
+
+// An elevator's rows can only be read by someone whom `viewer_for` has let in.
+claim never uses private_rows.read_as except [access.viewer_for]
 
 fn add_routes(edit router: http.Router<Text>) {
   accounts.add_routes(edit router)
   components.add_routes(edit router)
   terms.add_routes(edit router)
+  elevators.add_routes(edit router)
   router.health("/healthz", () => true)
 }
 

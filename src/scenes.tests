@@ -51,3 +51,8 @@ pub fn tariff_from(starts_on: Str, hourly_rate: Str) -> Text {
     `
   template.replace("DAY", starts_on).replace("RATE", hourly_rate)
 }
+
+pub fn add_elevator(client: TestClient, code: Str, manager_id: Str) -> Reply {
+  body = json.object().put("code", code).put("address", "House {code}").put("manager", manager_id)
+  client.post("/elevators", body.finish())
+}

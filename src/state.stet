@@ -1,16 +1,29 @@
 // The stored data, and the rules that every change to it has to pass.
 import time { Date }
+import server/private_rows { Private }
 import server/saved_state { Tx }
 import server/store
 import ./access { Role }
 import ./component { Component }
 import ./contract { Plan }
+import ./names { Name }
 import ./tariff { Tariff }
 
+pub data Elevator { address: Name }
+
+pub data ManagerIndexes { member: store.Index<Text> }
+
+pub ManagerIndexes is store.Indexes<Text, Text> {
+  fn add_keys(edit self, _elevator: Text, member_id: Text) { @member.add(member_id) }
+}
+
+// The owner of each private row is its elevator's code, which is also the start of its key.
 pub type State {
   pub components: store.Table<Text, Component> = store.Table(),  // by code
   pub tariffs: store.Table<Date, Tariff> = store.Table(),        // by first day
   pub plans: store.Table<Text, Plan> = store.Table(),            // by code
+  pub elevators: store.Table<Text, Private<Elevator>> = store.Table(),
+  pub managers: store.Table<Text, Text, store.InMemory, ManagerIndexes> = store.Table(),
 }
 
 pub State is store.Tables
@@ -22,7 +35,7 @@ pub State is saved_state.Stored {
 
   fn rules(before: State, after: State, edit tx: Tx) {
     // A new table won't compile until it's listed here.
-    State { components, tariffs, plans } = after
+    State { components, tariffs, plans, elevators, managers } = after
     is_supervisor = tx.role >= Role.supervisor.rank
 
     // Moving a component would regroup the visits of every elevator.
@@ -35,6 +48,12 @@ pub State is saved_state.Stored {
       "only supervisors change the terms",
       tariffs.all_changes(before.tariffs, (_, _, _) => is_supervisor)
         and plans.all_changes(before.plans, (_, _, _) => is_supervisor),
+    )
+
+    tx.guard_rule(
+      "only supervisors change an elevator or its manager",
+      elevators.all_changes(before.elevators, (_, _, _) => is_supervisor)
+        and managers.all_changes(before.managers, (_, _, _) => is_supervisor),
     )
   }
 }

@@ -27,3 +27,10 @@ test "only supervisors change the terms" {
   expect is_allowed(State {}, role, state => state.tariffs.put(year.starts_on, samples.terms))
     == may
 }
+
+test "only supervisors change an elevator or its manager" {
+  (role, row) = (each(Role.all), Private("e1", Elevator { address: "Ring 1" }))
+  may = role is :supervisor
+  expect is_allowed(State {}, role, state => state.elevators.put("e1", row)) == may
+  expect is_allowed(State {}, role, state => state.managers.put("e1", "ann")) == may
+}
