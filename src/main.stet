@@ -12,6 +12,7 @@ import server/saved_state
 import ./access { Role }
 import ./routes/accounts
 import ./routes/components
+import ./routes/contracts
 import ./routes/elevators
 import ./routes/terms
 import ./state { database }
@@ -24,6 +25,7 @@ fn add_routes(edit router: http.Router<Text>) {
   components.add_routes(edit router)
   terms.add_routes(edit router)
   elevators.add_routes(edit router)
+  contracts.add_routes(edit router)
   router.health("/healthz", () => true)
 }
 

@@ -56,3 +56,32 @@ pub fn add_elevator(client: TestClient, code: Str, manager_id: Str) -> Reply {
   body = json.object().put("code", code).put("address", "House {code}").put("manager", manager_id)
   client.post("/elevators", body.finish())
 }
+
+pub fn add_contract(client: TestClient, elevator: Str, starts_on: Str, trips: Int = 0) -> Reply {
+  body = json.object().put("plan", "basis").put("starts_on", starts_on).put("trips_per_year", trips)
+  client.post("/elevators/{elevator}/contracts", body.finish())
+}
+
+// Adds a few components, the Basis plan, and a tariff of 50 for travel and 100 an hour.
+pub fn add_catalog(supervisor: TestClient) {
+  for code in ["doors", "drive", "brake"] { expect add_component(supervisor, code).status() == 201 }
+  for code in ["belt", "motor"] {
+    expect add_component(supervisor, code, "doors").status() == 201
+  }
+
+  expect supervisor.post("/plans", basis_plan).status() == 201
+  expect supervisor.post("/tariffs", tariff_from("2026-01-01", "100")).status() == 201
+}
+
+// Sabine is a supervisor and Max a mechanic. Ann manages e1, which has one callout for 2027.
+pub data Site { sabine: TestClient, max: TestClient, ann: TestClient }
+
+pub fn with_site(scene: fn(Site)) {
+  with_server(() => {
+    (sabine, ann) = (log_in("sabine"), sign_up("ann"))
+    add_catalog(sabine)
+    expect add_elevator(sabine, "e1", member_id("ann")).status() == 201
+    expect add_contract(sabine, "e1", "2027-01-01").status() == 201
+    scene(Site { sabine, max: hire(sabine, "max", "mechanic"), ann })
+  })
+}

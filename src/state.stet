@@ -5,9 +5,12 @@ import server/saved_state { Tx }
 import server/store
 import ./access { Role }
 import ./component { Component }
-import ./contract { Plan }
+import ./contract { Contract, Plan, StartDate }
 import ./names { Name }
 import ./tariff { Tariff }
+
+// Charges are worked out from all of an elevator's rows, so each elevator has a quota.
+const max_contract_years = 200
 
 pub data Elevator { address: Name }
 
@@ -24,18 +27,25 @@ pub type State {
   pub plans: store.Table<Text, Plan> = store.Table(),            // by code
   pub elevators: store.Table<Text, Private<Elevator>> = store.Table(),
   pub managers: store.Table<Text, Text, store.InMemory, ManagerIndexes> = store.Table(),
+  pub contracts: store.Table<(Text, Date), Private<Contract>> = store.Table(),
 }
 
 pub State is store.Tables
 
 pub const database = saved_state.Database<State>.new()
 
+// Counts the elevator's contracts that share a day with the year from `starts_on`.
+pub fn State.contracts_overlapping(self, elevator: Str, starts_on: StartDate) -> Size {
+  keys = @contracts.all().under(elevator).keys()
+  keys.count(((_, other)) => contract.years_overlap(other, starts_on))
+}
+
 pub State is saved_state.Stored {
   keeps_members = true
 
   fn rules(before: State, after: State, edit tx: Tx) {
     // A new table won't compile until it's listed here.
-    State { components, tariffs, plans, elevators, managers } = after
+    State { components, tariffs, plans, elevators, managers, contracts } = after
     is_supervisor = tx.role >= Role.supervisor.rank
 
     // Moving a component would regroup the visits of every elevator.
@@ -54,6 +64,21 @@ pub State is saved_state.Stored {
       "only supervisors change an elevator or its manager",
       elevators.all_changes(before.elevators, (_, _, _) => is_supervisor)
         and managers.all_changes(before.managers, (_, _, _) => is_supervisor),
+    )
+
+    tx.guard_rule(
+      "only supervisors change contracts, and no day is in two of an elevator's",
+      contracts.all_changes(before.contracts, ((elevator, starts_on), _, row) => {
+        is_supervisor and (row is none or after.contracts_overlapping(elevator, starts_on) == 1)
+      }),
+    )
+
+    tx.guard_rule(
+      "an elevator's contracts are within its quota",
+      contracts.all_changes(before.contracts, ((elevator, _), _, _) => {
+        contracts.count_under(elevator) <= max_contract_years
+      }),
+      message: "This elevator has too many contract years.",
     )
   }
 }

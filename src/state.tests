@@ -34,3 +34,24 @@ test "only supervisors change an elevator or its manager" {
   expect is_allowed(State {}, role, state => state.elevators.put("e1", row)) == may
   expect is_allowed(State {}, role, state => state.managers.put("e1", "ann")) == may
 }
+
+fn add_year(edit state: State, starts_on: Str) {
+  year = samples.contract_from(starts_on, 1)
+  state.contracts.put(("e1", year.starts_on), Private("e1", year))
+}
+
+test "only supervisors change contracts, and no day is in two of an elevator's" {
+  var saved = State {}
+  add_year(edit saved, "2027-01-01")
+  expect is_allowed(saved, :supervisor, state => add_year(edit state, "2028-01-01"))
+  expect not is_allowed(saved, :mechanic, state => add_year(edit state, "2028-01-01"))
+  expect not is_allowed(saved, :supervisor, state => add_year(edit state, "2027-12-31"))
+}
+
+test "an elevator has at most 200 contract years" {
+  var saved = State {}
+  for year in 2001..2200 { add_year(edit saved, "{year}-01-01") }
+  expect is_allowed(saved, :supervisor, state => add_year(edit state, "2200-01-01"))
+  add_year(edit saved, "2200-01-01")
+  expect not is_allowed(saved, :supervisor, state => add_year(edit state, "2201-01-01"))
+}
