@@ -14,6 +14,7 @@ import ./routes/accounts
 import ./routes/components
 import ./routes/contracts
 import ./routes/elevators
+import ./routes/reports
 import ./routes/terms
 import ./state { database }
 
@@ -26,6 +27,7 @@ fn add_routes(edit router: http.Router<Text>) {
   terms.add_routes(edit router)
   elevators.add_routes(edit router)
   contracts.add_routes(edit router)
+  reports.add_routes(edit router)
   router.health("/healthz", () => true)
 }
 

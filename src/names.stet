@@ -7,6 +7,9 @@ pub type Code = Text where is_code(it), "must be 1 to 40 of a-z, 0-9, - and _"
 
 pub type Name = Text where it.size <= 200 and not it.is_blank(), "must have 1 to 200 bytes of text"
 
+pub type Remarks = Text
+  where it.size <= 4_000 and not it.is_blank(), "must have 1 to 4,000 bytes of text"
+
 fn is_code(text: Str) -> Bool {
   1 <= text.size <= 40 and text.bytes.all(byte => code_characters.has(byte))
 }

@@ -3,6 +3,10 @@
 import json
 import server/scenarios { Reply, TestClient, anonymous, as_user }
 import ./main
+import ./episodes { Cause }
+import ./samples
+import ./visit { Diagnosis }
+import ./work { Part }
 
 // Runs a scene on a new server, whose first supervisor is Sabine.
 pub fn with_server(scene: fn()) {
@@ -84,4 +88,38 @@ pub fn with_site(scene: fn(Site)) {
     expect add_contract(sabine, "e1", "2027-01-01").status() == 201
     scene(Site { sabine, max: hire(sabine, "max", "mechanic"), ann })
   })
+}
+
+// A report's body.
+pub data Draft {
+  failed_at: Moment,
+  started_at: Moment,
+  finished_at: Moment,
+  diagnosis: Diagnosis,
+  trip_counter: Int = 0,
+  symptoms: Text = "It doesn't move",
+  parts: List<Part> = [],
+  passenger_freed_at: Moment? = none,
+  release_only: Bool = false,
+}
+
+pub Draft is json.Json
+
+pub const motor = Part { name: "Motor", class: :major, quantity: 1, unit_price: 800 }
+
+// An hour's work, which costs 150 on a weekday and 200 on a weekend.
+pub fn repair_on(day: Str, component: Str, cause: Cause = :wear) -> Draft {
+  start = samples.at("{day}T10:00:00Z")
+  diagnosis = Diagnosis { component, cause }
+  Draft { failed_at: start - 1h, started_at: start, finished_at: start + 1h, diagnosis }
+}
+
+// The passenger is free after half of the hour.
+pub fn release_on(day: Str, component: Str) -> Draft {
+  draft = repair_on(day, component)
+  Draft { ..draft, passenger_freed_at: draft.started_at + 30m, release_only: true }
+}
+
+pub fn Site.report(self, draft: Draft) -> Reply {
+  @max.post("/elevators/e1/visits", json.encode(draft))
 }

@@ -1,4 +1,5 @@
 // The stored data, and the rules that every change to it has to pass.
+import error
 import time { Date }
 import server/private_rows { Private }
 import server/saved_state { Tx }
@@ -8,9 +9,11 @@ import ./component { Component }
 import ./contract { Contract, Plan, StartDate }
 import ./names { Name }
 import ./tariff { Tariff }
+import ./visit { Diagnosis, Visit }
 
 // Charges are worked out from all of an elevator's rows, so each elevator has a quota.
 const max_contract_years = 200
+const max_visits = 2_000
 
 pub data Elevator { address: Name }
 
@@ -28,11 +31,21 @@ pub type State {
   pub elevators: store.Table<Text, Private<Elevator>> = store.Table(),
   pub managers: store.Table<Text, Text, store.InMemory, ManagerIndexes> = store.Table(),
   pub contracts: store.Table<(Text, Date), Private<Contract>> = store.Table(),
+  pub visits: store.Table<(Text, Text), Private<Visit>> = store.Table(),
 }
 
 pub State is store.Tables
 
 pub const database = saved_state.Database<State>.new()
+
+pub fn State.tariff_on(self, day: Date) -> Tariff? {
+  @tariffs.all().through(day).reversed().limit(1).values().first()
+}
+
+pub fn State.check_diagnosis(self, diagnosis: Diagnosis) {
+  found = @components.get(diagnosis.component)
+  _ = error.check_field("diagnosis.component", found, "isn't a component")
+}
 
 // Counts the elevator's contracts that share a day with the year from `starts_on`.
 pub fn State.contracts_overlapping(self, elevator: Str, starts_on: StartDate) -> Size {
@@ -45,7 +58,7 @@ pub State is saved_state.Stored {
 
   fn rules(before: State, after: State, edit tx: Tx) {
     // A new table won't compile until it's listed here.
-    State { components, tariffs, plans, elevators, managers, contracts } = after
+    State { components, tariffs, plans, elevators, managers, contracts, visits } = after
     is_supervisor = tx.role >= Role.supervisor.rank
 
     // Moving a component would regroup the visits of every elevator.
@@ -79,6 +92,22 @@ pub State is saved_state.Stored {
         contracts.count_under(elevator) <= max_contract_years
       }),
       message: "This elevator has too many contract years.",
+    )
+
+    tx.guard_rule(
+      "staff add reports, which then never change",
+      visits.all_changes(
+        before.visits,
+        (_, was, _) => tx.role >= Role.mechanic.rank and was is none,
+      ),
+    )
+
+    tx.guard_rule(
+      "an elevator's visits are within its quota",
+      visits.all_changes(before.visits, ((elevator, _), _, _) => {
+        visits.count_under(elevator) <= max_visits
+      }),
+      message: "This elevator has too many visits.",
     )
   }
 }

@@ -1,6 +1,7 @@
 // These tests break each rule in `State.rules` on purpose. The routes never do, so nothing else
 // would notice if a rule were weakened.
 import ./samples
+import ./work { Work }
 
 // Returns whether the rules let Ann, in this role, make the edit.
 fn is_allowed(before: State, role: Role, make_edit: fn(edit State)) -> Bool {
@@ -54,4 +55,38 @@ test "an elevator has at most 200 contract years" {
   expect is_allowed(saved, :supervisor, state => add_year(edit state, "2200-01-01"))
   add_year(edit saved, "2200-01-01")
   expect not is_allowed(saved, :supervisor, state => add_year(edit state, "2201-01-01"))
+}
+
+fn put_visit(edit state: State, id: Int, symptoms: Str = "Stuck") {
+  done = Work { started_at: Moment.epoch(), finished_at: Moment.epoch(), job: :repair, parts: [] }
+  row = Visit {
+    mechanic: "ann",
+    failed_at: Moment.epoch(),
+    trip_counter: 0,
+    symptoms,
+    diagnosis: Diagnosis { component: "doors", cause: :wear },
+    work: done,
+    cost: done.cost(samples.terms.rates),
+    repeat_window: samples.terms.repeat_window,
+  }
+
+  state.visits.put(("e1", "{id}"), Private("e1", row))
+}
+
+test "staff add reports, which then never change" {
+  var saved = State {}
+  put_visit(edit saved, 1)
+  expect is_allowed(saved, :mechanic, state => put_visit(edit state, 2))
+  expect not is_allowed(saved, :manager, state => put_visit(edit state, 2))
+  expect not is_allowed(saved, :supervisor, state => put_visit(edit state, 1, "Loud"))
+  expect not is_allowed(saved, :supervisor, state => state.visits.remove(("e1", "1")))
+}
+
+test "an elevator has at most 2,000 visits" {
+  expect is_allowed(State {}, :mechanic, state => for id in 0..2_000 { put_visit(edit state, id) })
+  expect not is_allowed(
+    State {},
+    :mechanic,
+    state => for id in 0..2_001 { put_visit(edit state, id) },
+  )
 }

@@ -1,0 +1,94 @@
+// The route by which a mechanic reports a visit.
+import error
+import json { Json }
+import server/http { Created, Reply, Request, Response }
+import server/private_rows { Private }
+import server/verbs { Verbs }
+import /src/access { Mechanic }
+import /src/episodes { Trips }
+import /src/german_time
+import /src/names { Code, Remarks }
+import /src/state { database }
+import /src/visit { Diagnosis, Visit }
+import /src/work { Job, Parts, Work, longest_visit }
+
+// How far the clock of a mechanic's device may be ahead of the server's.
+const clock_tolerance = 5m
+
+pub fn add_routes(edit router: http.Router<Text>) {
+  router.write("POST /elevators/:elevator/visits", add)
+}
+
+data Report is Json {
+  failed_at: Moment,
+  started_at: Moment,
+  finished_at: Moment,
+  trip_counter: Trips,
+  symptoms: Remarks,
+  diagnosis: Diagnosis,
+  parts: Parts = [],
+  passenger_freed_at: Moment?,
+  release_only: Bool = false,
+}
+
+data Reported is Json { id: Text, cost: work.Cost }
+
+// Nothing here looks at the allowance or the contract. They decide who pays, and never whether a
+// visit is accepted.
+fn add(mechanic: Mechanic, request: Request, elevator: Code, report: Report) -> Response {
+  database.write(request, mechanic.caller, (state, tx) => {
+    _ = access.viewer_for(state, mechanic.caller, elevator)
+    done = report.checked_work(tx.now)
+    state.check_diagnosis(report.diagnosis)
+    tariff = state.tariff_on(german_time.date_of(done.started_at))
+      else fail error.conflict("no tariff had started by that day", code: "no_tariff")
+
+    id = tx.new_id()
+    row = Visit {
+      mechanic: tx.user_id,
+      failed_at: report.failed_at,
+      trip_counter: report.trip_counter,
+      symptoms: report.symptoms,
+      diagnosis: report.diagnosis,
+      work: done,
+      cost: done.cost(tariff.rates),
+      repeat_window: tariff.repeat_window,
+    }
+
+    state.visits.insert((elevator, id), Private(elevator, row))
+    Created(Reported { id, cost: row.cost }).respond()
+  })
+}
+
+fn Report.checked_work(self, now: Moment) -> Work {
+  error.check(
+    @failed_at <= @started_at and @started_at < @finished_at,
+    "a visit starts no earlier than the failure, and finishes after it starts",
+    code: "bad_times",
+  )
+  error.check(@finished_at <= now + clock_tolerance, "the visit hasn't finished", code: "bad_times")
+  error.check(
+    @finished_at - @started_at <= longest_visit,
+    "a visit lasts a week at most",
+    code: "bad_times",
+  )
+
+  Work { started_at: @started_at, finished_at: @finished_at, job: @checked_job(), parts: @parts }
+}
+
+fn Report.checked_job(self) -> Job {
+  freed_at = @passenger_freed_at else {
+    error.check(not @release_only, "a release needs passenger_freed_at", code: "bad_release")
+    return :repair
+  }
+
+  error.check(
+    @started_at <= freed_at and freed_at <= @finished_at,
+    "a passenger is freed during the visit",
+    code: "bad_release",
+  )
+
+  if not @release_only { return :release_then_repair(freed_at) }
+  error.check(@parts.is_empty(), "a visit that fits parts is a repair", code: "bad_release")
+  :release
+}

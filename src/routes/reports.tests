@@ -1,0 +1,42 @@
+import server/scenarios
+import /src/samples { at }
+import /src/scenes { Draft, motor, repair_on, release_on, tariff_from, with_site }
+
+with scenarios
+
+test "a visit is priced by the tariff of its day" {
+  with_site(site => {
+    _ = site.sabine.post("/tariffs", tariff_from("2027-02-02", "120"))
+    expect site.report(repair_on("2027-02-01", "belt")).json_at("cost.labor") == "100.00"
+    expect site.report(repair_on("2027-02-02", "belt")).json_at("cost.labor") == "120.00"
+    expect site.report(repair_on("2025-12-31", "belt")).text_at("error") == "no_tariff"
+  })
+}
+
+test "a report that can't be true is refused" {
+  with_site(site => {
+    (good, release) = (repair_on("2027-02-01", "belt"), release_on("2027-02-01", "belt"))
+    for draft in [
+      Draft { ..good, failed_at: good.finished_at },
+      Draft { ..good, finished_at: good.started_at },
+      Draft { ..good, finished_at: good.started_at + 169h },
+      Draft { ..good, finished_at: at("9999-12-31T23:59:59Z") },
+      repair_on("2027-03-02", "belt"),
+    ] {
+      expect site.report(draft).text_at("error") == "bad_times"
+    }
+
+    for draft in [
+      Draft { ..release, passenger_freed_at: none },
+      Draft { ..release, passenger_freed_at: good.started_at - 1s },
+      Draft { ..release, passenger_freed_at: good.finished_at + 1s },
+      Draft { ..release, parts: [motor] },
+    ] {
+      expect site.report(draft).text_at("error") == "bad_release"
+    }
+
+    expect site.report(repair_on("2027-02-01", "wings")).text_at("field") == "diagnosis.component"
+    expect site.max.post("/elevators/e9/visits", json.encode(good)).status() == 404
+    expect site.ann.post("/elevators/e1/visits", json.encode(good)).status() == 403
+  })
+}
