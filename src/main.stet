@@ -16,6 +16,7 @@ import ./routes/contracts
 import ./routes/elevators
 import ./routes/reports
 import ./routes/terms
+import ./routes/visits
 import ./state { database }
 
 // An elevator's rows can only be read by someone whom `viewer_for` has let in.
@@ -28,6 +29,7 @@ fn add_routes(edit router: http.Router<Text>) {
   elevators.add_routes(edit router)
   contracts.add_routes(edit router)
   reports.add_routes(edit router)
+  visits.add_routes(edit router)
   router.health("/healthz", () => true)
 }
 

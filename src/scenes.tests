@@ -123,3 +123,10 @@ pub fn release_on(day: Str, component: Str) -> Draft {
 pub fn Site.report(self, draft: Draft) -> Reply {
   @max.post("/elevators/e1/visits", json.encode(draft))
 }
+
+// A charge's decision and reason, and then the plan's, the manufacturer's and the customer's share.
+pub fn billed(reply: Reply, path: Str = "charge") -> Text {
+  words = ["decision", "reason"].map(field => reply.text_at("{path}.{field}"))
+  shares = ["plan", "manufacturer", "customer"].map(payer => reply.json_at("{path}.shares.{payer}"))
+  (words + shares).join(" ")
+}

@@ -7,10 +7,12 @@ import server/verbs { Verbs }
 import /src/access { Mechanic }
 import /src/episodes { Trips }
 import /src/german_time
+import /src/history
 import /src/names { Code, Remarks }
 import /src/state { database }
 import /src/visit { Diagnosis, Visit }
 import /src/work { Job, Parts, Work, longest_visit }
+import ./visits
 
 // How far the clock of a mechanic's device may be ahead of the server's.
 const clock_tolerance = 5m
@@ -31,17 +33,20 @@ data Report is Json {
   release_only: Bool = false,
 }
 
-data Reported is Json { id: Text, cost: work.Cost }
-
 // Nothing here looks at the allowance or the contract. They decide who pays, and never whether a
 // visit is accepted.
 fn add(mechanic: Mechanic, request: Request, elevator: Code, report: Report) -> Response {
   database.write(request, mechanic.caller, (state, tx) => {
-    _ = access.viewer_for(state, mechanic.caller, elevator)
+    viewer = access.viewer_for(state, mechanic.caller, elevator)
     done = report.checked_work(tx.now)
     state.check_diagnosis(report.diagnosis)
     tariff = state.tariff_on(german_time.date_of(done.started_at))
       else fail error.conflict("no tariff had started by that day", code: "no_tariff")
+
+    // A report that's sent twice would otherwise count as a return to its own fault.
+    if history.load(state, viewer).has_worked(tx.user_id, done.started_at, done.finished_at) {
+      fail error.conflict("you've already reported some of that time", code: "already_reported")
+    }
 
     id = tx.new_id()
     row = Visit {
@@ -56,7 +61,9 @@ fn add(mechanic: Mechanic, request: Request, elevator: Code, report: Report) -> 
     }
 
     state.visits.insert((elevator, id), Private(elevator, row))
-    Created(Reported { id, cost: row.cost }).respond()
+    settled = history.load(state, viewer)
+    position = settled.position(id) else panic("the visit was just added")
+    Created(visits.view(state, viewer, settled, position)).respond()
   })
 }
 

@@ -40,3 +40,14 @@ test "a report that can't be true is refused" {
     expect site.ann.post("/elevators/e1/visits", json.encode(good)).status() == 403
   })
 }
+
+test "a mechanic can't report the same time twice" {
+  with_site(site => {
+    first = repair_on("2027-02-01", "belt")
+    next = Draft { ..first, started_at: first.finished_at, finished_at: first.finished_at + 1h }
+    expect site.report(first).status() == 201
+    expect site.report(first).text_at("error") == "already_reported"
+    expect site.report(Draft { ..next, started_at: next.started_at - 1s }).status() == 409
+    expect site.report(next).status() == 201
+  })
+}

@@ -1,0 +1,75 @@
+// Reads one elevator's visits and contracts, and settles them.
+import ./access { Viewer }
+import ./charges { Decision, Reason, Shares }
+import ./contract { Contract }
+import ./episodes { Finding }
+import ./german_time
+import ./settlement { Facts, Settlement }
+import ./state { State }
+import ./visit { Diagnosis, Visit }
+
+pub data Entry { id: Text, mechanic: Text, started_at: Moment, diagnosis: Diagnosis, facts: Facts }
+
+// The entries are in the order that the visits began, and each has the settlement at its position.
+pub type History {
+  pub readonly entries: List<Entry>,
+  pub readonly contracts: List<Contract>,
+  settlements: List<Settlement>,
+}
+
+// An episode is known by the id of its first visit.
+pub data Charge { episode: Text, decision: Decision, reason: Reason, shares: Shares }
+
+pub fn load(state: State, viewer: Viewer) -> History {
+  var entries = List<Entry>(), contracts = List<Contract>()
+  for row in state.visits.all().under(viewer.elevator()) {
+    reported = viewer.open(row.value())
+    entries.push(entry_for(state, row.key().1, reported, reported.diagnosis))
+  }
+
+  // The sort is stable, so visits that began together stay in the order that they were reported.
+  entries.sort_by(entry => entry.started_at)
+  for row in state.contracts.all().under(viewer.elevator()) {
+    contracts.push(viewer.open(row.value()))
+  }
+
+  settlements = settlement.settle(entries.map(entry => entry.facts), contracts)
+  History { entries, contracts, settlements }
+}
+
+fn entry_for(state: State, id: Str, reported: Visit, diagnosis: Diagnosis) -> Entry {
+  component = state.components.get(diagnosis.component) else panic("components are never removed")
+  finding = Finding {
+    failed_at: reported.failed_at,
+    finished_at: reported.work.finished_at,
+    trip_counter: reported.trip_counter,
+    component: component.lineage,
+    cause: diagnosis.cause,
+    is_repair: reported.work.job is not :release,
+    window: reported.repeat_window,
+  }
+
+  facts = Facts { finding, failed_on: german_time.date_of(reported.failed_at), cost: reported.cost }
+  Entry { id, mechanic: reported.mechanic, started_at: reported.work.started_at, diagnosis, facts }
+}
+
+pub fn History.position(self, id: Str) -> Size? { @entries.find_where(entry => entry.id == id) }
+
+pub fn History.charge(self, position: Size) -> Charge {
+  Settlement { episode, reason, shares, .. } = @settlements[position]
+  Charge { episode: @entries[episode].id, decision: reason.decision, reason, shares }
+}
+
+// `year` is a position in `contracts`.
+pub fn History.callouts_used(self, year: Size) -> Size {
+  settlement.callouts_used(@settlements, year)
+}
+
+// Returns whether the mechanic has already reported some of this time.
+pub fn History.has_worked(self, mechanic: Str, start: Moment, end: Moment) -> Bool {
+  @entries.any(entry => {
+    entry.mechanic == mechanic
+      and entry.started_at < end
+      and start < entry.facts.finding.finished_at
+  })
+}

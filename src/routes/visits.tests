@@ -1,0 +1,52 @@
+import server/scenarios
+import /src/samples
+import /src/scenes { Draft, billed, motor, release_on, repair_on, tariff_from, with_site }
+
+with scenarios
+
+test "a manager sees an included visit, a free return and a chargeable visit" {
+  with_site(site => {
+    first = site.report(Draft { ..repair_on("2027-02-06", "motor"), parts: [motor] })  // a Saturday
+    second = site.report(Draft { ..repair_on("2027-02-08", "belt"), trip_counter: 1_000 })
+    third = site.report(Draft { ..repair_on("2027-02-09", "belt"), trip_counter: 2_001 })
+    expect billed(first) == "included callout_used 550.00 0.00 450.00"
+    expect billed(second) == "free_return fault_not_fixed 0.00 150.00 0.00"
+    expect billed(third) == "chargeable no_callouts_left 0.00 0.00 150.00"
+    expect second.text_at("charge.episode") == first.text_at("id")
+
+    // A tariff that's set afterward changes none of them.
+    _ = site.sabine.post("/tariffs", tariff_from("2026-01-01", "999"))
+    page = site.ann.get("/elevators/e1/visits?limit=2")
+    expect page.json_at("items") == "[{first.body},{second.body}]"
+    rest = site.ann.get("/elevators/e1/visits?from={page.text_at("next")}")
+    expect rest.json_at("items") == "[{third.body}]" and rest.json_at("next") == "null"
+  })
+}
+
+test "passengers are freed at the plan's cost on a weekend with no callouts left" {
+  with_site(site => {
+    _ = site.report(repair_on("2027-02-01", "belt"))
+    alone = site.report(release_on("2027-02-06", "drive"))
+    expect billed(alone) == "included passenger_release 200.00 0.00 0.00"
+    with_repair = site.report(Draft { ..release_on("2027-02-07", "brake"), release_only: false })
+    expect billed(with_repair) == "chargeable no_callouts_left 125.00 0.00 75.00"
+  })
+}
+
+test "a late report takes its place by when the visit began" {
+  with_site(site => {
+    id = site.report(repair_on("2027-02-08", "belt")).text_at("id")
+    expect site.report(repair_on("2027-02-01", "belt")).text_at("charge.decision") == "included"
+    expect site.ann.get("/elevators/e1/visits/{id}").text_at("charge.decision") == "free_return"
+  })
+}
+
+test "the day of the failure in Germany decides the contract year" {
+  with_site(site => {
+    new_year = samples.at("2026-12-31T23:00:00Z")
+    before = site.report(Draft { ..repair_on("2027-01-04", "belt"), failed_at: new_year - 1s })
+    after = site.report(Draft { ..repair_on("2027-01-05", "drive"), failed_at: new_year })
+    expect billed(before) == "chargeable no_contract 0.00 0.00 150.00"
+    expect billed(after) == "included callout_used 150.00 0.00 0.00"
+  })
+}
