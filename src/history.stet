@@ -1,4 +1,5 @@
 // Reads one elevator's visits and contracts, and settles them.
+import time { Date }
 import ./access { Viewer }
 import ./charges { Decision, Reason, Shares }
 import ./contract { Contract }
@@ -60,7 +61,9 @@ pub fn History.charge(self, position: Size) -> Charge {
   Charge { episode: @entries[episode].id, decision: reason.decision, reason, shares }
 }
 
-// `year` is a position in `contracts`.
+// Returns a position in `contracts`.
+pub fn History.year_on(self, day: Date) -> Size? { @contracts.find_where(it => it.covers(day)) }
+
 pub fn History.callouts_used(self, year: Size) -> Size {
   settlement.callouts_used(@settlements, year)
 }
