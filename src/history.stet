@@ -21,11 +21,18 @@ pub type History {
 // An episode is known by the id of its first visit.
 pub data Charge { episode: Text, decision: Decision, reason: Reason, shares: Shares }
 
+pub data ChargeChange { visit: Text, before: Charge, after: Charge }
+
 pub fn load(state: State, viewer: Viewer) -> History {
   var entries = List<Entry>(), contracts = List<Contract>()
   for row in state.visits.all().under(viewer.elevator()) {
     reported = viewer.open(row.value())
-    entries.push(entry_for(state, row.key().1, reported, reported.diagnosis))
+    diagnosis = match state.amendments.get(row.key()) {
+      none => reported.diagnosis
+      some(stored) => viewer.open(stored).diagnosis
+    }
+
+    entries.push(entry_for(state, row.key().1, reported, diagnosis))
   }
 
   // The sort is stable, so visits that began together stay in the order that they were reported.
@@ -59,6 +66,21 @@ pub fn History.position(self, id: Str) -> Size? { @entries.find_where(entry => e
 pub fn History.charge(self, position: Size) -> Charge {
   Settlement { episode, reason, shares, .. } = @settlements[position]
   Charge { episode: @entries[episode].id, decision: reason.decision, reason, shares }
+}
+
+// Lists the visits of `earlier` whose charges are different now.
+pub fn History.changes_since(self, earlier: History) -> List<ChargeChange> {
+  var current = Map<Text, Charge>(), changes = List<ChargeChange>()
+  for position, entry in @entries { current[entry.id] = @charge(position) }
+  for position, entry in earlier.entries {
+    before = earlier.charge(position)
+    after = current.get(entry.id) else panic("visits are never removed")
+    if after != before {
+      changes.push(ChargeChange { visit: entry.id, before, after })
+    }
+  }
+
+  changes
 }
 
 // Returns a position in `contracts`.

@@ -13,6 +13,7 @@ import ./access { Role }
 import ./routes/accounts
 import ./routes/components
 import ./routes/contracts
+import ./routes/corrections
 import ./routes/elevators
 import ./routes/reports
 import ./routes/terms
@@ -30,6 +31,7 @@ fn add_routes(edit router: http.Router<Text>) {
   contracts.add_routes(edit router)
   reports.add_routes(edit router)
   visits.add_routes(edit router)
+  corrections.add_routes(edit router)
   router.health("/healthz", () => true)
 }
 

@@ -130,3 +130,15 @@ pub fn billed(reply: Reply, path: Str = "charge") -> Text {
   shares = ["plan", "manufacturer", "customer"].map(payer => reply.json_at("{path}.shares.{payer}"))
   (words + shares).join(" ")
 }
+
+pub fn rediagnose(
+  client: TestClient,
+  elevator: Str,
+  id: Str,
+  component: Str,
+  cause: Cause,
+) -> Reply {
+  diagnosis = json.object().put("component", component).put("cause", cause.name)
+  body = json.object().object("diagnosis", diagnosis).put("explanation", "Photos of {elevator}")
+  client.post("/elevators/{elevator}/visits/{id}/corrections", body.finish())
+}

@@ -7,6 +7,7 @@ import server/store
 import ./access { Role }
 import ./component { Component }
 import ./contract { Contract, Plan, StartDate }
+import ./correction { Amendment, Correction }
 import ./names { Name }
 import ./tariff { Tariff }
 import ./visit { Diagnosis, Visit }
@@ -32,6 +33,8 @@ pub type State {
   pub managers: store.Table<Text, Text, store.InMemory, ManagerIndexes> = store.Table(),
   pub contracts: store.Table<(Text, Date), Private<Contract>> = store.Table(),
   pub visits: store.Table<(Text, Text), Private<Visit>> = store.Table(),
+  pub amendments: store.Table<(Text, Text), Private<Amendment>> = store.Table(),  // by visit
+  pub corrections: store.Table<(Text, Text), Private<Correction>> = store.Table(),
 }
 
 pub State is store.Tables
@@ -58,7 +61,18 @@ pub State is saved_state.Stored {
 
   fn rules(before: State, after: State, edit tx: Tx) {
     // A new table won't compile until it's listed here.
-    State { components, tariffs, plans, elevators, managers, contracts, visits } = after
+    State {
+      components,
+      tariffs,
+      plans,
+      elevators,
+      managers,
+      contracts,
+      visits,
+      amendments,
+      corrections,
+    } = after
+
     is_supervisor = tx.role >= Role.supervisor.rank
 
     // Moving a component would regroup the visits of every elevator.
@@ -108,6 +122,23 @@ pub State is saved_state.Stored {
         visits.count_under(elevator) <= max_visits
       }),
       message: "This elevator has too many visits.",
+    )
+
+    tx.guard_rule(
+      "only supervisors amend a report",
+      amendments.all_changes(before.amendments, (_, _, _) => is_supervisor),
+    )
+
+    tx.guard_rule(
+      "each amendment is recorded as a correction",
+      amendments.all_changes(before.amendments, ((elevator, _), _, _) => {
+        corrections.count_under(elevator) > before.corrections.count_under(elevator)
+      }),
+    )
+
+    tx.guard_rule(
+      "supervisors add corrections, which then never change",
+      corrections.all_changes(before.corrections, (_, was, _) => is_supervisor and was is none),
     )
   }
 }

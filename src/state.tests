@@ -90,3 +90,40 @@ test "an elevator has at most 2,000 visits" {
     state => for id in 0..2_001 { put_visit(edit state, id) },
   )
 }
+
+const misused = Diagnosis { component: "doors", cause: :misuse }
+
+fn amend(edit state: State) {
+  state.amendments.put(("e1", "1"), Private("e1", Amendment { diagnosis: misused }))
+}
+
+fn record(edit state: State, explanation: Str) {
+  row = Correction {
+    visit: "1",
+    supervisor: "ann",
+    made_at: Moment.epoch(),
+    explanation,
+    before: misused,
+    after: misused,
+    changes: [],
+  }
+
+  state.corrections.put(("e1", "c1"), Private("e1", row))
+}
+
+test "only supervisors amend a report, and each amendment is recorded" {
+  role = each(Role.all)
+  expect is_allowed(State {}, role, state => {
+    amend(edit state)
+    record(edit state, "Kicked")
+  }) == (role is :supervisor)
+
+  expect not is_allowed(State {}, role, state => amend(edit state))
+}
+
+test "corrections never change" {
+  var saved = State {}
+  record(edit saved, "Kicked")
+  expect not is_allowed(saved, :supervisor, state => record(edit state, "Pushed"))
+  expect not is_allowed(saved, :supervisor, state => state.corrections.remove(("e1", "c1")))
+}

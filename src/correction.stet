@@ -1,0 +1,18 @@
+// What is stored about a supervisor's corrections.
+import ./history { ChargeChange }
+import ./names { Remarks }
+import ./visit { Diagnosis }
+
+// What the latest correction made of a report.
+pub data Amendment { diagnosis: Diagnosis }
+
+// `changes` has every visit whose charge was altered, and not only the one that was corrected.
+pub data Correction {
+  visit: Text,
+  supervisor: Text,
+  made_at: Moment,
+  explanation: Remarks,
+  before: Diagnosis,
+  after: Diagnosis,
+  changes: List<ChargeChange>,
+}

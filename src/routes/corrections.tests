@@ -1,0 +1,49 @@
+import server/scenarios
+import /src/scenes { billed, rediagnose, repair_on, with_site }
+
+with scenarios
+
+test "a correction shows every charge that it changes, and correcting it back restores them" {
+  with_site(site => {
+    first = site.report(repair_on("2027-02-01", "belt")).text_at("id")
+    _ = site.report(repair_on("2027-02-02", "belt"))
+    third = site.report(repair_on("2027-02-03", "drive")).text_at("id")
+    original = site.ann.get("/elevators/e1/visits").body
+
+    // The callout passes from the first visit to the third.
+    reply = rediagnose(site.sabine, "e1", first, "belt", :misuse)
+    expect reply.int_at("changes.size") == 2
+    expect reply.text_at("changes.0.visit") == first and reply.text_at("changes.1.visit") == third
+    expect billed(reply, "changes.0.before") == "included callout_used 150.00 0.00 0.00"
+    expect billed(reply, "changes.0.after") == "chargeable damage 0.00 0.00 150.00"
+    expect billed(reply, "changes.1.after") == "included callout_used 150.00 0.00 0.00"
+    expect site.ann.get("/elevators/e1/visits/{first}").text_at("diagnosis.cause") == "misuse"
+
+    undone = rediagnose(site.sabine, "e1", first, "belt", :wear)
+    expect undone.text_at("before.cause") == "misuse"
+    expect site.ann.get("/elevators/e1/visits").body == original
+    expect site.ann.get("/elevators/e1/corrections").json_at("items")
+      == "[{reply.body},{undone.body}]"
+  })
+}
+
+test "a corrected component can join two episodes" {
+  with_site(site => {
+    first = site.report(repair_on("2027-02-01", "belt")).text_at("id")
+    second = site.report(repair_on("2027-02-02", "drive")).text_at("id")
+    reply = rediagnose(site.sabine, "e1", second, "motor", :wear)
+    expect billed(reply, "changes.0.after") == "free_return fault_not_fixed 0.00 150.00 0.00"
+    expect reply.text_at("changes.0.after.episode") == first
+  })
+}
+
+test "a correction needs a supervisor, a visit and a component" {
+  with_site(site => {
+    id = site.report(repair_on("2027-02-01", "belt")).text_at("id")
+    expect rediagnose(site.max, "e1", id, "belt", :misuse).status() == 403
+    expect rediagnose(site.ann, "e1", id, "belt", :misuse).status() == 403
+    expect rediagnose(site.sabine, "e1", "nothing", "belt", :misuse).status() == 404
+    expect rediagnose(site.sabine, "e1", id, "wings", :misuse).status() == 400
+    expect site.ann.get("/elevators/e1/corrections").int_at("items.size") == 0
+  })
+}
