@@ -3,8 +3,8 @@ import ./history { ChargeChange }
 import ./names { Remarks }
 import ./visit { Diagnosis }
 
-// What the latest correction made of a report.
-pub data Amendment { diagnosis: Diagnosis }
+// What the latest correction made of a report. One that was withdrawn has no diagnosis.
+pub data Amendment { diagnosis: Diagnosis? }
 
 // `changes` has every visit whose charge was altered, and not only the one that was corrected.
 pub data Correction {
@@ -13,6 +13,6 @@ pub data Correction {
   made_at: Moment,
   explanation: Remarks,
   before: Diagnosis,
-  after: Diagnosis,
+  after: Diagnosis?,
   changes: List<ChargeChange>,
 }

@@ -1,4 +1,5 @@
 // Reads one elevator's visits and contracts, and settles them.
+import json { Json }
 import time { Date }
 import ./access { Viewer }
 import ./charges { Decision, Reason, Shares }
@@ -21,15 +22,18 @@ pub type History {
 // An episode is known by the id of its first visit.
 pub data Charge { episode: Text, decision: Decision, reason: Reason, shares: Shares }
 
-pub data ChargeChange { visit: Text, before: Charge, after: Charge }
+// `after` is none if the visit's report was withdrawn.
+pub data ChargeChange { visit: Text, before: Charge, after: Charge? }
+pub ChargeChange is Json { writes_null = true }
 
+// Withdrawn reports are left out.
 pub fn load(state: State, viewer: Viewer) -> History {
   var entries = List<Entry>(), contracts = List<Contract>()
   for row in state.visits.all().under(viewer.elevator()) {
     reported = viewer.open(row.value())
     diagnosis = match state.amendments.get(row.key()) {
       none => reported.diagnosis
-      some(stored) => viewer.open(stored).diagnosis
+      some(stored) => viewer.open(stored).diagnosis else continue
     }
 
     entries.push(entry_for(state, row.key().1, reported, diagnosis))
@@ -74,7 +78,7 @@ pub fn History.changes_since(self, earlier: History) -> List<ChargeChange> {
   for position, entry in @entries { current[entry.id] = @charge(position) }
   for position, entry in earlier.entries {
     before = earlier.charge(position)
-    after = current.get(entry.id) else panic("visits are never removed")
+    after = current.get(entry.id)
     if after != before {
       changes.push(ChargeChange { visit: entry.id, before, after })
     }

@@ -3,18 +3,20 @@ import error
 import json { Json }
 import server/http { Created, Reply, Request, Response, SignedIn }
 import server/private_rows { Private }
+import server/saved_state { Tx }
 import server/verbs { Verbs }
-import /src/access { Supervisor }
+import /src/access { Supervisor, Viewer }
 import /src/correction { Amendment, Correction }
 import /src/history { ChargeChange }
 import /src/names { Code, Remarks }
-import /src/state { database }
+import /src/state { State, database }
 import /src/visit { Diagnosis }
 import ./paging { Page, Wanted }
 
 pub fn add_routes(edit router: http.Router<Text>) {
   router.read("GET /elevators/:elevator/corrections", list)
   router.write("POST /elevators/:elevator/visits/:id/corrections", correct)
+  router.write("POST /elevators/:elevator/visits/:id/withdrawal", withdraw)
 }
 
 data CorrectionView {
@@ -23,11 +25,11 @@ data CorrectionView {
   made_at: Moment,
   explanation: Text,
   before: Diagnosis,
-  after: Diagnosis,
+  after: Diagnosis?,
   changes: List<ChargeChange>,
 }
 
-CorrectionView is Json
+CorrectionView is Json { writes_null = true }
 
 fn view(row: Correction) -> CorrectionView {
   CorrectionView {
@@ -66,20 +68,48 @@ fn correct(
   database.write(request, supervisor.caller, (state, tx) => {
     viewer = access.viewer_for(state, supervisor.caller, elevator)
     state.check_diagnosis(new.diagnosis)
-    before = history.load(state, viewer)
-    position = error.found(before.position(id))
-    state.amendments.put((elevator, id), Private(elevator, Amendment { diagnosis: new.diagnosis }))
-    row = Correction {
-      visit: id,
-      supervisor: tx.user_id,
-      made_at: tx.now,
-      explanation: new.explanation,
-      before: before.entries[position].diagnosis,
-      after: new.diagnosis,
-      changes: history.load(state, viewer).changes_since(before),
-    }
-
-    state.corrections.insert((elevator, tx.new_id()), Private(elevator, row))
-    Created(view(row)).respond()
+    amend(edit state, edit tx, viewer, id, Amendment { diagnosis: new.diagnosis }, new.explanation)
   })
+}
+
+data Withdrawal is Json { explanation: Remarks }
+
+// For a report with the wrong times, parts or elevator, which the mechanic can then make again.
+fn withdraw(
+  supervisor: Supervisor,
+  request: Request,
+  elevator: Code,
+  id: Str,
+  withdrawal: Withdrawal,
+) -> Response {
+  database.write(request, supervisor.caller, (state, tx) => {
+    viewer = access.viewer_for(state, supervisor.caller, elevator)
+    amend(edit state, edit tx, viewer, id, Amendment { diagnosis: none }, withdrawal.explanation)
+  })
+}
+
+fn amend(
+  edit state: State,
+  edit tx: Tx,
+  viewer: Viewer,
+  id: Str,
+  amendment: Amendment,
+  explanation: Remarks,
+) -> Response {
+  elevator = viewer.elevator()
+  before = history.load(state, viewer)
+  position = error.found(before.position(id))
+  state.amendments.put((elevator, id), Private(elevator, amendment))
+  row = Correction {
+    visit: id,
+    supervisor: tx.user_id,
+    made_at: tx.now,
+    explanation,
+    before: before.entries[position].diagnosis,
+    after: amendment.diagnosis,
+    changes: history.load(state, viewer).changes_since(before),
+  }
+
+  state.corrections.insert((elevator, tx.new_id()), Private(elevator, row))
+  Created(view(row)).respond()
 }

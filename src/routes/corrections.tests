@@ -47,3 +47,19 @@ test "a correction needs a supervisor, a visit and a component" {
     expect site.ann.get("/elevators/e1/corrections").int_at("items.size") == 0
   })
 }
+
+test "a withdrawn report counts for nothing, and can be made again" {
+  with_site(site => {
+    first = site.report(repair_on("2027-02-01", "belt")).text_at("id")
+    _ = site.report(repair_on("2027-02-02", "belt"))
+    (path, why) = ("/elevators/e1/visits/{first}/withdrawal", `{"explanation":"Wrong parts"}`)
+    expect site.max.post(path, why).status() == 403
+
+    reply = site.sabine.post(path, why)
+    expect reply.json_at("after") == "null" and reply.json_at("changes.0.after") == "null"
+    expect billed(reply, "changes.1.after") == "included callout_used 150.00 0.00 0.00"
+    expect site.sabine.post(path, why).status() == 404
+    expect rediagnose(site.sabine, "e1", first, "belt", :wear).status() == 404
+    expect site.report(repair_on("2027-02-01", "belt")).text_at("charge.reason") == "callout_used"
+  })
+}
