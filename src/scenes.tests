@@ -61,8 +61,14 @@ pub fn add_elevator(client: TestClient, code: Str, manager_id: Str) -> Reply {
   client.post("/elevators", body.finish())
 }
 
-pub fn add_contract(client: TestClient, elevator: Str, starts_on: Str, trips: Int = 0) -> Reply {
-  body = json.object().put("plan", "basis").put("starts_on", starts_on).put("trips_per_year", trips)
+pub fn add_contract(
+  client: TestClient,
+  elevator: Str,
+  starts_on: Str,
+  trips: Int = 0,
+  plan: Str = "basis",
+) -> Reply {
+  body = json.object().put("plan", plan).put("starts_on", starts_on).put("trips_per_year", trips)
   client.post("/elevators/{elevator}/contracts", body.finish())
 }
 

@@ -1,0 +1,94 @@
+// Tests of the server as a whole. Those of each route are beside it, in routes/.
+import json
+import tasks
+import server/access_test { Customer }
+import server/request_search
+import server/scenarios { Reply, kill, start }
+import ./episodes { Cause }
+import ./scenes { Site, hire, log_in, member_id, rediagnose, repair_on, sign_up, with_site }
+
+fn report_once(site: Site, i: Int) -> Reply {
+  body = json.encode(repair_on("2027-02-0{i + 1}", "belt"))
+  site.max.with_header("idempotency-key", "key-{i}").post("/elevators/e1/visits", body)
+}
+
+test "whatever fails, an acknowledged report is kept and a retry doesn't save it twice"
+    with scenarios {
+  set_time_limit(5m)
+  with_site(site => {
+    replies = simulate(() => tasks.map_index(3, i => report_once(site, i)))
+    saved = site.ann.get("/elevators/e1/visits")
+    for reply in replies {
+      if reply.end is :status(201) { expect saved.contains(reply.text_at("id")) }
+    }
+
+    for i in 0..3 { expect report_once(site, i).status() == 201 }
+    expect site.ann.get("/elevators/e1/visits").int_at("items.size") == 3
+    expect site.ann.get("/elevators/e1/callouts").int_at("years.0.used") == 1
+  })
+}
+
+test "charges, callouts and corrections are the same after a crash" with scenarios {
+  with_site(site => {
+    id = site.report(repair_on("2027-02-01", "belt")).text_at("id")
+    expect rediagnose(site.sabine, "e1", id, "belt", :misuse).status() == 201
+    paths = ["visits", "callouts", "corrections"].map(name => "/elevators/e1/{name}")
+    before = paths.map(path => site.ann.get(path).body)
+
+    kill()
+    start([])
+    expect paths.map(path => site.ann.get(path).body) == before
+  })
+}
+
+fn with_staff(scene: fn()) {
+  scenes.with_server(() => {
+    sabine = log_in("sabine")
+    scenes.add_catalog(sabine)
+    _ = hire(sabine, "max", "mechanic")
+    scene()
+  })
+}
+
+// A customer is a building manager, with an elevator that has a contract, visits and corrections.
+fn set_up_customer(name: Str) -> Customer {
+  (sabine, max, manager) = (log_in("sabine"), log_in("max"), sign_up(name))
+  code = "lift-{name}"
+  expect scenes.add_elevator(sabine, code, member_id(name)).status() == 201
+  expect scenes.add_component(sabine, "lock-{name}", "doors").status() == 201
+  plan = scenes.basis_plan.replace("basis", name).replace("Basis", "Plan for {name}")
+  expect sabine.post("/plans", plan).status() == 201
+  expect scenes.add_contract(sabine, code, "2027-01-01", plan: name).status() == 201
+  expect scenes.add_contract(sabine, code, "2028-01-01").status() == 201
+  expect sabine.delete("/elevators/{code}/contracts/2028-01-01").status() == 204
+  ids = Cause.all.map(cause => {
+    var draft = repair_on("2027-02-1{Int(cause)}", "belt", cause)
+    draft.symptoms = "Stuck, says {name}"
+    draft.parts = [scenes.motor, scenes.motor]
+    draft.passenger_freed_at = draft.started_at + 10m
+    max.post("/elevators/{code}/visits", json.encode(draft)).text_at("id")
+  })
+
+  expect rediagnose(sabine, code, ids[0], "motor", :wear).status() == 201
+  withdrawal =
+    sabine.post("/elevators/{code}/visits/{ids[1]}/withdrawal", `{"explanation":"Twice"}`)
+  expect withdrawal.status() == 201
+
+  spare = log_in(name)
+  Customer {
+    people: [manager],
+    staff: [sabine, max],
+    staff_only: ["/members/*", "/components", "/tariffs", "/plans", "POST PUT DELETE /elevators/*"],
+    leavers: [(spare, spare.new_request("POST", "/logout", ""))],
+  }
+}
+
+test "each route keeps building managers apart" with scenarios {
+  set_time_limit(10m)
+  access_test.run(with_staff, set_up_customer)
+}
+
+test "no sequence of requests breaks a rule" (seed: request_search.Seed) with scenarios {
+  set_time_limit(10m)
+  request_search.run(with_staff, seed, set_up_customer)
+}
