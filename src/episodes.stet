@@ -48,9 +48,40 @@ pub fn is_failed_repair(earlier: Finding, later: Finding) -> Bool {
 // `findings` are in the order that the visits began.
 pub fn group(findings: [Finding]) -> List<Placement> {
   claim result.size == findings.size
+  claim every j in 0..result.size { result[j].episode <= j }
+  claim every j in 0..result.size {
+    result[j].is_return == any i in 0..j {
+      findings[i].is_repair and result[i].episode == result[j].episode
+    }
+  }
+
+  // No failed repair is missed, whatever came in between.
+  claim every j in 0..result.size {
+    every i in 0..j {
+      if is_failed_repair(findings[i], findings[j]) { result[j].is_return }
+    }
+  }
 
   var placements = List<Placement>(), repaired_episodes = Set<Int>()
   for at, finding in findings {
+    invariant placements.size == at
+    invariant every episode: Int {
+      repaired_episodes.has(episode)
+        == any i in 0..at { findings[i].is_repair and placements[i].episode == episode }
+    }
+
+    invariant every j in 0..at {
+      placements[j].is_return == any i in 0..j {
+        findings[i].is_repair and placements[i].episode == placements[j].episode
+      }
+    }
+
+    invariant every j in 0..at {
+      every i in 0..j {
+        if is_failed_repair(findings[i], findings[j]) { placements[j].is_return }
+      }
+    }
+
     // A failed repair comes first, so that a release in between can't hide it. Otherwise the visit
     // may follow a release, though damage never joins an episode that has had a repair.
     previous = findings[..at].find_last_where(earlier => is_failed_repair(earlier, finding))
@@ -68,6 +99,8 @@ pub fn group(findings: [Finding]) -> List<Placement> {
 }
 
 fn last_before(end: Size, matches: fn(Size) -> Bool) -> Size? {
+  claim if result is some(found) { found < end }
+
   for i in reverse 0..end {
     if matches(i) { return i }
   }

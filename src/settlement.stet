@@ -12,7 +12,51 @@ pub data Facts { finding: Finding, failed_on: Date, cost: Cost }
 // `episode` is a position among the visits, and `year` is one among the contracts.
 pub data Settlement { episode: Size, year: Size?, reason: Reason, shares: Shares }
 
+spec fn callouts_in(settlements: [Settlement], year: Int) -> Int {
+  settlements.count(
+    it => it.reason is :callout_used and it.year is some(its_year) and its_year == year
+  )
+}
+
+spec fn repair_cents(cost: Cost) -> Int {
+  cost.travel.units
+    + cost.labor.units
+    + cost.weekend_surcharge.units
+    + cost.minor_parts.units
+    + cost.major_parts.units
+}
+
+spec fn adds_up(cost: Cost, shares: Shares) -> Bool {
+  shares.plan.units + shares.manufacturer.units + shares.customer.units
+    == cost.release.units + repair_cents(cost)
+}
+
+// Under any contract, the customer pays no more than the repair, and a release alone is neither
+// chargeable nor a callout.
+spec fn spares_release(visit: Facts, contracts: [Contract], settled: Settlement) -> Bool {
+  if not any year in contracts { year.covers(visit.failed_on) } { return true }
+  settled.shares.customer.units <= repair_cents(visit.cost)
+    and (visit.finding.is_repair or settled.reason is :passenger_release | :fault_not_fixed)
+}
+
+// A visit is counted in a year that covers it, and isn't charged for a reason that's untrue.
+spec fn is_justified(visit: Facts, contracts: [Contract], settled: Settlement) -> Bool {
+  is_right_year = match settled.year {
+    some(year) => year < contracts.size and contracts[year].covers(visit.failed_on)
+    none => every year in contracts { not year.covers(visit.failed_on) }
+  }
+
+  is_right_year and match settled.reason {
+    :no_contract => settled.year is none
+    :damage => visit.finding.cause is :misuse | :external
+    :callout_used | :passenger_release | :no_callouts_left => settled.year is not none
+    :fault_not_fixed => true
+  }
+}
+
 pub fn callouts_used(settlements: [Settlement], year: Int) -> Size {
+  claim result == callouts_in(settlements, year)
+
   settlements.count(it => it.reason is :callout_used and it.year == year)
 }
 
@@ -20,9 +64,66 @@ pub fn callouts_used(settlements: [Settlement], year: Int) -> Size {
 pub fn settle(visits: [Facts], contracts: [Contract]) -> List<Settlement> {
   claim result.size == visits.size
 
+  // One episode uses at most one callout.
+  claim every j in 0..result.size {
+    every i in 0..j {
+      if result[i].reason is :callout_used and result[j].reason is :callout_used {
+        result[i].episode != result[j].episode
+      }
+    }
+  }
+
+  // A repair that didn't hold is followed by a free return.
+  claim every j in 0..result.size {
+    every i in 0..j {
+      if episodes.is_failed_repair(visits[i].finding, visits[j].finding) {
+        result[j].reason is :fault_not_fixed and result[j].shares.customer == 0
+      }
+    }
+  }
+
+  // A return is free just when its episode has already had a repair.
+  claim every j in 0..result.size {
+    (result[j].reason is :fault_not_fixed) == any i in 0..j {
+      visits[i].finding.is_repair and result[i].episode == result[j].episode
+    }
+  }
+
+  // A year gives no more than its allowance, and refuses none of it.
+  claim every year in 0..contracts.size { callouts_in(result, year) <= contracts[year].allowance() }
+  claim every settled in result {
+    if settled.reason is :no_callouts_left {
+      settled.year is some(year)
+        and year < contracts.size
+        and callouts_in(result, year) == contracts[year].allowance()
+    }
+  }
+
+  claim every i in 0..result.size { adds_up(visits[i].cost, result[i].shares) }
+  claim every i in 0..result.size { spares_release(visits[i], contracts, result[i]) }
+  claim every i in 0..result.size { is_justified(visits[i], contracts, result[i]) }
+
   placements = episodes.group(visits.map(visit => visit.finding))
   var settlements = List<Settlement>(), used = List.filled(contracts.size, 0)
   for at, visit in visits {
+    invariant settlements.size == at and used.size == contracts.size
+    invariant every i in 0..at {
+      settlements[i].episode == placements[i].episode
+        and if settlements[i].reason is :callout_used {
+          visits[i].finding.is_repair and not placements[i].is_return
+        }
+    }
+
+    invariant every i in 0..contracts.size {
+      used[i] == callouts_in(settlements, i) and used[i] <= contracts[i].allowance()
+    }
+
+    invariant every settled in settlements {
+      if settled.reason is :no_callouts_left {
+        settled.year is some(i) and i < contracts.size and used[i] == contracts[i].allowance()
+      }
+    }
+
     year = contracts.find_where(it => it.covers(visit.failed_on))
     allowance: Allowance = match year {
       none => :no_contract
