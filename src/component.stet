@@ -16,5 +16,8 @@ pub fn are_related(a: Lineage, b: Lineage) -> Bool {
 
   // Siblings differ in their last code. Two systems have no parent, so they aren't siblings.
   compared = if a.size == b.size and a.size > 1 { a.size - 1 } else { min(a.size, b.size) }
-  a[..compared] == b[..compared]
+
+  // Grouping compares every pair of visits, and the deepest code rules out an unrelated one at
+  // once.
+  a[compared - 1] == b[compared - 1] and a[..compared] == b[..compared]
 }

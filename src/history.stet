@@ -31,11 +31,7 @@ pub fn load(state: State, viewer: Viewer) -> History {
   var entries = List<Entry>(), contracts = List<Contract>()
   for row in state.visits.all().under(viewer.elevator()) {
     reported = viewer.open(row.value())
-    diagnosis = match state.amendments.get(row.key()) {
-      none => reported.diagnosis
-      some(stored) => viewer.open(stored).diagnosis else continue
-    }
-
+    diagnosis = current_diagnosis(state, viewer, row.key().1, reported) else continue
     entries.push(entry_for(state, row.key().1, reported, diagnosis))
   }
 
@@ -47,6 +43,12 @@ pub fn load(state: State, viewer: Viewer) -> History {
 
   settlements = settlement.settle(entries.map(entry => entry.facts), contracts)
   History { entries, contracts, settlements }
+}
+
+// Returns none if the report was withdrawn.
+pub fn current_diagnosis(state: State, viewer: Viewer, id: Str, reported: Visit) -> Diagnosis? {
+  stored = state.amendments.get((viewer.elevator(), id)) else return reported.diagnosis
+  viewer.open(stored).diagnosis
 }
 
 fn entry_for(state: State, id: Str, reported: Visit, diagnosis: Diagnosis) -> Entry {
@@ -92,13 +94,4 @@ pub fn History.year_on(self, day: Date) -> Size? { @contracts.find_where(it => i
 
 pub fn History.callouts_used(self, year: Size) -> Size {
   settlement.callouts_used(@settlements, year)
-}
-
-// Returns whether the mechanic has already reported some of this time.
-pub fn History.has_worked(self, mechanic: Str, start: Moment, end: Moment) -> Bool {
-  @entries.any(entry => {
-    entry.mechanic == mechanic
-      and entry.started_at < end
-      and start < entry.facts.finding.finished_at
-  })
 }

@@ -4,12 +4,12 @@ import json { Json }
 import server/http { Created, Reply, Request, Response }
 import server/private_rows { Private }
 import server/verbs { Verbs }
-import /src/access { Mechanic }
+import /src/access { Mechanic, Viewer }
 import /src/episodes { Trips }
 import /src/german_time
 import /src/history
 import /src/names { Code, Remarks }
-import /src/state { database }
+import /src/state { State, database }
 import /src/visit { Diagnosis, Visit }
 import /src/work { Job, Parts, Work, longest_visit }
 import ./visits
@@ -44,7 +44,7 @@ fn add(mechanic: Mechanic, request: Request, elevator: Code, report: Report) -> 
       else fail error.conflict("no tariff had started by that day", code: "no_tariff")
 
     // A report that's sent twice would otherwise count as a return to its own fault.
-    if history.load(state, viewer).has_worked(tx.user_id, done.started_at, done.finished_at) {
+    if is_already_reported(state, viewer, tx.user_id, done) {
       fail error.conflict("you've already reported some of that time", code: "already_reported")
     }
 
@@ -65,6 +65,19 @@ fn add(mechanic: Mechanic, request: Request, elevator: Code, report: Report) -> 
     position = settled.position(id) else panic("the visit was just added")
     Created(visits.view(state, viewer, settled, position)).respond()
   })
+}
+
+// Returns whether the mechanic has a report, not withdrawn, for some of the time of `new`.
+fn is_already_reported(state: State, viewer: Viewer, mechanic: Str, new: Work) -> Bool {
+  for row in state.visits.all().under(viewer.elevator()) {
+    reported = viewer.open(row.value())
+    overlaps =
+      reported.work.started_at < new.finished_at and new.started_at < reported.work.finished_at
+    if not overlaps or reported.mechanic != mechanic { continue }
+    if history.current_diagnosis(state, viewer, row.key().1, reported) is not none { return true }
+  }
+
+  false
 }
 
 fn Report.checked_work(self, now: Moment) -> Work {
