@@ -57,6 +57,16 @@ pub fn divide(cost: Cost, cause: Cause, decision: Decision, coverage: Coverage?)
   Shares { plan, manufacturer, customer: cost.total() - plan - manufacturer }
 }
 
+pub proof fn a_release_adds_nothing_to_the_bill(
+  cost: Cost,
+  cause: Cause,
+  decision: Decision,
+  coverage: Coverage,
+) {
+  claim divide(cost, cause, decision, coverage).customer
+    == divide(Cost { ..cost, release: 0 }, cause, decision, coverage).customer
+}
+
 fn covered_parts(cost: Cost, coverage: Coverage) -> Amount {
   money.percent_of(cost.minor_parts, coverage.minor_parts_percent)
     + money.percent_of(cost.major_parts, coverage.major_parts_percent)
