@@ -16,6 +16,8 @@ SPEC.md leaves these open. Each has the answer that the service gives today.
    whether the fault has come back, which favors the customer.
 6. **Are charges ever final?** No. There are no invoices here, so a late report, a correction or a
    change of contract can alter the charges of any visit to that elevator, however old.
+7. **How is a crew billed?** A report has one mechanic's time. If a second mechanic reports the same
+   fault, even for the same hours, that counts as a free return.
 
 ## Rules that must always hold
 
@@ -26,3 +28,28 @@ SPEC.md leaves these open. Each has the answer that the service gives today.
 5. I get the callouts of my contract year: no more, and I'm not told they've run out while one is left.
 6. Only a supervisor can correct a diagnosis, and the mechanic's report and every correction are kept.
 7. No other building manager sees my elevators, visits or charges.
+
+## Other rules
+
+- Visits are grouped, and get callouts, in the order that they began. If two began together, the one
+  reported first comes first.
+- A visit that fits several episodes joins that of the latest repair it fits, or else of the latest
+  release. Episodes are never merged, and each visit opens a new repeat window.
+- Symptoms are kept for people to read. Only the diagnosis, the times and the trips decide anything.
+- A second visit for the same call gives the same `failed_at`, so a long wait for a part doesn't end the episode.
+- Any visit but a bare release counts as a repair, even one that found no fault.
+- A mechanic can't report overlapping times at one elevator. A visit lasts a week at most, and may
+  finish at most five minutes ahead of the server's clock.
+- A report takes its prices and its repeat window from the tariff of the day that it began, and keeps
+  them. It's refused if no tariff had started. A tariff replaces one with the same first day.
+- Time is charged exactly, and each line is rounded to the cent, half up. The surcharge applies only
+  to the time on a Saturday or Sunday in Germany. The plan's part of the parts is rounded half up too.
+- A contract runs for one year of German dates, and doesn't renew itself. Unused callouts lapse. A
+  year from February 29 runs through February 28.
+- Components and plans can't be changed once added. To change a contract, delete it and add another.
+  That isn't listed among the corrections.
+- A withdrawal is final. The report stays in the store, but is no longer shown or charged.
+- Anyone may sign up, and sees nothing until a supervisor gives them an elevator or a role. A new
+  manager sees an elevator's whole history. Supervisors can't change their own role.
+- Quotas: 2,000 reports (withdrawn ones included) and 200 contract years for an elevator, 50 lines of
+  parts for a report, 12 levels in the tree, and 1,000,000 euros for a price.
