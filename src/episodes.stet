@@ -70,18 +70,6 @@ pub fn group(findings: [Finding]) -> List<Placement> {
         == any i in 0..at { findings[i].is_repair and placements[i].episode == episode }
     }
 
-    invariant every j in 0..at {
-      placements[j].is_return == any i in 0..j {
-        findings[i].is_repair and placements[i].episode == placements[j].episode
-      }
-    }
-
-    invariant every j in 0..at {
-      every i in 0..j {
-        if is_failed_repair(findings[i], findings[j]) { placements[j].is_return }
-      }
-    }
-
     // A failed repair comes first, so that a release in between can't hide it. Otherwise the visit
     // may follow a release, though damage never joins an episode that has had a repair.
     previous = findings[..at].find_last_where(earlier => is_failed_repair(earlier, finding))

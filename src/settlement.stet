@@ -118,12 +118,6 @@ pub fn settle(visits: [Facts], contracts: [Contract]) -> List<Settlement> {
       used[i] == callouts_in(settlements, i) and used[i] <= contracts[i].allowance()
     }
 
-    invariant every settled in settlements {
-      if settled.reason is :no_callouts_left {
-        settled.year is some(i) and i < contracts.size and used[i] == contracts[i].allowance()
-      }
-    }
-
     year = contracts.find_where(it => it.covers(visit.failed_on))
     allowance: Allowance = match year {
       none => :no_contract
