@@ -19,6 +19,7 @@ pub data RepeatWindow { days: Days, trips: Trips }
 // What grouping needs to know about a visit. `is_repair` is false if it only freed a passenger.
 pub data Finding {
   failed_at: Moment,
+  started_at: Moment,
   finished_at: Moment,
   trip_counter: Trips,
   component: Lineage,

@@ -8,6 +8,7 @@ fn repair(day: Int, path: Str, cause: Cause = :wear, trips: Trips = 0) -> Findin
   moment = Moment.epoch() + 24h * day
   Finding {
     failed_at: moment,
+    started_at: moment,
     finished_at: moment,
     trip_counter: trips,
     component: samples.lineage(path),

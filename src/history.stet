@@ -10,7 +10,7 @@ import ./settlement { Facts, Settlement }
 import ./state { State }
 import ./visit { Diagnosis, Visit }
 
-pub data Entry { id: Text, mechanic: Text, started_at: Moment, diagnosis: Diagnosis, facts: Facts }
+pub data Entry { id: Text, mechanic: Text, diagnosis: Diagnosis, facts: Facts }
 
 // The entries are in the order that the visits began, and each has the settlement at its position.
 pub type History {
@@ -36,7 +36,7 @@ pub fn load(state: State, viewer: Viewer) -> History {
   }
 
   // The sort is stable, so visits that began together stay in the order that they were reported.
-  entries.sort_by(entry => entry.started_at)
+  entries.sort_by(entry => entry.facts.finding.started_at)
   for row in state.contracts.all().under(viewer.elevator()) {
     contracts.push(viewer.open(row.value()))
   }
@@ -55,6 +55,7 @@ fn entry_for(state: State, id: Str, reported: Visit, diagnosis: Diagnosis) -> En
   component = state.components.get(diagnosis.component) else panic("components are never removed")
   finding = Finding {
     failed_at: reported.failed_at,
+    started_at: reported.work.started_at,
     finished_at: reported.work.finished_at,
     trip_counter: reported.trip_counter,
     component: component.lineage,
@@ -64,7 +65,7 @@ fn entry_for(state: State, id: Str, reported: Visit, diagnosis: Diagnosis) -> En
   }
 
   facts = Facts { finding, failed_on: german_time.date_of(reported.failed_at), cost: reported.cost }
-  Entry { id, mechanic: reported.mechanic, started_at: reported.work.started_at, diagnosis, facts }
+  Entry { id, mechanic: reported.mechanic, diagnosis, facts }
 }
 
 pub fn History.position(self, id: Str) -> Size? { @entries.find_where(entry => entry.id == id) }

@@ -82,6 +82,17 @@ pub fn settle(visits: [Facts], contracts: [Contract]) -> List<Settlement> {
     }
   }
 
+  // Nobody returns to a repair that's still under way.
+  claim every j in 0..result.size {
+    if result[j].reason is :fault_not_fixed {
+      any i in 0..j {
+        visits[i].finding.is_repair
+          and result[i].episode == result[j].episode
+          and visits[i].finding.finished_at <= visits[j].finding.started_at
+      }
+    }
+  }
+
   // A return is free just when its episode has already had a repair.
   claim every j in 0..result.size {
     (result[j].reason is :fault_not_fixed) == any i in 0..j {

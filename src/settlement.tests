@@ -9,6 +9,7 @@ fn visit(day: Int, path: Str, kind: Kind = :repair, cause: Cause = :wear) -> Fac
   moment = samples.at("2027-01-01T12:00:00Z") + 24h * day
   finding = Finding {
     failed_at: moment,
+    started_at: moment,
     finished_at: moment,
     trip_counter: 0,
     component: samples.lineage(path),
@@ -69,12 +70,53 @@ test "the plan pays for a release when the callouts have run out" {
   expect results[2].shares == Shares { plan: 30, manufacturer: 0, customer: 100 }
 }
 
+type Hour = Int where 0 <= it <= 7
+type Hours = Int where 1 <= it <= 4
+
+// One mechanic's time on a fault.
+data Shift { start: Hour, hours: Hours, kind: Kind }
+
+fn Shift.report(self, day: Int, path: Str, cause: Cause) -> Facts {
+  var facts = visit(day, path, @kind, cause)
+  facts.finding.started_at += 1h * @start
+  facts.finding.finished_at += 1h * (@start + @hours)
+  facts.cost.travel = 10
+  facts
+}
+
+fn Shift.repairs_through(self, hour: Int) -> Bool {
+  @kind is not :release and @start < hour < @start + @hours
+}
+
+// Returns whether there was an hour, up to this one, at which the repairs that had begun were over.
+fn has_been_left(shifts: [Shift], by_hour: Int) -> Bool {
+  for hour in 0..=by_hour {
+    has_begun = shifts.any(it => it.kind is not :release and it.start < hour)
+    if has_begun and not shifts.any(it => it.repairs_through(hour)) { return true }
+  }
+
+  false
+}
+
+test "a visit is a free return just when the mechanics had left the fault" (drawn: List<Shift>) {
+  shifts = drawn.sorted_by(it => it.start)
+  results = settled(shifts.map(it => it.report(0, "doors", :wear)))
+  for at, shift in shifts {
+    is_return = has_been_left(shifts, shift.start)
+    expect results[at].reason.decision == if is_return { :free_return } else { :included }
+    expect results[at].episode == 0
+  }
+
+  expect callouts_used(results, 0) == min(shifts.count(it => it.kind is not :release), 1)
+}
+
+const paths = ["doors", "doors/operator", "doors/operator/belt", "doors/landing/lock", "drive"]
+
 type Gap = Int where 0 <= it <= 45
 type PathIndex = Int where 0 <= it < 5
 data Step { days_later: Gap, path: PathIndex, kind: Kind, cause: Cause }
 
 test "a later visit never changes an earlier one's charges" (steps: List<Step>) {
-  paths = ["doors", "doors/operator", "doors/operator/belt", "doors/landing/lock", "drive"]
   var visits = List<Facts>(), day = 300
   for step in steps {
     day += step.days_later
@@ -82,4 +124,32 @@ test "a later visit never changes an earlier one's charges" (steps: List<Step>) 
     visits.push(visit(day, paths[step.path], step.kind, step.cause))
     expect settled(visits)[..before.size] == before
   }
+}
+
+test "who reports first changes no report's shares" (
+  others: List<Step>,
+  crew: List<Shift>,
+  path: PathIndex,
+  cause: Cause,
+) {
+  // The others' visits come before, between and after the crew's, which is on day 45.
+  var visits = List<Facts>(), day = 0
+  for step in others {
+    day += step.days_later
+    visits.push(
+      Shift { start: 2, hours: 1, kind: step.kind }.report(day, paths[step.path], step.cause)
+    )
+  }
+
+  reports = crew.map(it => it.report(45, paths[path], cause))
+  forward = shares_by_report(visits + reports)
+  backward = shares_by_report(visits + reports.reversed())
+  expect forward == backward[..visits.size] + backward[visits.size..].reversed()
+}
+
+// Takes visits in the order that they were reported, and returns their shares in that order.
+fn shares_by_report(reports: [Facts]) -> List<Shares> {
+  order = List.filled_by(reports.size, i => i).sorted_by(i => reports[i].finding.started_at)
+  results = settled(order.map(i => reports[i]))
+  List.filled_by(reports.size, i => results[order.find(i) else panic("each has a place")].shares)
 }
