@@ -13,16 +13,19 @@ pub table Reason    | decision: Decision {
   damage            | :chargeable
   no_callouts_left  | :chargeable
   callout_used      | :included
+  same_callout      | :included
 }
 
-// The state of the visit's contract year, before the visit.
-pub type Allowance = no_contract | used_up | available
+// The state of the visit's contract year, before the visit. It's `not_needed` if the visit's
+// episode has already used a callout.
+pub type Allowance = no_contract | not_needed | used_up | available
 
 pub fn decide(finding: Finding, is_return: Bool, allowance: Allowance) -> Reason {
   if is_return { return :fault_not_fixed }
   if allowance is :no_contract { return :no_contract }
   if not finding.is_repair { return :passenger_release }
   if finding.cause.is_damage { return :damage }
+  if allowance is :not_needed { return :same_callout }
   if allowance is :used_up { :no_callouts_left } else { :callout_used }
 }
 

@@ -1,8 +1,9 @@
 // Scenes in which several mechanics attend one fault.
 import json
+import tasks
 import server/scenarios { Reply, TestClient }
 import ./samples
-import ./scenes { Draft, Site, billed, hire, motor }
+import ./scenes { Draft, Site, billed, hire, motor, rediagnose, repair_on }
 import ./visit { Diagnosis }
 
 with scenarios
@@ -60,6 +61,99 @@ test "if the other mechanic reports first, the reasons swap and the shares stay"
   with_crew(crew => {
     expect billed(report(crew.b, with_motor(shift()))) == "included callout_used 550.00 0.00 400.00"
     expect billed(report(crew.a, shift())) == "included same_callout 150.00 0.00 0.00"
+    expect crew.callouts_used() == 1
+  })
+}
+
+test "a crew shares the last callout" {
+  with_crew(crew => {
+    _ = report(crew.a, repair_on("2026-01-12", "drive"))
+    (a, b) = crew.replace_motor()
+    expect billed(a) == "included callout_used 150.00 0.00 0.00"
+    expect billed(b) == "included same_callout 550.00 0.00 400.00"
+    expect crew.callouts_used() == 2
+  })
+}
+
+test "a whole crew is chargeable when no callout is left" {
+  with_crew(crew => {
+    _ = report(crew.a, repair_on("2026-01-12", "drive"))
+    _ = report(crew.a, repair_on("2026-01-13", "brake"))
+    (a, b) = crew.replace_motor()
+    expect billed(a) == "chargeable no_callouts_left 0.00 0.00 150.00"
+    expect billed(b) == "chargeable no_callouts_left 0.00 0.00 950.00"
+  })
+}
+
+test "each of a crew's reports has its own weekend surcharge" {
+  with_crew(crew => {
+    (a, b) = crew.replace_motor("03-07")
+    expect billed(a) == "included callout_used 150.00 0.00 50.00"
+    expect billed(b) == "included same_callout 550.00 0.00 450.00"
+  })
+}
+
+test "repairs that overlap through another are one job" {
+  with_crew(crew => {
+    a = report(crew.a, shift())
+    b = report(crew.b, shift(from: "09:30", to: "12:00"))
+    c = report(crew.c, shift(from: "10:30", to: "11:00"))
+    expect billed(a) == "included callout_used 150.00 0.00 0.00"
+    expect billed(b) == "included same_callout 300.00 0.00 0.00"
+    expect billed(c) == "included same_callout 100.00 0.00 0.00"
+  })
+}
+
+test "times that only touch are two jobs" {
+  with_crew(crew => {
+    _ = report(crew.a, shift())
+    expect billed(report(crew.b, shift(from: "10:00", to: "11:00")))
+      == "free_return fault_not_fixed 0.00 150.00 0.00"
+  })
+}
+
+test "a crew that comes back is free" {
+  with_crew(crew => {
+    _ = crew.replace_motor()
+    (a, b) = crew.replace_motor("03-09")
+    expect billed(a) == "free_return fault_not_fixed 0.00 150.00 0.00"
+    expect billed(b) == "free_return fault_not_fixed 0.00 950.00 0.00"
+    expect crew.callouts_used() == 1
+  })
+}
+
+test "the callout passes to a colleague when a report is withdrawn" {
+  with_crew(crew => {
+    (a, b) = crew.replace_motor()
+    path = "/elevators/e1/visits/{a.text_at("id")}/withdrawal"
+    reply = crew.site.sabine.post(path, `{"explanation":"Wrong elevator"}`)
+    expect reply.int_at("changes.size") == 2
+    expect reply.text_at("changes.0.visit") == a.text_at("id")
+    expect reply.json_at("changes.0.after") == "null"
+    expect reply.text_at("changes.1.visit") == b.text_at("id")
+    expect billed(reply, "changes.1.before") == "included same_callout 550.00 0.00 400.00"
+    expect billed(reply, "changes.1.after") == "included callout_used 550.00 0.00 400.00"
+    expect crew.callouts_used() == 1
+  })
+}
+
+test "the callout passes to a colleague when a report is corrected to damage" {
+  with_crew(crew => {
+    (a, _) = crew.replace_motor()
+    reply = rediagnose(crew.site.sabine, "e1", a.text_at("id"), "motor", :misuse)
+    expect billed(reply, "changes.0.after") == "chargeable damage 0.00 0.00 150.00"
+    expect billed(reply, "changes.1.after") == "included callout_used 550.00 0.00 400.00"
+  })
+}
+
+test "a crew that reports at the same moment uses one callout" {
+  with_crew(crew => {
+    mechanics = [crew.a, crew.b, crew.c]
+    replies =
+      simulate(only: [], () => tasks.map_index(3, i => report(mechanics[i], with_motor(shift()))))
+    bills = replies.map(reply => billed(reply))
+    expect bills.count(it => it == "included callout_used 550.00 0.00 400.00") == 1
+    expect bills.count(it => it == "included same_callout 550.00 0.00 400.00") == 2
     expect crew.callouts_used() == 1
   })
 }

@@ -1,5 +1,6 @@
 // Groups one elevator's visits into fault episodes.
 import ./component { Lineage }
+import ./jobs { Job }
 
 // Damage is the customer's risk, and no plan covers its repair.
 pub table Cause        | is_damage: Bool {
@@ -28,8 +29,8 @@ pub data Finding {
   window: RepeatWindow,
 }
 
-// `episode` is the position of the episode's first visit. A return is a visit that comes after a
-// repair in its episode.
+// `episode` is the position of the episode's first visit. A return is a visit that begins once
+// its episode's first job is over.
 pub data Placement { episode: Size, is_return: Bool }
 
 // Returns whether `later` looks like the fault that `earlier` attended to.
@@ -41,50 +42,70 @@ pub fn is_same_fault(earlier: Finding, later: Finding) -> Bool {
     and component.are_related(earlier.component, later.component)
 }
 
-// Returns whether `later` shows that `earlier` didn't fix the fault. New damage doesn't show that.
-pub fn is_failed_repair(earlier: Finding, later: Finding) -> Bool {
-  earlier.is_repair and not later.cause.is_damage and is_same_fault(earlier, later)
+// Returns whether `visit` was a repair of the fault that `other` is about.
+pub fn repairs(visit: Finding, other: Finding) -> Bool {
+  visit.is_repair and is_same_fault(visit, other)
 }
+
+// The visits that have been placed so far. `repaired_at` has the time that each episode's first job
+// ends, if it has had a repair.
+type Grouping { placements: List<Placement>, repaired_at: List<Moment?> }
 
 // `findings` are in the order that the visits began.
 pub fn group(findings: [Finding]) -> List<Placement> {
   claim result.size == findings.size
   claim every j in 0..result.size { result[j].episode <= j }
-  claim every j in 0..result.size {
-    result[j].is_return == any i in 0..j {
-      findings[i].is_repair and result[i].episode == result[j].episode
-    }
-  }
 
-  // No failed repair is missed, whatever came in between.
-  claim every j in 0..result.size {
-    every i in 0..j {
-      if is_failed_repair(findings[i], findings[j]) { result[j].is_return }
-    }
-  }
-
-  var placements = List<Placement>(), repaired_episodes = Set<Int>()
+  job_of = jobs.find(findings)
+  var grouping = Grouping { placements: [], repaired_at: List.filled(findings.size, none) }
   for at, finding in findings {
-    invariant placements.size == at
-    invariant every episode: Int {
-      repaired_episodes.has(episode)
-        == any i in 0..at { findings[i].is_repair and placements[i].episode == episode }
+    previous = if finding.cause.is_damage {
+      grouping.previous_for_damage(findings, job_of, at)
+    } else {
+      grouping.previous_for_fault(findings, at)
     }
 
-    // A failed repair comes first, so that a release in between can't hide it. Otherwise the visit
-    // may follow a release, though damage never joins an episode that has had a repair.
-    previous = findings[..at].find_last_where(earlier => is_failed_repair(earlier, finding))
-      else last_before(at, i => {
-        is_same_fault(findings[i], finding)
-          and not (finding.cause.is_damage and repaired_episodes.has(placements[i].episode))
-      })
-
-    episode = if previous is some(i) { placements[i].episode } else { at }
-    placements.push(Placement { episode, is_return: repaired_episodes.has(episode) })
-    if finding.is_repair { repaired_episodes.add(episode) }
+    episode = if previous is some(i) { grouping.placements[i].episode } else { at }
+    is_return = previous is some(i) and grouping.was_left(i, finding.started_at)
+    grouping.placements.push(Placement { episode, is_return })
+    if finding.is_repair and not is_return {
+      end = job_of[at].finished_at
+      grouping.repaired_at[episode] = max(grouping.repaired_at[episode] else end, end)
+    }
   }
 
-  placements
+  grouping.placements
+}
+
+// Returns whether the first job in the episode of that visit was over by `moment`.
+fn Grouping.was_left(self, visit: Size, moment: Moment) -> Bool {
+  @repaired_at[@placements[visit].episode] is some(end) and end <= moment
+}
+
+// Returns the visit whose episode the one at `at` joins. A failed repair comes first, so that no
+// colleague or release can hide it. Next is a colleague who found no damage, since damage may have
+// its own episode, in which the fault would use a second callout.
+fn Grouping.previous_for_fault(self, findings: [Finding], at: Size) -> Size? {
+  finding = findings[at]
+  latest = try findings[..at].find_last_where(it => is_same_fault(it, finding))
+  earlier = findings[..latest + 1]
+  last_before(earlier.size, i => @was_left(i, finding.started_at) and repairs(earlier[i], finding))
+    else earlier.find_last_where(it => not it.cause.is_damage and repairs(it, finding))
+    else earlier.find_last_where(it => repairs(it, finding))
+    else latest
+}
+
+// New damage never joins an episode that has had a repair. But a release during the repair of that
+// damage isn't new, and joins it just as if it had been reported first.
+fn Grouping.previous_for_damage(self, findings: [Finding], job_of: [Job], at: Size) -> Size? {
+  finding = findings[at]
+  last_before(at, i => {
+    is_same_damage =
+      findings[i].is_repair and findings[i].cause.is_damage and job_of[i] == job_of[at]
+    may_join =
+      @repaired_at[@placements[i].episode] is none or (is_same_damage and not finding.is_repair)
+    may_join and is_same_fault(findings[i], finding)
+  })
 }
 
 fn last_before(end: Size, matches: fn(Size) -> Bool) -> Size? {

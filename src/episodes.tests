@@ -22,6 +22,11 @@ fn release(day: Int, path: Str, cause: Cause = :wear) -> Finding {
   Finding { ..repair(day, path, cause), is_repair: false }
 }
 
+// The visit, from and to those hours of its day.
+fn Finding.during(self, from: Int, to: Int) -> Finding {
+  Finding { ..self, started_at: @started_at + 1h * from, finished_at: @started_at + 1h * to }
+}
+
 // Each visit's episode, with an r if it's a return.
 fn grouped(findings: [Finding]) -> Text {
   group(findings).map(it => "{it.episode}{if it.is_return { "r" } else { "" }}").join(" ")
@@ -74,4 +79,58 @@ test "a release in between doesn't hide a failed repair" {
 
 test "a fault that trapped someone inside the window is repaired as a return after it" {
   expect grouped([repair(0, belt), release(30, belt), repair(32, belt)]) == "0 0r 0r"
+}
+
+test "work on another fault doesn't make two jobs one" {
+  visits = [
+    repair(0, belt).during(9, 10),
+    repair(0, lock).during(9, 12),
+    repair(0, belt).during(11, 12),
+  ]
+  expect grouped(visits) == "0 1 0r"
+}
+
+test "a release belongs to the job that it begins during, and doesn't lengthen it" {
+  (first, rescue) = (repair(0, belt).during(8, 10), release(0, belt).during(9, 12))
+  expect grouped([first, rescue, repair(0, belt).during(11, 12)]) == "0 0 0r"
+  expect grouped([first, release(0, belt).during(10, 11)]) == "0 0r"
+}
+
+test "a colleague who finds damage neither splits a fault nor ends its job" {
+  damage = repair(0, belt, :misuse).during(9, 12)
+  expect grouped([repair(0, belt).during(8, 10), damage, repair(0, belt).during(11, 12)]) == "0 1 0"
+}
+
+test "a colleague who finds damage doesn't hide a failed repair" {
+  crew = [repair(7, belt, :misuse).during(9, 10), repair(7, belt).during(9, 10)]
+  expect grouped([repair(0, belt), crew[0], crew[1]]) == "0 1 0r"
+  expect grouped([repair(0, belt), crew[1], crew[0]]) == "0 0r 2"
+}
+
+test "each repair of damage has its own episode, which a release during it joins" {
+  (damage, rescue) =
+    (repair(0, belt, :misuse).during(9, 10), release(0, belt, :misuse).during(9, 11))
+  expect grouped([damage, damage]) == "0 1"
+  expect grouped([damage, rescue]) == "0 0" and grouped([rescue, damage]) == "0 0"
+  expect grouped([repair(0, belt).during(9, 10), rescue]) == "0 1"
+}
+
+test "a repair that fits two faults makes one job of them, but not one episode" {
+  visits = [
+    repair(0, belt).during(8, 10),
+    repair(0, lock).during(8, 13),
+    repair(0, "doors").during(9, 10),
+    repair(0, "doors").during(12, 13),
+  ]
+  expect grouped(visits) == "0 1 1 1"
+}
+
+test "repairs that overlap in a release's episode aren't returns to each other" {
+  visits = [
+    release(0, "doors"),
+    repair(0, belt).during(8, 12),
+    repair(0, lock).during(9, 10),
+    repair(0, belt).during(11, 12),
+  ]
+  expect grouped(visits) == "0 0 0 0"
 }

@@ -3,7 +3,8 @@
 import time { Date }
 import ./charges { Allowance, Reason, Shares }
 import ./contract { Contract }
-import ./episodes { Finding }
+import ./episodes { Finding, Placement }
+import ./jobs { Job }
 import ./work { Cost }
 
 // The day of the failure decides which contract year a visit belongs to.
@@ -49,9 +50,30 @@ spec fn is_justified(visit: Facts, contracts: [Contract], settled: Settlement) -
   is_right_year and match settled.reason {
     :no_contract => settled.year is none
     :damage => visit.finding.cause is :misuse | :external
-    :callout_used | :passenger_release | :no_callouts_left => settled.year is not none
+    :callout_used | :same_callout | :passenger_release | :no_callouts_left =>
+      settled.year is not none
     :fault_not_fixed => true
   }
+}
+
+// The episode had a repair before the visit at `at`, and its first job was over when that began.
+spec fn was_left(
+  visits: [Facts],
+  job_of: [Job],
+  settled: [Settlement],
+  episode: Int,
+  at: Int,
+) -> Bool {
+  (any i in 0..at {
+    visits[i].finding.is_repair and settled[i].episode == episode
+  })
+    and every i in 0..at {
+      if visits[i].finding.is_repair
+          and settled[i].episode == episode
+          and settled[i].reason is not :fault_not_fixed {
+        job_of[i].finished_at <= visits[at].finding.started_at
+      }
+    }
 }
 
 pub fn callouts_used(settlements: [Settlement], year: Int) -> Size {
@@ -62,6 +84,7 @@ pub fn callouts_used(settlements: [Settlement], year: Int) -> Size {
 
 // `visits` are in the order that they began, and get the callouts in that order.
 pub fn settle(visits: [Facts], contracts: [Contract]) -> List<Settlement> {
+  spec job_of = jobs.find(visits.map(visit => visit.finding))
   claim result.size == visits.size
 
   // One episode uses at most one callout.
@@ -76,7 +99,9 @@ pub fn settle(visits: [Facts], contracts: [Contract]) -> List<Settlement> {
   // A repair that didn't hold is followed by a free return.
   claim every j in 0..result.size {
     every i in 0..j {
-      if episodes.is_failed_repair(visits[i].finding, visits[j].finding) {
+      if episodes.repairs(visits[i].finding, visits[j].finding)
+          and not visits[j].finding.cause.is_damage
+          and was_left(visits, job_of, result, result[i].episode, j) {
         result[j].reason is :fault_not_fixed and result[j].shares.customer == 0
       }
     }
@@ -93,11 +118,9 @@ pub fn settle(visits: [Facts], contracts: [Contract]) -> List<Settlement> {
     }
   }
 
-  // A return is free just when its episode has already had a repair.
+  // A return is free just when its episode's first job is over.
   claim every j in 0..result.size {
-    (result[j].reason is :fault_not_fixed) == any i in 0..j {
-      visits[i].finding.is_repair and result[i].episode == result[j].episode
-    }
+    (result[j].reason is :fault_not_fixed) == was_left(visits, job_of, result, result[j].episode, j)
   }
 
   // A year gives no more than its allowance, and refuses none of it.
@@ -116,6 +139,7 @@ pub fn settle(visits: [Facts], contracts: [Contract]) -> List<Settlement> {
 
   placements = episodes.group(visits.map(visit => visit.finding))
   var settlements = List<Settlement>(), used = List.filled(contracts.size, 0)
+  var episodes_with_callout = Set<Int>()
   for at, visit in visits {
     invariant settlements.size == at and used.size == contracts.size
     invariant every i in 0..at {
@@ -129,18 +153,23 @@ pub fn settle(visits: [Facts], contracts: [Contract]) -> List<Settlement> {
       used[i] == callouts_in(settlements, i) and used[i] <= contracts[i].allowance()
     }
 
+    Placement { episode, is_return } = placements[at]
     year = contracts.find_where(it => it.covers(visit.failed_on))
     allowance: Allowance = match year {
       none => :no_contract
+      some(_) if episodes_with_callout.has(episode) => :not_needed
       some(i) => if used[i] < contracts[i].allowance() { :available } else { :used_up }
     }
 
-    reason = charges.decide(visit.finding, placements[at].is_return, allowance)
-    if reason is :callout_used and year is some(i) { used[i] += 1 }
+    reason = charges.decide(visit.finding, is_return, allowance)
+    if reason is :callout_used and year is some(i) {
+      used[i] += 1
+      episodes_with_callout.add(episode)
+    }
 
     coverage = year.map(i => contracts[i].plan.coverage)
     shares = charges.divide(visit.cost, visit.finding.cause, reason.decision, coverage)
-    settlements.push(Settlement { episode: placements[at].episode, year, reason, shares })
+    settlements.push(Settlement { episode, year, reason, shares })
   }
 
   settlements

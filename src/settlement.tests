@@ -98,6 +98,16 @@ fn has_been_left(shifts: [Shift], by_hour: Int) -> Bool {
   false
 }
 
+test "each of a crew is decided by its own day of failure" {
+  crew = Shift { start: 0, hours: 1, kind: :repair }.report(400, "doors", :wear)
+  first = Facts { ..crew, failed_on: samples.date("2027-12-31") }
+  uncovered = Facts { ..crew, failed_on: samples.date("2026-12-31") }
+  expect reasons([first, crew, uncovered]) == [:callout_used, :same_callout, :no_contract]
+  expect reasons([uncovered, first]) == [:no_contract, :callout_used]
+  expect reasons([visit(0, "drive"), first, crew, first])
+    == [:callout_used, :no_callouts_left, :callout_used, :same_callout]
+}
+
 test "a visit is a free return just when the mechanics had left the fault" (drawn: List<Shift>) {
   shifts = drawn.sorted_by(it => it.start)
   results = settled(shifts.map(it => it.report(0, "doors", :wear)))
