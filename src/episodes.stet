@@ -58,18 +58,25 @@ pub fn group(findings: [Finding]) -> List<Placement> {
 
   job_of = jobs.find(findings)
   var grouping = Grouping { placements: [], repaired_at: List.filled(findings.size, none) }
+  var unfixed_by_job = Map<Size, Size?>()
   for at, finding in findings {
+    job = job_of[at]
+    unfixed = unfixed_by_job.get_or_insert_by(
+      job.id,
+      () => grouping.unfixed_before_job(findings, job_of, at),
+    )
     previous = if finding.cause.is_damage {
       grouping.previous_for_damage(findings, job_of, at)
     } else {
-      grouping.previous_for_fault(findings, at)
+      own = grouping.previous_for_fault(findings[..at], finding, finding.started_at)
+      if grouping.was_left(own, finding.started_at) { own } else { unfixed else own }
     }
 
     episode = if previous is some(i) { grouping.placements[i].episode } else { at }
-    is_return = previous is some(i) and grouping.was_left(i, finding.started_at)
+    is_return = grouping.was_left(previous, finding.started_at)
     grouping.placements.push(Placement { episode, is_return })
     if finding.is_repair and not is_return {
-      end = job_of[at].finished_at
+      end = job.finished_at
       grouping.repaired_at[episode] = max(grouping.repaired_at[episode] else end, end)
     }
   }
@@ -77,22 +84,39 @@ pub fn group(findings: [Finding]) -> List<Placement> {
   grouping.placements
 }
 
-// Returns whether the first job in the episode of that visit was over by `moment`.
-fn Grouping.was_left(self, visit: Size, moment: Moment) -> Bool {
-  @repaired_at[@placements[visit].episode] is some(end) and end <= moment
+// Returns whether there's a visit, and its episode's first job was over by `moment`.
+fn Grouping.was_left(self, visit: Size?, moment: Moment) -> Bool {
+  visit is some(i) and @repaired_at[@placements[i].episode] is some(end) and end <= moment
 }
 
-// Returns the visit whose episode the one at `at` joins. A failed repair comes first, so that no
-// colleague or release can hide it. Next is a colleague who found no damage, since damage may have
-// its own episode, in which the fault would use a second callout.
-fn Grouping.previous_for_fault(self, findings: [Finding], at: Size) -> Size? {
-  finding = findings[at]
-  latest = try findings[..at].find_last_where(it => is_same_fault(it, finding))
-  earlier = findings[..latest + 1]
-  last_before(earlier.size, i => @was_left(i, finding.started_at) and repairs(earlier[i], finding))
-    else earlier.find_last_where(it => not it.cause.is_damage and repairs(it, finding))
-    else earlier.find_last_where(it => repairs(it, finding))
+// Returns the visit whose episode `finding` joins, as things stood at `moment`. A failed repair
+// comes first, so that no colleague or release can hide it. Next is a colleague who found no
+// damage, since damage may have its own episode, in which the fault would use a second callout.
+fn Grouping.previous_for_fault(
+  self,
+  earlier: [Finding],
+  finding: Finding,
+  moment: Moment,
+) -> Size? {
+  latest = try earlier.find_last_where(it => is_same_fault(it, finding))
+  rest = earlier[..latest + 1]
+  last_before(rest.size, i => @was_left(i, moment) and repairs(rest[i], finding))
+    else rest.find_last_where(it => not it.cause.is_damage and repairs(it, finding))
+    else rest.find_last_where(it => repairs(it, finding))
     else latest
+}
+
+// Returns a visit to the fault that a job came back to, if any of its reports shows that one wasn't
+// fixed. `first` is the job's first report.
+fn Grouping.unfixed_before_job(self, findings: [Finding], job_of: [Job], first: Size) -> Size? {
+  job = job_of[first]
+  for at in first..findings.size {
+    if job_of[at].id != job.id or findings[at].cause.is_damage { continue }
+    previous = @previous_for_fault(findings[..first], findings[at], job.started_at)
+    if @was_left(previous, job.started_at) { return previous }
+  }
+
+  none
 }
 
 // New damage never joins an episode that has had a repair. But a release during the repair of that
@@ -100,10 +124,11 @@ fn Grouping.previous_for_fault(self, findings: [Finding], at: Size) -> Size? {
 fn Grouping.previous_for_damage(self, findings: [Finding], job_of: [Job], at: Size) -> Size? {
   finding = findings[at]
   last_before(at, i => {
-    is_same_damage =
-      findings[i].is_repair and findings[i].cause.is_damage and job_of[i] == job_of[at]
-    may_join =
-      @repaired_at[@placements[i].episode] is none or (is_same_damage and not finding.is_repair)
+    is_during_its_repair = not finding.is_repair
+      and findings[i].is_repair
+      and findings[i].cause.is_damage
+      and job_of[i] == job_of[at]
+    may_join = is_during_its_repair or @repaired_at[@placements[i].episode] is none
     may_join and is_same_fault(findings[i], finding)
   })
 }

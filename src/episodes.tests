@@ -18,8 +18,8 @@ fn repair(day: Int, path: Str, cause: Cause = :wear, trips: Trips = 0) -> Findin
   }
 }
 
-fn release(day: Int, path: Str, cause: Cause = :wear) -> Finding {
-  Finding { ..repair(day, path, cause), is_repair: false }
+fn release(day: Int, path: Str, cause: Cause = :wear, trips: Trips = 0) -> Finding {
+  Finding { ..repair(day, path, cause, trips), is_repair: false }
 }
 
 // The visit, from and to those hours of its day.
@@ -133,4 +133,32 @@ test "repairs that overlap in a release's episode aren't returns to each other" 
     repair(0, belt).during(11, 12),
   ]
   expect grouped(visits) == "0 0 0 0"
+}
+
+test "a whole crew is a return if one of its reports is, whoever reports first" {
+  inside = each(repair(30, "doors", trips: 1_000), release(30, "doors", trips: 1_000)).during(0, 1)
+  colleague = each(repair(30, belt, trips: 1_001), repair(30, lock)).during(0, 1)
+  expect grouped([repair(0, belt), colleague]) == "0 1"
+  expect grouped([repair(0, belt), inside, colleague]) == "0 0r 0r"
+  expect grouped([repair(0, belt), colleague, inside]) == "0 0r 0r"
+}
+
+test "a release during a return is a return, whoever reports first" {
+  (back, rescue) = (repair(7, "doors").during(9, 10), release(7, lock).during(9, 10))
+  expect grouped([repair(0, belt), back, rescue]) == "0 0r 0r"
+  expect grouped([repair(0, belt), rescue, back]) == "0 0r 0r"
+}
+
+test "a colleague who finds damage doesn't hide a return that follows a release" {
+  (damage, back) = (repair(32, belt, :misuse).during(9, 10), repair(32, belt).during(9, 10))
+  expect grouped([repair(0, belt), release(30, belt), damage, back]) == "0 0r 2 0r"
+}
+
+test "a crew doesn't come back to a repair that ended after it began" {
+  visits = [
+    repair(0, lock).during(8, 12),
+    repair(0, belt).during(9, 10),
+    repair(0, "doors").during(11, 12),
+  ]
+  expect grouped(visits) == "0 1 1r"
 }
