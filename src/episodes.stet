@@ -50,16 +50,92 @@ pub fn repairs(visit: Finding, other: Finding) -> Bool {
 // The visits that have been placed so far. `repaired_at` has the time that each episode's first job
 // ends, if it has had a repair.
 type Grouping { placements: List<Placement>, repaired_at: List<Moment?> }
+  claim every placed in @placements { placed.episode < @repaired_at.size }
 
-// `findings` are in the order that the visits began.
-pub fn group(findings: [Finding]) -> List<Placement> {
+// The episode had a repair before the visit at `at`, and its first job was over when that began.
+pub spec fn is_after_first_job(
+  findings: [Finding],
+  job_of: [Job],
+  placed: [Placement],
+  episode: Int,
+  at: Int,
+) -> Bool {
+  (any i in 0..at { findings[i].is_repair and placed[i].episode == episode }) and every i in 0..at {
+    if findings[i].is_repair and placed[i].episode == episode and not placed[i].is_return {
+      job_of[i].finished_at <= findings[at].started_at
+    }
+  }
+}
+
+// `findings` and their jobs are in the order that the visits began.
+pub fn group(findings: [Finding], job_of: [Job]) -> List<Placement> {
+  require job_of.size == findings.size
   claim result.size == findings.size
   claim every j in 0..result.size { result[j].episode <= j }
+  claim every j in 0..result.size {
+    result[j].is_return == is_after_first_job(findings, job_of, result, result[j].episode, j)
+  }
 
-  job_of = jobs.find(findings)
+  claim every j in 0..result.size {
+    if result[j].is_return {
+      any i in 0..j {
+        findings[i].is_repair
+          and result[i].episode == result[j].episode
+          and job_of[i].finished_at <= findings[j].started_at
+      }
+    }
+  }
+
+  // No failed repair is missed, whatever came in between.
+  claim every j in 0..result.size {
+    every i in 0..j {
+      if repairs(findings[i], findings[j])
+          and not findings[j].cause.is_damage
+          and is_after_first_job(findings, job_of, result, result[i].episode, j) {
+        result[j].is_return
+      }
+    }
+  }
+
   var grouping = Grouping { placements: [], repaired_at: List.filled(findings.size, none) }
   var unfixed_by_job = Map<Size, Size?>()
   for at, finding in findings {
+    invariant grouping.placements.size == at and grouping.repaired_at.size == findings.size
+    invariant every i in 0..at { grouping.placements[i].episode <= i }
+    invariant every i in 0..at {
+      if findings[i].is_repair {
+        grouping.repaired_at[grouping.placements[i].episode] is some(end)
+          and (grouping.placements[i].is_return or job_of[i].finished_at <= end)
+      }
+    }
+
+    invariant every episode in 0..findings.size {
+      if grouping.repaired_at[episode] is some(end) {
+        any i in 0..at {
+          findings[i].is_repair
+            and grouping.placements[i].episode == episode
+            and not grouping.placements[i].is_return
+            and job_of[i].finished_at == end
+        }
+      }
+    }
+
+    invariant every j in 0..at {
+      every i in 0..j {
+        if repairs(findings[i], findings[j])
+            and not findings[j].cause.is_damage
+            and is_after_first_job(
+              findings,
+              job_of,
+              grouping.placements,
+              grouping.placements[i].episode,
+              j,
+            ) {
+          grouping.placements[j].is_return
+        }
+      }
+    }
+
     job = job_of[at]
     unfixed = unfixed_by_job.get_or_insert_by(
       job.id,
@@ -98,6 +174,12 @@ fn Grouping.previous_for_fault(
   finding: Finding,
   moment: Moment,
 ) -> Size? {
+  require earlier.size <= @placements.size
+  claim if result is some(found) { found < earlier.size }
+  claim every i in 0..earlier.size {
+    if @was_left(i, moment) and repairs(earlier[i], finding) { @was_left(result, moment) }
+  }
+
   latest = try earlier.find_last_where(it => is_same_fault(it, finding))
   rest = earlier[..latest + 1]
   last_before(rest.size, i => @was_left(i, moment) and repairs(rest[i], finding))
@@ -109,6 +191,8 @@ fn Grouping.previous_for_fault(
 // Returns a visit to the fault that a job came back to, if any of its reports shows that one wasn't
 // fixed. `first` is the job's first report.
 fn Grouping.unfixed_before_job(self, findings: [Finding], job_of: [Job], first: Size) -> Size? {
+  claim if result is some(found) { found < first }
+
   job = job_of[first]
   for at in first..findings.size {
     if job_of[at].id != job.id or findings[at].cause.is_damage { continue }
@@ -134,7 +218,11 @@ fn Grouping.previous_for_damage(self, findings: [Finding], job_of: [Job], at: Si
 }
 
 fn last_before(end: Size, matches: fn(Size) -> Bool) -> Size? {
-  claim if result is some(found) { found < end }
+  claim if result is some(found) {
+    found < end and matches(found)
+  } else {
+    every i in 0..end { not matches(i) }
+  }
 
   for i in reverse 0..end {
     if matches(i) { return i }

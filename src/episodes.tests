@@ -29,7 +29,9 @@ fn Finding.during(self, from: Int, to: Int) -> Finding {
 
 // Each visit's episode, with an r if it's a return.
 fn grouped(findings: [Finding]) -> Text {
-  group(findings).map(it => "{it.episode}{if it.is_return { "r" } else { "" }}").join(" ")
+  group(findings, jobs.find(findings))
+    .map(it => "{it.episode}{if it.is_return { "r" } else { "" }}")
+    .join(" ")
 }
 
 expect grouped([]) == ""

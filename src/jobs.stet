@@ -5,16 +5,73 @@ import ./episodes { Finding, repairs }
 // to the end of its last.
 pub data Job { id: Size, started_at: Moment, finished_at: Moment }
 
+// A job lasts until its repairs have ended. Overlapping repairs of one fault are one job, and so
+// any chain of them is too.
+pub spec fn links_overlaps(findings: [Finding], jobs: [Job]) -> Bool {
+  jobs.size <= findings.size and every j in 0..jobs.size {
+    if findings[j].is_repair {
+      findings[j].finished_at <= jobs[j].finished_at and every i in 0..j {
+        if repairs(findings[i], findings[j]) and findings[j].started_at < findings[i].finished_at {
+          jobs[i] == jobs[j]
+        }
+      }
+    }
+  }
+}
+
+// No job goes on through a break in the work.
+pub spec fn ends_at_breaks(findings: [Finding], jobs: [Job]) -> Bool {
+  every j in 0..findings.size {
+    if is_quiet_before(findings, j) {
+      every i in 0..min(j, jobs.size) {
+        if findings[i].is_repair { jobs[i].finished_at <= findings[j].started_at }
+      }
+    }
+  }
+}
+
+// Every repair before the visit at `at` had ended when that began, and no later visit began sooner.
+pub spec fn is_quiet_before(findings: [Finding], at: Int) -> Bool {
+  0 <= at < findings.size
+    and (every i in 0..at {
+      if findings[i].is_repair { findings[i].finished_at <= findings[at].started_at }
+    })
+    and every i in at..findings.size { findings[at].started_at <= findings[i].started_at }
+}
+
 // Returns each visit's job. Repairs for the same fault are one job if their times overlap, directly
 // or through another of them. `findings` are in the order that the visits began.
 pub fn find(findings: [Finding]) -> List<Job> {
+  claim result.size == findings.size
+  claim links_overlaps(findings, result)
+  claim ends_at_breaks(findings, result)
+
   var jobs = List<Job>()
   for at, finding in findings {
+    invariant jobs.size == at
+    invariant links_overlaps(findings, jobs)
+    invariant ends_at_breaks(findings, jobs)
+
+    // It may join several, since two unrelated components can both be related to a third.
     var job = Job { id: at, started_at: finding.started_at, finished_at: finding.finished_at }
+    var joined = List<Job>()
     if finding.is_repair {
-      // It may join several, since two unrelated components can both be related to a third.
-      var joined = List<Job>()
       for i, other in jobs {
+        invariant finding.finished_at <= job.finished_at
+        invariant every it in joined {
+          finding.started_at < it.finished_at and it.finished_at <= job.finished_at
+        }
+
+        invariant job.finished_at == finding.finished_at or any k in 0..i {
+          findings[k].is_repair and jobs[k].finished_at == job.finished_at
+        }
+
+        invariant every k in 0..i {
+          if finding.started_at < jobs[k].finished_at and repairs(findings[k], finding) {
+            joined.has(jobs[k])
+          }
+        }
+
         if finding.started_at < other.finished_at
             and not joined.has(other)
             and repairs(findings[i], finding) {
@@ -23,27 +80,45 @@ pub fn find(findings: [Finding]) -> List<Job> {
           job.finished_at = max(job.finished_at, other.finished_at)
         }
       }
+    }
 
-      for edit other in jobs {
-        if joined.has(other) { other = job }
+    spec before = jobs
+    if not joined.is_empty() {
+      jobs = jobs.map(other => if joined.has(other) { job } else { other })
+    }
+
+    prove every i in 0..at {
+      jobs[i] == if joined.has(before[i]) { job } else { before[i] }
+    }
+
+    prove every i in 0..at {
+      if finding.is_repair
+          and repairs(findings[i], finding)
+          and finding.started_at < findings[i].finished_at {
+        jobs[i] == job
       }
     }
 
+    prove links_overlaps(findings, jobs)
     jobs.push(job)
   }
 
   // A release belongs to the job that it begins during, but doesn't lengthen it or link it to
   // another. This comes last, as one that began with the job may have been reported before it.
-  for at, finding in findings {
-    if finding.is_repair { continue }
-    for i, other in findings {
-      if jobs[i].started_at <= finding.started_at < jobs[i].finished_at
-          and repairs(other, finding) {
-        jobs[at] = jobs[i]
-        break
-      }
+  List.filled_by(jobs.size, at => if findings[at].is_repair {
+    jobs[at]
+  } else {
+    job_of_release(findings, jobs, at)
+  })
+}
+
+fn job_of_release(findings: [Finding], jobs: [Job], at: Size) -> Job {
+  release = findings[at]
+  for i, job in jobs {
+    if job.started_at <= release.started_at < job.finished_at and repairs(findings[i], release) {
+      return job
     }
   }
 
-  jobs
+  jobs[at]
 }

@@ -96,12 +96,32 @@ pub fn settle(visits: [Facts], contracts: [Contract]) -> List<Settlement> {
     }
   }
 
+  // A report shares a callout only if its episode has used one, and then isn't refused one.
+  claim every j in 0..result.size {
+    if result[j].reason is :same_callout | :no_callouts_left {
+      (result[j].reason is :same_callout) == any i in 0..j {
+        result[i].reason is :callout_used and result[i].episode == result[j].episode
+      }
+    }
+  }
+
   // A repair that didn't hold is followed by a free return.
   claim every j in 0..result.size {
     every i in 0..j {
       if episodes.repairs(visits[i].finding, visits[j].finding)
           and not visits[j].finding.cause.is_damage
           and was_left(visits, job_of, result, result[i].episode, j) {
+        result[j].reason is :fault_not_fixed and result[j].shares.customer == 0
+      }
+    }
+  }
+
+  // Whatever makes a job, a failed repair costs the customer nothing once everyone has left.
+  claim every j in 0..result.size {
+    every i in 0..j {
+      if episodes.repairs(visits[i].finding, visits[j].finding)
+          and not visits[j].finding.cause.is_damage
+          and jobs.is_quiet_before(visits.map(visit => visit.finding), j) {
         result[j].reason is :fault_not_fixed and result[j].shares.customer == 0
       }
     }
@@ -137,16 +157,22 @@ pub fn settle(visits: [Facts], contracts: [Contract]) -> List<Settlement> {
   claim every i in 0..result.size { spares_release(visits[i], contracts, result[i]) }
   claim every i in 0..result.size { is_justified(visits[i], contracts, result[i]) }
 
-  placements = episodes.group(visits.map(visit => visit.finding))
+  findings = visits.map(visit => visit.finding)
+  placements = episodes.group(findings, jobs.find(findings))
   var settlements = List<Settlement>(), used = List.filled(contracts.size, 0)
   var episodes_with_callout = Set<Int>()
   for at, visit in visits {
     invariant settlements.size == at and used.size == contracts.size
     invariant every i in 0..at {
       settlements[i].episode == placements[i].episode
-        and if settlements[i].reason is :callout_used {
-          visits[i].finding.is_repair and not placements[i].is_return
-        }
+        and (settlements[i].reason is :fault_not_fixed) == placements[i].is_return
+        and if placements[i].is_return { settlements[i].shares.customer == 0 }
+    }
+
+    invariant every episode: Int {
+      episodes_with_callout.has(episode) == any i in 0..at {
+        settlements[i].reason is :callout_used and settlements[i].episode == episode
+      }
     }
 
     invariant every i in 0..contracts.size {
@@ -170,6 +196,18 @@ pub fn settle(visits: [Facts], contracts: [Contract]) -> List<Settlement> {
     coverage = year.map(i => contracts[i].plan.coverage)
     shares = charges.divide(visit.cost, visit.finding.cause, reason.decision, coverage)
     settlements.push(Settlement { episode, year, reason, shares })
+  }
+
+  prove job_of == jobs.find(findings)
+  prove every i in 0..visits.size {
+    if visits[i].finding.is_repair { visits[i].finding.finished_at <= job_of[i].finished_at }
+  }
+
+  prove every j in 0..visits.size {
+    every i in 0..=j {
+      was_left(visits, job_of, settlements, settlements[i].episode, j)
+        == episodes.is_after_first_job(findings, job_of, placements, placements[i].episode, j)
+    }
   }
 
   settlements
