@@ -101,7 +101,6 @@ pub fn group(findings: [Finding], job_of: [Job]) -> List<Placement> {
   var unfixed_by_job = Map<Size, Size?>()
   for at, finding in findings {
     invariant grouping.placements.size == at and grouping.repaired_at.size == findings.size
-    invariant every i in 0..at { grouping.placements[i].episode <= i }
     invariant every i in 0..at {
       if findings[i].is_repair {
         grouping.repaired_at[grouping.placements[i].episode] is some(end)

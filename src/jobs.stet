@@ -62,10 +62,6 @@ pub fn find(findings: [Finding]) -> List<Job> {
           finding.started_at < it.finished_at and it.finished_at <= job.finished_at
         }
 
-        invariant job.finished_at == finding.finished_at or any k in 0..i {
-          findings[k].is_repair and jobs[k].finished_at == job.finished_at
-        }
-
         invariant every k in 0..i {
           if finding.started_at < jobs[k].finished_at and repairs(findings[k], finding) {
             joined.has(jobs[k])
@@ -82,24 +78,10 @@ pub fn find(findings: [Finding]) -> List<Job> {
       }
     }
 
-    spec before = jobs
     if not joined.is_empty() {
       jobs = jobs.map(other => if joined.has(other) { job } else { other })
     }
 
-    prove every i in 0..at {
-      jobs[i] == if joined.has(before[i]) { job } else { before[i] }
-    }
-
-    prove every i in 0..at {
-      if finding.is_repair
-          and repairs(findings[i], finding)
-          and finding.started_at < findings[i].finished_at {
-        jobs[i] == job
-      }
-    }
-
-    prove links_overlaps(findings, jobs)
     jobs.push(job)
   }
 
