@@ -163,3 +163,22 @@ fn shares_by_report(reports: [Facts]) -> List<Shares> {
   results = settled(order.map(i => reports[i]))
   List.filled_by(reports.size, i => results[order.find(i) else panic("each has a place")].shares)
 }
+
+data Colleague { path: DoorPath, kind: Kind, cause: Cause }
+type DoorPath = Int where 0 <= it < 4
+
+test "all of a crew that comes back is free, except for new damage" (
+  first: List<Colleague>,
+  last: List<Colleague>,
+) {
+  // Only the report about the doors as a whole is sure to fit both the belt and each colleague's.
+  crew = first + [Colleague { path: 0, kind: :repair, cause: :wear }] + last
+  reports =
+    crew.map(it => Shift { start: 0, hours: 1, kind: it.kind }.report(7, paths[it.path], it.cause))
+  results = settled([visit(0, "doors/operator/belt")] + reports)
+  for at, colleague in crew {
+    expect (results[at + 1].reason is :fault_not_fixed) == not colleague.cause.is_damage
+  }
+
+  expect callouts_used(results, 0) == 1
+}
