@@ -2,39 +2,51 @@
 
 ## Open questions for the owner
 
-SPEC.md leaves these open. Each has the answer that the service gives today.
+Each has the answer that the service gives today.
 
-1. **Is a free return free even when it fits a part that the plan doesn't cover?** Yes, the
-   manufacturer pays for all of it, even if the first visit only found the fault and ordered the part.
-2. **Who pays for freeing a passenger?** Under a contract, the plan pays the travel fee and the time
-   until they're free, whatever the cause or the day, and no callout is used. A repair on the same
-   visit is judged like any other. With no contract, the customer pays.
-3. **Is use agreed or measured?** Agreed. Each contract year states the elevator's trips a year, so
-   the allowance doesn't move during the year.
-4. **Do public holidays count as weekends?** No. They differ by state, and the spec names only weekends.
-5. **What if the trip counter went backward, as with a new controller?** Time alone then decides
-   whether the fault has come back, which favors the customer.
-6. **Are charges ever final?** No. There are no invoices here, so a late report, a correction or a
-   change of contract can alter the charges of any visit to that elevator, however old.
-7. **How is a crew billed?** A report has one mechanic's time. If a second mechanic reports the same
-   fault, even for the same hours, that counts as a free return.
+1. **Is new damage free if a returning crew reports it?** No. That report is charged as damage, and
+   the crew's other reports are free returns.
+2. **What if colleagues name unrelated components, or trip counters further apart than the repeat
+   window?** Those are two faults, and each can use a callout. But the order can then matter: a lower
+   counter that comes second counts as the same fault, and so do both components if a report on one
+   that's related to both came before them.
 
 ## Rules that must always hold
 
-1. One fault uses at most one of my callouts, however many visits it takes.
+1. One fault uses at most one of my callouts, however many visits it takes or mechanics attend.
 2. Freeing a trapped passenger is never refused, or charged to me, because my callouts have run out.
 3. The plan, the manufacturer and I together pay exactly what a visit cost, and no share is negative.
-4. I pay nothing for a return to a fault that wasn't fixed.
+4. I pay nothing for a return to a fault that wasn't fixed, and a colleague's work on the same job is
+   never taken for a failed repair.
 5. I get the callouts of my contract year: no more, and I'm not told they've run out while one is left.
 6. Only a supervisor can correct a diagnosis, and the mechanic's report and every correction are kept.
 7. No other building manager sees my elevators, visits or charges.
+8. When colleagues give the same diagnosis, failure time and trip counter, who reports first changes
+   no report's shares.
 
 ## Other rules
 
 - Visits are grouped, and get callouts, in the order that they began. If two began together, the one
   reported first comes first.
-- A visit that fits several episodes joins that of the latest repair it fits, or else of the latest
-  release. Episodes are never merged, and each visit opens a new repeat window.
+- A visit that fits several episodes joins that of the latest failed repair it fits, or else the one
+  that its crew came back to, or else that of the latest colleague's repair it fits (one without damage
+  first), or else of the latest release. Episodes are never merged, and each visit opens a new repeat window.
+- A repair that's for the same fault as two jobs under way makes them one job. A report of damage is
+  part of a job like any other, and a release during the repair of the same damage joins its episode.
+- Repairs that overlap in one episode count as one job even if their components aren't related, as
+  when both follow the same release.
+- A whole crew is a return only to a repair whose job was over when the crew's began.
+- A free return is wholly the manufacturer's, even a part that the plan doesn't cover, and even if the
+  first visit only found the fault and ordered the part.
+- Under a contract, the plan pays a release's travel fee and the time until the passenger is free,
+  whatever the cause or the day, and no callout is used. A repair on the same visit is judged like any
+  other. With no contract, the customer pays.
+- Use is agreed, and not measured, so the allowance doesn't move during a contract year.
+- Public holidays don't count as weekends.
+- If the trip counter went backward, as with a new controller, time alone decides whether the fault
+  has come back.
+- Charges are never final. A late report, a correction or a change of contract can alter the charges
+  of any visit to that elevator, however old. A recorded correction keeps the charges that it listed.
 - Symptoms are kept for people to read. Only the diagnosis, the times and the trips decide anything.
 - A second visit for the same call gives the same `failed_at`, so a long wait for a part doesn't end the episode.
 - Any visit but a bare release counts as a repair, even one that found no fault.

@@ -49,15 +49,23 @@ in the elevator's agreed `trips_per_year`.
 A visit joins an earlier visit's **fault episode** if their components are related, and the failure
 came within both the days and the trips of that visit's repeat window. Components are related if one
 is or contains the other, or if they have the same parent. A cause is `wear`, `manufacturing_defect`,
-`not_found`, `misuse` or `external`. The last two are damage, which never joins an episode that has
-had a repair. The first row that fits then decides:
+`not_found`, `misuse` or `external`. The last two are damage, and new damage never joins an episode
+that has had a repair.
+
+Repairs for the same fault whose times overlap, directly or through another of them, are one **job**.
+Times that only touch don't overlap: after a repair from 09:00 to 10:00, one from 10:00 is a return.
+A release alone that begins during a job belongs to it, but isn't a repair, and doesn't lengthen it.
+If a crew comes back to a fault that wasn't fixed, all its reports are free returns, except those of
+new damage. Each report keeps its own cost, travel fee included, and is decided on its own cause and
+day of failure, by the first row that fits:
 
 | When | Decision | Reason | Who pays |
 |-|-|-|-|
-| The episode has already had a repair | `free_return` | `fault_not_fixed` | The manufacturer |
+| The episode has had a repair in an earlier job | `free_return` | `fault_not_fixed` | The manufacturer |
 | No contract covers the day of the failure | `chargeable` | `no_contract` | The customer |
 | The visit only freed a passenger | `included` | `passenger_release` | The plan |
 | The cause is damage | `chargeable` | `damage` | The customer, but the plan pays for a release |
+| The episode has already used a callout | `included` | `same_callout` | As for `callout_used`, but it uses none |
 | The year's callouts are used up | `chargeable` | `no_callouts_left` | The customer, but the plan pays for a release |
 | Otherwise, using one callout | `included` | `callout_used` | The plan, but the customer pays for the parts and the weekend surcharge that it doesn't cover |
 
@@ -88,14 +96,19 @@ page's `next`. A write may have an `Idempotency-Key` header. Each role may do wh
 
 ## What's proved, and what's tested
 
-**Proved** of the calculation (src/settlement.stet and src/charges.stet), for any visits and contracts:
-- One fault episode uses at most one callout.
+**Proved** of the calculation (src/settlement.stet and what it calls), for any visits and contracts:
+- One fault episode uses at most one callout. A report is `same_callout` only if its episode has used
+  one, and once it has, none of its later reports is charged for lack of callouts.
 - The three shares add up to the visit's cost exactly. That none is negative is checked on every call.
 - Under a contract, the cost of freeing a passenger adds nothing to the customer's share, and a visit
   that does only that is never chargeable and uses no callout.
-- A visit is a free return just when its episode has already had a repair. If it's for the same fault
-  as an earlier repair, and isn't damage, it's always one, and costs the customer nothing. What counts
-  as the same fault (the tree, the days and the trips) is only tested.
+- Repairs for the same fault whose times overlap, directly or through another of them, are one job.
+  A visit is a free return just when its episode has had a repair, and the episode's first job was
+  over when the visit began.
+- A visit for the same fault as an earlier repair, unless it's damage, is a free return and costs the
+  customer nothing if that episode's first job was over. That's always so if no repair was under way
+  at the elevator. That work on another fault doesn't lengthen a job is only tested, and so is what
+  counts as the same fault (the tree, the days and the trips).
 - A contract year never gives more callouts than its allowance, and says that none are left only if
   all are used. Heavier use never gets a smaller allowance. The allowance's exact size, and which days
   a year covers, are only tested.
@@ -106,6 +119,8 @@ and the store.
 **Checked on every change:** reports and corrections are never altered or removed, only a supervisor
 amends a report or changes the terms, and an elevator's contract years don't overlap.
 
-**Only tested:** pricing and German weekends, reading stored visits into the calculation, the replies,
-that a release is accepted with no callouts left, and crashes, retries and simultaneous requests.
+**Only tested:** that a crew's reports of one fault land in one episode, that all of a returning crew
+is free, and that who reports first changes no shares. Also pricing and German weekends, reading
+stored visits into the calculation, the replies, that a release is accepted with no callouts left,
+and crashes, retries and simultaneous requests.
 test/walkthrough.sh runs the example above, and slow/largest.stet fills an elevator to its quotas.

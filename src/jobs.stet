@@ -52,8 +52,10 @@ pub fn find(findings: [Finding]) -> List<Job> {
     invariant links_overlaps(findings, jobs)
     invariant ends_at_breaks(findings, jobs)
 
-    // It may join several, since two unrelated components can both be related to a third.
     var job = Job { id: at, started_at: finding.started_at, finished_at: finding.finished_at }
+
+    // A repair may join several jobs, since two unrelated components can both be related to a
+    // third.
     var joined = List<Job>()
     if finding.is_repair {
       for i, other in jobs {

@@ -43,7 +43,7 @@ fn add(mechanic: Mechanic, request: Request, elevator: Code, report: Report) -> 
     tariff = state.tariff_on(german_time.date_of(done.started_at))
       else fail error.conflict("no tariff had started by that day", code: "no_tariff")
 
-    // A report that's sent twice would otherwise be billed twice, as a colleague's is.
+    // A report that's sent twice would otherwise be billed twice.
     if is_already_reported(state, viewer, tx.user_id, done) {
       fail error.conflict("you've already reported some of that time", code: "already_reported")
     }
