@@ -10,6 +10,8 @@ Each has the answer that the service gives today.
    window?** Those are two faults, and each can use a callout. But the order can then matter: a lower
    counter that comes second counts as the same fault, and so do both components if a report on one
    that's related to both came before them.
+3. **Which of two faults gets the last callout if their repairs begin at the same moment?** The one
+   whose repair is reported first. A colleague's release doesn't hold a place for it.
 
 ## Rules that must always hold
 
