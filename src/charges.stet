@@ -31,8 +31,46 @@ pub fn decide(finding: Finding, is_return: Bool, allowance: Allowance) -> Reason
 
 pub data Shares { plan: Amount, manufacturer: Amount, customer: Amount }
 
+// Says who pays for each line of the cost, in cents.
+pub spec fn is_divided_by_the_terms(
+  cost: Cost,
+  cause: Cause,
+  decision: Decision,
+  coverage: Coverage?,
+  shares: Shares,
+) -> Bool {
+  (release, surcharge) = (cost.release.units, cost.weekend_surcharge.units)
+  labor_and_travel = cost.labor.units + cost.travel.units
+  parts = cost.minor_parts.units + cost.major_parts.units
+  is_defect = cause is :manufacturing_defect
+  (faulty_parts, other_parts) = if is_defect { (parts, 0) } else { (0, parts) }
+  repair = labor_and_travel + surcharge + other_parts
+
+  if decision is :free_return { return pays(shares, 0, release + repair + faulty_parts, 0) }
+  terms = coverage else return pays(shares, 0, faulty_parts, release + repair)
+  if decision is :chargeable { return pays(shares, release, faulty_parts, repair) }
+
+  plan_parts = if is_defect {
+    0
+  } else {
+    (cost.minor_parts.units * terms.minor_parts_percent + 50) / 100
+      + (cost.major_parts.units * terms.major_parts_percent + 50) / 100
+  }
+
+  (plan_surcharge, own_surcharge) = if terms.weekends { (surcharge, 0) } else { (0, surcharge) }
+  plan = release + labor_and_travel + plan_surcharge + plan_parts
+  pays(shares, plan, faulty_parts, own_surcharge + other_parts - plan_parts)
+}
+
+spec fn pays(shares: Shares, plan: Int, manufacturer: Int, customer: Int) -> Bool {
+  shares.plan.units == plan
+    and shares.manufacturer.units == manufacturer
+    and shares.customer.units == customer
+}
+
 // `coverage` is that of the visit's contract, if it has one.
 pub fn divide(cost: Cost, cause: Cause, decision: Decision, coverage: Coverage?) -> Shares {
+  claim is_divided_by_the_terms(cost, cause, decision, coverage, result)
   claim result.plan + result.manufacturer + result.customer
     == cost.release
       + cost.travel
@@ -40,6 +78,16 @@ pub fn divide(cost: Cost, cause: Cause, decision: Decision, coverage: Coverage?)
       + cost.weekend_surcharge
       + cost.minor_parts
       + cost.major_parts
+
+  // An included repair never bills the customer for labor or travel, and a full plan bills nothing.
+  claim if decision is :included and coverage is some(terms) {
+    result.customer <= cost.weekend_surcharge + cost.minor_parts + cost.major_parts
+      and if terms.weekends
+          and terms.minor_parts_percent == 100
+          and terms.major_parts_percent == 100 {
+            result.customer == 0
+          }
+  }
 
   if decision is :free_return {
     return Shares { plan: 0, manufacturer: cost.total(), customer: 0 }
@@ -68,6 +116,16 @@ pub proof fn a_release_adds_nothing_to_the_bill(
 ) {
   claim divide(cost, cause, decision, coverage).customer
     == divide(Cost { ..cost, release: 0 }, cause, decision, coverage).customer
+}
+
+pub proof fn a_contract_never_raises_the_bill(
+  cost: Cost,
+  cause: Cause,
+  decision: Decision,
+  coverage: Coverage,
+) {
+  claim divide(cost, cause, decision, coverage).customer
+    <= divide(cost, cause, :chargeable, none).customer
 }
 
 fn covered_parts(cost: Cost, coverage: Coverage) -> Amount {

@@ -1,8 +1,8 @@
 // Works out the charges for all of one elevator's visits. Charges aren't stored, so they can't fall
 // out of step with a correction, a late report or a new contract.
 import time { Date }
-import ./charges { Allowance, Reason, Shares }
-import ./contract { Contract }
+import ./charges { Allowance, Decision, Reason, Shares }
+import ./contract { Contract, Coverage }
 import ./episodes { Finding, Placement }
 import ./jobs { Job }
 import ./work { Cost }
@@ -54,6 +54,35 @@ spec fn is_justified(visit: Facts, contracts: [Contract], settled: Settlement) -
       settled.year is not none
     :fault_not_fixed => true
   }
+}
+
+// Unless it's a free return, a visit has the first of these reasons that fits it.
+spec fn has_first_reason(finding: Finding, settled: Settlement) -> Bool {
+  if settled.reason is :fault_not_fixed { return true }
+  if settled.year is none { return settled.reason is :no_contract }
+  if not finding.is_repair { return settled.reason is :passenger_release }
+  if finding.cause is :misuse | :external { return settled.reason is :damage }
+  settled.reason is :same_callout | :no_callouts_left | :callout_used
+}
+
+// A visit's own cost is divided as its reason says, under the plan of its own contract year.
+spec fn is_billed_by_the_terms(visit: Facts, contracts: [Contract], settled: Settlement) -> Bool {
+  opaque
+  decision: Decision = match settled.reason {
+    :fault_not_fixed => :free_return
+    :no_contract | :damage | :no_callouts_left => :chargeable
+    :passenger_release | :callout_used | :same_callout => :included
+  }
+
+  coverage: Coverage? = if settled.year is some(year) and year < contracts.size {
+    contracts[year].plan.coverage
+  } else {
+    none
+  }
+
+  charges.is_divided_by_the_terms(
+    visit.cost, visit.finding.cause, decision, coverage, settled.shares,
+  )
 }
 
 // The episode had a repair before the visit at `at`, and its first job was over when that began.
@@ -156,6 +185,8 @@ pub fn settle(visits: [Facts], contracts: [Contract]) -> List<Settlement> {
   claim every i in 0..result.size { adds_up(visits[i].cost, result[i].shares) }
   claim every i in 0..result.size { spares_release(visits[i], contracts, result[i]) }
   claim every i in 0..result.size { is_justified(visits[i], contracts, result[i]) }
+  claim every i in 0..result.size { has_first_reason(visits[i].finding, result[i]) }
+  claim every i in 0..result.size { is_billed_by_the_terms(visits[i], contracts, result[i]) }
 
   findings = visits.map(visit => visit.finding)
   placements = episodes.group(findings, jobs.find(findings))
