@@ -8,8 +8,14 @@ pub type Lineage = List<Code> where 1 <= it.size <= max_depth
 
 pub data Component { name: Name, lineage: Lineage }
 
+spec fn are_siblings(a: [Code], b: [Code]) -> Bool {
+  a.size > 1 and b.size > 1 and a[..a.size - 1] == b[..b.size - 1]
+}
+
 // Two components are related if one is or contains the other, or if they have the same parent.
 pub fn are_related(a: Lineage, b: Lineage) -> Bool {
+  claim result == (a.is_prefix_of(b) or b.is_prefix_of(a) or are_siblings(a, b))
+
   // A fault in one system is never taken for a fault in another.
   claim if result { a[0] == b[0] }
   claim if a == b { result }

@@ -23,6 +23,10 @@ pub type StartDate = Date where it.year < 9999
 pub data Contract { starts_on: StartDate, plan: Plan, trips_per_year: Trips }
 
 pub fn Contract.allowance(self) -> Size {
+  // Each callout past the base has its full step of trips, and no full step is left over.
+  spec step = @plan.trips_per_extra_callout
+  claim 0 <= @trips_per_year - (result - @plan.base_callouts) * step < step
+
   @plan.base_callouts + @trips_per_year / @plan.trips_per_extra_callout
 }
 
@@ -38,9 +42,27 @@ pub fn renewal_date(starts_on: StartDate) -> Date {
 }
 
 pub fn Contract.covers(self, day: Date) -> Bool {
+  // It has the rest of the calendar year that it starts in, and the next up to its anniversary.
+  spec is_before_anniversary =
+    day.month < @starts_on.month or (day.month == @starts_on.month and day.day < @starts_on.day)
+  claim result == (day.year == @starts_on.year + if is_before_anniversary { 1 } else { 0 })
+
   @starts_on <= day and day < renewal_date(@starts_on)
 }
 
 pub fn years_overlap(a: StartDate, b: StartDate) -> Bool {
   a < renewal_date(b) and b < renewal_date(a)
+}
+
+pub proof fn years_overlap_just_if_they_share_a_day(a: Contract, b: Contract, day: Date) {
+  claim if a.covers(day) and b.covers(day) { years_overlap(a.starts_on, b.starts_on) }
+  claim if years_overlap(a.starts_on, b.starts_on) {
+    a.covers(b.starts_on) or b.covers(a.starts_on)
+  }
+}
+
+pub proof fn a_renewal_leaves_no_day_uncovered(first: Contract, next: Contract, day: Date) {
+  require next.starts_on == renewal_date(first.starts_on)
+  require first.starts_on <= day, day <= next.starts_on
+  claim first.covers(day) != next.covers(day)
 }

@@ -35,6 +35,18 @@ pub data Placement { episode: Size, is_return: Bool }
 
 // Returns whether `later` looks like the fault that `earlier` attended to.
 pub fn is_same_fault(earlier: Finding, later: Finding) -> Bool {
+  spec micros_later = later.failed_at.micros() - earlier.finished_at.micros()
+  spec has_held = micros_later > earlier.window.days * 86_400 * 1_000_000
+    or later.trip_counter > earlier.trip_counter + earlier.window.trips
+  claim result == (component.are_related(earlier.component, later.component) and not has_held)
+
+  // No window is so short that a second visit for the same call is taken for a new fault.
+  claim if later.component == earlier.component
+      and later.failed_at <= earlier.finished_at
+      and later.trip_counter <= earlier.trip_counter {
+    result
+  }
+
   // Either difference may be negative: a second visit may answer the first one's call, and a trip
   // counter may have been replaced. That counts as inside the window.
   later.trip_counter - earlier.trip_counter <= earlier.window.trips
@@ -44,6 +56,9 @@ pub fn is_same_fault(earlier: Finding, later: Finding) -> Bool {
 
 // Returns whether `visit` was a repair of the fault that `other` is about.
 pub fn repairs(visit: Finding, other: Finding) -> Bool {
+  // The claims on jobs, episodes and returns start from this, and would say less if it did.
+  claim result == (visit.is_repair and is_same_fault(visit, other))
+
   visit.is_repair and is_same_fault(visit, other)
 }
 
