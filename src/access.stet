@@ -45,6 +45,9 @@ pub fn Viewer.open<T: Copy>(self, stored: Private<T>) -> read T {
   stored.read(@reader) else panic("a row is kept under its own elevator")
 }
 
+// What a claim finds in a table's row. That's none if there's no row, or it's another elevator's.
+pub fn Viewer.sees<T: Copy + Owned>(self, row: Private<T>?) -> T? { (try row).read(@reader) }
+
 // Returns a page of codes.
 pub fn visible_elevators(
   state: State,

@@ -29,6 +29,12 @@ pub data Finding {
   window: RepeatWindow,
 }
 
+pub spec fn are_in_order(findings: [Finding]) -> Bool {
+  every j in 0..findings.size {
+    every i in 0..j { findings[i].started_at <= findings[j].started_at }
+  }
+}
+
 // `episode` is the position of the episode's first visit. A return is a visit that begins once
 // its episode's first job is over.
 pub data Placement { episode: Size, is_return: Bool }

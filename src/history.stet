@@ -12,12 +12,14 @@ import ./visit { Diagnosis, Visit }
 
 pub data Entry { id: Text, mechanic: Text, diagnosis: Diagnosis, facts: Facts }
 
-// The entries are in the order that the visits began, and each has the settlement at its position.
+// Each entry has the settlement at its position.
 pub type History {
   pub readonly entries: List<Entry>,
   pub readonly contracts: List<Contract>,
   settlements: List<Settlement>,
 }
+  claim episodes.are_in_order(@entries.map(entry => entry.facts).map(visit => visit.finding))
+  claim @settlements == settlement.settle(@entries.map(entry => entry.facts), @contracts)
 
 // An episode is known by the id of its first visit.
 pub data Charge { episode: Text, decision: Decision, reason: Reason, shares: Shares }
@@ -26,21 +28,116 @@ pub data Charge { episode: Text, decision: Decision, reason: Reason, shares: Sha
 pub data ChargeChange { visit: Text, before: Charge, after: Charge? }
 pub ChargeChange is Json { writes_null = true }
 
-// Withdrawn reports are left out.
+// The diagnosis of a stored report, as last corrected. It's none if the report was withdrawn.
+spec fn stored_diagnosis(state: State, viewer: Viewer, id: Text) -> Diagnosis? {
+  reported = try viewer.sees(state.visits.row((viewer.elevator(), id)))
+  amendment =
+    viewer.sees(state.amendments.row((viewer.elevator(), id))) else return reported.diagnosis
+  amendment.diagnosis
+}
+
+// The entry has what's stored under its id, for the viewer's elevator.
+spec fn is_as_stored(state: State, viewer: Viewer, entry: Entry) -> Bool {
+  opaque
+  reported = viewer.sees(state.visits.row((viewer.elevator(), entry.id))) else return false
+  finding = entry.facts.finding
+  stored_diagnosis(state, viewer, entry.id) == some(entry.diagnosis)
+    and state.components.row(entry.diagnosis.component)?.lineage == some(finding.component)
+    and finding.cause == entry.diagnosis.cause
+    and finding.failed_at == reported.failed_at
+    and finding.started_at == reported.work.started_at
+    and finding.finished_at == reported.work.finished_at
+    and finding.trip_counter == reported.trip_counter
+    and finding.is_repair == (reported.work.job is :repair | :release_then_repair(_))
+    and finding.window == reported.repeat_window
+    and entry.facts.failed_on == german_time.date_of(reported.failed_at)
+    and entry.facts.cost == reported.cost
+}
+
+// They have each of the elevator's reports once, unless it was withdrawn, and nothing else.
+spec fn are_stored_entries(state: State, viewer: Viewer, entries: [Entry]) -> Bool {
+  (every entry in entries { is_as_stored(state, viewer, entry) }) and every id: Text {
+    entries.count(entry => entry.id == id)
+      == if stored_diagnosis(state, viewer, id) is none { 0 } else { 1 }
+  }
+}
+
+spec fn stored_contract(state: State, viewer: Viewer, starts_on: Date) -> Contract? {
+  viewer.sees(state.contracts.row((viewer.elevator(), starts_on)))
+}
+
+spec fn are_stored_contracts(state: State, viewer: Viewer, contracts: [Contract]) -> Bool {
+  opaque
+  (every year in contracts {
+    any day: Date { stored_contract(state, viewer, day) == some(year) }
+  })
+    and every day: Date {
+      if stored_contract(state, viewer, day) is some(year) { contracts.has(year) }
+    }
+}
+
 pub fn load(state: State, viewer: Viewer) -> History {
-  var entries = List<Entry>(), contracts = List<Contract>()
+  claim are_stored_entries(state, viewer, result.entries)
+  claim are_stored_contracts(state, viewer, result.contracts)
+
+  History.of(read_entries(state, viewer), read_contracts(state, viewer))
+}
+
+fn read_entries(state: State, viewer: Viewer) -> List<Entry> {
+  claim are_stored_entries(state, viewer, result)
+
+  var entries = List<Entry>()
   for row in state.visits.all().under(viewer.elevator()) {
+    invariant every entry in entries { is_as_stored(state, viewer, entry) }
+    invariant every id: Text {
+      entries.count(entry => entry.id == id)
+        == if stored_diagnosis(state, viewer, id) is none
+            or _rest.rows_left().get((viewer.elevator(), id)) is not none {
+              0
+            } else {
+              1
+            }
+    }
+
     reported = viewer.open(row.value())
+    prove row.key().0 == viewer.elevator()
+    prove viewer.sees(state.visits.row((viewer.elevator(), row.key().1))) == some(reported)
     diagnosis = current_diagnosis(state, viewer, row.key().1, reported) else continue
     entries.push(entry_for(state, row.key().1, reported, diagnosis))
+    prove is_as_stored(state, viewer, entries[entries.size - 1])
   }
+
+  entries
+}
+
+fn read_contracts(state: State, viewer: Viewer) -> List<Contract> {
+  claim are_stored_contracts(state, viewer, result)
+
+  var contracts = List<Contract>()
+  for row in state.contracts.all().under(viewer.elevator()) {
+    invariant every year in contracts {
+      any day: Date { stored_contract(state, viewer, day) == some(year) }
+    }
+
+    invariant every day: Date {
+      if stored_contract(state, viewer, day) is some(year) {
+        contracts.has(year) or _rest.rows_left().get((viewer.elevator(), day)) is not none
+      }
+    }
+
+    contracts.push(viewer.open(row.value()))
+    prove stored_contract(state, viewer, row.key().1) == some(contracts[contracts.size - 1])
+  }
+
+  contracts
+}
+
+// `entries` are in the order that they were reported.
+fn History.of(take entries: List<Entry>, take contracts: List<Contract>) -> History {
+  claim is_permutation(result.entries, old entries) and result.contracts == old contracts
 
   // The sort is stable, so visits that began together stay in the order that they were reported.
   entries.sort_by(entry => entry.facts.finding.started_at)
-  for row in state.contracts.all().under(viewer.elevator()) {
-    contracts.push(viewer.open(row.value()))
-  }
-
   settlements = settlement.settle(entries.map(entry => entry.facts), contracts)
   History { entries, contracts, settlements }
 }

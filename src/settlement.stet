@@ -111,8 +111,9 @@ pub fn callouts_used(settlements: [Settlement], year: Int) -> Size {
   settlements.count(it => it.reason is :callout_used and it.year == year)
 }
 
-// `visits` are in the order that they began, and get the callouts in that order.
+// The visits get the callouts in the order that they began.
 pub fn settle(visits: [Facts], contracts: [Contract]) -> List<Settlement> {
+  proved require episodes.are_in_order(visits.map(visit => visit.finding))
   spec job_of = jobs.find(visits.map(visit => visit.finding))
   claim result.size == visits.size
 
