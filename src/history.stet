@@ -12,12 +12,19 @@ import ./visit { Diagnosis, Visit }
 
 pub data Entry { id: Text, mechanic: Text, diagnosis: Diagnosis, facts: Facts }
 
+spec fn ids_differ(entries: [Entry]) -> Bool {
+  every j in 0..entries.size {
+    every i in 0..j { entries[i].id != entries[j].id }
+  }
+}
+
 // Each entry has the settlement at its position.
 pub type History {
   pub readonly entries: List<Entry>,
   pub readonly contracts: List<Contract>,
   settlements: List<Settlement>,
 }
+  claim ids_differ(@entries)
   claim episodes.are_in_order(@entries.map(entry => entry.facts).map(visit => visit.finding))
   claim @settlements == settlement.settle(@entries.map(entry => entry.facts), @contracts)
 
@@ -84,10 +91,11 @@ pub fn load(state: State, viewer: Viewer) -> History {
 }
 
 fn read_entries(state: State, viewer: Viewer) -> List<Entry> {
-  claim are_stored_entries(state, viewer, result)
+  claim are_stored_entries(state, viewer, result) and ids_differ(result)
 
   var entries = List<Entry>()
   for row in state.visits.all().under(viewer.elevator()) {
+    invariant ids_differ(entries)
     invariant every entry in entries { is_as_stored(state, viewer, entry) }
     invariant every id: Text {
       entries.count(entry => entry.id == id)
@@ -103,6 +111,8 @@ fn read_entries(state: State, viewer: Viewer) -> List<Entry> {
     prove row.key().0 == viewer.elevator()
     prove viewer.sees(state.visits.row((viewer.elevator(), row.key().1))) == some(reported)
     diagnosis = current_diagnosis(state, viewer, row.key().1, reported) else continue
+    prove entries.count(entry => entry.id == row.key().1) == 0
+    prove every entry in entries { entry.id != row.key().1 }
     entries.push(entry_for(state, row.key().1, reported, diagnosis))
     prove is_as_stored(state, viewer, entries[entries.size - 1])
   }
@@ -134,6 +144,7 @@ fn read_contracts(state: State, viewer: Viewer) -> List<Contract> {
 
 // `entries` are in the order that they were reported.
 fn History.of(take entries: List<Entry>, take contracts: List<Contract>) -> History {
+  proved require ids_differ(entries)
   claim is_permutation(result.entries, old entries) and result.contracts == old contracts
 
   // The sort is stable, so visits that began together stay in the order that they were reported.
@@ -172,13 +183,40 @@ pub fn History.charge(self, position: Size) -> Charge {
   Charge { episode: @entries[episode].id, decision: reason.decision, reason, shares }
 }
 
+// What a read of that visit shows, which is nothing if it was withdrawn.
+fn History.charge_of(self, id: Str) -> Charge? { @charge(try @position(id)) }
+
 // Lists the visits of `earlier` whose charges are different now.
 pub fn History.changes_since(self, earlier: History) -> List<ChargeChange> {
+  claim every change in result {
+    earlier.charge_of(change.visit) == some(change.before)
+      and @charge_of(change.visit) == change.after
+      and change.after != some(change.before)
+  }
+
+  claim every entry in earlier.entries {
+    if @charge_of(entry.id) != earlier.charge_of(entry.id) {
+      any change in result { change.visit == entry.id }
+    }
+  }
+
   var current = Map<Text, Charge>(), changes = List<ChargeChange>()
-  for position, entry in @entries { current[entry.id] = @charge(position) }
+  for position, entry in @entries {
+    invariant every id: Text {
+      current.get(id)
+        == if @position(id) is some(at) and at < position { @charge_of(id) } else { none }
+    }
+
+    prove @position(entry.id) == some(position)
+    current[entry.id] = @charge(position)
+  }
+
   for position, entry in earlier.entries {
     before = earlier.charge(position)
     after = current.get(entry.id)
+    prove earlier.position(entry.id) == some(position)
+    prove earlier.charge_of(entry.id) == some(before)
+    prove @charge_of(entry.id) == after
     if after != before {
       changes.push(ChargeChange { visit: entry.id, before, after })
     }

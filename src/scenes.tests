@@ -148,3 +148,7 @@ pub fn rediagnose(
   body = json.object().object("diagnosis", diagnosis).put("explanation", "Photos of {elevator}")
   client.post("/elevators/{elevator}/visits/{id}/corrections", body.finish())
 }
+
+pub fn withdraw(client: TestClient, id: Str) -> Reply {
+  client.post("/elevators/e1/visits/{id}/withdrawal", `{"explanation":"Wrong elevator"}`)
+}
