@@ -11,7 +11,7 @@ Each has the answer that the service gives today.
    counter that comes second counts as the same fault, and so do both components if a report on one
    that's related to both came before them.
 3. **Which of two faults gets the last callout if their repairs begin at the same moment?** The one
-   whose repair is reported first. A colleague's release doesn't hold a place for it.
+   whose crew reported first, even if that report was of a release or a later shift. Rule 8 needs that.
 
 ## Rules that must always hold
 
@@ -29,7 +29,9 @@ Each has the answer that the service gives today.
 ## Other rules
 
 - Visits are grouped, and get callouts, in the order that they began. If two began together, the one
-  reported first comes first.
+  reported first comes first. Reports with the same diagnosis, failure time and trip counter all have
+  the place of the first of them that isn't withdrawn. Of those, reports of damage that began together
+  go in the order that they ended.
 - A visit that fits several episodes joins that of the latest failed repair it fits, or else the one
   that its crew came back to, or else that of the latest colleague's repair it fits (one without damage
   first), or else of the latest release. Episodes are never merged, and each visit opens a new repeat window.

@@ -75,6 +75,20 @@ test "a crew shares the last callout" {
   })
 }
 
+test "a crew that began with another fault keeps the last callout, whoever of them reports first" {
+  release = Draft { ..shift(), passenger_freed_at: shift().finished_at, release_only: true }
+  (first, last) = each((shift(), release), (release, shift()))
+  drive = Draft { ..shift(), diagnosis: Diagnosis { component: "drive", cause: :wear } }
+  with_crew(crew => {
+    _ = report(crew.a, repair_on("2026-01-12", "brake"))
+    _ = report(crew.a, first)
+    id = report(crew.c, drive).text_at("id")
+    expect billed(report(crew.b, last)).ends_with("150.00 0.00 0.00")
+    expect billed(crew.site.ann.get("/elevators/e1/visits/{id}"))
+      == "chargeable no_callouts_left 0.00 0.00 150.00"
+  })
+}
+
 test "a whole crew is chargeable when no callout is left" {
   with_crew(crew => {
     _ = report(crew.a, repair_on("2026-01-12", "drive"))

@@ -4,13 +4,21 @@ import time { Date }
 import ./access { Viewer }
 import ./charges { Decision, Reason, Shares }
 import ./contract { Contract }
-import ./episodes { Finding }
+import ./episodes { Finding, Trips }
 import ./german_time
 import ./settlement { Facts, Settlement }
 import ./state { State }
 import ./visit { Diagnosis, Visit }
 
 pub data Entry { id: Text, mechanic: Text, diagnosis: Diagnosis, facts: Facts }
+
+// What the reports of colleagues have in common.
+data Crew { diagnosis: Diagnosis, failed_at: Moment, trip_counter: Trips }
+
+fn Entry.crew(self) -> Crew {
+  Finding { failed_at, trip_counter, .. } = @facts.finding
+  Crew { diagnosis: @diagnosis, failed_at, trip_counter }
+}
 
 spec fn ids_differ(entries: [Entry]) -> Bool {
   every j in 0..entries.size {
@@ -147,8 +155,17 @@ fn History.of(take entries: List<Entry>, take contracts: List<Contract>) -> Hist
   proved require ids_differ(entries)
   claim is_permutation(result.entries, old entries) and result.contracts == old contracts
 
-  // The sort is stable, so visits that began together stay in the order that they were reported.
-  entries.sort_by(entry => entry.facts.finding.started_at)
+  // Of visits that began together, the one reported first comes first. But colleagues all have the
+  // place of the first of them to report, so that it doesn't matter which of them that was.
+  var places = Map<Crew, Size>()
+  for place, entry in entries { _ = places.get_or_insert(entry.crew(), place) }
+  entries.sort_by(entry => {
+    // Each of a crew's repairs of damage has its own episode, and a later visit joins the last that
+    // it fits. So those go in the order that they ended, and their repeat windows close.
+    Finding { started_at, finished_at, cause, .. } = entry.facts.finding
+    (started_at, places[entry.crew()], if cause.is_damage { finished_at } else { started_at })
+  })
+
   settlements = settlement.settle(entries.map(entry => entry.facts), contracts)
   History { entries, contracts, settlements }
 }

@@ -1,0 +1,187 @@
+// Histories in which colleagues report among other visits, and many begin at the same moment.
+import ./episodes { Cause, RepeatWindow }
+import ./samples
+import ./work { Cost }
+
+table Place | path: Str {
+  belt      | "doors/operator/belt"
+  motor     | "doors/operator/motor"
+  lock      | "doors/landing/lock"
+  doors     | "doors"
+  drive     | "drive"
+}
+
+const noon = samples.at("2026-06-01T12:00:00+02:00")
+
+// Hours are counted from noon, and there are few of them, so that visits often tie.
+type Hour = Int where 0 <= it <= 3
+type Hours = Int where 1 <= it <= 4
+
+// Two steps of the counter are outside a repeat window, and one is inside.
+type CounterSteps = Int where 0 <= it <= 2
+
+// No contract covers last year. A repeat window has 0 days, so it closes when its visit ends.
+type Failure = after(Hour) | last_year
+
+// What colleagues agree on.
+data Fault {
+  place: Place,
+  cause: Cause = :wear,
+  steps: CounterSteps = 0,
+  failure: Failure = :after(0),
+}
+
+data Shift { start: Hour, hours: Hours, is_repair: Bool }
+data Report { fault: Fault, shift: Shift }
+
+fn Report.entry(self, id: Int) -> Entry {
+  Report { fault, shift } = self
+  failed_at = if fault.failure is :after(hours) { noon + 1h * hours } else { noon - 24h * 365 }
+  started_at = max(noon + 1h * shift.start, failed_at)
+  finding = Finding {
+    failed_at,
+    started_at,
+    finished_at: started_at + 1h * shift.hours,
+    trip_counter: 600 * fault.steps,
+    component: samples.lineage(fault.place.path),
+    cause: fault.cause,
+    is_repair: shift.is_repair,
+    window: RepeatWindow { days: 0, trips: 1_000 },
+  }
+
+  cost = Cost {
+    release: 30,
+    travel: 0,
+    labor: if shift.is_repair { 100 } else { 0 },
+    weekend_surcharge: 0,
+    minor_parts: 0,
+    major_parts: 0,
+  }
+
+  Entry {
+    id: "{id}",
+    mechanic: "",
+    diagnosis: Diagnosis { component: fault.place.name, cause: fault.cause },
+    facts: Facts { finding, failed_on: german_time.date_of(finding.failed_at), cost },
+  }
+}
+
+// Takes reports in the order that they were made, and gives each its position as an id.
+fn history_of(reports: [Report], callouts: Int) -> History {
+  entries = List.filled_by(reports.size, id => reports[id].entry(id))
+  History.of(entries, [samples.contract_from("2026-01-01", callouts)])
+}
+
+fn charges_for(reports: [Report], callouts: Int) -> List<Charge> {
+  settled = history_of(reports, callouts)
+  List.filled_by(reports.size, id => settled.charge_of("{id}") else panic("each has a charge"))
+}
+
+fn decisions(reports: [Report]) -> List<Decision> { charges_for(reports, 1).map(it => it.decision) }
+
+// Any order of a crew can be reached by swapping two of them at a time.
+fn swaps_that_change_shares(reports: [Report], callouts: Int = 1) -> List<(Int, Int)> {
+  expected = charges_for(reports, callouts).map(it => it.shares)
+  var swaps = List<(Int, Int)>()
+  for second in 0..reports.size {
+    for first in 0..second {
+      if reports[first].fault != reports[second].fault { continue }
+      var swapped = copy reports
+      swapped.swap(first, second)
+      var shares = charges_for(swapped, callouts).map(it => it.shares)
+      shares.swap(first, second)
+      if shares != expected { swaps.push((first, second)) }
+    }
+  }
+
+  swaps
+}
+
+fn repair(place: Place, start: Hour = 0, hours: Hours = 1, cause: Cause = :wear) -> Report {
+  Report { fault: Fault { place, cause }, shift: Shift { start, hours, is_repair: true } }
+}
+
+fn release(place: Place) -> Report {
+  Report { fault: Fault { place }, shift: Shift { start: 0, hours: 1, is_repair: false } }
+}
+
+test "of two repairs that began together, the one reported first gets the last callout" {
+  (first, second) = each((Place.belt, Place.drive), (Place.drive, Place.belt))
+  expect decisions([repair(first), repair(second)]) == [:included, :chargeable]
+}
+
+test "a colleague's release or later shift holds a crew's place in a tie" {
+  colleague = each(release(:belt), repair(:belt, start: 1))
+  reports = [colleague, repair(:drive), repair(:belt, hours: 2)]
+  expect decisions(reports) == [:included, :chargeable, :included]
+  expect swaps_that_change_shares(reports) == []
+}
+
+test "a colleague's report never puts a repair before one that began sooner" {
+  expect decisions([release(:belt), repair(:belt, start: 2), repair(:drive, start: 1)])
+    == [:included, :chargeable, :included]
+}
+
+test "colleagues who began together stay in the order that they reported" {
+  hours = each(1, 3)
+  charges = charges_for([repair(:belt, hours: hours), repair(:belt, hours: 2)], 1)
+  expect charges.map(it => it.reason) == [:callout_used, :same_callout]
+}
+
+test "the order of two repairs of damage doesn't decide which episode the next visit joins" {
+  // The lock fails inside the window of the longer repair alone.
+  lock = Report { ..repair(:lock), fault: Fault { place: :lock, failure: :after(3) } }
+  (short, long) = (repair(:doors, 0, 2, :misuse), repair(:doors, 0, 3, :misuse))
+  expect swaps_that_change_shares([short, long, repair(:motor, hours: 4), lock]) == []
+}
+
+fn every_report(places: [Place], starts: [Hour], lengths: [Hours]) -> List<Report> {
+  var reports = List<Report>()
+  for place in places {
+    for cause in [Cause.wear, :misuse] {
+      for start in starts {
+        for hours in lengths {
+          for is_repair in [true, false] {
+            reports.push(Report {
+              fault: Fault { place, cause },
+              shift: Shift { start, hours, is_repair },
+            })
+          }
+        }
+      }
+    }
+  }
+
+  reports
+}
+
+test "no swap of colleagues changes any shares, in every small history" {
+  set_time_limit(120s)
+  place = each(Place.belt, Place.doors)
+  crew = every_report([place], [0, 1], [1, 2])
+  others = every_report([:belt, :lock, :doors], [0, 1], [1])
+  for at, a in crew {
+    for b in crew[..at].filter(it => it.fault == a.fault) {
+      for x in others {
+        for y in others {
+          orders = [[a, x, y, b], [x, a, y, b], [a, x, b, y]]
+          expect orders.filter(reports => not swaps_that_change_shares(reports).is_empty()) == []
+        }
+      }
+    }
+  }
+}
+
+type Callouts = Int where 1 <= it <= 2
+type FaultIndex = Int where 0 <= it < 4
+
+test "no swap of colleagues changes any shares, in drawn histories with several crews" (
+  faults: [Fault; 4],
+  shifts: [(FaultIndex, Shift); 8],
+  callouts: Callouts,
+) {
+  reports = shifts.map(((index, shift)) => Report { fault: faults[index], shift })
+  for size in 3..=reports.size {
+    expect swaps_that_change_shares(reports[..size], callouts) == []
+  }
+}
