@@ -33,8 +33,12 @@ Each has the answer that the service gives today.
   the place of the first of them that isn't withdrawn. Of those, reports of damage that began together
   go in the order that they ended.
 - A visit that fits several episodes joins that of the latest failed repair it fits, or else the one
-  that its crew came back to, or else that of the latest colleague's repair it fits (one without damage
-  first), or else of the latest release. Episodes are never merged, and each visit opens a new repeat window.
+  that its crew came back to, or else a colleague's who found no damage, or else that of the latest
+  repair of damage, or else of the latest release. Episodes are never merged, and each visit opens a
+  new repeat window.
+- Of colleagues in several episodes, a visit joins one who gave the same diagnosis, failure time and
+  trip counter. Otherwise it joins the first that it fits, unless it also fits a later one who isn't
+  on the first one's fault.
 - A repair that's for the same fault as two jobs under way makes them one job. A report of damage is
   part of a job like any other, and a release during the repair of the same damage joins its episode.
 - Repairs that overlap in one episode count as one job even if their components aren't related, as

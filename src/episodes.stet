@@ -68,6 +68,18 @@ pub fn repairs(visit: Finding, other: Finding) -> Bool {
   visit.is_repair and is_same_fault(visit, other)
 }
 
+fn is_colleague(visit: Finding, other: Finding) -> Bool {
+  not visit.cause.is_damage and repairs(visit, other)
+}
+
+// Returns whether two reports give the same diagnosis, failure time and trip counter.
+fn are_one_crew(a: Finding, b: Finding) -> Bool {
+  a.failed_at == b.failed_at
+    and a.trip_counter == b.trip_counter
+    and a.cause == b.cause
+    and a.component == b.component
+}
+
 // The visits that have been placed so far. `repaired_at` has the time that each episode's first job
 // ends, if it has had a repair.
 type Grouping { placements: List<Placement>, repaired_at: List<Moment?> }
@@ -203,9 +215,31 @@ fn Grouping.previous_for_fault(
   latest = try earlier.find_last_where(it => is_same_fault(it, finding))
   rest = earlier[..latest + 1]
   last_before(rest.size, i => @was_left(i, moment) and repairs(rest[i], finding))
-    else rest.find_last_where(it => not it.cause.is_damage and repairs(it, finding))
+    else @colleague_to_join(rest, finding, moment)
     else rest.find_last_where(it => repairs(it, finding))
     else latest
+}
+
+// Returns the colleague whose episode `finding` joins. That's the first that it fits, so that a
+// later one, who fitted another fault too and joined its episode, can't split a crew. Only if
+// `finding` fits a repair of that other fault itself, and none of its own crew came before it, does
+// it go there.
+fn Grouping.colleague_to_join(self, earlier: [Finding], finding: Finding, moment: Moment) -> Size? {
+  first = try first_before(
+    earlier.size,
+    i => not @was_left(i, moment) and is_colleague(earlier[i], finding),
+  )
+  episode = @placements[first].episode
+  last_elsewhere = last_before(
+    earlier.size,
+    i => @placements[i].episode != episode and is_colleague(earlier[i], finding),
+  ) else return first
+
+  earlier.find_last_where(it => are_one_crew(it, finding) and is_colleague(it, finding))
+    else earlier[..last_elsewhere + 1].find_last_where(
+      it => is_colleague(it, finding) and not is_same_fault(earlier[first], it)
+    )
+    else first
 }
 
 // Returns a visit to the fault that a job came back to, if any of its reports shows that one wasn't
@@ -235,6 +269,17 @@ fn Grouping.previous_for_damage(self, findings: [Finding], job_of: [Job], at: Si
     may_join = is_during_its_repair or @repaired_at[@placements[i].episode] is none
     may_join and is_same_fault(findings[i], finding)
   })
+}
+
+fn first_before(end: Size, matches: fn(Size) -> Bool) -> Size? {
+  claim if result is some(found) { found < end and matches(found) }
+  claim every i in 0..(result else end) { not matches(i) }
+
+  for i in 0..end {
+    if matches(i) { return i }
+  }
+
+  none
 }
 
 fn last_before(end: Size, matches: fn(Size) -> Bool) -> Size? {

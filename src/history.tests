@@ -185,3 +185,39 @@ test "no swap of colleagues changes any shares, in drawn histories with several 
     expect swaps_that_change_shares(reports[..size], callouts) == []
   }
 }
+
+fn Report.counted(self, steps: CounterSteps) -> Report {
+  Report { ..self, fault: Fault { ..@fault, steps } }
+}
+
+fn Report.uncovered(self) -> Report {
+  Report { ..self, fault: Fault { ..@fault, failure: :last_year } }
+}
+
+// The first and the last report are one crew's, and those between are about another fault.
+fn expect_one_callout(reports: [Report], callouts: Int) {
+  charges = charges_for(reports, callouts)
+  (first, last) = (charges[0], charges[charges.size - 1])
+  expect (first.reason, last.reason) == (:callout_used, :same_callout)
+  expect last.episode == first.episode
+}
+
+test "a report that fits two faults doesn't draw a colleague into the other's episode" {
+  (first, colleague) = (repair(:belt, hours: 4), repair(each(Place.belt, Place.motor), start: 3))
+  (lock, doors) = (repair(:lock, 1, 3), repair(:doors, 2, 2))
+  expect_one_callout([first, lock.uncovered(), doors.uncovered(), colleague], 2)
+  expect_one_callout([first, lock, doors, colleague], 1)
+}
+
+test "a report with a much higher trip counter doesn't split a crew" {
+  (first, colleague) = (repair(:belt, hours: 4), repair(:belt, start: 2))
+  other = repair(:belt, 1, 3).counted(2)
+  expect_one_callout([first, other, colleague], 1)
+  expect_one_callout([first, other.uncovered(), colleague], 2)
+}
+
+test "a crew stays in one episode when a second fault that it fits is reported in between" {
+  (belt, lock) = (repair(:belt, hours: 4), repair(:lock, 2, 2).counted(2))
+  charges = charges_for([belt, repair(:doors, 1, 3), lock, repair(:doors, start: 3)], 2)
+  expect charges.map(it => it.episode) == ["0", "0", "2", "0"]
+}
