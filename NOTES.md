@@ -12,6 +12,9 @@ Each has the answer that the service gives today.
    that's related to both came before them.
 3. **Which of two faults gets the last callout if their repairs begin at the same moment?** The one
    whose crew reported first, even if that report was of a release or a later shift. Rule 8 needs that.
+4. **Which fault is a report for if it fits two that are both being repaired,** as one on the doors
+   fits the belt and the lock? The later one. If that has no callout, the report uses one for it or is
+   charged, even though the other fault has one.
 
 ## Rules that must always hold
 

@@ -100,8 +100,55 @@ pub spec fn is_after_first_job(
   }
 }
 
-// `findings` and their jobs are in the order that the visits began.
+// `earlier` is a repair of the fault that `later` is about, and neither found damage.
+pub spec fn shares_fault(earlier: Finding, later: Finding) -> Bool {
+  repairs(earlier, later) and not earlier.cause.is_damage and not later.cause.is_damage
+}
+
+// Two reports give the same diagnosis, failure time and trip counter.
+pub spec fn agree(a: Finding, b: Finding) -> Bool {
+  (a.component, a.cause, a.failed_at, a.trip_counter)
+    == (b.component, b.cause, b.failed_at, b.trip_counter)
+}
+
+// The repair at `first` is the first that the visit at `at` fits, and the rest are for its fault
+// too.
+pub spec fn fits_one_fault(findings: [Finding], first: Int, at: Int) -> Bool {
+  every k in 0..at {
+    if k != first and shares_fault(findings[k], findings[at]) {
+      first < k and is_same_fault(findings[first], findings[k])
+    }
+  }
+}
+
+// A visit that shares a repair's fault, and isn't a return, is in the episode of such a repair.
+spec fn joins_colleagues(findings: [Finding], placed: [Placement]) -> Bool {
+  every j in 0..placed.size {
+    every i in 0..j {
+      if shares_fault(findings[i], findings[j]) and not placed[j].is_return {
+        any k in 0..j {
+          shares_fault(findings[k], findings[j]) and placed[k].episode == placed[j].episode
+        }
+      }
+    }
+  }
+}
+
+// It's in that very repair's if they agree, or if it fits no other fault.
+spec fn keeps_crews_together(findings: [Finding], placed: [Placement]) -> Bool {
+  every j in 0..placed.size {
+    every i in 0..j {
+      if shares_fault(findings[i], findings[j])
+          and not placed[j].is_return
+          and (agree(findings[i], findings[j]) or fits_one_fault(findings, i, j)) {
+        placed[i].episode == placed[j].episode
+      }
+    }
+  }
+}
+
 pub fn group(findings: [Finding], job_of: [Job]) -> List<Placement> {
+  proved require are_in_order(findings)
   require job_of.size == findings.size
   claim result.size == findings.size
   claim every j in 0..result.size { result[j].episode <= j }
@@ -118,6 +165,16 @@ pub fn group(findings: [Finding], job_of: [Job]) -> List<Placement> {
       }
     }
   }
+
+  // After one return to an episode, all of its visits are returns.
+  claim every j in 0..result.size {
+    every i in 0..j {
+      if result[i].is_return and result[i].episode == result[j].episode { result[j].is_return }
+    }
+  }
+
+  claim joins_colleagues(findings, result)
+  claim keeps_crews_together(findings, result)
 
   // No failed repair is missed, whatever came in between.
   claim every j in 0..result.size {
@@ -168,6 +225,13 @@ pub fn group(findings: [Finding], job_of: [Job]) -> List<Placement> {
       }
     }
 
+    invariant every i in 0..at {
+      if grouping.placements[i].is_return { grouping.was_left(i, findings[i].started_at) }
+    }
+
+    invariant joins_colleagues(findings, grouping.placements)
+    invariant keeps_crews_together(findings, grouping.placements)
+
     job = job_of[at]
     unfixed = unfixed_by_job.get_or_insert_by(
       job.id,
@@ -177,11 +241,52 @@ pub fn group(findings: [Finding], job_of: [Job]) -> List<Placement> {
       grouping.previous_for_damage(findings, job_of, at)
     } else {
       own = grouping.previous_for_fault(findings[..at], finding, finding.started_at)
-      if grouping.was_left(own, finding.started_at) { own } else { unfixed else own }
+      is_crew_back = grouping.was_left(unfixed, finding.started_at)
+      if is_crew_back and not grouping.was_left(own, finding.started_at) { unfixed } else { own }
     }
 
     episode = if previous is some(i) { grouping.placements[i].episode } else { at }
     is_return = grouping.was_left(previous, finding.started_at)
+    prove every i in 0..at {
+      if shares_fault(findings[i], finding) and not is_return {
+        previous is some(k)
+          and k < at
+          and shares_fault(findings[k], finding)
+          and not grouping.placements[k].is_return
+      }
+    }
+
+    prove every i in 0..at {
+      if shares_fault(findings[i], finding) and not is_return and agree(findings[i], finding) {
+        any m in i..at {
+          shares_fault(findings[i], findings[m])
+            and agree(findings[i], findings[m])
+            and not grouping.placements[m].is_return
+            and grouping.placements[m].episode == episode
+        }
+      }
+    }
+
+    prove every i in 0..at {
+      if shares_fault(findings[i], finding) and not is_return and fits_one_fault(findings, i, at) {
+        previous is some(k) and (k == i or (i < k and agree(findings[k], finding)))
+      }
+    }
+
+    prove if previous is some(k) and k < at and agree(findings[k], finding) {
+      every i in 0..at {
+        shares_fault(findings[i], findings[k]) == shares_fault(findings[i], finding)
+      }
+    }
+
+    prove every i in 0..at {
+      if shares_fault(findings[i], finding)
+          and not is_return
+          and (agree(findings[i], finding) or fits_one_fault(findings, i, at)) {
+        grouping.placements[i].episode == episode
+      }
+    }
+
     grouping.placements.push(Placement { episode, is_return })
     if finding.is_repair and not is_return {
       end = job.finished_at
@@ -212,6 +317,8 @@ fn Grouping.previous_for_fault(
     if @was_left(i, moment) and repairs(earlier[i], finding) { @was_left(result, moment) }
   }
 
+  claim if not @was_left(result, moment) { @is_right_colleague(earlier, finding, result) }
+
   latest = try earlier.find_last_where(it => is_same_fault(it, finding))
   rest = earlier[..latest + 1]
   last_before(rest.size, i => @was_left(i, moment) and repairs(rest[i], finding))
@@ -220,11 +327,44 @@ fn Grouping.previous_for_fault(
     else latest
 }
 
+// What `joins_colleagues` and `keeps_crews_together` need of each visit's choice.
+spec fn Grouping.is_right_colleague(
+  self,
+  earlier: [Finding],
+  finding: Finding,
+  chosen: Size?,
+) -> Bool {
+  k = chosen else return every it in earlier { not shares_fault(it, finding) }
+  k < earlier.size and every i in 0..earlier.size {
+    if shares_fault(earlier[i], finding) {
+      is_first = every h in 0..i { not shares_fault(earlier[h], finding) }
+      shares_fault(earlier[k], finding)
+        and (if agree(earlier[i], finding) {
+          any m in i..earlier.size {
+            shares_fault(earlier[m], finding)
+              and agree(earlier[m], finding)
+              and @placements[m].episode == @placements[k].episode
+          }
+        })
+        and if is_first and is_same_fault(earlier[i], earlier[k]) {
+          k == i or agree(earlier[k], finding)
+        }
+    }
+  }
+}
+
 // Returns the colleague whose episode `finding` joins. That's the first that it fits, so that a
 // later one, who fitted another fault too and joined its episode, can't split a crew. Only if
 // `finding` fits a repair of that other fault itself, and none of its own crew came before it, does
 // it go there.
 fn Grouping.colleague_to_join(self, earlier: [Finding], finding: Finding, moment: Moment) -> Size? {
+  require earlier.size <= @placements.size
+  proved require every i in 0..earlier.size {
+    if repairs(earlier[i], finding) { not @was_left(i, moment) }
+  }
+
+  claim @is_right_colleague(earlier, finding, result)
+
   first = try first_before(
     earlier.size,
     i => not @was_left(i, moment) and is_colleague(earlier[i], finding),

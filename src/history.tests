@@ -221,3 +221,12 @@ test "a crew stays in one episode when a second fault that it fits is reported i
   charges = charges_for([belt, repair(:doors, 1, 3), lock, repair(:doors, start: 3)], 2)
   expect charges.map(it => it.episode) == ["0", "0", "2", "0"]
 }
+
+test "a report that itself fits two faults is the later one's, and may use that one's callout" {
+  charges = charges_for(
+    [repair(:belt, hours: 4), repair(:lock, 1, 3).uncovered(), repair(:doors, start: 2)],
+    2,
+  )
+  expect charges.map(it => it.reason) == [:callout_used, :no_contract, :callout_used]
+  expect charges.map(it => it.episode) == ["0", "1", "1"]
+}

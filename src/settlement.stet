@@ -105,6 +105,14 @@ spec fn was_left(
     }
 }
 
+// The visit at `j` is for the fault of the repair at `i` beyond doubt, since they give the same
+// diagnosis, failure time and trip counter, or since it fits no other fault.
+spec fn are_one_crew(visits: [Facts], i: Int, j: Int) -> Bool {
+  findings = visits.map(visit => visit.finding)
+  episodes.shares_fault(findings[i], findings[j])
+    and (episodes.agree(findings[i], findings[j]) or episodes.fits_one_fault(findings, i, j))
+}
+
 pub fn callouts_used(settlements: [Settlement], year: Int) -> Size {
   claim result == callouts_in(settlements, year)
 
@@ -122,6 +130,40 @@ pub fn settle(visits: [Facts], contracts: [Contract]) -> List<Settlement> {
     every i in 0..j {
       if result[i].reason is :callout_used and result[j].reason is :callout_used {
         result[i].episode != result[j].episode
+      }
+    }
+  }
+
+  // A crew's reports of one fault land in one episode, whatever is reported between them.
+  claim every j in 0..result.size {
+    every i in 0..j {
+      if are_one_crew(visits, i, j) and result[j].reason is not :fault_not_fixed {
+        result[i].episode == result[j].episode
+      }
+    }
+  }
+
+  // So once a fault has a callout, its crew neither uses a second nor is charged for lack of one.
+  claim every j in 0..result.size {
+    every i in 0..j {
+      if are_one_crew(visits, i, j) and result[i].reason is :callout_used {
+        result[j].reason is not :callout_used | :no_callouts_left
+      }
+    }
+  }
+
+  // Any report that looks like that fault uses a callout only for a second fault, which has none.
+  claim every j in 0..result.size {
+    every i in 0..j {
+      if episodes.is_same_fault(visits[i].finding, visits[j].finding)
+          and result[i].reason is :callout_used
+          and result[j].reason is :callout_used {
+        any k in 0..j {
+          episodes.shares_fault(visits[k].finding, visits[j].finding)
+            and result[k].episode == result[j].episode
+            and result[k].reason is :no_contract | :no_callouts_left
+            and result[k].year != result[j].year
+        }
       }
     }
   }
@@ -211,6 +253,34 @@ pub fn settle(visits: [Facts], contracts: [Contract]) -> List<Settlement> {
       used[i] == callouts_in(settlements, i) and used[i] <= contracts[i].allowance()
     }
 
+    invariant every i in 0..at {
+      if settlements[i].reason is :no_callouts_left {
+        settlements[i].year is some(full)
+          and full < contracts.size
+          and used[full] == contracts[full].allowance()
+      }
+    }
+
+    invariant every i in 0..at {
+      if settlements[i].reason is :same_callout {
+        episodes_with_callout.has(settlements[i].episode)
+      }
+    }
+
+    invariant every j in 0..at {
+      every i in 0..j {
+        if settlements[j].reason is :callout_used
+            and settlements[i].episode == settlements[j].episode {
+          settlements[i].reason is not :callout_used | :same_callout
+            and if settlements[i].reason is :no_callouts_left {
+              settlements[i].year != settlements[j].year
+            }
+        }
+      }
+    }
+
+    invariant every i in 0..at { has_first_reason(visits[i].finding, settlements[i]) }
+
     Placement { episode, is_return } = placements[at]
     year = contracts.find_where(it => it.covers(visit.failed_on))
     allowance: Allowance = match year {
@@ -230,6 +300,7 @@ pub fn settle(visits: [Facts], contracts: [Contract]) -> List<Settlement> {
     settlements.push(Settlement { episode, year, reason, shares })
   }
 
+  prove every i in 0..visits.size { findings[i] == visits[i].finding }
   prove job_of == jobs.find(findings)
   prove every i in 0..visits.size {
     if visits[i].finding.is_repair { visits[i].finding.finished_at <= job_of[i].finished_at }
@@ -239,6 +310,50 @@ pub fn settle(visits: [Facts], contracts: [Contract]) -> List<Settlement> {
     every i in 0..=j {
       was_left(visits, job_of, settlements, settlements[i].episode, j)
         == episodes.is_after_first_job(findings, job_of, placements, placements[i].episode, j)
+    }
+  }
+
+  prove every j in 0..visits.size {
+    every i in 0..j {
+      if episodes.repairs(findings[i], findings[j])
+          and not findings[j].cause.is_damage
+          and was_left(visits, job_of, settlements, settlements[i].episode, j) {
+        placements[j].is_return
+      }
+    }
+  }
+
+  prove every j in 0..visits.size {
+    every i in 0..j {
+      if findings[i].is_repair and jobs.is_quiet_before(findings, j) {
+        was_left(visits, job_of, settlements, settlements[i].episode, j)
+      }
+    }
+  }
+
+  prove every j in 0..visits.size {
+    every k in 0..j {
+      if settlements[j].reason is :callout_used
+          and episodes.shares_fault(findings[k], findings[j])
+          and placements[k].episode == placements[j].episode {
+        settlements[k].reason is :no_contract | :no_callouts_left
+          and settlements[k].year != settlements[j].year
+      }
+    }
+  }
+
+  prove every j in 0..visits.size {
+    every i in 0..j {
+      if episodes.is_same_fault(findings[i], findings[j])
+          and settlements[i].reason is :callout_used
+          and settlements[j].reason is :callout_used {
+        episodes.shares_fault(findings[i], findings[j])
+          and not placements[j].is_return
+          and any k in 0..j {
+            episodes.shares_fault(findings[k], findings[j])
+              and placements[k].episode == placements[j].episode
+          }
+      }
     }
   }
 
