@@ -160,11 +160,11 @@ test "the callout passes to a colleague when a report is corrected to damage" {
   })
 }
 
-test "a crew that reports at the same moment uses one callout" {
+test "a crew that reports at the same moment uses one callout" (lags: [scenes.Lag; 3]) {
+  set_time_limit(120s)
   with_crew(crew => {
     mechanics = [crew.a, crew.b, crew.c]
-    replies =
-      simulate(only: [], () => tasks.map_index(3, i => report(mechanics[i], with_motor(shift()))))
+    replies = scenes.race(lags, i => report(mechanics[i], with_motor(shift())))
     bills = replies.map(reply => billed(reply))
     expect bills.count(it => it == "included callout_used 550.00 0.00 400.00") == 1
     expect bills.count(it => it == "included same_callout 550.00 0.00 400.00") == 2

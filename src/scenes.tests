@@ -1,6 +1,7 @@
 // Helpers for tests that run the real server on a simulated network, disk and clock. A scene starts
 // on Monday 2027-03-01, just after 09:00 UTC.
 import json
+import tasks
 import server/scenarios { Reply, TestClient, anonymous, as_user }
 import ./main
 import ./episodes { Cause }
@@ -151,4 +152,16 @@ pub fn rediagnose(
 
 pub fn withdraw(client: TestClient, id: Str) -> Reply {
   client.post("/elevators/e1/visits/{id}/withdrawal", `{"explanation":"Wrong elevator"}`)
+}
+
+// A test that draws these runs hundreds of times, where one with no inputs gets some 20 orders.
+pub type Lag = Int where 0 <= it <= 5
+
+// Sends a request for each of `lags` at once, each that many milliseconds late, and varies the
+// order of the server's tasks.
+pub fn race(lags: [Lag], send: concurrent fn(Size) -> Reply) -> List<Reply> {
+  simulate(only: [], () => tasks.map_index(lags.size, i => {
+    if lags[i] > 0 { scenarios.wait(1ms * lags[i]) }
+    send(i)
+  }))
 }
