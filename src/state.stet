@@ -109,11 +109,8 @@ pub State is saved_state.Stored {
     )
 
     tx.guard_rule(
-      "staff add reports, which then never change",
-      visits.all_changes(
-        before.visits,
-        (_, was, _) => tx.role >= Role.mechanic.rank and was is none,
-      ),
+      "only staff add reports",
+      visits.all_changes(before.visits, (_, _, _) => tx.role >= Role.mechanic.rank),
     )
 
     tx.guard_rule(
@@ -129,16 +126,32 @@ pub State is saved_state.Stored {
       amendments.all_changes(before.amendments, (_, _, _) => is_supervisor),
     )
 
-    tx.guard_rule(
+    is_recorded = tx.keeps_rule(
       "each amendment is recorded as a correction",
       amendments.all_changes(before.amendments, ((elevator, _), _, _) => {
         corrections.count_under(elevator) > before.corrections.count_under(elevator)
       }),
     )
+    proved require is_recorded
 
     tx.guard_rule(
-      "supervisors add corrections, which then never change",
-      corrections.all_changes(before.corrections, (_, was, _) => is_supervisor and was is none),
+      "a withdrawal is final",
+      amendments.all_old_rows(
+        before.amendments,
+        row => row != Private(row.owner, Amendment { diagnosis: none }),
+      ),
     )
+
+    tx.guard_rule(
+      "only supervisors add corrections",
+      corrections.all_changes(before.corrections, (_, _, _) => is_supervisor),
+    )
+
+    is_kept = tx.keeps_rule(
+      "reports and corrections never change",
+      visits.all_old_rows(before.visits, _ => false)
+        and corrections.all_old_rows(before.corrections, _ => false),
+    )
+    proved require is_kept
   }
 }

@@ -127,3 +127,18 @@ test "corrections never change" {
   expect not is_allowed(saved, :supervisor, state => record(edit state, "Pushed"))
   expect not is_allowed(saved, :supervisor, state => state.corrections.remove(("e1", "c1")))
 }
+
+test "only supervisors add corrections" {
+  role = each(Role.all)
+  expect is_allowed(State {}, role, state => record(edit state, "Kicked")) == (role is :supervisor)
+}
+
+test "a corrected report can be corrected again, but a withdrawal is final" {
+  diagnosis: Diagnosis? = each(some(Diagnosis { ..misused, cause: :wear }), none)
+  var saved = State {}
+  saved.amendments.put(("e1", "1"), Private("e1", Amendment { diagnosis }))
+  expect is_allowed(saved, :supervisor, state => {
+    amend(edit state)
+    record(edit state, "Kicked")
+  }) == (diagnosis is not none)
+}
