@@ -3,7 +3,8 @@ import json
 import tasks
 import server/access_test { Customer }
 import server/request_search
-import server/scenarios { Reply, kill, start }
+import server/scenarios { Reply, TestClient, kill, start }
+import server/two_worlds
 import ./episodes { Cause }
 import ./scenes { Site, hire, log_in, member_id, rediagnose, repair_on, sign_up, with_site }
 
@@ -86,6 +87,36 @@ fn set_up_customer(name: Str) -> Customer {
 test "each route keeps building managers apart" with scenarios {
   set_time_limit(10m)
   access_test.run(with_staff, set_up_customer)
+}
+
+test "a building manager can't tell that another's elevator exists" with scenarios {
+  set_time_limit(5m)
+  two_worlds.run(with_staff, worlds => {
+    (sabine, ann, bo) = (log_in("sabine"), sign_up("ann"), sign_up("bo"))
+    ann_id = member_id("ann")
+    _ = add_serviced_elevator(sabine, "e2", member_id("bo"))
+    visit = worlds.secretly(
+      owner: ann,
+      outsiders: [bo, scenarios.anonymous()],
+      () => add_serviced_elevator(sabine, "e1", ann_id),
+    )
+
+    pages = ["", "/callouts", "/corrections", "/visits", "/visits/{visit.text_at("id")}"]
+    for code in ["e1", "e2"] {
+      worlds.also_get(pages.map(page => "/elevators/{code}{page}"))
+    }
+
+    worlds.also_get(["/elevators?limit=1", "/elevators/e2/visits?from={visit.text_at("id")}"])
+  })
+}
+
+// Gives it a contract and a corrected visit, and returns the reply to that visit's report.
+fn add_serviced_elevator(supervisor: TestClient, code: Str, manager_id: Str) -> Reply {
+  expect scenes.add_elevator(supervisor, code, manager_id).status() == 201
+  expect scenes.add_contract(supervisor, code, "2027-01-01").status() == 201
+  visit = supervisor.post("/elevators/{code}/visits", json.encode(repair_on("2027-02-01", "belt")))
+  expect rediagnose(supervisor, code, visit.text_at("id"), "motor", :wear).status() == 201
+  visit
 }
 
 test "no sequence of requests breaks a rule" (seed: request_search.Seed) with scenarios {

@@ -36,3 +36,11 @@ test "a supervisor is left when two demote each other at once" {
     expect both.count(client => client.get("/members").status() == 200) == 1
   })
 }
+
+test "a manager who has logged out no longer sees their elevator" {
+  scenes.with_site(site => {
+    expect site.ann.get("/elevators/e1/visits").status() == 200
+    _ = site.ann.post("/logout", "")
+    expect site.ann.get("/elevators/e1/visits").status() == 401
+  })
+}
