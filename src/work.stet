@@ -34,7 +34,33 @@ pub fn Cost.parts(self) -> Amount { @minor_parts + @major_parts }
 
 pub fn Cost.total(self) -> Amount { @release + @travel + @labor + @weekend_surcharge + @parts() }
 
+// Half a cent is rounded up.
+spec fn labor_cents(rates: Rates, worked: Duration) -> Int {
+  (rates.hourly_rate.units * worked.ms() + 1_800_000) / 3_600_000
+}
+
+spec fn parts_cents(parts: [Part], class: PartClass) -> Int {
+  parts.sum(it => if it.class == class { it.unit_price.units * it.quantity } else { 0 })
+}
+
 pub fn Work.cost(self, rates: Rates) -> Cost {
+  claim result.minor_parts.units == parts_cents(@parts, :minor)
+  claim result.major_parts.units == parts_cents(@parts, :major)
+
+  // A customer may have to pay the repair's lines, so none of a release's travel or time is in
+  // them.
+  claim result.travel == if @job is :repair { rates.travel_fee } else { 0 }
+  claim match @job {
+    :release => result.labor == 0 and result.weekend_surcharge == 0
+    :repair => result.release == 0
+      and if @started_at <= @finished_at {
+        result.labor.units == labor_cents(rates, @finished_at - @started_at)
+      }
+    :release_then_repair(freed_at) => if freed_at <= @finished_at {
+      result.labor.units == labor_cents(rates, @finished_at - freed_at)
+    }
+  }
+
   repair_start = match @job {
     :repair => @started_at
     :release => @finished_at
