@@ -230,3 +230,13 @@ test "a report that itself fits two faults is the later one's, and may use that 
   expect charges.map(it => it.reason) == [:callout_used, :no_contract, :callout_used]
   expect charges.map(it => it.episode) == ["0", "1", "1"]
 }
+
+test "work on another system changes no visit's episode, and makes or hides no return" (
+  reports: [Report; 8],
+) {
+  // With a callout for every report, the two systems don't compete for them.
+  entries = List.filled_by(reports.size, id => reports[id].entry(id))
+  year = samples.contract_from("2026-01-01", reports.size)
+  doors = History.of(entries.filter(it => it.diagnosis.component != "drive"), [year])
+  expect History.of(entries, [year]).changes_since(doors) == []
+}
