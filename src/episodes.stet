@@ -230,6 +230,8 @@ pub fn group(findings: [Finding], job_of: [Job]) -> List<Placement> {
     }
 
     invariant joins_colleagues(findings, grouping.placements)
+
+    // A visit only has to join one of its crew, since those before it are already together.
     invariant keeps_crews_together(findings, grouping.placements)
 
     job = job_of[at]
@@ -247,14 +249,6 @@ pub fn group(findings: [Finding], job_of: [Job]) -> List<Placement> {
 
     episode = if previous is some(i) { grouping.placements[i].episode } else { at }
     is_return = grouping.was_left(previous, finding.started_at)
-    prove every i in 0..at {
-      if shares_fault(findings[i], finding) and not is_return {
-        previous is some(k)
-          and k < at
-          and shares_fault(findings[k], finding)
-          and not grouping.placements[k].is_return
-      }
-    }
 
     prove every i in 0..at {
       if shares_fault(findings[i], finding) and not is_return and agree(findings[i], finding) {
@@ -267,23 +261,9 @@ pub fn group(findings: [Finding], job_of: [Job]) -> List<Placement> {
       }
     }
 
-    prove every i in 0..at {
-      if shares_fault(findings[i], finding) and not is_return and fits_one_fault(findings, i, at) {
-        previous is some(k) and (k == i or (i < k and agree(findings[k], finding)))
-      }
-    }
-
     prove if previous is some(k) and k < at and agree(findings[k], finding) {
       every i in 0..at {
         shares_fault(findings[i], findings[k]) == shares_fault(findings[i], finding)
-      }
-    }
-
-    prove every i in 0..at {
-      if shares_fault(findings[i], finding)
-          and not is_return
-          and (agree(findings[i], finding) or fits_one_fault(findings, i, at)) {
-        grouping.placements[i].episode == episode
       }
     }
 

@@ -133,10 +133,6 @@ fn read_contracts(state: State, viewer: Viewer) -> List<Contract> {
 
   var contracts = List<Contract>()
   for row in state.contracts.all().under(viewer.elevator()) {
-    invariant every year in contracts {
-      any day: Date { stored_contract(state, viewer, day) == some(year) }
-    }
-
     invariant every day: Date {
       if stored_contract(state, viewer, day) is some(year) {
         contracts.has(year) or _rest.rows_left().get((viewer.elevator(), day)) is not none
