@@ -32,9 +32,9 @@ Each has the answer that the service gives today.
 ## Other rules
 
 - Visits are grouped, and get callouts, in the order that they began. If two began together, the one
-  reported first comes first. Reports with the same diagnosis, failure time and trip counter all have
-  the place of the first of them that isn't withdrawn. Of those, reports of damage that began together
-  go in the order that they ended.
+  reported first comes first. Reports with the same diagnosis (as corrected), failure time and trip
+  counter all have the place of the first of them that isn't withdrawn. Of those, reports of damage
+  that began together go in the order that they ended.
 - A visit that fits several episodes joins that of the latest failed repair it fits, or else the one
   that its crew came back to, or else a colleague's who found no damage, or else that of the latest
   repair of damage, or else of the latest release. Episodes are never merged, and each visit opens a

@@ -97,30 +97,52 @@ page's `next`. A write may have an `Idempotency-Key` header. Each role may do wh
 ## What's proved, and what's tested
 
 **Proved** of the calculation (src/settlement.stet and what it calls), for any visits and contracts:
+- Two reports look like the same fault just when the tree, the days and the trips say so, as above.
 - One fault episode uses at most one callout. A report is `same_callout` only if its episode has used
   one, and once it has, none of its later reports is charged for lack of callouts.
-- The three shares add up to the visit's cost exactly. That none is negative is checked on every call.
-- Under a contract, the cost of freeing a passenger adds nothing to the customer's share, and a visit
-  that does only that is never chargeable and uses no callout.
+- A crew isn't split. Leaving damage aside, a report for the same fault as an earlier repair is either
+  a free return or in that repair's episode, if the two give the same diagnosis, failure time and trip
+  counter. So is one for which that repair is the first it fits, if the others it fits are for that
+  repair's fault too.
+- Two reports for the same fault never both use a callout, unless the later also fits a repair in
+  another episode, which failed outside that report's contract year and got no callout (question 4 in
+  NOTES.md).
 - Repairs for the same fault whose times overlap, directly or through another of them, are one job.
   A visit is a free return just when its episode has had a repair, and the episode's first job was
   over when the visit began.
 - A visit for the same fault as an earlier repair, unless it's damage, is a free return and costs the
   customer nothing if that episode's first job was over. That's always so if no repair was under way
-  at the elevator. That work on another fault doesn't lengthen a job is only tested, and so is what
-  counts as the same fault (the tree, the days and the trips).
-- A contract year never gives more callouts than its allowance, and says that none are left only if
-  all are used. Heavier use never gets a smaller allowance. The allowance's exact size, and which days
-  a year covers, are only tested.
+  at the elevator.
+- Each visit gets the first reason in the table that fits. Its release, travel, labor, surcharge and
+  parts are paid as that row and its own year's plan say, to the cent, and so the three shares add up
+  to its cost. A contract never raises the bill for a given cost.
+- Under a contract, the cost of freeing a passenger adds nothing to the customer's share, and a visit
+  that does only that is never chargeable and uses no callout.
+- A contract year runs up to the day before its anniversary, and has the allowance given above. It
+  never gives more callouts than that, and says that none are left only if all are used.
+- A repair's labor and parts are priced exactly, and a release's travel and time are never priced as
+  the repair's travel or labor. The amounts of the surcharge and of the release are only tested.
 
-It's also proved that a manager can open only the stored rows of their own elevators, trusting sign-in
-and the store.
+**Proved** of the stored data, trusting sign-in and the store:
+- The charges are worked out from each of the elevator's reports once, as last corrected and without
+  the withdrawn ones, in the order that the visits began, and from its contracts and no others. The
+  order of visits that began together is only tested.
+- The list of changes between two histories has just the visits whose charges differ, each with both
+  charges. That a correction compares the histories before and after it is only tested.
+- No route alters or removes a report or a correction, or amends a report without adding a correction
+  for that elevator.
+- A manager can open only the stored rows of their own elevators.
 
-**Checked on every change:** reports and corrections are never altered or removed, only a supervisor
-amends a report or changes the terms, and an elevator's contract years don't overlap.
+**Checked at run time:** no share is negative, only staff report, only a supervisor amends a report or
+changes the terms, a withdrawal is final, and an elevator's contract years don't overlap.
 
-**Only tested:** that a crew's reports of one fault land in one episode, that all of a returning crew
-is free, and that who reports first changes no shares. Also pricing and German weekends, reading
-stored visits into the calculation, the replies, that a release is accepted with no callouts left,
-and crashes, retries and simultaneous requests.
+**Only tested:**
+- That who of a crew reports first changes no shares. src/history.tests swaps colleagues among other
+  visits, in about 190,000 histories of four reports and in drawn ones of up to eight.
+- That all of a returning crew is free, and that work on another fault doesn't lengthen a job.
+- German dates and weekends, that a report is stored as it was sent and priced by its day's tariff,
+  and that a release is accepted with no callouts left.
+- The replies, and that none tells a manager of another's elevator.
+- Crashes, retries and simultaneous requests.
+
 test/walkthrough.sh runs the example above, and slow/largest.stet fills an elevator to its quotas.

@@ -155,7 +155,7 @@ fn every_report(places: [Place], starts: [Hour], lengths: [Hours]) -> List<Repor
   reports
 }
 
-test "no swap of colleagues changes any shares, in every small history" {
+test "no swap of colleagues changes any shares, in small histories with two other visits" {
   set_time_limit(120s)
   place = each(Place.belt, Place.doors)
   crew = every_report([place], [0, 1], [1, 2])
