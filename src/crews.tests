@@ -136,6 +136,25 @@ test "a crew that comes back is free" {
   })
 }
 
+test "coming back with a part is free, however far the elevator has run meanwhile" {
+  later = Draft { ..shift("03-23"), failed_at: shift().failed_at, trip_counter: 15_000 }
+  with_crew(crew => {
+    _ = report(crew.a, shift())
+    expect billed(report(crew.a, with_motor(later)))
+      == "free_return fault_not_fixed 0.00 950.00 0.00"
+    expect crew.callouts_used() == 1
+  })
+}
+
+test "a crew shares its callout though one of them misreads the trip counter" {
+  (first, second) = each((48_120, 481_200), (481_200, 48_120))
+  with_crew(crew => {
+    _ = report(crew.a, Draft { ..shift(), trip_counter: first })
+    expect billed(report(crew.b, Draft { ..shift(), trip_counter: second }))
+      == "included same_callout 150.00 0.00 0.00"
+  })
+}
+
 test "the callout passes to a colleague when a report is withdrawn" {
   with_crew(crew => {
     (a, b) = crew.replace_motor()
