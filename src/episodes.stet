@@ -46,10 +46,10 @@ pub fn is_same_fault(earlier: Finding, later: Finding) -> Bool {
     or later.trip_counter > earlier.trip_counter + earlier.window.trips
   claim result == (component.are_related(earlier.component, later.component) and not has_held)
 
-  // No window is so short that a second visit for the same call is taken for a new fault.
-  claim if later.component == earlier.component
-      and later.failed_at <= earlier.finished_at
-      and later.trip_counter <= earlier.trip_counter {
+  // A failure that was already there during a visit is never taken for a new fault, whatever the
+  // window and the counters. That covers any colleague, and any second visit for the same call.
+  claim if component.are_related(earlier.component, later.component)
+      and later.failed_at <= earlier.finished_at {
     result
   }
 
