@@ -6,10 +6,9 @@ Each has the answer that the service gives today.
 
 1. **Is new damage free if a returning crew reports it?** No. That report is charged as damage, and
    the crew's other reports are free returns.
-2. **What if colleagues name unrelated components, or trip counters further apart than the repeat
-   window?** Those are two faults, and each can use a callout. But the order can then matter: a lower
-   counter that comes second counts as the same fault, and so do both components if a report on one
-   that's related to both came before them.
+2. **What if colleagues name unrelated components,** such as the belt and the lock? Those are two
+   faults, and each can use a callout. But they're one if a report that's related to both, as on the
+   doors, came before them. So the order can then matter.
 3. **Which of two faults gets the last callout if their repairs begin at the same moment?** The one
    whose crew reported first, even if that report was of a release or a later shift. Rule 8 needs that.
 4. **Which fault is a report for if it fits two that are both being repaired,** as one on the doors
@@ -59,7 +58,8 @@ Each has the answer that the service gives today.
 - Charges are never final. A late report, a correction or a change of contract can alter the charges
   of any visit to that elevator, however old. A recorded correction keeps the charges that it listed.
 - Symptoms are kept for people to read. Only the diagnosis, the times and the trips decide anything.
-- A second visit for the same call gives the same `failed_at`, so a long wait for a part doesn't end the episode.
+- A second visit for the same call gives the same `failed_at`, so a long wait for a part doesn't end
+  the episode, even if the elevator runs meanwhile.
 - Any visit but a bare release counts as a repair, even one that found no fault.
 - A mechanic can't report overlapping times at one elevator. A visit lasts a week at most, and may
   finish at most five minutes ahead of the server's clock.

@@ -47,7 +47,8 @@ A contract year has the plan's `base_callouts`, and one more for each full `trip
 in the elevator's agreed `trips_per_year`.
 
 A visit joins an earlier visit's **fault episode** if their components are related, and the failure
-came within both the days and the trips of that visit's repeat window. Components are related if one
+came within both the days and the trips of that visit's repeat window. A failure that was already
+there when the visit ended is within it, whatever the trip counters say. Components are related if one
 is or contains the other, or if they have the same parent. A cause is `wear`, `manufacturing_defect`,
 `not_found`, `misuse` or `external`. The last two are damage, and new damage never joins an episode
 that has had a repair.

@@ -43,7 +43,7 @@ pub data Placement { episode: Size, is_return: Bool }
 pub fn is_same_fault(earlier: Finding, later: Finding) -> Bool {
   spec micros_later = later.failed_at.micros() - earlier.finished_at.micros()
   spec has_held = micros_later > earlier.window.days * 86_400 * 1_000_000
-    or later.trip_counter > earlier.trip_counter + earlier.window.trips
+    or (micros_later > 0 and later.trip_counter > earlier.trip_counter + earlier.window.trips)
   claim result == (component.are_related(earlier.component, later.component) and not has_held)
 
   // A failure that was already there during a visit is never taken for a new fault, whatever the
@@ -53,10 +53,12 @@ pub fn is_same_fault(earlier: Finding, later: Finding) -> Bool {
     result
   }
 
-  // Either difference may be negative: a second visit may answer the first one's call, and a trip
-  // counter may have been replaced. That counts as inside the window.
-  later.trip_counter - earlier.trip_counter <= earlier.window.trips
-    and later.failed_at - earlier.finished_at <= 24h * earlier.window.days
+  // A repair that held for no time held for no trips, whatever a counter that was read later says.
+  // If the counter was replaced, the trips may be negative, and that's inside the window too.
+  time_held = later.failed_at - earlier.finished_at
+  trips_held = if time_held > 0s { later.trip_counter - earlier.trip_counter } else { 0 }
+  time_held <= 24h * earlier.window.days
+    and trips_held <= earlier.window.trips
     and component.are_related(earlier.component, later.component)
 }
 

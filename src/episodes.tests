@@ -59,6 +59,12 @@ test "a second visit for the same call is a return, however late it is" {
   expect grouped([repair(0, belt), late]) == "0 0r"
 }
 
+test "trips count only for a failure that came after the visit had ended" {
+  (first, next) = (repair(0, belt).during(9, 10), repair(20, belt, trips: 1_001))
+  expect grouped([first, Finding { ..next, failed_at: first.finished_at }]) == "0 0r"
+  expect grouped([first, Finding { ..next, failed_at: first.finished_at + 1s }]) == "0 1"
+}
+
 test "time alone decides after the trip counter has gone backward" {
   expect grouped([repair(0, belt, trips: 90_000), repair(30, belt, trips: 5)]) == "0 0r"
   expect grouped([repair(0, belt, trips: 90_000), repair(31, belt, trips: 5)]) == "0 1"

@@ -20,7 +20,10 @@ type Hours = Int where 1 <= it <= 4
 // Two steps of the counter are outside a repeat window, and one is inside.
 type CounterSteps = Int where 0 <= it <= 2
 
-// No contract covers last year. A repeat window has 0 days, so it closes when its visit ends.
+// A repeat window of 0 days closes when its visit ends, and only the trips can close one of a day.
+type WindowDays = Int where 0 <= it <= 1
+
+// No contract covers last year.
 type Failure = after(Hour) | last_year
 
 // What colleagues agree on.
@@ -29,6 +32,7 @@ data Fault {
   cause: Cause = :wear,
   steps: CounterSteps = 0,
   failure: Failure = :after(0),
+  window_days: WindowDays = 0,
 }
 
 data Shift { start: Hour, hours: Hours, is_repair: Bool }
@@ -46,7 +50,7 @@ fn Report.entry(self, id: Int) -> Entry {
     component: samples.lineage(fault.place.path),
     cause: fault.cause,
     is_repair: shift.is_repair,
-    window: RepeatWindow { days: 0, trips: 1_000 },
+    window: RepeatWindow { days: fault.window_days, trips: 1_000 },
   }
 
   cost = Cost {
@@ -194,7 +198,7 @@ fn Report.uncovered(self) -> Report {
   Report { ..self, fault: Fault { ..@fault, failure: :last_year } }
 }
 
-// The first and the last report are one crew's, and those between are about another fault.
+// The first and the last report are one crew's, and those between aren't.
 fn expect_one_callout(reports: [Report], callouts: Int) {
   charges = charges_for(reports, callouts)
   (first, last) = (charges[0], charges[charges.size - 1])
@@ -217,8 +221,10 @@ test "a report with a much higher trip counter doesn't split a crew" {
 }
 
 test "a crew stays in one episode when a second fault that it fits is reported in between" {
-  (belt, lock) = (repair(:belt, hours: 4), repair(:lock, 2, 2).counted(2))
-  charges = charges_for([belt, repair(:doors, 1, 3), lock, repair(:doors, start: 3)], 2)
+  // The lock fails after the window of the first report on the doors has closed.
+  lock = Report { ..repair(:lock, 2, 2), fault: Fault { place: :lock, failure: :after(2) } }
+  belt = repair(:belt, hours: 4)
+  charges = charges_for([belt, repair(:doors), lock, repair(:doors, start: 3)], 2)
   expect charges.map(it => it.episode) == ["0", "0", "2", "0"]
 }
 
