@@ -34,3 +34,11 @@ test "a release takes in the travel, and the time and surcharge until the passen
   expect both.release == 125 and both.labor == 150 and both.weekend_surcharge == 75
   expect both.total() == 350
 }
+
+// Ten minutes cost 16.666…, and their surcharge 8.333….
+test "a weekend surcharge is rounded once" {
+  start = at("2027-01-09T09:00:00+01:00")
+  work = Work { started_at: start, finished_at: start + 10m, job: :repair, parts: [] }
+  expect work.cost(rates).weekend_surcharge == 8.33
+  expect Work { ..work, job: :release }.cost(rates).release == 75
+}
