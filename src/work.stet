@@ -34,9 +34,21 @@ pub fn Cost.parts(self) -> Amount { @minor_parts + @major_parts }
 
 pub fn Cost.total(self) -> Amount { @release + @travel + @labor + @weekend_surcharge + @parts() }
 
+// Exact prices are counted in these fractions of a cent, which need no rounding.
+const cent = 100 * 3_600_000
+
+spec fn exact_labor(rates: Rates, start: Moment, end: Moment) -> Int {
+  rates.hourly_rate.units * (end - start).ms() * 100
+}
+
+spec fn exact_surcharge(rates: Rates, start: Moment, end: Moment) -> Int {
+  weekend = german_time.weekend_time(start, end)
+  rates.hourly_rate.units * weekend.ms() * rates.weekend_surcharge_percent
+}
+
 // Half a cent is rounded up.
-spec fn labor_cents(rates: Rates, worked: Duration) -> Int {
-  (rates.hourly_rate.units * worked.ms() + 1_800_000) / 3_600_000
+spec fn is_nearest_cent(cents: Int, exact: Int) -> Bool {
+  -cent / 2 < cents * cent - exact <= cent / 2
 }
 
 spec fn parts_cents(parts: [Part], class: PartClass) -> Int {
@@ -50,15 +62,26 @@ pub fn Work.cost(self, rates: Rates) -> Cost {
   // A customer may have to pay the repair's lines, so none of a release's travel or time is in
   // them.
   claim result.travel == if @job is :repair { rates.travel_fee } else { 0 }
-  claim match @job {
-    :release => result.labor == 0 and result.weekend_surcharge == 0
-    :repair => result.release == 0
-      and if @started_at <= @finished_at {
-        result.labor.units == labor_cents(rates, @finished_at - @started_at)
-      }
-    :release_then_repair(freed_at) => if freed_at <= @finished_at {
-      result.labor.units == labor_cents(rates, @finished_at - freed_at)
-    }
+  claim if @job is :repair { result.release == 0 }
+  claim if @job is :release { result.labor == 0 and result.weekend_surcharge == 0 }
+
+  // No line is more than half a cent from its exact price.
+  spec split = match @job {
+    :repair => @started_at
+    :release => @finished_at
+    :release_then_repair(freed_at) => freed_at
+  }
+
+  claim if split <= @finished_at {
+    is_nearest_cent(result.labor.units, exact_labor(rates, split, @finished_at))
+  }
+
+  claim is_nearest_cent(result.weekend_surcharge.units, exact_surcharge(rates, split, @finished_at))
+  claim if @job is not :repair and @started_at <= split {
+    is_nearest_cent(
+      result.release.units - rates.travel_fee.units,
+      exact_labor(rates, @started_at, split) + exact_surcharge(rates, @started_at, split),
+    )
   }
 
   repair_start = match @job {
