@@ -121,8 +121,8 @@ page's `next`. A write may have an `Idempotency-Key` header. Each role may do wh
   that does only that is never chargeable and uses no callout.
 - A contract year runs up to the day before its anniversary, and has the allowance given above. It
   never gives more callouts than that, and says that none are left only if all are used.
-- A repair's labor and parts are priced exactly, and a release's travel and time are never priced as
-  the repair's travel or labor. The amounts of the surcharge and of the release are only tested.
+- Each line of a visit's cost is its exact price, rounded to the nearest cent, and none of a release's
+  travel or time is priced as the repair's. Which of the time was on a weekend is only tested.
 
 **Proved** of the stored data, trusting sign-in and the store:
 - The charges are worked out from each of the elevator's reports once, as last corrected and without

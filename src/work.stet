@@ -91,13 +91,15 @@ pub fn Work.cost(self, rates: Rates) -> Cost {
   }
 
   is_rescue = @job is not :repair
-  release_time =
-    rates.labor(repair_start - @started_at) + rates.surcharge(@started_at, repair_start)
+  release_time = rates.price(
+    worked: repair_start - @started_at,
+    weekend: german_time.weekend_time(@started_at, repair_start),
+  )
   Cost {
     release: if is_rescue { rates.travel_fee + release_time } else { 0 },
     travel: if is_rescue { 0 } else { rates.travel_fee },
-    labor: rates.labor(@finished_at - repair_start),
-    weekend_surcharge: rates.surcharge(repair_start, @finished_at),
+    labor: rates.price(worked: @finished_at - repair_start),
+    weekend_surcharge: rates.price(weekend: german_time.weekend_time(repair_start, @finished_at)),
     minor_parts: @parts_cost(:minor),
     major_parts: @parts_cost(:major),
   }
@@ -112,11 +114,9 @@ fn Work.parts_cost(self, class: PartClass) -> Amount {
   total
 }
 
-fn Rates.labor(self, worked: Duration) -> Amount {
+// Returns the labor for `worked` and the surcharge for `weekend`, added up and then rounded.
+fn Rates.price(self, worked: Duration = 0s, weekend: Duration = 0s) -> Amount {
   rate: Euros = @hourly_rate
-  rate.mul_div(worked.ms(), 1h.ms(), :half_up) else panic("a visit lasts a week at most")
-}
-
-fn Rates.surcharge(self, start: Moment, end: Moment) -> Amount {
-  money.percent_of(@labor(german_time.weekend_time(start, end)), @weekend_surcharge_percent)
+  percent_ms = worked.ms() * 100 + weekend.ms() * @weekend_surcharge_percent
+  rate.mul_div(percent_ms, 1h.ms() * 100, :half_up) else panic("a visit lasts a week at most")
 }

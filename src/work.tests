@@ -42,3 +42,10 @@ test "a weekend surcharge is rounded once" {
   expect work.cost(rates).weekend_surcharge == 8.33
   expect Work { ..work, job: :release }.cost(rates).release == 75
 }
+
+test "the longest visit can be priced at the highest rates" {
+  highest = Rates { travel_fee: 1_000_000, hourly_rate: 1_000_000, weekend_surcharge_percent: 100 }
+  start = at("2027-01-04T00:00:00+01:00")
+  work = Work { started_at: start, finished_at: start + longest_visit, job: :release, parts: [] }
+  expect work.cost(highest).release == 217_000_000
+}
