@@ -51,3 +51,9 @@ test "a mechanic can't report the same time twice" {
     expect site.report(next).status() == 201
   })
 }
+
+test "a release alone keeps the time that the passenger was freed" {
+  report = json.decode<Report>(json.encode(release_on("2027-02-01", "belt")))
+  slower = Report { ..report, passenger_freed_at: report.finished_at }
+  expect slower.checked_work(report.finished_at) != report.checked_work(report.finished_at)
+}
