@@ -1,4 +1,6 @@
 import server/scenarios
+import /src/episodes { Cause }
+import /src/names { Name }
 import /src/samples { at }
 import /src/scenes { Draft, motor, repair_on, release_on, tariff_from, with_site }
 
@@ -56,4 +58,37 @@ test "a release alone keeps the time that the passenger was freed" {
   report = json.decode<Report>(json.encode(release_on("2027-02-01", "belt")))
   slower = Report { ..report, passenger_freed_at: report.finished_at }
   expect slower.checked_work(report.finished_at) != report.checked_work(report.finished_at)
+}
+
+type Kind = repair | release | both
+type Minutes = Int where 1 <= it <= 600
+
+test "every field of a report reads back as it was sent, after a restart" (
+  kind: Kind,
+  gaps: [Minutes; 3],
+  trip_counter: Trips,
+  symptoms: Name,
+  cause: Cause,
+  parts: Parts,
+) {
+  set_time_limit(120s)
+  var draft = Draft { ..repair_on("2027-02-01", "belt", cause), trip_counter, symptoms }
+  freed_at = draft.started_at + 1m * gaps[1]
+  draft.failed_at = draft.started_at - 1m * gaps[0]
+  draft.finished_at = freed_at + 1m * gaps[2]
+  if kind is not :repair { draft.passenger_freed_at = freed_at }
+  if kind is :release { draft.release_only = true } else { draft.parts = parts }
+
+  // Going through Report takes in any field that it gains.
+  sent = json.encode(json.decode<Report>(json.encode(draft)))
+  with_site(site => {
+    id = site.max.post("/elevators/e1/visits", sent).text_at("id")
+    scenarios.kill()
+    scenarios.start([])
+    shown = json.parse(site.ann.get("/elevators/e1/visits/{id}").body)
+    fields = json.parse(sent)
+    for field in fields.root().entries() {
+      expect shown.at(field.name).json() == field.value.json()
+    }
+  })
 }
