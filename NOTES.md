@@ -51,6 +51,8 @@ Each has the answer that the service gives today.
 - Under a contract, the plan pays a release's travel fee and the time until the passenger is free,
   whatever the cause or the day, and no callout is used. A repair on the same visit is judged like any
   other. With no contract, the customer pays.
+- A release alone is priced until the visit ends, however soon the passenger was free. Older reports
+  of one show no `passenger_freed_at`.
 - Use is agreed, and not measured, so the allowance doesn't move during a contract year.
 - Public holidays don't count as weekends.
 - If the trip counter went backward, as with a new controller, time alone decides whether the fault

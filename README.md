@@ -84,7 +84,7 @@ page's `next`. A write may have an `Idempotency-Key` header. Each role may do wh
 | Manager | `POST /logout` | |
 | | `GET /elevators`, `GET /elevators/:code` | A manager sees only their own, here and below |
 | | `GET /elevators/:code/callouts` | What remains today, and each contract year |
-| | `GET /elevators/:code/visits`, `…/visits/:id` | Each with its cost, episode, decision and shares |
+| | `GET /elevators/:code/visits`, `…/visits/:id` | Each report as last corrected, with its cost, episode, decision and shares |
 | | `GET /elevators/:code/corrections` | |
 | Mechanic | `POST /elevators/:code/visits` | After a release add `passenger_freed_at`, and `"release_only":true` if no repair was tried |
 | | `GET /components`, `/tariffs`, `/plans` | |

@@ -181,7 +181,7 @@ fn entry_for(state: State, id: Str, reported: Visit, diagnosis: Diagnosis) -> En
     trip_counter: reported.trip_counter,
     component: component.lineage,
     cause: diagnosis.cause,
-    is_repair: reported.work.job is not :release,
+    is_repair: reported.work.job.has_repair(),
     window: reported.repeat_window,
   }
 

@@ -11,8 +11,22 @@ pub type Quantity = Int where 1 <= it <= 1_000
 pub data Part { name: Name, class: PartClass, quantity: Quantity, unit_price: Price }
 pub type Parts = List<Part> where it.size <= 50
 
-// A release is the freeing of a trapped passenger, and comes before any repair.
-pub type Job = repair | release | release_then_repair(freed_at: Moment)
+// A release is the freeing of a trapped passenger, and comes before any repair. Only older rows
+// have the case `release`, which is a release alone whose time wasn't stored.
+pub type Job =
+  | repair
+  | release
+  | release_then_repair(freed_at: Moment)
+  | release_alone(freed_at: Moment)
+
+pub fn Job.has_repair(self) -> Bool { self is :repair | :release_then_repair(_) }
+
+pub fn Job.freed_at(self) -> Moment? {
+  match self {
+    :release_then_repair(freed_at) | :release_alone(freed_at) => freed_at
+    :repair | :release => none
+  }
+}
 
 pub data Work { started_at: Moment, finished_at: Moment, job: Job, parts: Parts }
 
@@ -63,12 +77,14 @@ pub fn Work.cost(self, rates: Rates) -> Cost {
   // them.
   claim result.travel == if @job is :repair { rates.travel_fee } else { 0 }
   claim if @job is :repair { result.release == 0 }
-  claim if @job is :release { result.labor == 0 and result.weekend_surcharge == 0 }
+  claim if @job is :release_alone(_) | :release {
+    result.labor == 0 and result.weekend_surcharge == 0
+  }
 
   // No line is more than half a cent from its exact price.
   spec split = match @job {
     :repair => @started_at
-    :release => @finished_at
+    :release_alone(_) | :release => @finished_at
     :release_then_repair(freed_at) => freed_at
   }
 
@@ -86,7 +102,7 @@ pub fn Work.cost(self, rates: Rates) -> Cost {
 
   repair_start = match @job {
     :repair => @started_at
-    :release => @finished_at
+    :release_alone(_) | :release => @finished_at
     :release_then_repair(freed_at) => freed_at
   }
 

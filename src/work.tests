@@ -27,7 +27,8 @@ test "only the time on a weekend has a surcharge" {
 
 test "a release takes in the travel, and the time and surcharge until the passenger is free" {
   saturday = "2027-01-09T09:00:00+01:00"
-  alone = two_hours(saturday, :release).cost(rates)
+  job = each(Job.release_alone(at(saturday) + 30m), Job.release)
+  alone = two_hours(saturday, job).cost(rates)
   expect alone.release == 350 and alone.total() == 350
 
   both = two_hours(saturday, :release_then_repair(at(saturday) + 30m)).cost(rates)
@@ -40,12 +41,18 @@ test "a weekend surcharge is rounded once" {
   start = at("2027-01-09T09:00:00+01:00")
   work = Work { started_at: start, finished_at: start + 10m, job: :repair, parts: [] }
   expect work.cost(rates).weekend_surcharge == 8.33
-  expect Work { ..work, job: :release }.cost(rates).release == 75
+  expect Work { ..work, job: :release_alone(start) }.cost(rates).release == 75
 }
 
 test "the longest visit can be priced at the highest rates" {
   highest = Rates { travel_fee: 1_000_000, hourly_rate: 1_000_000, weekend_surcharge_percent: 100 }
   start = at("2027-01-04T00:00:00+01:00")
-  work = Work { started_at: start, finished_at: start + longest_visit, job: :release, parts: [] }
+  work = Work {
+    started_at: start,
+    finished_at: start + longest_visit,
+    job: :release_alone(start),
+    parts: [],
+  }
+
   expect work.cost(highest).release == 217_000_000
 }

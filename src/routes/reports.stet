@@ -110,5 +110,5 @@ fn Report.checked_job(self) -> Job {
 
   if not @release_only { return :release_then_repair(freed_at) }
   error.check(@parts.is_empty(), "a visit that fits parts is a repair", code: "bad_release")
-  :release
+  :release_alone(freed_at)
 }

@@ -28,6 +28,7 @@ pub data VisitView {
   diagnosis: Diagnosis,
   parts: Parts,
   passenger_freed: Bool,
+  passenger_freed_at: Moment?,
   release_only: Bool,
   cost: Cost,
   total: Amount,
@@ -51,7 +52,8 @@ pub fn view(state: State, viewer: Viewer, settled: History, position: Size) -> V
     diagnosis: entry.diagnosis,
     parts: reported.work.parts,
     passenger_freed: reported.work.job is not :repair,
-    release_only: reported.work.job is :release,
+    passenger_freed_at: reported.work.job.freed_at(),
+    release_only: not reported.work.job.has_repair(),
     cost: reported.cost,
     total: reported.cost.total(),
     charge: settled.charge(position),
