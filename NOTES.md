@@ -14,6 +14,21 @@ Each has the answer that the service gives today.
 4. **Which fault is a report for if it fits two that are both being repaired,** as one on the doors
    fits the belt and the lock? The later one. If that has no callout, the report uses one for it or is
    charged, even though the other fault has one.
+5. **Should a report that fits two faults link them?** It does, which can bend rule 4 either way.
+   - The belt is repaired until 10:00 and again from 12:00, while work on the lock goes on. If a
+     release or a repair on the doors links them, that's one job, and the customer pays their part of
+     the second belt. Without it, that's a free return.
+   - After a release on the doors and a repair of the lock, the belt's first repair is a free return.
+   - If a free return begins during the first repair of a related fault, a colleague who then joins
+     that repair is a free return too.
+6. **Should a failure from long before its visit be refused?** It isn't. If a mistyped year puts it
+   before the end of any earlier repair of a related component, the visit is a free return, until a
+   supervisor withdraws the report.
+7. **Is `trip_counter` the reading at the failure or at the visit?** It's taken as the one at the
+   failure. If a repair fails inside its window, and the elevator runs past the window's trips before
+   a mechanic reads the counter, that's a new fault.
+8. **Should a release be accepted once an elevator has its 2,000 reports?** It's refused like any
+   other report, and withdrawals make no room, so one mechanic's faulty device can fill it for good.
 
 ## Rules that must always hold
 

@@ -101,10 +101,9 @@ page's `next`. A write may have an `Idempotency-Key` header. Each role may do wh
 - Two reports look like the same fault just when the tree, the days and the trips say so, as above.
 - One fault episode uses at most one callout. A report is `same_callout` only if its episode has used
   one, and once it has, none of its later reports is charged for lack of callouts.
-- A crew isn't split. Leaving damage aside, a report for the same fault as an earlier repair is either
-  a free return or in that repair's episode, if the two give the same diagnosis, failure time and trip
-  counter. So is one for which that repair is the first it fits, if the others it fits are for that
-  repair's fault too.
+- Leaving damage aside, a report for the same fault as an earlier repair is either a free return or in
+  that repair's episode, if the two give the same diagnosis, failure time and trip counter. So is one
+  for which that repair is the first it fits, if the others it fits are for that repair's fault too.
 - Two reports for the same fault never both use a callout, unless the later also fits a repair in
   another episode, which failed outside that report's contract year and got no callout (question 4 in
   NOTES.md).
@@ -140,7 +139,10 @@ changes the terms, a withdrawal is final, and an elevator's contract years don't
 **Only tested:**
 - That who of a crew reports first changes no shares. src/history.tests swaps colleagues among other
   visits, in about 190,000 histories of four reports and in drawn ones of up to eight.
-- That all of a returning crew is free, and that work on another fault doesn't lengthen a job.
+- That new damage, an unrelated fault or a failure outside the window gets its own episode, and so
+  isn't a free return. The proofs say which reports belong together, and not which stay apart.
+- That all of a returning crew is free, and that work on another fault doesn't lengthen a job. A report
+  that fits both faults can change that (question 5 in NOTES.md).
 - German dates and weekends, that a report is stored as it was sent and priced by its day's tariff,
   and that a release is accepted with no callouts left.
 - The replies, and that none tells a manager of another's elevator.
