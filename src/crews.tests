@@ -2,7 +2,6 @@
 import json
 import tasks
 import server/scenarios { Reply, TestClient }
-import ./samples
 import ./scenes { Draft, Site, billed, hire, motor, rediagnose, repair_on }
 import ./visit { Diagnosis }
 
@@ -23,13 +22,7 @@ fn with_crew(scene: fn(Crew)) {
 
 // Work on a worn motor that failed at 08:00 on that day of 2026, in German winter time.
 fn shift(day: Str = "03-02", from: Str = "09:00", to: Str = "10:00") -> Draft {
-  Draft {
-    failed_at: samples.at("2026-{day}T08:00:00+01:00"),
-    started_at: samples.at("2026-{day}T{from}:00+01:00"),
-    finished_at: samples.at("2026-{day}T{to}:00+01:00"),
-    diagnosis: Diagnosis { component: "motor", cause: :wear },
-    trip_counter: 1_000,
-  }
+  scenes.morning_on("2026-{day}", "motor", from, to)
 }
 
 fn with_motor(draft: Draft) -> Draft { Draft { ..draft, parts: [motor] } }

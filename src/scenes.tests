@@ -97,6 +97,29 @@ pub fn with_site(scene: fn(Site)) {
   })
 }
 
+// The same people, on README's terms, so e1 has two callouts for each of 2026 and 2027. The doors
+// contain the operator and the lock, and the operator the belt, which isn't related to the lock.
+pub fn with_readme_site(scene: fn(Site)) {
+  with_server(() => {
+    (sabine, ann) = (log_in("sabine"), sign_up("ann"))
+    expect add_component(sabine, "doors").status() == 201
+    for (code, parent) in [("operator", "doors"), ("lock", "doors"), ("belt", "operator")] {
+      expect add_component(sabine, code, parent).status() == 201
+    }
+
+    plan = basis_plan.replace(`callouts":1`, `callouts":2`)
+    tariff = tariff_from("2020-01-01", "100").replace(`trips":1000`, `trips":10000`)
+    expect sabine.post("/plans", plan).status() == 201
+    expect sabine.post("/tariffs", tariff).status() == 201
+    expect add_elevator(sabine, "e1", member_id("ann")).status() == 201
+    for day in ["2026-01-01", "2027-01-01"] {
+      expect add_contract(sabine, "e1", day).status() == 201
+    }
+
+    scene(Site { sabine, max: hire(sabine, "max", "mechanic"), ann })
+  })
+}
+
 // A report's body.
 pub data Draft {
   failed_at: Moment,
@@ -125,6 +148,21 @@ pub fn repair_on(day: Str, component: Str, cause: Cause = :wear) -> Draft {
 pub fn release_on(day: Str, component: Str) -> Draft {
   draft = repair_on(day, component)
   Draft { ..draft, passenger_freed_at: draft.started_at + 30m, release_only: true }
+}
+
+// Work on a worn component that failed at 08:00 on that day, in German winter time.
+pub fn morning_on(day: Str, component: Str, from: Str = "09:00", to: Str = "10:00") -> Draft {
+  Draft {
+    failed_at: samples.at("{day}T08:00:00+01:00"),
+    started_at: samples.at("{day}T{from}:00+01:00"),
+    finished_at: samples.at("{day}T{to}:00+01:00"),
+    diagnosis: Diagnosis { component, cause: :wear },
+    trip_counter: 1_000,
+  }
+}
+
+pub fn Draft.as_release(self) -> Draft {
+  Draft { ..self, passenger_freed_at: @finished_at, release_only: true }
 }
 
 pub fn Site.report(self, draft: Draft) -> Reply {

@@ -2,7 +2,9 @@ import server/scenarios
 import /src/episodes { Cause }
 import /src/names { Name }
 import /src/samples { at }
-import /src/scenes { Draft, motor, repair_on, release_on, tariff_from, with_site }
+import /src/scenes {
+  Draft, billed, morning_on, motor, repair_on, release_on, tariff_from, with_readme_site, with_site,
+}
 
 with scenarios
 
@@ -40,6 +42,29 @@ test "a report that can't be true is refused" {
     expect site.report(repair_on("2027-02-01", "wings")).text_at("field") == "diagnosis.component"
     expect site.max.post("/elevators/e9/visits", json.encode(good)).status() == 404
     expect site.ann.post("/elevators/e1/visits", json.encode(good)).status() == 403
+  })
+}
+
+test "a mistyped year is refused, and doesn't make a repair free" {
+  again = Draft { ..morning_on("2027-01-05", "belt"), parts: [motor] }
+  with_readme_site(site => {
+    expect site.report(morning_on("2026-03-02", "belt")).status() == 201
+    mistyped = site.report(Draft { ..again, failed_at: at("2026-01-05T08:00:00+01:00") })
+    expect mistyped.status() == 400 and mistyped.text_at("error") == "bad_times"
+    expect mistyped.contains("300 days")
+    expect site.ann.get("/elevators/e1/visits").int_at("items.size") == 1
+    expect billed(site.report(again)) == "included callout_used 550.00 0.00 400.00"
+  })
+}
+
+test "a failure may be 300 days before its visit, and not a second more" {
+  repair = morning_on("2027-01-05", "belt")
+  draft = each(repair, repair.as_release(), Draft { ..repair.as_release(), release_only: false })
+  with_readme_site(site => {
+    early = site.report(Draft { ..draft, failed_at: at("2026-03-11T08:59:59+01:00") })
+    expect early.status() == 400 and early.text_at("error") == "bad_times"
+    expect site.report(Draft { ..draft, failed_at: at("2026-03-11T09:00:00+01:00") }).status()
+      == 201
   })
 }
 
