@@ -176,6 +176,10 @@ pub fn billed(reply: Reply, path: Str = "charge") -> Text {
   (words + shares).join(" ")
 }
 
+pub fn ids_in(page: Reply) -> List<Text> {
+  List.filled_by(page.int_at("items.size"), i => page.text_at("items.{i}.id"))
+}
+
 pub fn rediagnose(
   client: TestClient,
   elevator: Str,

@@ -81,6 +81,18 @@ fn is_already_reported(state: State, viewer: Viewer, mechanic: Str, new: Work) -
 }
 
 fn Report.checked_work(self, now: Moment) -> Work {
+  spec day = 86_400 * 1_000_000
+  spec has_good_times = 0 <= @started_at.micros() - @failed_at.micros() <= 300 * day
+    and 0 < @finished_at.micros() - @started_at.micros() <= 7 * day
+    and @finished_at <= now + 5m
+  claim if succeeds { has_good_times }
+  claim if has_good_times and @passenger_freed_at is none and not @release_only { succeeds }
+
+  // Whenever the failure really was, it's refused if it's dated a year too early.
+  claim every real: Moment {
+    if real <= @started_at and @failed_at.micros() <= real.micros() - 364 * day { fails }
+  }
+
   error.check(
     @failed_at <= @started_at and @started_at < @finished_at,
     "a visit starts no earlier than the failure, and finishes after it starts",

@@ -117,3 +117,35 @@ test "every field of a report reads back as it was sent, after a restart" (
     }
   })
 }
+
+// Up to three years.
+type AgeDays = Int where 0 <= it <= 1_096
+type Seconds = Int where 0 <= it < 86_400
+
+test "a report of any kind is stored just if its failure is at most 300 days before it began" (
+  kind: Kind,
+  cause: Cause,
+  days: AgeDays,
+  seconds: Seconds,
+) {
+  set_time_limit(120s)
+  with_site(site => {
+    var accepted = List<Text>()
+    for i, whole_days in [days, 299, 300, 365, 366] {
+      var draft = repair_on("2027-02-0{i + 1}", "belt", cause)
+      draft.failed_at = draft.started_at - 24h * whole_days - 1s * seconds
+      if kind is not :repair { draft.passenger_freed_at = draft.finished_at }
+      draft.release_only = kind is :release
+
+      reply = site.report(draft)
+      if (whole_days, seconds) <= (300, 0) {
+        expect reply.status() == 201
+        accepted.push(reply.text_at("id"))
+      } else {
+        expect reply.status() == 400 and reply.text_at("error") == "bad_times"
+      }
+    }
+
+    expect scenes.ids_in(site.ann.get("/elevators/e1/visits")) == accepted
+  })
+}
