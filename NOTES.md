@@ -21,9 +21,6 @@ Each has the answer that the service gives today.
    - After a release on the doors and a repair of the lock, the belt's first repair is a free return.
    - If a free return begins during the first repair of a related fault, a colleague who then joins
      that repair is a free return too.
-6. **Should a failure from long before its visit be refused?** It isn't. If a mistyped year puts it
-   before the end of any earlier repair of a related component, the visit is a free return, until a
-   supervisor withdraws the report.
 7. **Is `trip_counter` the reading at the failure or at the visit?** It's taken as the one at the
    failure. If a repair fails inside its window, and the elevator runs past the window's trips before
    a mechanic reads the counter, that's a new fault.
@@ -42,6 +39,7 @@ Each has the answer that the service gives today.
 7. No other building manager sees my elevators, visits or charges.
 8. When colleagues give the same diagnosis, failure time and trip counter, who reports first changes
    no report's shares.
+9. A new report whose failure is dated a year too early is never accepted.
 
 ## Other rules
 
@@ -80,6 +78,8 @@ Each has the answer that the service gives today.
 - Any visit but a bare release counts as a repair, even one that found no fault.
 - A mechanic can't report overlapping times at one elevator. A visit lasts a week at most, and may
   finish at most five minutes ahead of the server's clock.
+- The limit of 300 days on a failure's age is for new reports. A stored one with an older failure
+  keeps its charges.
 - A report takes its prices and its repeat window from the tariff of the day that it began, and keeps
   them. It's refused if no tariff had started. A tariff replaces one with the same first day.
 - Time is charged exactly, and each line is rounded to the cent, half up. The surcharge applies only

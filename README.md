@@ -72,6 +72,12 @@ day of failure, by the first row that fits:
 
 After a manufacturing defect, the manufacturer always pays for the parts.
 
+## Limits
+
+A new report gets 400 `bad_times` if its `failed_at` is more than 300 days of 24 hours before its
+`started_at`. That catches a `failed_at` that's a year too early. A smaller slip, such as a wrong
+month, isn't noticed, and can change who pays. Nor is the same wrong year in all of a report's times.
+
 ## Routes
 
 Bodies are JSON, and amounts are net euros. Lists take `?limit=` and `?from=`, which is the last
@@ -122,6 +128,10 @@ page's `next`. A write may have an `Idempotency-Key` header. Each role may do wh
   never gives more callouts than that, and says that none are left only if all are used.
 - Each line of a visit's cost is its exact price, rounded to the nearest cent, and none of a release's
   travel or time is priced as the repair's. Which of the time was on a weekend is only tested.
+
+**Proved** of the check on a new report's times: it refuses a failure from more than 300 days before
+the visit, and so any that's dated a year too early, and passes a repair whose times are within the
+limits. That the route stores just the reports that pass is only tested.
 
 **Proved** of the stored data, trusting sign-in and the store:
 - The charges are worked out from each of the elevator's reports once, as last corrected and without

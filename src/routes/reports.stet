@@ -17,6 +17,9 @@ import ./visits
 // How far the clock of a mechanic's device may be ahead of the server's.
 const clock_tolerance = 5m
 
+// How long before its visit a failure may be. That's under a year, to catch a mistyped one.
+const oldest_failure = 24h * 300
+
 pub fn add_routes(edit router: http.Router<Text>) {
   router.write("POST /elevators/:elevator/visits", add)
 }
@@ -102,6 +105,11 @@ fn Report.checked_work(self, now: Moment) -> Work {
   error.check(
     @finished_at - @started_at <= longest_visit,
     "a visit lasts a week at most",
+    code: "bad_times",
+  )
+  error.check(
+    @started_at - @failed_at <= oldest_failure,
+    "a failure is at most 300 days before its visit starts",
     code: "bad_times",
   )
 
