@@ -1,7 +1,7 @@
 // These tests break each rule in `State.rules` on purpose. The routes never do, so nothing else
 // would notice if a rule were weakened.
 import ./samples
-import ./work { Work }
+import ./work { Job, Work }
 
 // Returns whether the rules let Ann, in this role, make the edit.
 fn is_allowed(before: State, role: Role, make_edit: fn(edit State)) -> Bool {
@@ -57,8 +57,14 @@ test "an elevator has at most 200 contract years" {
   expect not is_allowed(saved, :supervisor, state => add_year(edit state, "2201-01-01"))
 }
 
-fn put_visit(edit state: State, id: Int, symptoms: Str = "Stuck") {
-  done = Work { started_at: Moment.epoch(), finished_at: Moment.epoch(), job: :repair, parts: [] }
+fn put_visit(
+  edit state: State,
+  id: Int,
+  symptoms: Str = "Stuck",
+  job: Job = :repair,
+  elevator: Str = "e1",
+) {
+  done = Work { started_at: Moment.epoch(), finished_at: Moment.epoch(), job, parts: [] }
   row = Visit {
     mechanic: "ann",
     failed_at: Moment.epoch(),
@@ -70,7 +76,7 @@ fn put_visit(edit state: State, id: Int, symptoms: Str = "Stuck") {
     repeat_window: samples.terms.repeat_window,
   }
 
-  state.visits.put(("e1", "{id}"), Private("e1", row))
+  state.visits.put((elevator, "{id}"), Private(elevator, row))
 }
 
 test "staff add reports, which then never change" {
@@ -97,7 +103,7 @@ fn amend(edit state: State) {
   state.amendments.put(("e1", "1"), Private("e1", Amendment { diagnosis: misused }))
 }
 
-fn record(edit state: State, explanation: Str) {
+fn record(edit state: State, explanation: Str, elevator: Str = "e1", id: Str = "c1") {
   row = Correction {
     visit: "1",
     supervisor: "ann",
@@ -108,7 +114,7 @@ fn record(edit state: State, explanation: Str) {
     changes: [],
   }
 
-  state.corrections.put(("e1", "c1"), Private("e1", row))
+  state.corrections.put((elevator, id), Private(elevator, row))
 }
 
 test "only supervisors amend a report, and each amendment is recorded" {
@@ -141,4 +147,60 @@ test "a corrected report can be corrected again, but a withdrawal is final" {
     amend(edit state)
     record(edit state, "Kicked")
   }) == (diagnosis is not none)
+}
+
+type Lift = e1 | e2
+
+table Kind      | job: Job {
+  repair        | :repair
+  older_release | :release
+  release       | :release_alone(Moment.epoch())
+  both          | :release_then_repair(Moment.epoch())
+}
+
+// Which of an elevator's reports is amended, counting back from the latest that isn't withdrawn.
+type Recent = Int where 0 <= it <= 2
+type Step = report(Kind) | correct(Recent) | withdraw(Recent)
+
+// How many reports e1 starts with.
+table Level       | reports: Int {
+  nearly_full     | 1_998
+  full            | 2_000
+  nearly_overfull | 2_098
+  overfull        | 2_100
+}
+
+test "a report is refused just when those that aren't withdrawn fill its quota" (
+  level: Level,
+  earlier: Kind,
+  steps: [(Lift, Step); 24],
+) {
+  set_time_limit(120s)
+  var saved = State {}
+  for id in 0..level.reports { put_visit(edit saved, id, job: earlier.job) }
+
+  // The ids of each elevator's reports that count.
+  var counted: List<List<Int>> = [List.filled_by(level.reports, id => id), []]
+  for number, (lift, step) in steps {
+    edit ids = counted[Int(lift)]
+    var after = copy saved, has_room = true
+    match step {
+      :report(kind) => {
+        id = level.reports + number
+        put_visit(edit after, id, job: kind.job, elevator: lift.name)
+        has_room = ids.size < if kind is :repair { 2_000 } else { 2_100 }
+        if has_room { ids.push(id) }
+      }
+      :correct(back) | :withdraw(back) => {
+        at = Size.of(ids.size - 1 - back) else continue
+        amendment = Amendment { diagnosis: if step is :correct(_) { misused } else { none } }
+        after.amendments.put((lift.name, "{ids[at]}"), Private(lift.name, amendment))
+        record(edit after, "Wrong", lift.name, "c{number}")
+        if step is :withdraw(_) { ids.remove(at) }
+      }
+    }
+
+    expect is_allowed(saved, :supervisor, state => state = copy after) == has_room
+    if has_room { saved = after }
+  }
 }
