@@ -24,8 +24,6 @@ Each has the answer that the service gives today.
 7. **Is `trip_counter` the reading at the failure or at the visit?** It's taken as the one at the
    failure. If a repair fails inside its window, and the elevator runs past the window's trips before
    a mechanic reads the counter, that's a new fault.
-8. **Should a release be accepted once an elevator has its 2,000 reports?** It's refused like any
-   other report, and withdrawals make no room, so one mechanic's faulty device can fill it for good.
 
 ## Rules that must always hold
 
@@ -40,6 +38,7 @@ Each has the answer that the service gives today.
 8. When colleagues give the same diagnosis, failure time and trip counter, who reports first changes
    no report's shares.
 9. A new report whose failure is dated a year too early is never accepted.
+10. A withdrawn report is kept, but never takes the room of another.
 
 ## Other rules
 
@@ -91,5 +90,5 @@ Each has the answer that the service gives today.
 - A withdrawal is final. The report stays in the store, but is no longer shown or charged.
 - Anyone may sign up, and sees nothing until a supervisor gives them an elevator or a role. A new
   manager sees an elevator's whole history. Supervisors can't change their own role.
-- Quotas: 2,000 reports (withdrawn ones included) and 200 contract years for an elevator, 50 lines of
-  parts for a report, 12 levels in the tree, and 1,000,000 euros for a price.
+- Quotas, besides README.md's on reports: 200 contract years for an elevator, 50 lines of parts for a
+  report, 12 levels in the tree, and 1,000,000 euros for a price.

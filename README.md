@@ -78,6 +78,9 @@ A new report gets 400 `bad_times` if its `failed_at` is more than 300 days of 24
 `started_at`. That catches a `failed_at` that's a year too early. A smaller slip, such as a wrong
 month, isn't noticed, and can change who pays. Nor is the same wrong year in all of a report's times.
 
+A report gets 409 once its elevator has 2,000 that aren't withdrawn. One with `passenger_freed_at`
+gets it only at 2,100. Withdrawn reports are kept, and take no room.
+
 ## Routes
 
 Bodies are JSON, and amounts are net euros. Lists take `?limit=` and `?from=`, which is the last
@@ -144,7 +147,8 @@ limits. That the route stores just the reports that pass is only tested.
 - A manager can open only the stored rows of their own elevators.
 
 **Checked at run time:** no share is negative, only staff report, only a supervisor amends a report or
-changes the terms, a withdrawal is final, and an elevator's contract years don't overlap.
+changes the terms, a withdrawal is final, a new report is within its quota, and an elevator's contract
+years don't overlap.
 
 **Only tested:**
 - That who of a crew reports first changes no shares. src/history.tests swaps colleagues among other
@@ -155,7 +159,9 @@ changes the terms, a withdrawal is final, and an elevator's contract years don't
   that fits both faults can change that (question 5 in NOTES.md).
 - German dates and weekends, that a report is stored as it was sent and priced by its day's tariff,
   and that a release is accepted with no callouts left.
+- That a report isn't refused while its quota has room, and that a withdrawal makes room.
 - The replies, and that none tells a manager of another's elevator.
 - Crashes, retries and simultaneous requests.
 
-test/walkthrough.sh runs the example above, and slow/largest.stet fills an elevator to its quotas.
+test/walkthrough.sh runs the example above, and test/quota.stet fills elevators with reports.
+slow/largest.stet does that with the largest ones.

@@ -10,7 +10,7 @@ import settings
 import time
 import web
 
-const visit_count = 2_000
+const visit_count = 2_100
 const password = "a long password"
 
 // Starts the server, and waits until it says that it's ready.
@@ -70,13 +70,14 @@ data Part is json.Json {
   unit_price: Int = 1_000_000,
 }
 
-// Returns the visit's id.
+// Reports a release and a repair, which have the larger quota. Returns the visit's id.
 fn report(api: web.Client, number: Int, component: Str) -> Text {
   failed_at = time.parse("2020-01-01T00:00:00Z") else panic("that's a timestamp")
   body = json.object()
     .put("failed_at", failed_at)
     .put("started_at", failed_at + 1h * number)
     .put("finished_at", failed_at + 1h * (number + 1))
+    .put("passenger_freed_at", failed_at + 1h * number + 10m)
     .put("trip_counter", 1_000_000_000)
     .put("symptoms", "s".repeat(4_000))
     .put("parts", List.filled(50, Part { name: "p".repeat(200) }))

@@ -16,12 +16,31 @@ import ./visit { Diagnosis, Visit }
 const max_contract_years = 200
 const max_visits = 2_000
 
+// A report of a release has more room, so that repairs can't crowd it out.
+const max_visits_for_release = 2_100
+
 pub data Elevator { address: Name }
 
 pub data ManagerIndexes { member: store.Index<Text> }
 
 pub ManagerIndexes is store.Indexes<Text, Text> {
   fn add_keys(edit self, _elevator: Text, member_id: Text) { @member.add(member_id) }
+}
+
+// The rules can't open a private row, so they count by these indexes, whose keys are elevators.
+pub data VisitIndexes { without_release: store.Index<Text> }
+pub data AmendmentIndexes { withdrawn: store.Index<Text> }
+
+pub VisitIndexes is store.Indexes<(Text, Text), Private<Visit>> {
+  fn add_keys(edit self, key: (Text, Text), stored: Private<Visit>) {
+    if stored.read_for_index(@without_release).work.job is :repair { @without_release.add(key.0) }
+  }
+}
+
+pub AmendmentIndexes is store.Indexes<(Text, Text), Private<Amendment>> {
+  fn add_keys(edit self, key: (Text, Text), stored: Private<Amendment>) {
+    if stored.read_for_index(@withdrawn).diagnosis is none { @withdrawn.add(key.0) }
+  }
 }
 
 // The owner of each private row is its elevator's code, which is also the start of its key.
@@ -32,8 +51,11 @@ pub type State {
   pub elevators: store.Table<Text, Private<Elevator>> = store.Table(),
   pub managers: store.Table<Text, Text, store.InMemory, ManagerIndexes> = store.Table(),
   pub contracts: store.Table<(Text, Date), Private<Contract>> = store.Table(),
-  pub visits: store.Table<(Text, Text), Private<Visit>> = store.Table(),
-  pub amendments: store.Table<(Text, Text), Private<Amendment>> = store.Table(),  // by visit
+  pub visits: store.Table<(Text, Text), Private<Visit>, store.InMemory, VisitIndexes> =
+    store.Table(),
+  // by visit
+  pub amendments: store.Table<(Text, Text), Private<Amendment>, store.InMemory, AmendmentIndexes> =
+    store.Table(),
   pub corrections: store.Table<(Text, Text), Private<Correction>> = store.Table(),
 }
 
@@ -116,7 +138,10 @@ pub State is saved_state.Stored {
     tx.guard_rule(
       "an elevator's visits are within its quota",
       visits.all_changes(before.visits, ((elevator, _), _, _) => {
-        visits.count_under(elevator) <= max_visits
+        counted = visits.count_under(elevator) - amendments.count_by(it => it.withdrawn, elevator)
+        adds_only_releases = visits.count_by(it => it.without_release, elevator)
+          == before.visits.count_by(it => it.without_release, elevator)
+        counted <= if adds_only_releases { max_visits_for_release } else { max_visits }
       }),
       message: "This elevator has too many visits.",
     )
