@@ -1,6 +1,9 @@
 import server/scenarios
 import /src/samples
-import /src/scenes { Draft, billed, motor, release_on, repair_on, tariff_from, with_site }
+import /src/scenes {
+  Draft, billed, ids_in, morning_on, motor, release_on, repair_on, tariff_from, with_readme_site,
+  with_site, withdraw,
+}
 
 with scenarios
 
@@ -48,5 +51,34 @@ test "the day of the failure in Germany decides the contract year" {
     after = site.report(Draft { ..repair_on("2027-01-05", "drive"), failed_at: new_year })
     expect billed(before) == "chargeable no_contract 0.00 0.00 150.00"
     expect billed(after) == "included callout_used 150.00 0.00 0.00"
+  })
+}
+
+test "a page's next still works after its visit is withdrawn" {
+  with_readme_site(site => {
+    ids = [2, 3, 4].map(day => site.report(morning_on("2026-03-0{day}", "belt")).text_at("id"))
+    next = site.ann.get("/elevators/e1/visits?limit=1").text_at("next")
+    for at in 1..=2 {
+      expect withdraw(site.sabine, ids[at]).status() == 201
+      page = site.ann.get("/elevators/e1/visits?limit=1&from={next}")
+      expect page.status() == 200
+      expect ids_in(page) == ids[at + 1..] and page.json_at("next") == "null"
+    }
+  })
+}
+
+test "a list can't start from what was never a visit of its elevator" {
+  with_site(site => {
+    draft = repair_on("2027-02-01", "belt")
+    expect site.report(draft).status() == 201
+    expect scenes.add_elevator(site.sabine, "e2", scenes.member_id("ann")).status() == 201
+    other = site.max.post("/elevators/e2/visits", json.encode(draft)).text_at("id")
+    unknown = site.ann.get("/elevators/e1/visits?from=nothing")
+    expect unknown.status() == 400 and unknown.text_at("field") == "from"
+    expect site.ann.get("/elevators/e1/visits?from={other}").status() == 400
+
+    path = "/elevators/e2/visits/{other}/withdrawal"
+    expect site.sabine.post(path, `{"explanation":"Twice"}`).status() == 201
+    expect site.ann.get("/elevators/e1/visits?from={other}").status() == 400
   })
 }
