@@ -1,4 +1,5 @@
 import server/scenarios
+import /src/episodes { Cause }
 import /src/samples
 import /src/scenes {
   Draft, billed, ids_in, morning_on, motor, release_on, repair_on, tariff_from, with_readme_site,
@@ -80,5 +81,63 @@ test "a list can't start from what was never a visit of its elevator" {
     path = "/elevators/e2/visits/{other}/withdrawal"
     expect site.sabine.post(path, `{"explanation":"Twice"}`).status() == 201
     expect site.ann.get("/elevators/e1/visits?from={other}").status() == 400
+  })
+}
+
+// There are few of each, so that visits often begin together, and are often a crew's.
+table Found   | component: Str | cause: Cause {
+  worn_belt   | "belt"         | :wear
+  worn_drive  | "drive"        | :wear
+  forced_belt | "belt"         | :misuse
+}
+
+data Listed { is_late: Bool, is_long: Bool, found: Found, corrected: Found? }
+type Limit = Int where 1 <= it <= 4
+
+// Each report is a different mechanic's, since their times overlap.
+fn add_visits(site: scenes.Site, reports: [Listed]) {
+  for i, listed in reports {
+    var draft = repair_on("2027-02-01", listed.found.component, listed.found.cause)
+    if listed.is_late { draft.started_at += 1s }
+    if listed.is_long { draft.finished_at += 1h }
+    mechanic = scenes.hire(site.sabine, "mechanic{i}", "mechanic")
+    id = mechanic.post("/elevators/e1/visits", json.encode(draft)).text_at("id")
+    if listed.corrected is some(found) {
+      expect scenes.rediagnose(site.sabine, "e1", id, found.component, found.cause).status() == 201
+    }
+  }
+}
+
+test "a list goes on with the visits after a withdrawn one, in drawn histories with ties" (
+  reports: [Listed; 5],
+  limit: Limit,
+  is_also_withdrawn: [Bool; 4],
+) {
+  set_time_limit(120s)
+  with_site(site => {
+    add_visits(site, reports)
+    whole = site.ann.get("/elevators/e1/visits")
+    ids = ids_in(whole)
+    next = site.ann.get("/elevators/e1/visits?limit={limit}").text_at("next")
+
+    // The page has all that the reader hasn't seen, and starts with one of them.
+    expect withdraw(site.sabine, ids[limit]).status() == 201
+    standing = ids_in(site.ann.get("/elevators/e1/visits"))
+    first_unseen = standing.find_where(id => not ids[..limit].has(id)) else standing.size
+    expect ids_in(site.ann.get("/elevators/e1/visits?from={next}")) == standing[first_unseen..]
+
+    // Other withdrawals can move only the visits that began with it.
+    for i, id in standing {
+      if is_also_withdrawn[i] { expect withdraw(site.sabine, id).status() == 201 }
+    }
+
+    rest = ids_in(site.ann.get("/elevators/e1/visits?from={next}"))
+    starts = List.filled_by(ids.size, i => samples.at(whole.text_at("items.{i}.started_at")))
+    left = ids_in(site.ann.get("/elevators/e1/visits"))
+    for i, id in ids {
+      if starts[i] != starts[limit] {
+        expect rest.has(id) == (left.has(id) and starts[i] > starts[limit])
+      }
+    }
   })
 }
