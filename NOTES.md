@@ -39,6 +39,8 @@ Each has the answer that the service gives today.
    no report's shares.
 9. A new report whose failure is dated a year too early is never accepted.
 10. A withdrawn report is kept, but never takes the room of another.
+11. A `next` that I was given still works after its visit is withdrawn, and skips no visit that began
+    later.
 
 ## Other rules
 
@@ -88,6 +90,9 @@ Each has the answer that the service gives today.
 - Components and plans can't be changed once added. To change a contract, delete it and add another.
   That isn't listed among the corrections.
 - A withdrawal is final. The report stays in the store, but is no longer shown or charged.
+- A list goes on from the place that a withdrawn visit would have now, with its last diagnosis. Visits
+  that began at the same moment may change places after a withdrawal, so a reader who is between two
+  pages may miss one of those, or see it twice.
 - Anyone may sign up, and sees nothing until a supervisor gives them an elevator or a role. A new
   manager sees an elevator's whole history. Supervisors can't change their own role.
 - Quotas, besides README.md's on reports: 200 contract years for an elevator, 50 lines of parts for a

@@ -84,7 +84,8 @@ gets it only at 2,100. Withdrawn reports are kept, and take no room.
 ## Routes
 
 Bodies are JSON, and amounts are net euros. Lists take `?limit=` and `?from=`, which is the last
-page's `next`. A write may have an `Idempotency-Key` header. Each role may do what those above it may.
+page's `next`. If that visit has been withdrawn since, the list goes on with those after it. A write
+may have an `Idempotency-Key` header. Each role may do what those above it may.
 
 | Who | Route | Notes |
 |-|-|-|
@@ -142,6 +143,9 @@ limits. That the route stores just the reports that pass is only tested.
   order of visits that began together is only tested.
 - The list of changes between two histories has just the visits whose charges differ, each with both
   charges. That a correction compares the histories before and after it is only tested.
+- The place at which a list goes on after a withdrawn visit skips no visit that began later, and
+  repeats none that began sooner. Finding that visit from a `next`, and the place among those that
+  began with it, are only tested.
 - No route alters or removes a report or a correction, or amends a report without adding a correction
   for that elevator.
 - A manager can open only the stored rows of their own elevators.

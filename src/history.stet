@@ -20,6 +20,22 @@ fn Entry.crew(self) -> Crew {
   Crew { diagnosis: @diagnosis, failed_at, trip_counter }
 }
 
+// Of visits that began together, the one reported first comes first. But colleagues all have the
+// place of the first of them to report, so that it doesn't matter which of them that was.
+fn crew_places(as_reported: [Entry]) -> Map<Crew, Size> {
+  var places = Map<Crew, Size>()
+  for place, entry in as_reported { _ = places.get_or_insert(entry.crew(), place) }
+  places
+}
+
+// A history is sorted by this. Entries of equal rank stay in the order that they were reported.
+fn Entry.rank(self, places: Map<Crew, Size>) -> (Moment, Size, Moment) {
+  // Each of a crew's repairs of damage has its own episode, and a later visit joins the last that
+  // it fits. So those go in the order that they ended, and their repeat windows close.
+  Finding { started_at, finished_at, cause, .. } = @facts.finding
+  (started_at, places[@crew()], if cause.is_damage { finished_at } else { started_at })
+}
+
 spec fn ids_differ(entries: [Entry]) -> Bool {
   every j in 0..entries.size {
     every i in 0..j { entries[i].id != entries[j].id }
@@ -151,17 +167,8 @@ fn History.of(take entries: List<Entry>, take contracts: List<Contract>) -> Hist
   proved require ids_differ(entries)
   claim is_permutation(result.entries, old entries) and result.contracts == old contracts
 
-  // Of visits that began together, the one reported first comes first. But colleagues all have the
-  // place of the first of them to report, so that it doesn't matter which of them that was.
-  var places = Map<Crew, Size>()
-  for place, entry in entries { _ = places.get_or_insert(entry.crew(), place) }
-  entries.sort_by(entry => {
-    // Each of a crew's repairs of damage has its own episode, and a later visit joins the last that
-    // it fits. So those go in the order that they ended, and their repeat windows close.
-    Finding { started_at, finished_at, cause, .. } = entry.facts.finding
-    (started_at, places[entry.crew()], if cause.is_damage { finished_at } else { started_at })
-  })
-
+  places = crew_places(entries)
+  entries.sort_by(entry => entry.rank(places))
   settlements = settlement.settle(entries.map(entry => entry.facts), contracts)
   History { entries, contracts, settlements }
 }
@@ -190,6 +197,41 @@ fn entry_for(state: State, id: Str, reported: Visit, diagnosis: Diagnosis) -> En
 }
 
 pub fn History.position(self, id: Str) -> Size? { @entries.find_where(entry => entry.id == id) }
+
+// Returns where a list that starts from that visit begins, even if it has been withdrawn. That's
+// none if the elevator never had the visit.
+pub fn History.list_start(self, state: State, viewer: Viewer, id: Str) -> Size? {
+  @position(id) else @position_after(try withdrawn_entry(state, viewer, id))
+}
+
+// The entry that a withdrawn report last had.
+fn withdrawn_entry(state: State, viewer: Viewer, id: Str) -> Entry? {
+  stored = try state.visits.get((viewer.elevator(), id))
+  for row in state.corrections.all().under(viewer.elevator()).reversed() {
+    latest = viewer.open(row.value())
+    if latest.visit == id {
+      return entry_for(state, id, viewer.open(stored), latest.before)
+    }
+  }
+
+  panic("each withdrawal is recorded as a correction")
+}
+
+// Returns the position of the first entry that would come after `withdrawn` if that were put back.
+fn History.position_after(self, withdrawn: Entry) -> Size {
+  spec began = withdrawn.facts.finding.started_at
+  claim result <= @entries.size
+
+  // No visit that began later is skipped, and none that began sooner is repeated.
+  claim every i in 0..result { @entries[i].facts.finding.started_at <= began }
+  claim every i in result..@entries.size { began <= @entries[i].facts.finding.started_at }
+
+  // Ids are in the order of the reports.
+  places = crew_places((@entries + [withdrawn]).sorted_by(entry => entry.id[..]))
+  rank = withdrawn.rank(places)
+  @entries.find_where(entry => (entry.rank(places), entry.id[..]) > (rank, withdrawn.id[..]))
+    else @entries.size
+}
 
 pub fn History.charge(self, position: Size) -> Charge {
   Settlement { episode, reason, shares, .. } = @settlements[position]

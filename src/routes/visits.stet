@@ -73,7 +73,7 @@ fn list(
     start = if wanted.from.is_empty() {
       0
     } else {
-      error.check_field("from", settled.position(wanted.from), "isn't a visit")
+      error.check_field("from", settled.list_start(state, viewer, wanted.from), "isn't a visit")
     }
 
     end = min(start + wanted.limit, settled.entries.size)
