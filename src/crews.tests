@@ -183,3 +183,15 @@ test "a crew that reports at the same moment uses one callout" (lags: [scenes.La
     expect crew.callouts_used() == 1
   })
 }
+
+test "new damage doesn't make a colleague's report a free return" {
+  var damage = scenes.morning_on("2026-03-09", "doors")
+  damage.diagnosis.cause = :misuse
+  lock = with_motor(scenes.morning_on("2026-03-09", "lock", "09:30", "10:30"))
+  scenes.with_readme_site(site => {
+    expect site.report(scenes.morning_on("2026-03-02", "belt")).status() == 201
+    expect billed(site.report(damage)) == "chargeable damage 0.00 0.00 150.00"
+    expect billed(report(hire(site.sabine, "bea", "mechanic"), lock))
+      == "included callout_used 550.00 0.00 400.00"
+  })
+}

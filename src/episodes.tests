@@ -170,3 +170,58 @@ test "a crew doesn't come back to a repair that ended after it began" {
   ]
   expect grouped(visits) == "0 1 1r"
 }
+
+// `fits` is whether it looks like the fault of a visit to the belt on day 0.
+data Later { finding: Finding, fits: Bool }
+
+// Visits of every cause and kind, on each side of each limit of the tree and the window.
+fn every_later_visit() -> List<Later> {
+  places = [(belt, true), ("doors", true), (lock, false), ("drive", false)]
+  failures: List<(Int, Trips, Bool)> = [(30, 1_000, true), (30, 1_001, false), (31, 0, false)]
+  var visits = List<Later>()
+  for (path, is_related) in places {
+    for (day, trips, is_inside) in failures {
+      for cause in Cause.all {
+        for finding in [repair(day, path, cause, trips), release(day, path, cause, trips)] {
+          visits.push(Later { finding, fits: is_related and is_inside })
+        }
+      }
+    }
+  }
+
+  visits
+}
+
+test "a visit stays out of an episode unless it fits, and damage stays out of a repaired one" {
+  cause = each(Cause.all)
+  first = each(repair(0, belt, cause), release(0, belt, cause))
+  for later in every_later_visit() {
+    joins = later.fits and not (first.is_repair and later.finding.cause is :misuse | :external)
+    expect grouped([first, later.finding])
+      == if not joins { "0 1" } else if first.is_repair { "0 0r" } else { "0 0" }
+  }
+}
+
+test "a report makes another a return only if it shows a failed repair, and they're one job" {
+  is_overlapping = each(true, false)
+  start = if is_overlapping { 9 } else { 10 }
+  visits = every_later_visit()
+  for a in visits.filter(it => it.finding.is_repair) {
+    for b in visits.filter(it => it.finding.failed_at == a.finding.failed_at) {
+      findings = [repair(0, belt), a.finding.during(8, 10), b.finding.during(start, 11)]
+      placed = group(findings, jobs.find(findings))
+      is_one_job =
+        is_overlapping and component.are_related(a.finding.component, b.finding.component)
+      shows_failed_repair = b.fits and b.finding.cause is not :misuse | :external
+      expect placed[1].is_return
+        == (a.finding.cause is not :misuse | :external
+          and (a.fits or (is_one_job and shows_failed_repair)))
+
+      if is_overlapping {
+        expect placed[2].is_return
+          == (b.finding.cause is not :misuse | :external
+            and (b.fits or (is_one_job and placed[1].is_return)))
+      }
+    }
+  }
+}

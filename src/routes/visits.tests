@@ -37,6 +37,16 @@ test "passengers are freed at the plan's cost on a weekend with no callouts left
   })
 }
 
+test "damage from outside a release's window has its own episode" {
+  var damage = morning_on("2026-03-02", "belt")
+  damage.diagnosis.cause = :misuse
+  with_readme_site(site => {
+    expect site.report(morning_on("2026-01-05", "belt").as_release()).status() == 201
+    reply = site.report(damage)
+    expect reply.text_at("charge.episode") == reply.text_at("id")
+  })
+}
+
 test "a late report takes its place by when the visit began" {
   with_site(site => {
     id = site.report(repair_on("2027-02-08", "belt")).text_at("id")
