@@ -117,6 +117,10 @@ may have an `Idempotency-Key` header. Each role may do what those above it may.
 - Two reports for the same fault never both use a callout, unless the later also fits a repair in
   another episode, which failed outside that report's contract year and got no callout (question 4 in
   NOTES.md).
+- A visit starts its own episode, and isn't a free return, unless it looks like the same fault as an
+  earlier visit in the episode that it joins. The one exception is a free return that isn't damage,
+  and whose job has a report that does look like that fault and isn't damage either. A repair of
+  damage is never a free return.
 - Repairs for the same fault whose times overlap, directly or through another of them, are one job.
   A visit is a free return just when its episode has had a repair, and the episode's first job was
   over when the visit began.
@@ -157,8 +161,9 @@ years don't overlap.
 **Only tested:**
 - That who of a crew reports first changes no shares. src/history.tests swaps colleagues among other
   visits, in about 190,000 histories of four reports and in drawn ones of up to eight.
-- That new damage, an unrelated fault or a failure outside the window gets its own episode, and so
-  isn't a free return. The proofs say which reports belong together, and not which stay apart.
+- That new damage stays out of an episode that has had a repair, and that a release alone for damage
+  isn't a free return.
+- That overlapping repairs of unrelated faults are separate jobs, and which job a release belongs to.
 - That all of a returning crew is free, and that work on another fault doesn't lengthen a job. A report
   that fits both faults can change that (question 5 in NOTES.md).
 - German dates and weekends, that a report is stored as it was sent and priced by its day's tariff,

@@ -149,6 +149,40 @@ spec fn keeps_crews_together(findings: [Finding], placed: [Placement]) -> Bool {
   }
 }
 
+// One of the job's reports that found no damage looks like the fault that `earlier` attended to.
+pub spec fn job_fits(findings: [Finding], job_of: [Job], job_id: Int, earlier: Finding) -> Bool {
+  any k in 0..findings.size {
+    job_of[k].id == job_id
+      and not findings[k].cause.is_damage
+      and is_same_fault(earlier, findings[k])
+  }
+}
+
+// The visit at `j` looks like the fault of the one at `i`, or is a return with a crew that does.
+// Damage neither follows a crew nor leads one.
+pub spec fn may_follow(
+  findings: [Finding],
+  job_of: [Job],
+  i: Int,
+  j: Int,
+  is_return: Bool,
+) -> Bool {
+  is_same_fault(findings[i], findings[j])
+    or (is_return
+      and not findings[j].cause.is_damage
+      and job_fits(findings, job_of, job_of[j].id, findings[i]))
+}
+
+// A visit has its own episode, unless it may follow a visit of the one that it's in.
+spec fn keeps_faults_apart(findings: [Finding], job_of: [Job], placed: [Placement]) -> Bool {
+  every j in 0..placed.size {
+    placed[j].episode == j or any i in 0..j {
+      placed[i].episode == placed[j].episode
+        and may_follow(findings, job_of, i, j, placed[j].is_return)
+    }
+  }
+}
+
 pub fn group(findings: [Finding], job_of: [Job]) -> List<Placement> {
   proved require are_in_order(findings)
   require job_of.size == findings.size
@@ -177,6 +211,12 @@ pub fn group(findings: [Finding], job_of: [Job]) -> List<Placement> {
 
   claim joins_colleagues(findings, result)
   claim keeps_crews_together(findings, result)
+  claim keeps_faults_apart(findings, job_of, result)
+
+  // A repair of new damage is never a return.
+  claim every j in 0..result.size {
+    if findings[j].is_repair and findings[j].cause.is_damage { not result[j].is_return }
+  }
 
   // No failed repair is missed, whatever came in between.
   claim every j in 0..result.size {
@@ -231,6 +271,11 @@ pub fn group(findings: [Finding], job_of: [Job]) -> List<Placement> {
       if grouping.placements[i].is_return { grouping.was_left(i, findings[i].started_at) }
     }
 
+    invariant every job_id, found in unfixed_by_job {
+      if found is some(i) { i < at and job_fits(findings, job_of, job_id, findings[i]) }
+    }
+
+    invariant keeps_faults_apart(findings, job_of, grouping.placements)
     invariant joins_colleagues(findings, grouping.placements)
 
     // A visit only has to join one of its crew, since those before it are already together.
@@ -294,7 +339,10 @@ fn Grouping.previous_for_fault(
   moment: Moment,
 ) -> Size? {
   require earlier.size <= @placements.size
-  claim if result is some(found) { found < earlier.size }
+  claim if result is some(found) {
+    found < earlier.size and is_same_fault(earlier[found], finding)
+  }
+
   claim every i in 0..earlier.size {
     if @was_left(i, moment) and repairs(earlier[i], finding) { @was_left(result, moment) }
   }
@@ -367,7 +415,10 @@ fn Grouping.colleague_to_join(self, earlier: [Finding], finding: Finding, moment
 // Returns a visit to the fault that a job came back to, if any of its reports shows that one wasn't
 // fixed. `first` is the job's first report.
 fn Grouping.unfixed_before_job(self, findings: [Finding], job_of: [Job], first: Size) -> Size? {
-  claim if result is some(found) { found < first }
+  require job_of.size == findings.size
+  claim if result is some(found) {
+    found < first and job_fits(findings, job_of, job_of[first].id, findings[found])
+  }
 
   job = job_of[first]
   for at in first..findings.size {
@@ -382,6 +433,12 @@ fn Grouping.unfixed_before_job(self, findings: [Finding], job_of: [Job], first: 
 // New damage never joins an episode that has had a repair. But a release during the repair of that
 // damage isn't new, and joins it just as if it had been reported first.
 fn Grouping.previous_for_damage(self, findings: [Finding], job_of: [Job], at: Size) -> Size? {
+  claim if result is some(found) {
+    found < at
+      and is_same_fault(findings[found], findings[at])
+      and if findings[at].is_repair { @repaired_at[@placements[found].episode] is none }
+  }
+
   finding = findings[at]
   last_before(at, i => {
     is_during_its_repair = not finding.is_repair

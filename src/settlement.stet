@@ -168,6 +168,28 @@ pub fn settle(visits: [Facts], contracts: [Contract]) -> List<Settlement> {
     }
   }
 
+  // Faults stay apart, so a new one isn't billed as a return, or put on another's callout.
+  claim every j in 0..result.size {
+    result[j].episode == j or any i in 0..j {
+      result[i].episode == result[j].episode
+        and episodes.may_follow(
+          visits.map(visit => visit.finding),
+          job_of,
+          i,
+          j,
+          result[j].reason is :fault_not_fixed,
+        )
+    }
+  }
+
+  // The manufacturer is never billed for a return when the fault is new, or to repair new damage.
+  claim every j in 0..result.size {
+    if result[j].episode == j
+        or (visits[j].finding.is_repair and visits[j].finding.cause is :misuse | :external) {
+      result[j].reason is not :fault_not_fixed
+    }
+  }
+
   // A report shares a callout only if its episode has used one, and then isn't refused one.
   claim every j in 0..result.size {
     if result[j].reason is :same_callout | :no_callouts_left {
