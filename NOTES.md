@@ -2,28 +2,9 @@
 
 ## Open questions for the owner
 
-Each has the answer that the service gives today.
-
-1. **Is new damage free if a returning crew reports it?** No. That report is charged as damage, and
-   the crew's other reports are free returns.
-2. **What if colleagues name unrelated components,** such as the belt and the lock? Those are two
-   faults, and each can use a callout. But they're one if a report that's related to both, as on the
-   doors, came before them. So the order can then matter.
-3. **Which of two faults gets the last callout if their repairs begin at the same moment?** The one
-   whose crew reported first, even if that report was of a release or a later shift. Rule 8 needs that.
-4. **Which fault is a report for if it fits two that are both being repaired,** as one on the doors
-   fits the belt and the lock? The later one. If that has no callout, the report uses one for it or is
-   charged, even though the other fault has one.
-5. **Should a report that fits two faults link them?** It does, which can bend rule 4 either way.
-   - The belt is repaired until 10:00 and again from 12:00, while work on the lock goes on. If a
-     release or a repair on the doors links them, that's one job, and the customer pays their part of
-     the second belt. Without it, that's a free return.
-   - After a release on the doors and a repair of the lock, the belt's first repair is a free return.
-   - If a free return begins during the first repair of a related fault, a colleague who then joins
-     that repair is a free return too.
-7. **Is `trip_counter` the reading at the failure or at the visit?** It's taken as the one at the
-   failure. If a repair fails inside its window, and the elevator runs past the window's trips before
-   a mechanic reads the counter, that's a new fault.
+**What should a mechanic report after waiting more than 300 days for a part?** The call's real
+`failed_at` is refused, like any that old. A later one that's outside the last visit's repeat window
+starts a new episode, which can use a second callout.
 
 ## Rules that must always hold
 
@@ -31,7 +12,9 @@ Each has the answer that the service gives today.
 2. Freeing a trapped passenger is never refused, or charged to me, because my callouts have run out.
 3. The plan, the manufacturer and I together pay exactly what a visit cost, and no share is negative.
 4. I pay nothing for a return to a fault that wasn't fixed, and a colleague's work on the same job is
-   never taken for a failed repair.
+   never taken for a failed repair. Its limit: a report on a broad component, such as the doors, can
+   link two faults and so make or hide a free return. A supervisor puts that right by correcting it
+   to the exact component.
 5. I get the callouts of my contract year: no more, and I'm not told they've run out while one is left.
 6. Only a supervisor can correct a diagnosis, and the mechanic's report and every correction are kept.
 7. No other building manager sees my elevators, visits or charges.
@@ -48,6 +31,8 @@ Each has the answer that the service gives today.
   reported first comes first. Reports with the same diagnosis (as corrected), failure time and trip
   counter all have the place of the first of them that isn't withdrawn. Of those, reports of damage
   that began together go in the order that they ended.
+- So if two faults' repairs begin at the same moment, the last callout goes to the one whose crew
+  reported first, even if that report was of a release or a later shift. Rule 8 needs that.
 - A visit that fits several episodes joins that of the latest failed repair it fits, or else the one
   that its crew came back to, or else a colleague's who found no damage, or else that of the latest
   repair of damage, or else of the latest release. Episodes are never merged, and each visit opens a
@@ -55,11 +40,25 @@ Each has the answer that the service gives today.
 - Of colleagues in several episodes, a visit joins one who gave the same diagnosis, failure time and
   trip counter. Otherwise it joins the first that it fits, unless it also fits a later one who isn't
   on the first one's fault.
+- Colleagues who name unrelated components, such as the belt and the lock, report two faults, and each
+  can use a callout. But they're one if a report that's related to both, as on the doors, came first.
+- A report that fits two faults that are both being repaired is for the later one. If that has no
+  callout, the report uses one for it or is charged, even though the other fault has one.
+- A report that fits two faults links them, which is the limit of rule 4:
+  - The belt is repaired until 10:00 and again from 12:00, while work on the lock goes on. If a
+    release or a repair on the doors links them, that's one job, and the customer pays their part of
+    the second belt. Without it, that's a free return.
+  - After a release on the doors and a repair of the lock, the belt's first repair is a free return.
+  - If a free return begins during the first repair of a related fault, a colleague who then joins
+    that repair is a free return too.
 - A repair that's for the same fault as two jobs under way makes them one job. A report of damage is
   part of a job like any other, and a release during the repair of the same damage joins its episode.
 - Repairs that overlap in one episode count as one job even if their components aren't related, as
   when both follow the same release.
-- A whole crew is a return only to a repair whose job was over when the crew's began.
+- A whole crew is a return only to a repair whose job was over when the crew's began. New damage that
+  it reports is charged as damage, and never makes a colleague's report a free return.
+- A failure outside a visit's repeat window doesn't join it, even if it's damage. Only a returning
+  crew's reports join without fitting.
 - A free return is wholly the manufacturer's, even a part that the plan doesn't cover, and even if the
   first visit only found the fault and ordered the part.
 - Under a contract, the plan pays a release's travel fee and the time until the passenger is free,
@@ -69,13 +68,15 @@ Each has the answer that the service gives today.
   of one show no `passenger_freed_at`.
 - Use is agreed, and not measured, so the allowance doesn't move during a contract year.
 - Public holidays don't count as weekends.
+- `trip_counter` is taken as the reading at the failure. If a mechanic gives a later one that's past
+  the window's trips, a failure that came after the repair ended is a new fault.
 - If the trip counter went backward, as with a new controller, time alone decides whether the fault
   has come back.
 - Charges are never final. A late report, a correction or a change of contract can alter the charges
   of any visit to that elevator, however old. A recorded correction keeps the charges that it listed.
 - Symptoms are kept for people to read. Only the diagnosis, the times and the trips decide anything.
 - A second visit for the same call gives the same `failed_at`, so a long wait for a part doesn't end
-  the episode, even if the elevator runs meanwhile.
+  the episode, even if the elevator runs meanwhile. It has to begin within 300 days of the failure.
 - Any visit but a bare release counts as a repair, even one that found no fault.
 - A mechanic can't report overlapping times at one elevator. A visit lasts a week at most, and may
   finish at most five minutes ahead of the server's clock.

@@ -3,7 +3,7 @@
 An HTTP service that decides whether an elevator repair visit is included in the contract,
 chargeable, or a free return to a fault that wasn't fixed. Mechanics report visits, building
 managers see their charges and remaining callouts, and supervisors correct a diagnosis and see the
-charges change. NOTES.md has the open questions and the finer rules.
+charges change. NOTES.md has the finer rules, and any open question.
 
 ## Running it
 
@@ -74,6 +74,9 @@ After a manufacturing defect, the manufacturer always pays for the parts.
 
 ## Limits
 
+A report on a broad component, such as the doors, can link two faults and so make or hide a free
+return. A supervisor puts that right by correcting it to the exact component.
+
 A new report gets 400 `bad_times` if its `failed_at` is more than 300 days of 24 hours before its
 `started_at`. That catches a `failed_at` that's a year too early. A smaller slip, such as a wrong
 month, isn't noticed, and can change who pays. Nor is the same wrong year in all of a report's times.
@@ -96,7 +99,7 @@ may have an `Idempotency-Key` header. Each role may do what those above it may.
 | | `GET /elevators/:code/callouts` | What remains today, and each contract year |
 | | `GET /elevators/:code/visits`, `…/visits/:id` | Each report as last corrected, with its cost, episode, decision and shares |
 | | `GET /elevators/:code/corrections` | |
-| Mechanic | `POST /elevators/:code/visits` | After a release add `passenger_freed_at`, and `"release_only":true` if no repair was tried |
+| Mechanic | `POST /elevators/:code/visits` | `trip_counter` is the reading at the failure, and not at the visit. After a release add `passenger_freed_at`, and `"release_only":true` if no repair was tried |
 | | `GET /components`, `/tariffs`, `/plans` | |
 | Supervisor | `POST /elevators/:code/visits/:id/corrections` | The reply has each changed charge, before and after |
 | | `POST /elevators/:code/visits/:id/withdrawal` | `explanation`. For a report with wrong times or parts |
@@ -115,8 +118,7 @@ may have an `Idempotency-Key` header. Each role may do what those above it may.
   that repair's episode, if the two give the same diagnosis, failure time and trip counter. So is one
   for which that repair is the first it fits, if the others it fits are for that repair's fault too.
 - Two reports for the same fault never both use a callout, unless the later also fits a repair in
-  another episode, which failed outside that report's contract year and got no callout (question 4 in
-  NOTES.md).
+  another episode, which failed outside that report's contract year and got no callout.
 - A visit starts its own episode, and isn't a free return, unless it looks like the same fault as an
   earlier visit in the episode that it joins. The one exception is a free return that isn't damage,
   and whose job has a report that does look like that fault and isn't damage either. A repair of
@@ -165,7 +167,7 @@ years don't overlap.
   isn't a free return.
 - That overlapping repairs of unrelated faults are separate jobs, and which job a release belongs to.
 - That all of a returning crew is free, and that work on another fault doesn't lengthen a job. A report
-  that fits both faults can change that (question 5 in NOTES.md).
+  that fits both faults can change that, as Limits says.
 - German dates and weekends, that a report is stored as it was sent and priced by its day's tariff,
   and that a release is accepted with no callouts left.
 - That a report isn't refused while its quota has room, and that a withdrawal makes room.

@@ -1,5 +1,7 @@
 import server/scenarios
-import /src/scenes { billed, rediagnose, repair_on, with_site }
+import /src/scenes {
+  Draft, billed, morning_on, motor, rediagnose, repair_on, with_readme_site, with_site,
+}
 
 with scenarios
 
@@ -34,6 +36,19 @@ test "a corrected component can join two episodes" {
     reply = rediagnose(site.sabine, "e1", second, "motor", :wear)
     expect billed(reply, "changes.0.after") == "free_return fault_not_fixed 0.00 150.00 0.00"
     expect reply.text_at("changes.0.after.episode") == first
+  })
+}
+
+test "a report on a broad component links two faults, until it's corrected to the exact one" {
+  with_readme_site(site => {
+    release = site.report(morning_on("2026-03-02", "doors", "08:15", "08:30").as_release())
+    expect site.report(morning_on("2026-03-02", "lock")).status() == 201
+    belt = site.report(Draft { ..morning_on("2026-03-09", "belt"), parts: [motor] })
+    expect billed(belt) == "free_return fault_not_fixed 0.00 950.00 0.00"
+
+    expect rediagnose(site.sabine, "e1", release.text_at("id"), "lock", :wear).status() == 201
+    expect billed(site.ann.get("/elevators/e1/visits/{belt.text_at("id")}"))
+      == "included callout_used 550.00 0.00 400.00"
   })
 }
 
