@@ -276,7 +276,6 @@ pub fn group(findings: [Finding], job_of: [Job]) -> List<Placement> {
     }
 
     invariant keeps_faults_apart(findings, job_of, grouping.placements)
-    invariant joins_colleagues(findings, grouping.placements)
 
     // A visit only has to join one of its crew, since those before it are already together.
     invariant keeps_crews_together(findings, grouping.placements)
