@@ -2,9 +2,9 @@
 
 ## Open questions for the owner
 
-**What should a mechanic report after waiting more than 300 days for a part?** The call's real
-`failed_at` is refused, like any that old. A later one that's outside the last visit's repeat window
-starts a new episode, which can use a second callout.
+**Should a new breakdown be free because a follow-up begins during its repair?** If their components
+are related, it's a free return for now, even outside every repeat window. It can't be told from a
+colleague who forgot `follows`, and charging that would use a second callout for one fault.
 
 ## Rules that must always hold
 
@@ -14,7 +14,8 @@ starts a new episode, which can use a second callout.
 4. I pay nothing for a return to a fault that wasn't fixed, and a colleague's work on the same job is
    never taken for a failed repair. Its limit: a report on a broad component, such as the doors, can
    link two faults and so make or hide a free return. A supervisor puts that right by correcting it
-   to the exact component.
+   to the exact component. And each of a follow-up's crew must give `follows`. One who forgets can be
+   taken for a free return, until that report is withdrawn and made again.
 5. I get the callouts of my contract year: no more, and I'm not told they've run out while one is left.
 6. Only a supervisor can correct a diagnosis, and the mechanic's report and every correction are kept.
 7. No other building manager sees my elevators, visits or charges.
@@ -23,7 +24,11 @@ starts a new episode, which can use a second callout.
 9. A new report whose failure is dated a year too early is never accepted.
 10. A withdrawn report is kept, but never takes the room of another.
 11. A `next` that I was given still works after its visit is withdrawn, and skips no visit that began
-    later.
+    later. One for the waiting list still works after its item has left the list.
+12. I'm charged for a follow-up only if the report that it follows announced it, and one announcement
+    covers only one job.
+13. A follow-up is always in the episode of the visit that it follows, and is a free return just when
+    that is, after any correction or late report. It never uses a callout itself.
 
 ## Other rules
 
@@ -59,8 +64,14 @@ starts a new episode, which can use a second callout.
   it reports is charged as damage, and never makes a colleague's report a free return.
 - A failure outside a visit's repeat window doesn't join it, even if it's damage. Only a returning
   crew's reports join without fitting.
-- A free return is wholly the manufacturer's, even a part that the plan doesn't cover, and even if the
-  first visit only found the fault and ordered the part.
+- A free return is wholly the manufacturer's, even a part that the plan doesn't cover.
+- A follow-up belongs to the job for its fault that it begins during, as a release does, and neither
+  lengthens it nor links it to another. New damage never joins a follow-up, even as a release alone.
+- A follow-up can't have `release_only` either. A null `failed_at` or `diagnosis` counts as left out.
+- A follow-up takes room in the quota like any repair. Once all that follow a visit are withdrawn, it's
+  `open` again, in its old place on the waiting list.
+- Only a cancellation shows `cancels_follow_up`. A visit whose follow-up is `open` or `cancelled` can
+  be withdrawn.
 - Under a contract, the plan pays a release's travel fee and the time until the passenger is free,
   whatever the cause or the day, and no callout is used. A repair on the same visit is judged like any
   other. With no contract, the customer pays.
@@ -75,8 +86,8 @@ starts a new episode, which can use a second callout.
 - Charges are never final. A late report, a correction or a change of contract can alter the charges
   of any visit to that elevator, however old. A recorded correction keeps the charges that it listed.
 - Symptoms are kept for people to read. Only the diagnosis, the times and the trips decide anything.
-- A second visit for the same call gives the same `failed_at`, so a long wait for a part doesn't end
-  the episode, even if the elevator runs meanwhile. It has to begin within 300 days of the failure.
+- A second visit for the same call that wasn't announced gives the same `failed_at`, so it's a free
+  return even if the elevator ran meanwhile. It has to begin within 300 days of the failure.
 - Any visit but a bare release counts as a repair, even one that found no fault.
 - A mechanic can't report overlapping times at one elevator. A visit lasts a week at most, and may
   finish at most five minutes ahead of the server's clock.
