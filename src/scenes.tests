@@ -131,6 +131,7 @@ pub data Draft {
   parts: List<Part> = [],
   passenger_freed_at: Moment? = none,
   release_only: Bool = false,
+  work_left: Text? = none,
 }
 
 pub Draft is json.Json

@@ -6,7 +6,7 @@ import ./work { Cost, Work }
 pub data Diagnosis { component: Code, cause: Cause }
 
 // A mechanic's report. `cost` and `repeat_window` come from the tariff as it stood when the report
-// was made, so a later tariff leaves them alone.
+// was made, so a later tariff leaves them alone. `work_left` announces a follow-up.
 pub data Visit {
   mechanic: Text,
   failed_at: Moment,
@@ -16,4 +16,5 @@ pub data Visit {
   work: Work,
   cost: Cost,
   repeat_window: RepeatWindow,
+  work_left: Remarks? = none,
 }

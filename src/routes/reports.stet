@@ -34,6 +34,7 @@ data Report is Json {
   parts: Parts = [],
   passenger_freed_at: Moment?,
   release_only: Bool = false,
+  work_left: Remarks?,
 }
 
 // Nothing here looks at the allowance or the contract. They decide who pays, and never whether a
@@ -41,6 +42,12 @@ data Report is Json {
 fn add(mechanic: Mechanic, request: Request, elevator: Code, report: Report) -> Response {
   database.write(request, mechanic.caller, (state, tx) => {
     viewer = access.viewer_for(state, mechanic.caller, elevator)
+    error.check(
+      report.work_left is none or not report.release_only,
+      "only a repair can leave work",
+      code: "bad_follow_up",
+    )
+
     done = report.checked_work(tx.now)
     state.check_diagnosis(report.diagnosis)
     tariff = state.tariff_on(german_time.date_of(done.started_at))
@@ -61,6 +68,7 @@ fn add(mechanic: Mechanic, request: Request, elevator: Code, report: Report) -> 
       work: done,
       cost: done.cost(tariff.rates),
       repeat_window: tariff.repeat_window,
+      work_left: report.work_left,
     }
 
     state.visits.insert((elevator, id), Private(elevator, row))

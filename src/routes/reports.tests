@@ -85,6 +85,20 @@ test "a release alone keeps the time that the passenger was freed" {
   expect slower.checked_work(report.finished_at) != report.checked_work(report.finished_at)
 }
 
+test "only a repair can leave work, in a text with the limits of the symptoms" {
+  release = Draft { ..release_on("2027-02-01", "belt"), work_left: "w".repeat(4_000) }
+  repair = Draft { ..release, release_only: false }
+  with_site(site => {
+    refused = site.report(release)
+    expect refused.status() == 400 and refused.text_at("error") == "bad_follow_up"
+    for work_left in ["", " ", "w".repeat(4_001)] {
+      expect site.report(Draft { ..repair, work_left }).text_at("field") == "work_left"
+    }
+
+    expect site.report(repair).text_at("work_left") == repair.work_left
+  })
+}
+
 type Kind = repair | release | both
 type Minutes = Int where 1 <= it <= 600
 
@@ -95,6 +109,7 @@ test "every field of a report reads back as it was sent, after a restart" (
   symptoms: Name,
   cause: Cause,
   parts: Parts,
+  work_left: Name?,
 ) {
   set_time_limit(120s)
   var draft = Draft { ..repair_on("2027-02-01", "belt", cause), trip_counter, symptoms }
@@ -103,6 +118,7 @@ test "every field of a report reads back as it was sent, after a restart" (
   draft.finished_at = freed_at + 1m * gaps[2]
   if kind is not :repair { draft.passenger_freed_at = freed_at }
   if kind is :release { draft.release_only = true } else { draft.parts = parts }
+  if kind is not :release { draft.work_left = work_left }
 
   // Going through Report takes in any field that it gains.
   sent = json.encode(json.decode<Report>(json.encode(draft)))

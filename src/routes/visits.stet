@@ -30,6 +30,7 @@ pub data VisitView {
   passenger_freed: Bool,
   passenger_freed_at: Moment?,
   release_only: Bool,
+  work_left: Text?,
   cost: Cost,
   total: Amount,
   charge: Charge,
@@ -54,6 +55,7 @@ pub fn view(state: State, viewer: Viewer, settled: History, position: Size) -> V
     passenger_freed: reported.work.job is not :repair,
     passenger_freed_at: reported.work.job.freed_at(),
     release_only: not reported.work.job.has_repair(),
+    work_left: reported.work_left,
     cost: reported.cost,
     total: reported.cost.total(),
     charge: settled.charge(position),
