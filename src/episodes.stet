@@ -18,6 +18,7 @@ pub type Days = Int where 0 <= it <= 3_650
 pub data RepeatWindow { days: Days, trips: Trips }
 
 // What grouping needs to know about a visit. `is_repair` is false if it only freed a passenger.
+// A follow-up has `follows`, the position of the visit that announced it.
 pub data Finding {
   failed_at: Moment,
   started_at: Moment,
@@ -27,6 +28,25 @@ pub data Finding {
   cause: Cause,
   is_repair: Bool,
   window: RepeatWindow,
+  follows: Size? = none,
+}
+
+// Only these start a job or lengthen one.
+pub fn Finding.is_ordinary_repair(self) -> Bool {
+  claim result == (@is_repair and @follows is none)
+
+  @is_repair and @follows is none
+}
+
+// Returns whether each follow-up comes after the repair that it follows, and is for its fault.
+pub fn are_linked(findings: [Finding]) -> Bool {
+  every j in 0..findings.size {
+    if findings[j].follows is some(i) {
+      i < j and repairs(findings[i], findings[j]) and findings[i].cause == findings[j].cause
+    } else {
+      true
+    }
+  }
 }
 
 pub spec fn are_in_order(findings: [Finding]) -> Bool {
@@ -36,7 +56,7 @@ pub spec fn are_in_order(findings: [Finding]) -> Bool {
 }
 
 // `episode` is the position of the episode's first visit. A return is a visit that begins once
-// its episode's first job is over.
+// its episode's first job is over. But a follow-up is one just if the visit that it follows is.
 pub data Placement { episode: Size, is_return: Bool }
 
 // Returns whether `later` looks like the fault that `earlier` attended to.
@@ -74,12 +94,15 @@ fn is_colleague(visit: Finding, other: Finding) -> Bool {
   not visit.cause.is_damage and repairs(visit, other)
 }
 
-// Returns whether two reports give the same diagnosis, failure time and trip counter.
+// Returns whether two reports give the same diagnosis, failure time and trip counter. A follow-up
+// gives none of its own, as its counter wasn't read at the failure.
 fn are_one_crew(a: Finding, b: Finding) -> Bool {
   a.failed_at == b.failed_at
     and a.trip_counter == b.trip_counter
     and a.cause == b.cause
     and a.component == b.component
+    and a.follows is none
+    and b.follows is none
 }
 
 // The visits that have been placed so far. `repaired_at` has the time that each episode's first job
@@ -96,21 +119,29 @@ pub spec fn is_after_first_job(
   at: Int,
 ) -> Bool {
   (any i in 0..at { findings[i].is_repair and placed[i].episode == episode }) and every i in 0..at {
-    if findings[i].is_repair and placed[i].episode == episode and not placed[i].is_return {
+    if findings[i].is_ordinary_repair()
+        and placed[i].episode == episode
+        and not placed[i].is_return {
       job_of[i].finished_at <= findings[at].started_at
     }
   }
 }
 
-// `earlier` is a repair of the fault that `later` is about, and neither found damage.
+// `earlier` is a repair of the fault that `later` is about, neither found damage, and `later` isn't
+// a follow-up.
 pub spec fn shares_fault(earlier: Finding, later: Finding) -> Bool {
-  repairs(earlier, later) and not earlier.cause.is_damage and not later.cause.is_damage
+  repairs(earlier, later)
+    and not earlier.cause.is_damage
+    and not later.cause.is_damage
+    and later.follows is none
 }
 
 // Two reports give the same diagnosis, failure time and trip counter.
 pub spec fn agree(a: Finding, b: Finding) -> Bool {
   (a.component, a.cause, a.failed_at, a.trip_counter)
-    == (b.component, b.cause, b.failed_at, b.trip_counter)
+      == (b.component, b.cause, b.failed_at, b.trip_counter)
+    and a.follows is none
+    and b.follows is none
 }
 
 // The repair at `first` is the first that the visit at `at` fits, and the rest are for its fault
@@ -184,28 +215,36 @@ spec fn keeps_faults_apart(findings: [Finding], job_of: [Job], placed: [Placemen
 }
 
 pub fn group(findings: [Finding], job_of: [Job]) -> List<Placement> {
-  proved require are_in_order(findings)
+  proved require are_in_order(findings) and are_linked(findings)
   require job_of.size == findings.size
   claim result.size == findings.size
   claim every j in 0..result.size { result[j].episode <= j }
   claim every j in 0..result.size {
-    result[j].is_return == is_after_first_job(findings, job_of, result, result[j].episode, j)
+    if findings[j].follows is some(i) {
+      result[j] == result[i]
+    } else {
+      result[j].is_return == is_after_first_job(findings, job_of, result, result[j].episode, j)
+    }
   }
 
   claim every j in 0..result.size {
     if result[j].is_return {
       any i in 0..j {
-        findings[i].is_repair
+        findings[i].is_ordinary_repair()
           and result[i].episode == result[j].episode
           and job_of[i].finished_at <= findings[j].started_at
       }
     }
   }
 
-  // After one return to an episode, all of its visits are returns.
+  // After one return to an episode, all of its visits are returns, except for follow-ups.
   claim every j in 0..result.size {
     every i in 0..j {
-      if result[i].is_return and result[i].episode == result[j].episode { result[j].is_return }
+      if result[i].is_return
+          and result[i].episode == result[j].episode
+          and findings[j].follows is none {
+        result[j].is_return
+      }
     }
   }
 
@@ -223,6 +262,7 @@ pub fn group(findings: [Finding], job_of: [Job]) -> List<Placement> {
     every i in 0..j {
       if repairs(findings[i], findings[j])
           and not findings[j].cause.is_damage
+          and findings[j].follows is none
           and is_after_first_job(findings, job_of, result, result[i].episode, j) {
         result[j].is_return
       }
@@ -236,14 +276,16 @@ pub fn group(findings: [Finding], job_of: [Job]) -> List<Placement> {
     invariant every i in 0..at {
       if findings[i].is_repair {
         grouping.repaired_at[grouping.placements[i].episode] is some(end)
-          and (grouping.placements[i].is_return or job_of[i].finished_at <= end)
+          and (grouping.placements[i].is_return
+            or findings[i].follows is not none
+            or job_of[i].finished_at <= end)
       }
     }
 
     invariant every episode in 0..findings.size {
       if grouping.repaired_at[episode] is some(end) {
         any i in 0..at {
-          findings[i].is_repair
+          findings[i].is_ordinary_repair()
             and grouping.placements[i].episode == episode
             and not grouping.placements[i].is_return
             and job_of[i].finished_at == end
@@ -255,6 +297,7 @@ pub fn group(findings: [Finding], job_of: [Job]) -> List<Placement> {
       every i in 0..j {
         if repairs(findings[i], findings[j])
             and not findings[j].cause.is_damage
+            and findings[j].follows is none
             and is_after_first_job(
               findings,
               job_of,
@@ -279,6 +322,11 @@ pub fn group(findings: [Finding], job_of: [Job]) -> List<Placement> {
 
     // A visit only has to join one of its crew, since those before it are already together.
     invariant keeps_crews_together(findings, grouping.placements)
+
+    if finding.follows is some(followed) {
+      grouping.placements.push(grouping.placements[followed])
+      continue
+    }
 
     job = job_of[at]
     unfixed = unfixed_by_job.get_or_insert_by(
@@ -412,8 +460,9 @@ fn Grouping.colleague_to_join(self, earlier: [Finding], finding: Finding, moment
 }
 
 // Returns a visit to the fault that a job came back to, if any of its reports shows that one wasn't
-// fixed. `first` is the job's first report.
+// fixed. `first` is the job's first report that isn't a follow-up.
 fn Grouping.unfixed_before_job(self, findings: [Finding], job_of: [Job], first: Size) -> Size? {
+  proved require are_linked(findings)
   require job_of.size == findings.size
   claim if result is some(found) {
     found < first and job_fits(findings, job_of, job_of[first].id, findings[found])
@@ -422,7 +471,13 @@ fn Grouping.unfixed_before_job(self, findings: [Finding], job_of: [Job], first: 
   job = job_of[first]
   for at in first..findings.size {
     if job_of[at].id != job.id or findings[at].cause.is_damage { continue }
-    previous = @previous_for_fault(findings[..first], findings[at], job.started_at)
+
+    // A follow-up counts here, or a colleague who forgot `follows` could use a second callout.
+    previous: Size? = match findings[at].follows {
+      none => @previous_for_fault(findings[..first], findings[at], job.started_at)
+      some(followed) => if followed < first { followed } else { none }
+    }
+
     if @was_left(previous, job.started_at) { return previous }
   }
 
@@ -441,7 +496,7 @@ fn Grouping.previous_for_damage(self, findings: [Finding], job_of: [Job], at: Si
   finding = findings[at]
   last_before(at, i => {
     is_during_its_repair = not finding.is_repair
-      and findings[i].is_repair
+      and findings[i].is_ordinary_repair()
       and findings[i].cause.is_damage
       and job_of[i] == job_of[at]
     may_join = is_during_its_repair or @repaired_at[@placements[i].episode] is none

@@ -225,3 +225,70 @@ test "a report makes another a return only if it shows a failed repair, and they
     }
   }
 }
+
+// A follow-up to the visit at that position, whose fault is from day 0.
+fn Finding.following(self, position: Size) -> Finding {
+  Finding { ..self, failed_at: Moment.epoch(), follows: position }
+}
+
+test "a chain of follow-ups is one episode, whatever the cause, the days and the trips" {
+  cause = each(Cause.all)
+  (second, third) = (repair(100, belt, cause, 50_000), repair(900, belt, cause))
+  expect grouped([repair(0, belt, cause), second.following(0), third.following(1)]) == "0 0 0"
+}
+
+test "a follow-up is a return just if the visit that it follows is" {
+  (first, back) = (repair(0, belt), repair(7, belt))
+  expect grouped([first, back, repair(14, belt).following(0), repair(15, belt).following(1)])
+    == "0 0r 0 0r"
+}
+
+test "a follow-up passes over a later episode, and opens a window from its own day and counter" {
+  visits = [repair(0, belt), repair(50, belt), repair(100, belt, trips: 5_000).following(0)]
+  expect grouped(visits + [repair(130, belt, trips: 6_000)]) == "0 1 0 0r"
+  expect grouped(visits + [repair(130, belt, trips: 6_001)]) == "0 1 0 3"
+  expect grouped(visits + [repair(131, belt, trips: 6_000)]) == "0 1 0 3"
+}
+
+test "a follow-up neither lengthens the first job nor links a later repair to it" {
+  visits = [
+    repair(0, belt).during(8, 9),
+    repair(0, belt).during(8, 10),
+    repair(0, belt).during(9, 15).following(0),
+    repair(0, belt).during(9, 11),
+    repair(0, belt).during(11, 12),
+  ]
+  expect grouped(visits) == "0 0 0 0 0r"
+}
+
+test "a follow-up's counter doesn't make the job that announced it a return" {
+  (earlier, crew) = (repair(-7, belt), repair(0, belt, trips: 5_000))
+  with_new_controller = repair(0, belt).during(9, 10).following(1)
+  expect grouped([earlier, crew.during(8, 9), crew.during(8, 10), with_new_controller]) == "0 1 1 1"
+}
+
+test "a colleague who forgets to follow starts no episode, whoever begins or reports first" {
+  (first, follow_up) = (repair(0, belt), repair(60, belt).during(9, 10).following(0))
+  forgot = each(repair(60, belt), release(60, belt))
+  expect grouped([first, follow_up, forgot.during(9, 10)]) == "0 0 0r"
+  expect grouped([first, forgot.during(9, 10), follow_up]) == "0 0r 0"
+  expect grouped([first, repair(60, belt).during(8, 10), follow_up]) == "0 0r 0"
+  expect grouped([first, forgot.during(8, 9), follow_up]) == "0 1 0"
+}
+
+test "new damage during a follow-up is a new fault" {
+  cause = each(Cause.wear, Cause.misuse)
+  follow_up = repair(7, belt, cause).during(9, 11).following(0)
+  damage = each(repair(7, belt, :misuse), release(7, belt, :misuse)).during(10, 11)
+  expect grouped([repair(0, belt, cause), follow_up, damage]) == "0 0 2"
+}
+
+test "a release joins the repair of its damage, though a follow-up is under way" {
+  visits = [
+    repair(0, belt),
+    repair(7, belt).during(8, 12).following(0),
+    repair(7, belt, :misuse).during(9, 12),
+    release(7, belt, :misuse).during(10, 11),
+  ]
+  expect grouped(visits) == "0 0 2 2"
+}

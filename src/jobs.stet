@@ -6,12 +6,14 @@ import ./episodes { Finding, repairs }
 pub data Job { id: Size, started_at: Moment, finished_at: Moment }
 
 // A job lasts until its repairs have ended. Overlapping repairs of one fault are one job, and so
-// any chain of them is too.
+// any chain of them is too. That leaves out follow-ups.
 pub spec fn links_overlaps(findings: [Finding], jobs: [Job]) -> Bool {
   jobs.size <= findings.size and every j in 0..jobs.size {
-    if findings[j].is_repair {
+    if findings[j].is_ordinary_repair() {
       findings[j].finished_at <= jobs[j].finished_at and every i in 0..j {
-        if repairs(findings[i], findings[j]) and findings[j].started_at < findings[i].finished_at {
+        if findings[i].follows is none
+            and repairs(findings[i], findings[j])
+            and findings[j].started_at < findings[i].finished_at {
           jobs[i] == jobs[j]
         }
       }
@@ -24,17 +26,18 @@ pub spec fn ends_at_breaks(findings: [Finding], jobs: [Job]) -> Bool {
   every j in 0..findings.size {
     if is_quiet_before(findings, j) {
       every i in 0..min(j, jobs.size) {
-        if findings[i].is_repair { jobs[i].finished_at <= findings[j].started_at }
+        if findings[i].is_ordinary_repair() { jobs[i].finished_at <= findings[j].started_at }
       }
     }
   }
 }
 
-// Every repair before the visit at `at` had ended when that began, and no later visit began sooner.
+// Every repair before the visit at `at`, unless it's a follow-up, had ended when that began, and no
+// later visit began sooner.
 pub spec fn is_quiet_before(findings: [Finding], at: Int) -> Bool {
   0 <= at < findings.size
     and (every i in 0..at {
-      if findings[i].is_repair { findings[i].finished_at <= findings[at].started_at }
+      if findings[i].is_ordinary_repair() { findings[i].finished_at <= findings[at].started_at }
     })
     and every i in at..findings.size { findings[at].started_at <= findings[i].started_at }
 }
@@ -57,7 +60,7 @@ pub fn find(findings: [Finding]) -> List<Job> {
     // A repair may join several jobs, since two unrelated components can both be related to a
     // third.
     var joined = List<Job>()
-    if finding.is_repair {
+    if finding.is_ordinary_repair() {
       for i, other in jobs {
         invariant finding.finished_at <= job.finished_at
         invariant every it in joined {
@@ -65,12 +68,15 @@ pub fn find(findings: [Finding]) -> List<Job> {
         }
 
         invariant every k in 0..i {
-          if finding.started_at < jobs[k].finished_at and repairs(findings[k], finding) {
+          if finding.started_at < jobs[k].finished_at
+              and findings[k].follows is none
+              and repairs(findings[k], finding) {
             joined.has(jobs[k])
           }
         }
 
         if finding.started_at < other.finished_at
+            and findings[i].follows is none
             and not joined.has(other)
             and repairs(findings[i], finding) {
           joined.push(other)
@@ -87,22 +93,26 @@ pub fn find(findings: [Finding]) -> List<Job> {
     jobs.push(job)
   }
 
-  // A release belongs to the job that it begins during, but doesn't lengthen it or link it to
-  // another. This comes last, as one that began with the job may have been reported before it.
-  List.filled_by(jobs.size, at => if findings[at].is_repair {
+  // A release or a follow-up belongs to the job that it begins during, but doesn't lengthen it or
+  // link it to another. This comes last, as one that began with the job may have been reported
+  // before it.
+  List.filled_by(jobs.size, at => if findings[at].is_ordinary_repair() {
     jobs[at]
   } else {
-    job_of_release(findings, jobs, at)
+    job_under_way(findings, jobs, at)
   })
 }
 
-fn job_of_release(findings: [Finding], jobs: [Job], at: Size) -> Job {
-  release = findings[at]
+// An ordinary repair's job comes first, so that no follow-up takes a release away from it.
+fn job_under_way(findings: [Finding], jobs: [Job], at: Size) -> Job {
+  visit = findings[at]
+  var of_follow_up: Job? = none
   for i, job in jobs {
-    if job.started_at <= release.started_at < job.finished_at and repairs(findings[i], release) {
-      return job
+    if job.started_at <= visit.started_at < job.finished_at and repairs(findings[i], visit) {
+      if findings[i].follows is none { return job }
+      of_follow_up = of_follow_up else job
     }
   }
 
-  jobs[at]
+  of_follow_up else jobs[at]
 }

@@ -97,7 +97,7 @@ spec fn was_left(
     visits[i].finding.is_repair and settled[i].episode == episode
   })
     and every i in 0..at {
-      if visits[i].finding.is_repair
+      if visits[i].finding.is_ordinary_repair()
           and settled[i].episode == episode
           and settled[i].reason is not :fault_not_fixed {
         job_of[i].finished_at <= visits[at].finding.started_at
@@ -122,6 +122,13 @@ pub fn callouts_used(settlements: [Settlement], year: Int) -> Size {
 // The visits get the callouts in the order that they began.
 pub fn settle(visits: [Facts], contracts: [Contract]) -> List<Settlement> {
   proved require episodes.are_in_order(visits.map(visit => visit.finding))
+  require episodes.are_linked(visits.map(visit => visit.finding))
+  require every visit in visits {
+    if visit.finding.follows is some(i) {
+      i < visits.size and visits[i].failed_on == visit.failed_on
+    }
+  }
+
   spec job_of = jobs.find(visits.map(visit => visit.finding))
   claim result.size == visits.size
 
@@ -131,6 +138,22 @@ pub fn settle(visits: [Facts], contracts: [Contract]) -> List<Settlement> {
       if result[i].reason is :callout_used and result[j].reason is :callout_used {
         result[i].episode != result[j].episode
       }
+    }
+  }
+
+  // A follow-up stays with the visit that it follows, and never costs a callout.
+  claim every j in 0..result.size {
+    if visits[j].finding.follows is some(i) {
+      result[j].episode == result[i].episode
+        and (result[j].reason is :fault_not_fixed) == (result[i].reason is :fault_not_fixed)
+        and result[j].reason is not :callout_used
+    }
+  }
+
+  // However long the wait was, one that follows an included repair is included too.
+  claim every j in 0..result.size {
+    if visits[j].finding.follows is some(i) and result[i].reason is :callout_used | :same_callout {
+      result[j].reason is :same_callout
     }
   }
 
@@ -204,6 +227,7 @@ pub fn settle(visits: [Facts], contracts: [Contract]) -> List<Settlement> {
     every i in 0..j {
       if episodes.repairs(visits[i].finding, visits[j].finding)
           and not visits[j].finding.cause.is_damage
+          and visits[j].finding.follows is none
           and was_left(visits, job_of, result, result[i].episode, j) {
         result[j].reason is :fault_not_fixed and result[j].shares.customer == 0
       }
@@ -215,6 +239,7 @@ pub fn settle(visits: [Facts], contracts: [Contract]) -> List<Settlement> {
     every i in 0..j {
       if episodes.repairs(visits[i].finding, visits[j].finding)
           and not visits[j].finding.cause.is_damage
+          and visits[j].finding.follows is none
           and jobs.is_quiet_before(visits.map(visit => visit.finding), j) {
         result[j].reason is :fault_not_fixed and result[j].shares.customer == 0
       }
@@ -225,16 +250,19 @@ pub fn settle(visits: [Facts], contracts: [Contract]) -> List<Settlement> {
   claim every j in 0..result.size {
     if result[j].reason is :fault_not_fixed {
       any i in 0..j {
-        visits[i].finding.is_repair
+        visits[i].finding.is_ordinary_repair()
           and result[i].episode == result[j].episode
           and visits[i].finding.finished_at <= visits[j].finding.started_at
       }
     }
   }
 
-  // A return is free just when its episode's first job is over.
+  // Unless it's a follow-up, a return is free just when its episode's first job is over.
   claim every j in 0..result.size {
-    (result[j].reason is :fault_not_fixed) == was_left(visits, job_of, result, result[j].episode, j)
+    if visits[j].finding.follows is none {
+      (result[j].reason is :fault_not_fixed)
+        == was_left(visits, job_of, result, result[j].episode, j)
+    }
   }
 
   // A year gives no more than its allowance, and refuses none of it.
@@ -325,7 +353,9 @@ pub fn settle(visits: [Facts], contracts: [Contract]) -> List<Settlement> {
   prove every i in 0..visits.size { findings[i] == visits[i].finding }
   prove job_of == jobs.find(findings)
   prove every i in 0..visits.size {
-    if visits[i].finding.is_repair { visits[i].finding.finished_at <= job_of[i].finished_at }
+    if visits[i].finding.is_ordinary_repair() {
+      visits[i].finding.finished_at <= job_of[i].finished_at
+    }
   }
 
   prove every j in 0..visits.size {
@@ -339,6 +369,7 @@ pub fn settle(visits: [Facts], contracts: [Contract]) -> List<Settlement> {
     every i in 0..j {
       if episodes.repairs(findings[i], findings[j])
           and not findings[j].cause.is_damage
+          and findings[j].follows is none
           and was_left(visits, job_of, settlements, settlements[i].episode, j) {
         placements[j].is_return
       }

@@ -70,6 +70,24 @@ test "the plan pays for a release when the callouts have run out" {
   expect results[2].shares == Shares { plan: 30, manufacturer: 0, customer: 100 }
 }
 
+// The reason of a follow-up to the last of the visits, made on that day.
+fn follow_up_reason(visits: [Facts], day: Int) -> Reason {
+  var follow_up = copy visits[visits.size - 1]
+  follow_up.finding.started_at = visit(day, "doors").finding.started_at
+  follow_up.finding.finished_at = follow_up.finding.started_at
+  follow_up.finding.follows = visits.size - 1
+  reasons(visits + [follow_up])[visits.size]
+}
+
+test "a follow-up is decided under the contract of its failure, in whichever year it's made" {
+  day = each(9, 400, 800)
+  expect follow_up_reason([visit(0, "doors")], day) == :same_callout
+  expect follow_up_reason([visit(-1, "doors")], day) == :no_contract
+  expect follow_up_reason([visit(0, "doors", cause: :external)], day) == :damage
+  expect follow_up_reason([visit(0, "drive"), visit(1, "doors")], day) == :no_callouts_left
+  expect follow_up_reason([visit(0, "doors"), visit(1, "doors")], day) == :fault_not_fixed
+}
+
 type Hour = Int where 0 <= it <= 7
 type Hours = Int where 1 <= it <= 4
 
