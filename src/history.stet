@@ -10,7 +10,14 @@ import ./settlement { Facts, Settlement }
 import ./state { State }
 import ./visit { Diagnosis, Visit }
 
-pub data Entry { id: Text, mechanic: Text, diagnosis: Diagnosis, facts: Facts }
+// `follows` is an id. Its position isn't known until the entries are sorted, so `facts` has none.
+pub data Entry {
+  id: Text,
+  mechanic: Text,
+  diagnosis: Diagnosis,
+  facts: Facts,
+  follows: Text? = none,
+}
 
 // What the reports of colleagues have in common.
 data Crew { diagnosis: Diagnosis, failed_at: Moment, trip_counter: Trips }
@@ -42,6 +49,19 @@ spec fn ids_differ(entries: [Entry]) -> Bool {
   }
 }
 
+// Returns the entries' facts, where each follow-up has the position of the visit that it follows.
+fn linked_facts(entries: [Entry]) -> List<Facts> {
+  List.filled_by(entries.size, at => {
+    var facts = copy entries[at].facts
+    facts.finding.follows = entries[at].follows.map(id => {
+      entries[..at].find_last_where(entry => entry.id == id)
+        else panic("a visit isn't withdrawn before its follow-up, and began sooner")
+    })
+
+    facts
+  })
+}
+
 // Each entry has the settlement at its position.
 pub type History {
   pub readonly entries: List<Entry>,
@@ -50,7 +70,7 @@ pub type History {
 }
   claim ids_differ(@entries)
   claim episodes.are_in_order(@entries.map(entry => entry.facts).map(visit => visit.finding))
-  claim @settlements == settlement.settle(@entries.map(entry => entry.facts), @contracts)
+  claim @settlements == settlement.settle(linked_facts(@entries), @contracts)
 
 // An episode is known by the id of its first visit.
 pub data Charge { episode: Text, decision: Decision, reason: Reason, shares: Shares }
@@ -59,12 +79,14 @@ pub data Charge { episode: Text, decision: Decision, reason: Reason, shares: Sha
 pub data ChargeChange { visit: Text, before: Charge, after: Charge? }
 pub ChargeChange is Json { writes_null = true }
 
-// The diagnosis of a stored report, as last corrected. It's none if the report was withdrawn.
+// The diagnosis of a stored report, as last corrected. It's none if the report was withdrawn. A
+// follow-up is corrected with the first report of its chain.
 spec fn stored_diagnosis(state: State, viewer: Viewer, id: Text) -> Diagnosis? {
   reported = try viewer.sees(state.visits.row((viewer.elevator(), id)))
-  amendment =
-    viewer.sees(state.amendments.row((viewer.elevator(), id))) else return reported.diagnosis
-  amendment.diagnosis
+  first = reported.follows?.first else id
+  amendment = viewer.sees(state.amendments.row((viewer.elevator(), id)))
+    else viewer.sees(state.amendments.row((viewer.elevator(), first)))
+  if amendment is some(latest) { latest.diagnosis } else { reported.diagnosis }
 }
 
 // The entry has what's stored under its id, for the viewer's elevator.
@@ -83,6 +105,7 @@ spec fn is_as_stored(state: State, viewer: Viewer, entry: Entry) -> Bool {
     and finding.window == reported.repeat_window
     and entry.facts.failed_on == german_time.date_of(reported.failed_at)
     and entry.facts.cost == reported.cost
+    and entry.follows == reported.follows?.visit
 }
 
 // They have each of the elevator's reports once, unless it was withdrawn, and nothing else.
@@ -169,13 +192,18 @@ fn History.of(take entries: List<Entry>, take contracts: List<Contract>) -> Hist
 
   places = crew_places(entries)
   entries.sort_by(entry => entry.rank(places))
-  settlements = settlement.settle(entries.map(entry => entry.facts), contracts)
+  settlements = settlement.settle(linked_facts(entries), contracts)
   History { entries, contracts, settlements }
 }
 
-// Returns none if the report was withdrawn.
+// Returns none if the report was withdrawn, which is the only way that a follow-up is amended.
 pub fn current_diagnosis(state: State, viewer: Viewer, id: Str, reported: Visit) -> Diagnosis? {
-  stored = state.amendments.get((viewer.elevator(), id)) else return reported.diagnosis
+  if state.amendments.get((viewer.elevator(), id)) is some(own) {
+    return viewer.open(own).diagnosis
+  }
+
+  follows = reported.follows else return reported.diagnosis
+  stored = state.amendments.get((viewer.elevator(), follows.first)) else return reported.diagnosis
   viewer.open(stored).diagnosis
 }
 
@@ -193,7 +221,7 @@ fn entry_for(state: State, id: Str, reported: Visit, diagnosis: Diagnosis) -> En
   }
 
   facts = Facts { finding, failed_on: german_time.date_of(reported.failed_at), cost: reported.cost }
-  Entry { id, mechanic: reported.mechanic, diagnosis, facts }
+  Entry { id, mechanic: reported.mechanic, diagnosis, facts, follows: reported.follows?.visit }
 }
 
 pub fn History.position(self, id: Str) -> Size? { @entries.find_where(entry => entry.id == id) }

@@ -76,6 +76,9 @@ fn set_up_customer(name: Str) -> Customer {
     sabine.post("/elevators/{code}/visits/{ids[1]}/withdrawal", `{"explanation":"Twice"}`)
   expect withdrawal.status() == 201
 
+  fitting = scenes.follow_up_on("2027-02-20", ids[2]).with_motor().leaving_work()
+  expect fitting.send(max, code).status() == 201
+
   spare = log_in(name)
   Customer {
     people: [manager],

@@ -170,6 +170,60 @@ pub fn Site.report(self, draft: Draft) -> Reply {
   @max.post("/elevators/e1/visits", json.encode(draft))
 }
 
+// A repair of the belt that leaves work for a follow-up.
+pub fn announcing(day: Str) -> Draft {
+  Draft { ..morning_on(day, "belt"), work_left: "Motor ordered" }
+}
+
+// README's site with a contract for 2026 alone, and the id of a visit on March 2 that left work.
+pub fn with_order(scene: fn(Site, Text)) {
+  with_readme_site(site => {
+    expect site.sabine.delete("/elevators/e1/contracts/2027-01-01").status() == 204
+    first = site.report(announcing("2026-03-02"))
+    expect billed(first) == "included callout_used 150.00 0.00 0.00"
+    scene(site, first.text_at("id"))
+  })
+}
+
+// A follow-up's body. A good one leaves the last four fields alone.
+pub data FollowUpDraft {
+  follows: Text?,
+  started_at: Moment,
+  finished_at: Moment,
+  trip_counter: Int = 1_000,
+  symptoms: Text = "Came back as planned",
+  parts: List<Part> = [],
+  work_left: Text? = none,
+  failed_at: Moment? = none,
+  diagnosis: Diagnosis? = none,
+  passenger_freed_at: Moment? = none,
+  release_only: Bool = false,
+}
+
+pub FollowUpDraft is json.Json
+
+pub fn follow_up_on(
+  day: Str,
+  follows: Str,
+  from: Str = "09:00",
+  to: Str = "10:00",
+) -> FollowUpDraft {
+  Draft { started_at, finished_at, .. } = morning_on(day, "belt", from, to)
+  FollowUpDraft { follows, started_at, finished_at }
+}
+
+pub fn FollowUpDraft.with_motor(self) -> FollowUpDraft { FollowUpDraft { ..self, parts: [motor] } }
+
+pub fn FollowUpDraft.leaving_work(self) -> FollowUpDraft {
+  FollowUpDraft { ..self, work_left: "Wrong motor delivered" }
+}
+
+pub fn FollowUpDraft.send(self, mechanic: TestClient, elevator: Str = "e1") -> Reply {
+  mechanic.post("/elevators/{elevator}/visits", json.encode(self))
+}
+
+pub fn refusal(reply: Reply) -> Text { "{reply.status()} {reply.text_at("error")}" }
+
 // A charge's decision and reason, and then the plan's, the manufacturer's and the customer's share.
 pub fn billed(reply: Reply, path: Str = "charge") -> Text {
   words = ["decision", "reason"].map(field => reply.text_at("{path}.{field}"))

@@ -5,8 +5,12 @@ import ./work { Cost, Work }
 
 pub data Diagnosis { component: Code, cause: Cause }
 
+// The ids of the visit that announced a follow-up, and of the report that began their chain.
+pub data Follows { visit: Text, first: Text }
+
 // A mechanic's report. `cost` and `repeat_window` come from the tariff as it stood when the report
-// was made, so a later tariff leaves them alone. `work_left` announces a follow-up.
+// was made, so a later tariff leaves them alone. `work_left` announces a follow-up, whose
+// `failed_at` and `diagnosis` are copies of those that were reported first.
 pub data Visit {
   mechanic: Text,
   failed_at: Moment,
@@ -17,4 +21,5 @@ pub data Visit {
   cost: Cost,
   repeat_window: RepeatWindow,
   work_left: Remarks? = none,
+  follows: Follows? = none,
 }

@@ -30,6 +30,11 @@ pub fn Job.freed_at(self) -> Moment? {
 
 pub data Work { started_at: Moment, finished_at: Moment, job: Job, parts: Parts }
 
+// Times that only touch don't overlap.
+pub fn Work.overlaps(self, other: Work) -> Bool {
+  @started_at < other.finished_at and other.started_at < @finished_at
+}
+
 // The surcharge is on the hourly rate.
 pub data Rates { travel_fee: Price, hourly_rate: Price, weekend_surcharge_percent: Percent }
 

@@ -7,6 +7,7 @@ import server/saved_state { Tx }
 import server/verbs { Verbs }
 import /src/access { Supervisor, Viewer }
 import /src/correction { Amendment, Correction }
+import /src/follow_up
 import /src/history { ChargeChange }
 import /src/names { Code, Remarks }
 import /src/state { State, database }
@@ -68,6 +69,10 @@ fn correct(
   database.write(request, supervisor.caller, (state, tx) => {
     viewer = access.viewer_for(state, supervisor.caller, elevator)
     state.check_diagnosis(new.diagnosis)
+    if error.found(follow_up.standing_report(state, viewer, id)).follows is not none {
+      fail error.conflict("correct the first report of its chain", code: "is_follow_up")
+    }
+
     amend(edit state, edit tx, viewer, id, Amendment { diagnosis: new.diagnosis }, new.explanation)
   })
 }
@@ -84,6 +89,11 @@ fn withdraw(
 ) -> Response {
   database.write(request, supervisor.caller, (state, tx) => {
     viewer = access.viewer_for(state, supervisor.caller, elevator)
+    reported = error.found(follow_up.standing_report(state, viewer, id))
+    if follow_up.status(state, viewer, id, reported) is some(:done) {
+      fail error.conflict("withdraw its follow-up first", code: "has_follow_up")
+    }
+
     amend(edit state, edit tx, viewer, id, Amendment { diagnosis: none }, withdrawal.explanation)
   })
 }

@@ -6,11 +6,12 @@ import server/private_rows { Private }
 import server/verbs { Verbs }
 import /src/access { Mechanic, Viewer }
 import /src/episodes { Trips }
+import /src/follow_up
 import /src/german_time
 import /src/history
 import /src/names { Code, Remarks }
 import /src/state { State, database }
-import /src/visit { Diagnosis, Visit }
+import /src/visit { Diagnosis, Follows, Visit }
 import /src/work { Job, Parts, Work, longest_visit }
 import ./visits
 
@@ -25,31 +26,37 @@ pub fn add_routes(edit router: http.Router<Text>) {
 }
 
 data Report is Json {
-  failed_at: Moment,
+  failed_at: Moment?,
   started_at: Moment,
   finished_at: Moment,
   trip_counter: Trips,
   symptoms: Remarks,
-  diagnosis: Diagnosis,
+  diagnosis: Diagnosis?,
   parts: Parts = [],
   passenger_freed_at: Moment?,
   release_only: Bool = false,
   work_left: Remarks?,
+  follows: Text?,
 }
+
+// A report describes its fault, or else names the visit that it has the fault from.
+type Subject = call(Fault) | follow_up(id: Text)
+data Fault { failed_at: Moment, diagnosis: Diagnosis, follows: Follows? = none }
 
 // Nothing here looks at the allowance or the contract. They decide who pays, and never whether a
 // visit is accepted.
 fn add(mechanic: Mechanic, request: Request, elevator: Code, report: Report) -> Response {
+  subject = report.checked_subject()
   database.write(request, mechanic.caller, (state, tx) => {
     viewer = access.viewer_for(state, mechanic.caller, elevator)
-    error.check(
-      report.work_left is none or not report.release_only,
-      "only a repair can leave work",
-      code: "bad_follow_up",
-    )
+    fault = match subject {
+      :call(described) => described
+      :follow_up(followed) => fault_left_by(state, viewer, followed)
+    }
 
     done = report.checked_work(tx.now)
-    state.check_diagnosis(report.diagnosis)
+    if subject is :follow_up(followed) { follow_up.check_may_follow(state, viewer, followed, done) }
+    state.check_diagnosis(fault.diagnosis)
     tariff = state.tariff_on(german_time.date_of(done.started_at))
       else fail error.conflict("no tariff had started by that day", code: "no_tariff")
 
@@ -61,14 +68,15 @@ fn add(mechanic: Mechanic, request: Request, elevator: Code, report: Report) -> 
     id = tx.new_id()
     row = Visit {
       mechanic: tx.user_id,
-      failed_at: report.failed_at,
+      failed_at: fault.failed_at,
       trip_counter: report.trip_counter,
       symptoms: report.symptoms,
-      diagnosis: report.diagnosis,
+      diagnosis: fault.diagnosis,
       work: done,
       cost: done.cost(tariff.rates),
       repeat_window: tariff.repeat_window,
       work_left: report.work_left,
+      follows: fault.follows,
     }
 
     state.visits.insert((elevator, id), Private(elevator, row))
@@ -78,22 +86,56 @@ fn add(mechanic: Mechanic, request: Request, elevator: Code, report: Report) -> 
   })
 }
 
+fn fault_left_by(state: State, viewer: Viewer, id: Str) -> Fault {
+  followed = follow_up.standing_report(state, viewer, id)
+    else fail error.bad_request("follows isn't a visit to this elevator", code: "bad_follow_up")
+  follows = Follows { visit: id, first: followed.follows?.first else id }
+  Fault { failed_at: followed.failed_at, diagnosis: followed.diagnosis, follows }
+}
+
 // Returns whether the mechanic has a report, not withdrawn, for some of the time of `new`.
 fn is_already_reported(state: State, viewer: Viewer, mechanic: Str, new: Work) -> Bool {
   for row in state.visits.all().under(viewer.elevator()) {
     reported = viewer.open(row.value())
-    overlaps =
-      reported.work.started_at < new.finished_at and new.started_at < reported.work.finished_at
-    if not overlaps or reported.mechanic != mechanic { continue }
+    if not reported.work.overlaps(new) or reported.mechanic != mechanic { continue }
     if history.current_diagnosis(state, viewer, row.key().1, reported) is not none { return true }
   }
 
   false
 }
 
+fn Report.checked_subject(self) -> Subject {
+  if @follows is some(id) {
+    error.check(
+      @failed_at is none
+        and @diagnosis is none
+        and @passenger_freed_at is none
+        and not @release_only,
+      "a follow-up has no failed_at, diagnosis or release",
+      code: "bad_follow_up",
+    )
+    return :follow_up(id)
+  }
+
+  failed_at = error.check_field("failed_at", @failed_at, "is needed")
+  diagnosis = error.check_field("diagnosis", @diagnosis, "is needed")
+  error.check(
+    @work_left is none or not @release_only,
+    "only a repair can leave work",
+    code: "bad_follow_up",
+  )
+  :call(Fault { failed_at, diagnosis })
+}
+
 fn Report.checked_work(self, now: Moment) -> Work {
   spec day = 86_400 * 1_000_000
-  spec has_good_times = 0 <= @started_at.micros() - @failed_at.micros() <= 300 * day
+  spec has_good_failure = if @failed_at is some(failed) {
+    0 <= @started_at.micros() - failed.micros() <= 300 * day
+  } else {
+    true
+  }
+
+  spec has_good_times = has_good_failure
     and 0 < @finished_at.micros() - @started_at.micros() <= 7 * day
     and @finished_at <= now + 5m
   claim if succeeds { has_good_times }
@@ -101,11 +143,17 @@ fn Report.checked_work(self, now: Moment) -> Work {
 
   // Whenever the failure really was, it's refused if it's dated a year too early.
   claim every real: Moment {
-    if real <= @started_at and @failed_at.micros() <= real.micros() - 364 * day { fails }
+    if real <= @started_at
+        and @failed_at is some(dated)
+        and dated.micros() <= real.micros() - 364 * day {
+      fails
+    }
   }
 
+  // A follow-up gives no failure, so it has no limit on the wait.
+  failed_at = @failed_at else @started_at
   error.check(
-    @failed_at <= @started_at and @started_at < @finished_at,
+    failed_at <= @started_at and @started_at < @finished_at,
     "a visit starts no earlier than the failure, and finishes after it starts",
     code: "bad_times",
   )
@@ -116,7 +164,7 @@ fn Report.checked_work(self, now: Moment) -> Work {
     code: "bad_times",
   )
   error.check(
-    @started_at - @failed_at <= oldest_failure,
+    @started_at - failed_at <= oldest_failure,
     "a failure is at most 300 days before its visit starts",
     code: "bad_times",
   )

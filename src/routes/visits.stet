@@ -4,6 +4,7 @@ import json { Json }
 import server/http { Request, SignedIn }
 import server/verbs { Verbs }
 import /src/access { Viewer }
+import /src/follow_up { Status }
 import /src/history { Charge, History }
 import /src/money { Amount }
 import /src/names { Code }
@@ -31,6 +32,8 @@ pub data VisitView {
   passenger_freed_at: Moment?,
   release_only: Bool,
   work_left: Text?,
+  follow_up: Status?,
+  follows: Text?,
   cost: Cost,
   total: Amount,
   charge: Charge,
@@ -56,6 +59,8 @@ pub fn view(state: State, viewer: Viewer, settled: History, position: Size) -> V
     passenger_freed_at: reported.work.job.freed_at(),
     release_only: not reported.work.job.has_repair(),
     work_left: reported.work_left,
+    follow_up: follow_up.status(state, viewer, entry.id, reported),
+    follows: entry.follows,
     cost: reported.cost,
     total: reported.cost.total(),
     charge: settled.charge(position),

@@ -1,0 +1,57 @@
+// What has become of the work that a report left. That's worked out from the rows, like a charge.
+import error
+import ./access { Viewer }
+import ./history
+import ./state { State }
+import ./visit { Visit }
+import ./work { Work }
+
+pub type Status = open | done
+
+// Returns none if the elevator has no such report, or if it was withdrawn.
+pub fn standing_report(state: State, viewer: Viewer, id: Str) -> Visit? {
+  stored = try state.visits.get((viewer.elevator(), id))
+  if history.current_diagnosis(state, viewer, id, viewer.open(stored)) is none { return none }
+  viewer.open(stored)
+}
+
+// Returns none if the report announced no follow-up.
+pub fn status(state: State, viewer: Viewer, id: Str, reported: Visit) -> Status? {
+  if reported.work_left is none { return none }
+  if has_follower(state, viewer, id, _ => true) { :done } else { :open }
+}
+
+// Fails unless `new` may be reported as the follow-up of that visit, which has to be standing.
+pub fn check_may_follow(state: State, viewer: Viewer, id: Str, new: Work) {
+  followed = standing_report(state, viewer, id) else panic("the caller has found the visit")
+  error.check(
+    followed.work.finished_at <= new.started_at,
+    "a follow-up starts no earlier than the end of the visit that it follows",
+    code: "bad_times",
+  )
+
+  may_follow = match status(state, viewer, id, followed) {
+    some(:open) => true
+    some(:done) => not has_follower(state, viewer, id, other => not other.overlaps(new))
+    none => false
+  }
+
+  if not may_follow { fail not_open() }
+}
+
+pub fn not_open() -> error.Error {
+  error.conflict("that visit has no open follow-up", code: "no_follow_up")
+}
+
+// Returns whether a report, not withdrawn, follows that visit with work that `matches`.
+fn has_follower(state: State, viewer: Viewer, id: Str, matches: fn(Work) -> Bool) -> Bool {
+  for row in state.visits.all_with_key(it => it.followed, (viewer.elevator(), id)) {
+    follower = viewer.open(row.value())
+    if matches(follower.work)
+        and history.current_diagnosis(state, viewer, row.key().1, follower) is not none {
+      return true
+    }
+  }
+
+  false
+}

@@ -1,0 +1,164 @@
+import server/scenarios { Reply, TestClient }
+import ./scenes {
+  Draft, FollowUpDraft, Site, announcing, billed, follow_up_on, hire, morning_on, motor, rediagnose,
+  refusal, with_order, withdraw,
+}
+
+with scenarios
+
+fn Site.show(self, id: Str) -> Reply { @ann.get("/elevators/e1/visits/{id}") }
+
+fn Site.callouts_left(self) -> Int {
+  @ann.get("/elevators/e1/callouts").int_at("years.0.remaining")
+}
+
+test "a follow-up shares its visit's callout after any wait, and opens a new window" {
+  with_order((site, a) => {
+    expect site.show(a).text_at("follow_up") == "open"
+
+    // May 2 is a Saturday.
+    var draft = follow_up_on("2026-05-02", a).with_motor()
+    draft.trip_counter = 50_000
+    fitted = draft.send(site.max)
+    expect billed(fitted) == "included same_callout 550.00 0.00 450.00"
+    expect fitted.text_at("charge.episode") == a and fitted.text_at("follows") == a
+    expect fitted.int_at("trip_counter") == 50_000 and not fitted.contains("follow_up")
+    for field in ["failed_at", "diagnosis"] {
+      expect fitted.json_at(field) == site.show(a).json_at(field)
+    }
+
+    expect site.show(a).text_at("follow_up") == "done" and site.callouts_left() == 1
+
+    again = site.report(Draft { ..morning_on("2026-05-11", "belt"), trip_counter: 55_000 })
+    expect billed(again) == "free_return fault_not_fixed 0.00 150.00 0.00"
+    expect again.text_at("charge.episode") == a
+  })
+}
+
+test "a breakdown during the wait is free, and so is its follow-up, but not the first one" {
+  with_order((site, a) => {
+    b = site.report(announcing("2026-03-09"))
+    expect billed(b) == "free_return fault_not_fixed 0.00 150.00 0.00"
+    expect site.show(a).text_at("follow_up") == "open"
+    expect billed(follow_up_on("2026-03-16", a).with_motor().send(site.max))
+      == "included same_callout 550.00 0.00 400.00"
+    expect billed(follow_up_on("2026-03-17", b.text_at("id")).with_motor().send(site.max))
+      == "free_return fault_not_fixed 0.00 950.00 0.00"
+  })
+}
+
+test "an announcement covers one crew, whoever of them reports first" {
+  is_motor_first = each(false, true)
+  with_order((site, a) => {
+    var crew = [
+      (site.max, follow_up_on("2026-03-09", a), "150.00 0.00 0.00"),
+      (
+        site.sabine,
+        follow_up_on("2026-03-09", a, "09:30", "10:30").with_motor(),
+        "550.00 0.00 400.00",
+      ),
+    ]
+    if is_motor_first { crew.reverse() }
+    for (mechanic, draft, shares) in crew {
+      expect billed(draft.send(mechanic)) == "included same_callout {shares}"
+      expect refusal(draft.send(mechanic)) == "409 already_reported"
+    }
+
+    third = follow_up_on("2026-03-09", a, "10:00", "11:00")
+    expect refusal(third.send(hire(site.sabine, "mia", "mechanic"))) == "409 no_follow_up"
+  })
+}
+
+test "a follow-up outlasts the 300 days and the contract, and changes with a late report" {
+  with_order((site, a) => {
+    fitted = follow_up_on("2027-01-05", a).with_motor().send(site.max)
+    expect billed(fitted) == "included same_callout 550.00 0.00 400.00"
+
+    for day in ["2026-01-05", "2026-02-16"] {
+      expect site.report(morning_on(day, "lock")).status() == 201
+    }
+
+    expect billed(site.show(a)) == "chargeable no_callouts_left 0.00 0.00 150.00"
+    expect billed(site.show(fitted.text_at("id"))) == "chargeable no_callouts_left 0.00 0.00 950.00"
+  })
+}
+
+test "a follow-up is priced by its own day's tariff" {
+  with_order((site, a) => {
+    expect site.sabine.post("/tariffs", scenes.tariff_from("2026-03-09", "120")).status() == 201
+    expect follow_up_on("2026-03-09", a).send(site.max).json_at("cost.labor") == "120.00"
+  })
+}
+
+test "correcting the first report corrects its whole chain" {
+  with_order((site, a) => {
+    b = follow_up_on("2026-03-09", a).leaving_work().send(site.max).text_at("id")
+    c = follow_up_on("2026-03-16", b).with_motor().send(site.max).text_at("id")
+    reply = rediagnose(site.sabine, "e1", a, "belt", :misuse)
+    expect reply.int_at("changes.size") == 3 and site.callouts_left() == 2
+    for at, (id, total) in [(a, "150.00"), (b, "150.00"), (c, "950.00")] {
+      expect reply.text_at("changes.{at}.visit") == id
+      expect billed(reply, "changes.{at}.after") == "chargeable damage 0.00 0.00 {total}"
+      shown = site.show(id)
+      expect shown.text_at("diagnosis.cause") == "misuse" and shown.text_at("charge.episode") == a
+    }
+
+    expect refusal(rediagnose(site.sabine, "e1", b, "belt", :wear)) == "409 is_follow_up"
+
+    // A colleague who reports after the correction has it too.
+    expect follow_up_on("2026-03-16", b).send(site.sabine).text_at("diagnosis.cause") == "misuse"
+  })
+}
+
+test "a visit can be withdrawn only once nothing follows it" {
+  with_order((site, a) => {
+    crew = [site.max, site.sabine].map(it => follow_up_on("2026-03-09", a).send(it).text_at("id"))
+    for id in crew {
+      expect refusal(withdraw(site.sabine, a)) == "409 has_follow_up"
+      expect withdraw(site.sabine, id).status() == 201
+      expect rediagnose(site.sabine, "e1", id, "belt", :wear).status() == 404
+    }
+
+    expect site.show(a).text_at("follow_up") == "open"
+    expect withdraw(site.sabine, a).status() == 201
+    expect refusal(follow_up_on("2026-03-09", a).send(site.max)) == "400 bad_follow_up"
+    expect site.ann.get("/elevators/e1/visits?from={crew[0]}").int_at("items.size") == 0
+  })
+}
+
+test "a follow-up that can't be one is refused, and isn't stored" {
+  with_order((site, a) => {
+    (good, call) = (follow_up_on("2026-03-09", a), announcing("2026-03-09"))
+    expect refusal(site.report(call.as_release())) == "400 bad_follow_up"
+    for draft in [
+      FollowUpDraft { ..good, failed_at: call.failed_at },
+      FollowUpDraft { ..good, diagnosis: call.diagnosis },
+      FollowUpDraft { ..good, passenger_freed_at: call.finished_at },
+      FollowUpDraft { ..good, release_only: true },
+      FollowUpDraft { ..good, follows: "", finished_at: good.started_at },
+      FollowUpDraft { ..good, follows: "x".repeat(60_000) },
+    ] {
+      expect refusal(draft.send(site.max)) == "400 bad_follow_up"
+    }
+
+    expect scenes.add_elevator(site.sabine, "e2", scenes.member_id("ann")).status() == 201
+    expect refusal(good.send(site.max, "e2")) == "400 bad_follow_up"
+    expect refusal(follow_up_on("2026-03-02", a, "09:59", "11:00").send(site.sabine))
+      == "400 bad_times"
+    expect scenes.ids_in(site.ann.get("/elevators/e1/visits")) == [a]
+    expect scenes.ids_in(site.ann.get("/elevators/e2/visits")) == []
+
+    b = follow_up_on("2026-03-02", a, "10:00", "11:00").send(site.sabine).text_at("id")
+    expect refusal(follow_up_on("2026-03-09", b).send(site.max)) == "409 no_follow_up"
+    expect refusal(follow_up_on("2026-03-01", b).send(site.max)) == "400 bad_times"
+  })
+}
+
+test "a report that follows nothing still needs its failure and its diagnosis" {
+  with_order((site, a) => {
+    var draft = FollowUpDraft { ..follow_up_on("2026-03-09", a), follows: none }
+    expect draft.send(site.max).text_at("message") == "failed_at: is needed"
+    draft.failed_at = draft.started_at
+    expect draft.send(site.max).text_at("message") == "diagnosis: is needed"
+  })
+}
