@@ -6,7 +6,8 @@ import ./visit { Diagnosis }
 // What the latest correction made of a report. One that was withdrawn has no diagnosis.
 pub data Amendment { diagnosis: Diagnosis? }
 
-// `changes` has every visit whose charge was altered, and not only the one that was corrected.
+// `changes` has every visit whose charge was altered, and not only the one that was corrected. One
+// that cancels a follow-up amends nothing, and is the only record of that.
 pub data Correction {
   visit: Text,
   supervisor: Text,
@@ -15,4 +16,5 @@ pub data Correction {
   before: Diagnosis,
   after: Diagnosis?,
   changes: List<ChargeChange>,
+  cancels_follow_up: Bool = false,
 }

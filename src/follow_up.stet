@@ -6,7 +6,7 @@ import ./state { State }
 import ./visit { Visit }
 import ./work { Work }
 
-pub type Status = open | done
+pub type Status = open | done | cancelled
 
 // Returns none if the elevator has no such report, or if it was withdrawn.
 pub fn standing_report(state: State, viewer: Viewer, id: Str) -> Visit? {
@@ -18,6 +18,10 @@ pub fn standing_report(state: State, viewer: Viewer, id: Str) -> Visit? {
 // Returns none if the report announced no follow-up.
 pub fn status(state: State, viewer: Viewer, id: Str, reported: Visit) -> Status? {
   if reported.work_left is none { return none }
+  if state.corrections.count_by(it => it.cancelled, (viewer.elevator(), id)) > 0 {
+    return :cancelled
+  }
+
   if has_follower(state, viewer, id, _ => true) { :done } else { :open }
 }
 
@@ -33,7 +37,7 @@ pub fn check_may_follow(state: State, viewer: Viewer, id: Str, new: Work) {
   may_follow = match status(state, viewer, id, followed) {
     some(:open) => true
     some(:done) => not has_follower(state, viewer, id, other => not other.overlaps(new))
-    none => false
+    some(:cancelled) | none => false
   }
 
   if not may_follow { fail not_open() }

@@ -1,7 +1,7 @@
 import server/scenarios { Reply, TestClient }
 import ./scenes {
-  Draft, FollowUpDraft, Site, announcing, billed, follow_up_on, hire, morning_on, motor, rediagnose,
-  refusal, with_order, withdraw,
+  Draft, FollowUpDraft, Site, announcing, billed, cancel_follow_up, follow_up_on, hire, morning_on,
+  motor, rediagnose, refusal, with_order, withdraw,
 }
 
 with scenarios
@@ -160,5 +160,55 @@ test "a report that follows nothing still needs its failure and its diagnosis" {
     expect draft.send(site.max).text_at("message") == "failed_at: is needed"
     draft.failed_at = draft.started_at
     expect draft.send(site.max).text_at("message") == "diagnosis: is needed"
+  })
+}
+
+test "a supervisor cancels an open follow-up for good, and that changes no charge" {
+  with_order((site, a) => {
+    b = follow_up_on("2026-03-09", a).send(site.max).text_at("id")
+    expect refusal(withdraw(site.sabine, a)) == "409 has_follow_up"
+    expect refusal(cancel_follow_up(site.sabine, a)) == "409 no_follow_up"
+    withdrawal = withdraw(site.sabine, b)
+    expect site.show(a).text_at("follow_up") == "open"
+
+    for client in [site.max, site.ann] { expect cancel_follow_up(client, a).status() == 403 }
+    reply = cancel_follow_up(site.sabine, a)
+    expect reply.status() == 201 and reply.json_at("changes") == "[]"
+    expect reply.json_at("cancels_follow_up") == "true"
+    expect not withdrawal.contains("cancels_follow_up")
+
+    scenarios.kill()
+    scenarios.start([])
+    expect site.ann.get("/elevators/e1/corrections").json_at("items")
+      == "[{withdrawal.body},{reply.body}]"
+    expect site.show(a).text_at("follow_up") == "cancelled"
+    expect billed(site.show(a)) == "included callout_used 150.00 0.00 0.00"
+    expect refusal(follow_up_on("2026-03-09", a).send(site.max)) == "409 no_follow_up"
+    expect refusal(cancel_follow_up(site.sabine, a)) == "409 no_follow_up"
+
+    expect rediagnose(site.sabine, "e1", a, "lock", :wear).status() == 201
+    expect site.show(a).text_at("follow_up") == "cancelled"
+  })
+}
+
+test "a cancellation needs a standing visit that left work" {
+  with_order((site, a) => {
+    finished = site.report(morning_on("2026-03-09", "lock")).text_at("id")
+    expect refusal(cancel_follow_up(site.sabine, finished)) == "409 no_follow_up"
+    expect cancel_follow_up(site.sabine, "nothing").status() == 404
+    expect cancel_follow_up(site.sabine, a).status() == 201
+    expect withdraw(site.sabine, a).status() == 201
+    expect cancel_follow_up(site.sabine, a).status() == 404
+  })
+}
+
+test "a follow-up whose own follow-up is cancelled is still corrected with its chain" {
+  with_order((site, a) => {
+    b = follow_up_on("2026-03-09", a).leaving_work().send(site.max).text_at("id")
+    corrected = rediagnose(site.sabine, "e1", a, "lock", :wear).json_at("after")
+    reply = cancel_follow_up(site.sabine, b)
+    expect reply.json_at("before") == corrected and reply.json_at("after") == corrected
+    expect rediagnose(site.sabine, "e1", a, "belt", :misuse).int_at("changes.size") == 2
+    expect site.show(b).text_at("diagnosis.cause") == "misuse"
   })
 }

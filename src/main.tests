@@ -78,6 +78,7 @@ fn set_up_customer(name: Str) -> Customer {
 
   fitting = scenes.follow_up_on("2027-02-20", ids[2]).with_motor().leaving_work()
   expect fitting.send(max, code).status() == 201
+  expect scenes.cancel_follow_up(sabine, ids[3], code).status() == 201
 
   spare = log_in(name)
   Customer {

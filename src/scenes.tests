@@ -251,6 +251,11 @@ pub fn withdraw(client: TestClient, id: Str) -> Reply {
   client.post("/elevators/e1/visits/{id}/withdrawal", `{"explanation":"Wrong elevator"}`)
 }
 
+pub fn cancel_follow_up(client: TestClient, id: Str, elevator: Str = "e1") -> Reply {
+  path = "/elevators/{elevator}/visits/{id}/follow-up/cancellation"
+  client.post(path, `{"explanation":"The old motor will do"}`)
+}
+
 // A test that draws these runs hundreds of times, where one with no inputs gets some 20 orders.
 pub type Lag = Int where 0 <= it <= 5
 

@@ -47,6 +47,16 @@ pub AmendmentIndexes is store.Indexes<(Text, Text), Private<Amendment>> {
   }
 }
 
+// The key is that of a visit whose follow-up is cancelled.
+pub data CorrectionIndexes { cancelled: store.Index<(Text, Text)> }
+
+pub CorrectionIndexes is store.Indexes<(Text, Text), Private<Correction>> {
+  fn add_keys(edit self, key: (Text, Text), stored: Private<Correction>) {
+    made = stored.read_for_index(@cancelled)
+    if made.cancels_follow_up { @cancelled.add((key.0, made.visit)) }
+  }
+}
+
 // The owner of each private row is its elevator's code, which is also the start of its key.
 pub type State {
   pub components: store.Table<Text, Component> = store.Table(),  // by code
@@ -60,7 +70,10 @@ pub type State {
   // by visit
   pub amendments: store.Table<(Text, Text), Private<Amendment>, store.InMemory, AmendmentIndexes> =
     store.Table(),
-  pub corrections: store.Table<(Text, Text), Private<Correction>> = store.Table(),
+  pub corrections: store.Table<(
+    Text,
+    Text,
+  ), Private<Correction>, store.InMemory, CorrectionIndexes> = store.Table(),
 }
 
 pub State is store.Tables

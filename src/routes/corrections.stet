@@ -18,6 +18,7 @@ pub fn add_routes(edit router: http.Router<Text>) {
   router.read("GET /elevators/:elevator/corrections", list)
   router.write("POST /elevators/:elevator/visits/:id/corrections", correct)
   router.write("POST /elevators/:elevator/visits/:id/withdrawal", withdraw)
+  router.write("POST /elevators/:elevator/visits/:id/follow-up/cancellation", cancel_follow_up)
 }
 
 data CorrectionView {
@@ -28,6 +29,7 @@ data CorrectionView {
   before: Diagnosis,
   after: Diagnosis?,
   changes: List<ChargeChange>,
+  cancels_follow_up: Bool??,  // It's left out unless it's true.
 }
 
 CorrectionView is Json { writes_null = true }
@@ -41,6 +43,7 @@ fn view(row: Correction) -> CorrectionView {
     before: row.before,
     after: row.after,
     changes: row.changes,
+    cancels_follow_up: if row.cancels_follow_up { some(true) } else { none },
   }
 }
 
@@ -77,7 +80,7 @@ fn correct(
   })
 }
 
-data Withdrawal is Json { explanation: Remarks }
+data Explained is Json { explanation: Remarks }
 
 // For a report with the wrong times, parts or elevator, which the mechanic can then make again.
 fn withdraw(
@@ -85,7 +88,7 @@ fn withdraw(
   request: Request,
   elevator: Code,
   id: Str,
-  withdrawal: Withdrawal,
+  withdrawal: Explained,
 ) -> Response {
   database.write(request, supervisor.caller, (state, tx) => {
     viewer = access.viewer_for(state, supervisor.caller, elevator)
@@ -95,6 +98,36 @@ fn withdraw(
     }
 
     amend(edit state, edit tx, viewer, id, Amendment { diagnosis: none }, withdrawal.explanation)
+  })
+}
+
+fn cancel_follow_up(
+  supervisor: Supervisor,
+  request: Request,
+  elevator: Code,
+  id: Str,
+  cancellation: Explained,
+) -> Response {
+  database.write(request, supervisor.caller, (state, tx) => {
+    viewer = access.viewer_for(state, supervisor.caller, elevator)
+    reported = viewer.open(error.found(state.visits.get((elevator, id))))
+    diagnosis = error.found(history.current_diagnosis(state, viewer, id, reported))
+    if follow_up.status(state, viewer, id, reported) is not some(:open) {
+      fail follow_up.not_open()
+    }
+
+    row = Correction {
+      visit: id,
+      supervisor: tx.user_id,
+      made_at: tx.now,
+      explanation: cancellation.explanation,
+      before: diagnosis,
+      after: diagnosis,
+      changes: [],
+      cancels_follow_up: true,
+    }
+
+    record(edit state, edit tx, elevator, row)
   })
 }
 
@@ -120,6 +153,10 @@ fn amend(
     changes: history.load(state, viewer).changes_since(before),
   }
 
+  record(edit state, edit tx, elevator, row)
+}
+
+fn record(edit state: State, edit tx: Tx, elevator: Str, row: Correction) -> Response {
   state.corrections.insert((elevator, tx.new_id()), Private(elevator, row))
   Created(view(row)).respond()
 }
