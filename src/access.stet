@@ -61,3 +61,21 @@ pub fn visible_elevators(
 
   state.managers.all_with_key(it => it.member, caller.id).page<Text>(from, limit, (code, _) => code)
 }
+
+// Goes through the caller's elevators in order, from that code on, until `goes_on` returns false.
+pub fn scan_elevators(
+  state: State,
+  caller: SignedIn<Text>,
+  first: Str,
+  goes_on: fn(Viewer) -> Bool,
+) {
+  if is_staff(caller) {
+    for row in state.elevators.all().from(first) {
+      if not goes_on(viewer_for(state, caller, row.key())) { return }
+    }
+  } else {
+    for row in state.managers.all_with_key(it => it.member, caller.id).from(first) {
+      if not goes_on(viewer_for(state, caller, row.key())) { return }
+    }
+  }
+}

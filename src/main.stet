@@ -18,6 +18,7 @@ import ./routes/elevators
 import ./routes/reports
 import ./routes/terms
 import ./routes/visits
+import ./routes/waiting_list
 import ./state { database }
 
 // An elevator's rows can only be read by someone whom `viewer_for` has let in.
@@ -32,6 +33,7 @@ fn add_routes(edit router: http.Router<Text>) {
   reports.add_routes(edit router)
   visits.add_routes(edit router)
   corrections.add_routes(edit router)
+  waiting_list.add_routes(edit router)
   router.health("/healthz", () => true)
 }
 

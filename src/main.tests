@@ -112,14 +112,18 @@ test "a building manager can't tell that another's elevator exists" with scenari
     }
 
     worlds.also_get(["/elevators?limit=1", "/elevators/e2/visits?from={visit.text_at("id")}"])
+    worlds.also_get(
+      ["", "?limit=1", "?from=e1.{visit.text_at("id")}"].map(query => "/follow-ups{query}")
+    )
   })
 }
 
-// Gives it a contract and a corrected visit, and returns the reply to that visit's report.
+// Gives it a contract and a corrected visit that left work, and returns the reply to its report.
 fn add_serviced_elevator(supervisor: TestClient, code: Str, manager_id: Str) -> Reply {
   expect scenes.add_elevator(supervisor, code, manager_id).status() == 201
   expect scenes.add_contract(supervisor, code, "2027-01-01").status() == 201
-  visit = supervisor.post("/elevators/{code}/visits", json.encode(repair_on("2027-02-01", "belt")))
+  draft = scenes.announcing("2027-02-01")
+  visit = supervisor.post("/elevators/{code}/visits", json.encode(draft))
   expect rediagnose(supervisor, code, visit.text_at("id"), "motor", :wear).status() == 201
   visit
 }

@@ -235,6 +235,10 @@ pub fn ids_in(page: Reply) -> List<Text> {
   List.filled_by(page.int_at("items.size"), i => page.text_at("items.{i}.id"))
 }
 
+pub fn waiting_in(page: Reply) -> List<Text> {
+  List.filled_by(page.int_at("items.size"), i => page.text_at("items.{i}.visit"))
+}
+
 pub fn rediagnose(
   client: TestClient,
   elevator: Str,

@@ -28,13 +28,20 @@ pub ManagerIndexes is store.Indexes<Text, Text> {
 }
 
 // The rules can't open a private row, so they count by these indexes, whose keys are elevators.
-// The key of `followed` is a visit's, and finds its follow-ups.
-pub data VisitIndexes { without_release: store.Index<Text>, followed: store.Index<(Text, Text)> }
+// The waiting list is read by `with_work_left`, and `followed` finds follow-ups by their visit's
+// key.
+pub data VisitIndexes {
+  without_release: store.Index<Text>,
+  with_work_left: store.Index<Text>,
+  followed: store.Index<(Text, Text)>,
+}
+
 pub data AmendmentIndexes { withdrawn: store.Index<Text> }
 
 pub VisitIndexes is store.Indexes<(Text, Text), Private<Visit>> {
   fn add_keys(edit self, key: (Text, Text), stored: Private<Visit>) {
     if stored.read_for_index(@without_release).work.job is :repair { @without_release.add(key.0) }
+    if stored.read_for_index(@with_work_left).work_left is not none { @with_work_left.add(key.0) }
     if stored.read_for_index(@followed).follows is some(follows) {
       @followed.add((key.0, follows.visit))
     }
