@@ -246,3 +246,48 @@ test "work on another system changes no visit's episode, and makes or hides no r
   doors = History.of(entries.filter(it => it.diagnosis.component != "drive"), [year])
   expect History.of(entries, [year]).changes_since(doors) == []
 }
+
+// A follow-up to one of the first two reports, which begins `wait` hours after that ended. Its
+// mechanic may forget to give `follows`.
+data Sequel { follows_second: Bool, wait: Hour, hours: Hours, steps: CounterSteps, forgets: Bool }
+
+// Returns none if that report isn't a repair.
+fn Sequel.entry(self, id: Int, earlier: [Entry]) -> Entry? {
+  var entry = copy earlier[if @follows_second { 1 } else { 0 }]
+  edit finding = entry.facts.finding
+  if not finding.is_repair { return none }
+  finding.started_at = finding.finished_at + 1h * @wait
+  finding.finished_at = finding.started_at + 1h * @hours
+  finding.trip_counter = 600 * @steps
+  if not @forgets { entry.follows = entry.id }
+  entry.id = "{id}"
+  entry
+}
+
+test "no swap of colleagues changes any shares, in drawn histories with follow-ups" (
+  faults: [Fault; 4],
+  shifts: [(FaultIndex, Shift); 5],
+  sequels: [Sequel; 6],
+  callouts: Callouts,
+) {
+  var entries = List.filled_by(
+    shifts.size,
+    id => Report { fault: faults[shifts[id].0], shift: shifts[id].1 }.entry(id),
+  )
+  for sequel in sequels {
+    entries.push(sequel.entry(entries.size, entries) else continue)
+  }
+
+  year = samples.contract_from("2026-01-01", callouts)
+  expected = History.of(entries, [year])
+  for second in 0..entries.size {
+    for first in 0..second {
+      (a, b) = (entries[first], entries[second])
+      if a.crew() != b.crew() or a.facts.finding.window != b.facts.finding.window { continue }
+      var swapped = copy entries
+      swapped.swap(first, second)
+      changes = History.of(swapped, [year]).changes_since(expected)
+      expect changes.filter(it => it.after?.shares != it.before.shares) == []
+    }
+  }
+}

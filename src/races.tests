@@ -1,7 +1,7 @@
 // Requests that arrive at the same moment have to end as if they had come one at a time.
 import json
 import server/scenarios
-import ./scenes { Lag, hire, race, rediagnose, repair_on, with_site, withdraw }
+import ./scenes { Lag, follow_up_on, hire, race, rediagnose, repair_on, with_site, withdraw }
 
 with scenarios
 
@@ -66,5 +66,34 @@ test "a withdrawal that races a correction and a colleague's report is final" (l
     expect page.text_at("items.0.charge.reason") == "callout_used"
     expect recorded.contains(report.text_at("id"))
       == (report.json_at("charge") != page.json_at("items.0.charge"))
+  })
+}
+
+test "of follow-ups on different days that are sent at once, one is taken" (lags: [Lag; 3]) {
+  set_time_limit(120s)
+  scenes.with_order((site, a) => {
+    replies = race(lags, i => follow_up_on("2026-03-1{i}", a).send(site.max))
+    expect replies.map(reply => reply.status()).sorted() == [201, 409, 409]
+    expect site.ann.get("/elevators/e1/visits").int_at("items.size") == 2
+  })
+}
+
+test "a follow-up that races a cancellation and a withdrawal wins against both or neither" (
+  lags: [Lag; 3],
+) {
+  set_time_limit(120s)
+  scenes.with_order((site, a) => {
+    statuses = race(lags, i => match i {
+      0 => follow_up_on("2026-03-09", a).send(site.max)
+      1 => scenes.cancel_follow_up(site.sabine, a)
+      else => withdraw(site.sabine, a)
+    }).map(reply => reply.status())
+
+    visits = site.ann.get("/elevators/e1/visits").int_at("items.size")
+    if statuses[0] == 201 {
+      expect statuses == [201, 409, 409] and visits == 2
+    } else {
+      expect statuses is [409, 201, 201] | [400, 201, 201] | [400, 404, 201] and visits == 0
+    }
   })
 }
