@@ -1,9 +1,10 @@
 // Fills one elevator to its quotas on the built server, with the largest reports and the slowest
 // history to group: every visit is inside every other's window, and no two are related, though
-// their components differ only at the bottom of the deepest tree.
+// their components differ only at the bottom of the deepest tree. Fills another with one chain of
+// follow-ups.
 //
-// It takes about 90 seconds. PROGRAM is the built server, PORT a free port, URL that port's address
-// and DATA an empty folder.
+// It takes about two minutes. PROGRAM is the built server, PORT a free port, URL that port's
+// address and DATA an empty folder.
 import exec
 import json
 import settings
@@ -11,6 +12,7 @@ import time
 import web
 
 const visit_count = 2_100
+const chain_size = 2_000
 const password = "a long password"
 
 // Starts the server, and waits until it says that it's ready.
@@ -70,19 +72,50 @@ data Part is json.Json {
   unit_price: Int = 1_000_000,
 }
 
-// Reports a release and a repair, which have the larger quota. Returns the visit's id.
-fn report(api: web.Client, number: Int, component: Str) -> Text {
-  failed_at = time.parse("2020-01-01T00:00:00Z") else panic("that's a timestamp")
-  body = json.object()
-    .put("failed_at", failed_at)
+const failed_at = time.parse("2020-01-01T00:00:00Z") else panic("that's a timestamp")
+
+// What every report has.
+fn largest_work(number: Int) -> json.Writer {
+  json.object()
     .put("started_at", failed_at + 1h * number)
     .put("finished_at", failed_at + 1h * (number + 1))
-    .put("passenger_freed_at", failed_at + 1h * number + 10m)
     .put("trip_counter", 1_000_000_000)
     .put("symptoms", "s".repeat(4_000))
     .put("parts", List.filled(50, Part { name: "p".repeat(200) }))
+    .put("work_left", "w".repeat(4_000))
+}
+
+// Reports a release and a repair, which have the larger quota. Returns the visit's id.
+fn report(api: web.Client, number: Int, component: Str, elevator: Str = "e1") -> Text {
+  body = largest_work(number)
+    .put("failed_at", failed_at)
+    .put("passenger_freed_at", failed_at + 1h * number + 10m)
     .object("diagnosis", json.object().put("component", component).put("cause", "wear"))
-  post(api, "/elevators/e1/visits", body.finish()).at("id").text()
+  post(api, "/elevators/{elevator}/visits", body.finish()).at("id").text()
+}
+
+// Fills e0 with one chain and corrects it. Returns the id of its last visit.
+fn add_chain(api: web.Client, component: Str) -> Text {
+  _ = post(api, "/elevators", `{"code":"e0","address":"Ring 2"}`)
+  first = report(api, 0, component, "e0")
+  var last = copy first
+  for number in 1..chain_size {
+    body = largest_work(number).put("follows", last)
+    last = post(api, "/elevators/e0/visits", body.finish()).at("id").text()
+  }
+
+  correction = json.object()
+    .put("explanation", "A bad batch")
+    .object(
+      "diagnosis",
+      json.object().put("component", component).put("cause", "manufacturing_defect"),
+    )
+  corrected = post(api, "/elevators/e0/visits/{first}/corrections", correction.finish())
+  if corrected.at("changes").item(chain_size - 1).at("visit").text() != last {
+    panic("the chain wasn't corrected")
+  }
+
+  last
 }
 
 fn main() {
@@ -105,11 +138,20 @@ fn main() {
     panic("the callout didn't pass on")
   }
 
+  last_of_chain = add_chain(api, add_component(api, "chained", trunk))
+  _ = post(api, "/elevators/e1/visits/{ids[1]}/follow-up/cancellation", `{"explanation":"No need"}`)
+
   _ = exec.stop(server, :kill, 0s)
   server = start()
   page = api.get_json<json.Tree>("/elevators/e1/visits?limit=200")
   if page.at("next").text() != ids[201] { panic("visits are lost") }
   callouts = api.get_json<json.Tree>("/elevators/e1/callouts")
   if callouts.at("years").item(199).at("used").int() != 1_000 { panic("callouts are lost") }
+  waiting = api.get_json<json.Tree>("/follow-ups?limit=200")
+  if waiting.at("items").item(0).at("visit").text() != last_of_chain
+      or waiting.at("items").item(199).at("visit").text() != ids[200] {
+    panic("the waiting list is wrong")
+  }
+
   if exec.stop(server, :term, 10s) is not :exited(0) { panic("the server didn't stop cleanly") }
 }
