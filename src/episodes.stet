@@ -38,11 +38,14 @@ pub fn Finding.is_ordinary_repair(self) -> Bool {
   @is_repair and @follows is none
 }
 
-// Returns whether each follow-up comes after the repair that it follows, and is for its fault.
+// Returns whether each follow-up comes after the repair that it follows, and repairs its fault.
 pub fn are_linked(findings: [Finding]) -> Bool {
   every j in 0..findings.size {
     if findings[j].follows is some(i) {
-      i < j and repairs(findings[i], findings[j]) and findings[i].cause == findings[j].cause
+      i < j
+        and findings[j].is_repair
+        and repairs(findings[i], findings[j])
+        and findings[i].cause == findings[j].cause
     } else {
       true
     }

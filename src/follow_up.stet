@@ -8,6 +8,18 @@ import ./work { Work }
 
 pub type Status = open | done | cancelled
 
+// The elevator's stored report with that id, unless it was withdrawn.
+spec fn standing(state: State, viewer: Viewer, id: Text) -> Visit? {
+  if history.stored_diagnosis(state, viewer, id) is none { return none }
+  viewer.sees(state.visits.row((viewer.elevator(), id)))
+}
+
+// The work of the report `other`, if that's standing and follows the visit `id`.
+spec fn work_following(state: State, viewer: Viewer, id: Text, other: Text) -> Work? {
+  follower = try standing(state, viewer, other)
+  if follower.follows?.visit == some(id) { follower.work } else { none }
+}
+
 // Returns none if the elevator has no such report, or if it was withdrawn.
 pub fn standing_report(state: State, viewer: Viewer, id: Str) -> Visit? {
   stored = try state.visits.get((viewer.elevator(), id))
@@ -17,6 +29,12 @@ pub fn standing_report(state: State, viewer: Viewer, id: Str) -> Visit? {
 
 // Returns none if the report announced no follow-up.
 pub fn status(state: State, viewer: Viewer, id: Str, reported: Visit) -> Status? {
+  claim (result is none) == (reported.work_left is none)
+  claim if result is some(:open | :done) {
+    (result is some(:done))
+      == any other: Text { work_following(state, viewer, id, other) is not none }
+  }
+
   if reported.work_left is none { return none }
   if state.corrections.count_by(it => it.cancelled, (viewer.elevator(), id)) > 0 {
     return :cancelled
@@ -27,6 +45,18 @@ pub fn status(state: State, viewer: Viewer, id: Str, reported: Visit) -> Status?
 
 // Fails unless `new` may be reported as the follow-up of that visit, which has to be standing.
 pub fn check_may_follow(state: State, viewer: Viewer, id: Str, new: Work) {
+  spec is_announced = standing(state, viewer, id) is some(announcer)
+    and announcer.work_left is not none
+    and announcer.work.finished_at <= new.started_at
+  spec is_one_job = every other: Text {
+    if work_following(state, viewer, id, other) is some(done) {
+      done.started_at < new.finished_at and new.started_at < done.finished_at
+    }
+  }
+
+  spec cancellations = state.corrections.rows_with(it => it.cancelled, (viewer.elevator(), id))
+  claim succeeds == (is_announced and is_one_job and cancellations.size() == 0)
+
   followed = standing_report(state, viewer, id) else panic("the caller has found the visit")
   error.check(
     followed.work.finished_at <= new.started_at,
@@ -49,8 +79,28 @@ pub fn not_open() -> error.Error {
 
 // Returns whether a report, not withdrawn, follows that visit with work that `matches`.
 fn has_follower(state: State, viewer: Viewer, id: Str, matches: fn(Work) -> Bool) -> Bool {
+  claim result == any other: Text {
+    work_following(state, viewer, id, other) is some(done) and matches(done)
+  }
+
   for row in state.visits.all_with_key(it => it.followed, (viewer.elevator(), id)) {
+    invariant every other: Text {
+      if work_following(state, viewer, id, other) is some(done) and matches(done) {
+        _rest.rows_left().get((viewer.elevator(), other)) is not none
+      }
+    }
+
     follower = viewer.open(row.value())
+    prove row.key().0 == viewer.elevator()
+    prove viewer.sees(state.visits.row((viewer.elevator(), row.key().1))) == some(follower)
+    prove follower.follows?.visit == some(id)
+    prove work_following(state, viewer, id, row.key().1)
+      == if history.stored_diagnosis(state, viewer, row.key().1) is none {
+        none
+      } else {
+        some(follower.work)
+      }
+
     if matches(follower.work)
         and history.current_diagnosis(state, viewer, row.key().1, follower) is not none {
       return true

@@ -49,8 +49,21 @@ spec fn ids_differ(entries: [Entry]) -> Bool {
   }
 }
 
+// They're that entry's facts, and lead to the earlier entry that it follows, if it follows one.
+spec fn is_linked(entries: [Entry], at: Int, facts: Facts) -> Bool {
+  (own, position) = (entries[at].facts, facts.finding.follows)
+  facts == Facts { ..own, finding: Finding { ..own.finding, follows: position } }
+    and match position {
+      some(i) => i < at and entries[at].follows == some(entries[i].id)
+      none => entries[at].follows is none
+    }
+}
+
 // Returns the entries' facts, where each follow-up has the position of the visit that it follows.
 fn linked_facts(entries: [Entry]) -> List<Facts> {
+  claim result.size == entries.size
+  claim every at in 0..entries.size { is_linked(entries, at, result[at]) }
+
   List.filled_by(entries.size, at => {
     var facts = copy entries[at].facts
     facts.finding.follows = entries[at].follows.map(id => {
@@ -81,7 +94,7 @@ pub ChargeChange is Json { writes_null = true }
 
 // The diagnosis of a stored report, as last corrected. It's none if the report was withdrawn. A
 // follow-up is corrected with the first report of its chain.
-spec fn stored_diagnosis(state: State, viewer: Viewer, id: Text) -> Diagnosis? {
+pub spec fn stored_diagnosis(state: State, viewer: Viewer, id: Text) -> Diagnosis? {
   reported = try viewer.sees(state.visits.row((viewer.elevator(), id)))
   first = reported.follows?.first else id
   amendment = viewer.sees(state.amendments.row((viewer.elevator(), id)))

@@ -331,12 +331,34 @@ pub fn settle(visits: [Facts], contracts: [Contract]) -> List<Settlement> {
 
     invariant every i in 0..at { has_first_reason(visits[i].finding, settlements[i]) }
 
+    invariant every i in 0..at {
+      settlements[i].year == contracts.find_where(it => it.covers(visits[i].failed_on))
+    }
+
+    invariant every j in 0..at {
+      if visits[j].finding.follows is some(i) {
+        settlements[j].reason is not :callout_used
+          and if settlements[i].reason is :callout_used | :same_callout {
+            settlements[j].reason is :same_callout
+          }
+      }
+    }
+
     Placement { episode, is_return } = placements[at]
     year = contracts.find_where(it => it.covers(visit.failed_on))
     allowance: Allowance = match year {
       none => :no_contract
       some(_) if episodes_with_callout.has(episode) => :not_needed
       some(i) => if used[i] < contracts[i].allowance() { :available } else { :used_up }
+    }
+
+    prove if visit.finding.follows is some(i) {
+      i < at
+        and settlements[i].year == year
+        and placements[i] == placements[at]
+        and visits[i].finding.is_repair
+        and visit.finding.is_repair
+        and visits[i].finding.cause == visit.finding.cause
     }
 
     reason = charges.decide(visit.finding, is_return, allowance)

@@ -1,3 +1,5 @@
+import sim
+import tasks
 import time
 import ./episodes { Cause, RepeatWindow }
 import ./samples { contract_from }
@@ -86,6 +88,19 @@ test "a follow-up is decided under the contract of its failure, in whichever yea
   expect follow_up_reason([visit(0, "doors", cause: :external)], day) == :damage
   expect follow_up_reason([visit(0, "drive"), visit(1, "doors")], day) == :no_callouts_left
   expect follow_up_reason([visit(0, "doors"), visit(1, "doors")], day) == :fault_not_fixed
+}
+
+test "nothing is charged if a follow-up isn't for the fault of an earlier repair" {
+  first = visit(0, "doors")
+  var follow_up = each(
+    visit(1, "doors"),
+    visit(0, "drive"),
+    visit(0, "doors", :release),
+    visit(0, "doors", cause: :misuse),
+  )
+  follow_up.finding.follows = 0
+  sim.allow_panics(1)
+  expect tasks.isolated(() => settled([first, follow_up])) fails tasks.StopReport { .. }
 }
 
 type Hour = Int where 0 <= it <= 7
