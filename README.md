@@ -31,12 +31,20 @@ api /elevators/e1/contracts --json '{"plan":"basis","starts_on":"2027-01-01","tr
 # Included. The plan pays 550, and the customer 450 for half of the motor and for the Saturday.
 visit=$(api /elevators/e1/visits --json '{"failed_at":"2027-01-02T09:00:00+01:00",
   "started_at":"2027-01-02T10:00:00+01:00","finished_at":"2027-01-02T11:00:00+01:00",
-  "trip_counter":481200,"symptoms":"Door stays open",
+  "trip_counter":481200,"symptoms":"Door stays open","work_left":"Gearbox ordered",
   "diagnosis":{"component":"door-motor","cause":"wear"},
   "parts":[{"name":"Motor","class":"major","quantity":1,"unit_price":800}]}' | field id)
 api /elevators/e1/callouts
 
-# Now it's chargeable. The customer pays all 1,000, and gets the callout back.
+# The elevator waits for its follow-up, which shares the callout. The plan pays 350 for that, and
+# the customer 200 for half of the gearbox.
+api /follow-ups
+api /elevators/e1/visits --json '{"follows":"'"$visit"'",
+  "started_at":"2027-01-05T10:00:00+01:00","finished_at":"2027-01-05T11:00:00+01:00",
+  "trip_counter":483000,"symptoms":"Fitted the gearbox",
+  "parts":[{"name":"Gearbox","class":"major","quantity":1,"unit_price":400}]}'
+
+# Now both are chargeable. The customer pays all 1,000 and 550, and gets the callout back.
 api "/elevators/e1/visits/$visit/corrections" --json '{"explanation":"The door was forced",
   "diagnosis":{"component":"door-motor","cause":"misuse"}}'
 ```
@@ -72,7 +80,32 @@ day of failure, by the first row that fits:
 
 After a manufacturing defect, the manufacturer always pays for the parts.
 
+## Follow-ups
+
+A repair's report announces a follow-up with `work_left`, which can't be added later. The visit then
+shows `follow_up`. That's `cancelled` if a supervisor cancelled it, `done` while a report that isn't
+withdrawn follows it, and otherwise `open`.
+
+A **follow-up** is a report with `follows`, that visit's id. It leaves out `failed_at` and
+`diagnosis`, and has that visit's, as last corrected. Its `trip_counter` is the reading at the
+follow-up, and it may have `work_left` itself.
+
+It's in that visit's episode, whatever the days and trips between them, and for damage too. It's a
+free return just when that visit is one. Otherwise the rest of the table decides it, under the
+contract of the day of the failure, so it never uses a callout. It's priced by its own day's tariff
+and opens a new repeat window, but doesn't lengthen a job. A breakdown within the repeat window during
+the wait is a free return, which leaves the follow-up open and doesn't make it free.
+
+| A report gets the first that fits | When |
+|-|-|
+| 400 `bad_follow_up` | A release alone has `work_left`, a follow-up has `failed_at`, `diagnosis` or a release, or `follows` is withdrawn or isn't this elevator's visit |
+| 400 `bad_times` | A follow-up starts before the visit that it follows ended |
+| 409 `no_follow_up` | That visit has no `open` follow-up. But a colleague may follow a `done` one, if their times overlap those of every report, not withdrawn, that follows it |
+
 ## Limits
+
+Each of a follow-up's crew must give `follows`. One who forgets can be taken for a free return, until
+that report is withdrawn and made again.
 
 A report on a broad component, such as the doors, can link two faults and so make or hide a free
 return. A supervisor puts that right by correcting it to the exact component.
@@ -80,6 +113,7 @@ return. A supervisor puts that right by correcting it to the exact component.
 A new report gets 400 `bad_times` if its `failed_at` is more than 300 days of 24 hours before its
 `started_at`. That catches a `failed_at` that's a year too early. A smaller slip, such as a wrong
 month, isn't noticed, and can change who pays. Nor is the same wrong year in all of a report's times.
+The 300 days don't apply to a follow-up.
 
 A report gets 409 once its elevator has 2,000 that aren't withdrawn. One with `passenger_freed_at`
 gets it only at 2,100. Withdrawn reports are kept, and take no room.
@@ -87,7 +121,7 @@ gets it only at 2,100. Withdrawn reports are kept, and take no room.
 ## Routes
 
 Bodies are JSON, and amounts are net euros. Lists take `?limit=` and `?from=`, which is the last
-page's `next`. If that visit has been withdrawn since, the list goes on with those after it. A write
+page's `next`. If that item has left the list since, the list goes on with those after it. A write
 may have an `Idempotency-Key` header. Each role may do what those above it may.
 
 | Who | Route | Notes |
@@ -99,10 +133,12 @@ may have an `Idempotency-Key` header. Each role may do what those above it may.
 | | `GET /elevators/:code/callouts` | What remains today, and each contract year |
 | | `GET /elevators/:code/visits`, `…/visits/:id` | Each report as last corrected, with its cost, episode, decision and shares |
 | | `GET /elevators/:code/corrections` | |
-| Mechanic | `POST /elevators/:code/visits` | `trip_counter` is the reading at the failure, and not at the visit. After a release add `passenger_freed_at`, and `"release_only":true` if no repair was tried |
+| | `GET /follow-ups` | The visits whose follow-up is `open`, by elevator code and then as reported. Each has `elevator`, `visit`, `work_left`, `diagnosis` and `since`, when it ended |
+| Mechanic | `POST /elevators/:code/visits` | Except in a follow-up, `trip_counter` is the reading at the failure, and not at the visit. After a release add `passenger_freed_at`, and `"release_only":true` if no repair was tried |
 | | `GET /components`, `/tariffs`, `/plans` | |
-| Supervisor | `POST /elevators/:code/visits/:id/corrections` | The reply has each changed charge, before and after |
-| | `POST /elevators/:code/visits/:id/withdrawal` | `explanation`. For a report with wrong times or parts |
+| Supervisor | `POST /elevators/:code/visits/:id/corrections` | The reply has each changed charge, before and after. It corrects the visit's whole chain of follow-ups, and a follow-up itself gets 409 `is_follow_up` |
+| | `POST /elevators/:code/visits/:id/withdrawal` | `explanation`. For a report with wrong times or parts. A visit whose follow-up is `done` gets 409 `has_follow_up` |
+| | `POST /elevators/:code/visits/:id/follow-up/cancellation` | `explanation`. Cancels an `open` follow-up for good, and any other gets 409 `no_follow_up`. It's kept as a correction with `"cancels_follow_up":true` |
 | | `POST /components`, `/tariffs`, `/plans` | |
 | | `POST /elevators`, `PUT /elevators/:code` | `address`, and `manager`, a member's id. Without one, it has no manager |
 | | `POST /elevators/:code/contracts`, `DELETE …/contracts/:starts_on` | |
@@ -114,21 +150,26 @@ may have an `Idempotency-Key` header. Each role may do what those above it may.
 - Two reports look like the same fault just when the tree, the days and the trips say so, as above.
 - One fault episode uses at most one callout. A report is `same_callout` only if its episode has used
   one, and once it has, none of its later reports is charged for lack of callouts.
-- Leaving damage aside, a report for the same fault as an earlier repair is either a free return or in
-  that repair's episode, if the two give the same diagnosis, failure time and trip counter. So is one
-  for which that repair is the first it fits, if the others it fits are for that repair's fault too.
+- A follow-up is in the episode of the visit that it follows, and is a free return just when that is.
+  It never uses a callout, and is `same_callout` if that visit used or shared one. This relies on its
+  being a repair of that visit's fault, with its cause and day of failure, which is checked on every
+  call.
+- Leaving damage and follow-ups aside, a report for the same fault as an earlier repair is either a
+  free return or in that repair's episode, if the two give the same diagnosis, failure time and trip
+  counter. So is one for which that repair is the first it fits, if the others it fits are for that
+  repair's fault too. Follow-ups count among the repairs that it may fit.
 - Two reports for the same fault never both use a callout, unless the later also fits a repair in
   another episode, which failed outside that report's contract year and got no callout.
 - A visit starts its own episode, and isn't a free return, unless it looks like the same fault as an
   earlier visit in the episode that it joins. The one exception is a free return that isn't damage,
   and whose job has a report that does look like that fault and isn't damage either. A repair of
   damage is never a free return.
-- Repairs for the same fault whose times overlap, directly or through another of them, are one job.
-  A visit is a free return just when its episode has had a repair, and the episode's first job was
-  over when the visit began.
-- A visit for the same fault as an earlier repair, unless it's damage, is a free return and costs the
-  customer nothing if that episode's first job was over. That's always so if no repair was under way
-  at the elevator.
+- Leaving follow-ups aside, repairs for the same fault whose times overlap, directly or through another
+  of them, are one job. And a visit that isn't a follow-up is a free return just when its episode has
+  had a repair, and the episode's first job was over when the visit began.
+- A visit for the same fault as an earlier repair or follow-up, unless it's damage or a follow-up
+  itself, is a free return and costs the customer nothing if that episode's first job was over. That's
+  always so if no repair was under way at the elevator, or only follow-ups were.
 - Each visit gets the first reason in the table that fits. Its release, travel, labor, surcharge and
   parts are paid as that row and its own year's plan say, to the cent, and so the three shares add up
   to its cost. A contract never raises the bill for a given cost.
@@ -149,6 +190,12 @@ limits. That the route stores just the reports that pass is only tested.
   order of visits that began together is only tested.
 - The list of changes between two histories has just the visits whose charges differ, each with both
   charges. That a correction compares the histories before and after it is only tested.
+- The check on a follow-up to a standing report passes just if that report announced it and had ended,
+  it wasn't cancelled, and its times overlap those of every report, not withdrawn, that follows the
+  same one. That the route stores just the follow-ups that pass is only tested.
+- In the calculation, a follow-up follows the visit that its stored report names, and has the last
+  correction of the report that it names as its chain's first. That the route stores the right two is
+  only tested.
 - The place at which a list goes on after a withdrawn visit skips no visit that began later, and
   repeats none that began sooner. Finding that visit from a `next`, and the place among those that
   began with it, are only tested.
@@ -165,7 +212,10 @@ years don't overlap.
   visits, in about 190,000 histories of four reports and in drawn ones of up to eight.
 - That new damage stays out of an episode that has had a repair, and that a release alone for damage
   isn't a free return.
-- That overlapping repairs of unrelated faults are separate jobs, and which job a release belongs to.
+- That overlapping repairs of unrelated faults are separate jobs, and which job a release or a
+  follow-up belongs to.
+- The waiting list, cancelling a follow-up, and which corrections and withdrawals are refused in a
+  chain. src/chains.tests checks drawn requests against a plain list of the reports.
 - That all of a returning crew is free, and that work on another fault doesn't lengthen a job. A report
   that fits both faults can change that, as Limits says.
 - German dates and weekends, that a report is stored as it was sent and priced by its day's tariff,
@@ -175,4 +225,4 @@ years don't overlap.
 - Crashes, retries and simultaneous requests.
 
 test/walkthrough.sh runs the example above, and test/quota.stet fills elevators with reports.
-slow/largest.stet does that with the largest ones.
+slow/largest.stet does that with the largest ones, and with the longest chain of follow-ups.

@@ -30,7 +30,7 @@ api /elevators/e1/contracts --json '{"plan":"basis","starts_on":"2027-01-01","tr
 
 visit=$(api /elevators/e1/visits --json '{"failed_at":"2027-01-02T09:00:00+01:00",
   "started_at":"2027-01-02T10:00:00+01:00","finished_at":"2027-01-02T11:00:00+01:00",
-  "trip_counter":481200,"symptoms":"Door stays open",
+  "trip_counter":481200,"symptoms":"Door stays open","work_left":"Gearbox ordered",
   "diagnosis":{"component":"door-motor","cause":"wear"},
   "parts":[{"name":"Motor","class":"major","quantity":1,"unit_price":800}]}' | field id)
 api "/elevators/e1/visits/$visit" | expect '{"plan":550.00,"manufacturer":0.00,"customer":450.00}'
@@ -40,7 +40,15 @@ wait "$server" || true
 start
 
 api /elevators/e1/callouts | expect '"allowance":4,"used":1,"remaining":3'
+api /follow-ups | expect '"work_left":"Gearbox ordered"'
+api /elevators/e1/visits --json '{"follows":"'"$visit"'",
+  "started_at":"2027-01-05T10:00:00+01:00","finished_at":"2027-01-05T11:00:00+01:00",
+  "trip_counter":483000,"symptoms":"Fitted the gearbox",
+  "parts":[{"name":"Gearbox","class":"major","quantity":1,"unit_price":400}]}' |
+  expect '"same_callout","shares":{"plan":350.00,"manufacturer":0.00,"customer":200.00}'
+api /follow-ups | expect '"items":[]'
 api "/elevators/e1/visits/$visit/corrections" --json '{"explanation":"The door was forced",
   "diagnosis":{"component":"door-motor","cause":"misuse"}}' |
   expect '{"plan":0.00,"manufacturer":0.00,"customer":1000.00}'
+api /elevators/e1/visits | expect '{"plan":0.00,"manufacturer":0.00,"customer":550.00}'
 api /elevators/e1/callouts | expect '"allowance":4,"used":0,"remaining":4'
