@@ -2,9 +2,9 @@
 
 ## Open questions for the owner
 
-**Should a new breakdown be free because a follow-up begins during its repair?** If their components
-are related, it's a free return for now, even outside every repeat window. It can't be told from a
-colleague who forgot `follows`, and charging that would use a second callout for one fault.
+**How should a repair get its order number if the same report freed a passenger?** Refusing that report
+with `order_needed` would break rule 2, so one with `passenger_freed_at` is accepted without a number.
+Its repair is still `no_callouts_left`, and a number can't be added later, so that bill may quote none.
 
 ## Rules that must always hold
 
@@ -15,7 +15,8 @@ colleague who forgot `follows`, and charging that would use a second callout for
    never taken for a failed repair. Its limit: a report on a broad component, such as the doors, can
    link two faults and so make or hide a free return. A supervisor puts that right by correcting it
    to the exact component. And each of a follow-up's crew must give `follows`. One who forgets can be
-   taken for a free return, until that report is withdrawn and made again.
+   taken for a free return, until that report is withdrawn and made again. A new breakdown is a free
+   return too if a follow-up on a related component begins during its repair, unless either is damage.
 5. I get the callouts of my contract year: no more, and I'm not told they've run out while one is left.
 6. Only a supervisor can correct a diagnosis, and the mechanic's report and every correction are kept.
 7. No other building manager sees my elevators, visits or charges.
@@ -29,6 +30,8 @@ colleague who forgot `follows`, and charging that would use a second callout for
     covers only one job.
 13. A follow-up is always in the episode of the visit that it follows, and is a free return just when
     that is, after any correction or late report. It never uses a callout itself.
+14. Neither an order number nor `needs_order` ever changes a stored visit's charge.
+15. A report that's refused for lack of an order number leaves nothing behind.
 
 ## Other rules
 
@@ -72,6 +75,11 @@ colleague who forgot `follows`, and charging that would use a second callout for
   `open` again, in its old place on the waiting list.
 - Only a cancellation shows `cancels_follow_up`. A visit whose follow-up is `open` or `cancelled` can
   be withdrawn.
+- At an elevator with `needs_order`, a new report whose own reason would be `no_callouts_left` needs an
+  `order_number`, unless that report itself freed a passenger. Its colleagues and follow-ups need one
+  even then. The reason comes from the reports stored so far, and a refused one isn't among them.
+- A null `order_number` counts as left out, and a visit without one doesn't show the field. A null
+  `needs_order` gets 400.
 - Under a contract, the plan pays a release's travel fee and the time until the passenger is free,
   whatever the cause or the day, and no callout is used. A repair on the same visit is judged like any
   other. With no contract, the customer pays.
