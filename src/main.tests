@@ -66,6 +66,7 @@ fn set_up_customer(name: Str) -> Customer {
     var draft = repair_on("2027-02-1{Int(cause)}", "belt", cause)
     draft.symptoms = "Stuck, says {name}"
     draft.work_left = "Motor ordered for {name}"
+    draft.order_number = "Order of {name}"
     draft.parts = [scenes.motor, scenes.motor]
     draft.passenger_freed_at = draft.started_at + 10m
     max.post("/elevators/{code}/visits", json.encode(draft)).text_at("id")

@@ -132,6 +132,7 @@ pub data Draft {
   passenger_freed_at: Moment? = none,
   release_only: Bool = false,
   work_left: Text? = none,
+  order_number: Text? = none,
 }
 
 pub Draft is json.Json
@@ -194,6 +195,7 @@ pub data FollowUpDraft {
   symptoms: Text = "Came back as planned",
   parts: List<Part> = [],
   work_left: Text? = none,
+  order_number: Text? = none,
   failed_at: Moment? = none,
   diagnosis: Diagnosis? = none,
   passenger_freed_at: Moment? = none,

@@ -19,7 +19,7 @@ const max_visits = 2_000
 // A report of a release has more room, so that repairs can't crowd it out.
 const max_visits_for_release = 2_100
 
-pub data Elevator { address: Name }
+pub data Elevator { address: Name, needs_order: Bool = false }
 
 pub data ManagerIndexes { member: store.Index<Text> }
 

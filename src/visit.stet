@@ -1,6 +1,6 @@
 // What is stored about a visit.
 import ./episodes { Cause, RepeatWindow, Trips }
-import ./names { Code, Remarks }
+import ./names { Code, Name, Remarks }
 import ./work { Cost, Work }
 
 pub data Diagnosis { component: Code, cause: Cause }
@@ -22,4 +22,5 @@ pub data Visit {
   repeat_window: RepeatWindow,
   work_left: Remarks? = none,
   follows: Follows? = none,
+  order_number: Name? = none,
 }

@@ -17,13 +17,14 @@ pub fn add_routes(edit router: http.Router<Text>) {
   router.write("PUT /elevators/:elevator", change)
 }
 
-data ElevatorView { code: Text, address: Text, manager: Text? }
+data ElevatorView { code: Text, address: Text, manager: Text?, needs_order: Bool }
 ElevatorView is Json { writes_null = true }
 
 fn view(state: State, viewer: Viewer) -> ElevatorView {
   code = viewer.elevator()
   stored = state.elevators.get(code) else panic("a viewer's elevator exists")
-  ElevatorView { code, address: viewer.open(stored).address, manager: state.managers.get(code) }
+  Elevator { address, needs_order } = viewer.open(stored)
+  ElevatorView { code, address, manager: state.managers.get(code), needs_order }
 }
 
 fn list(caller: SignedIn<Text>, request: Request, wanted: Wanted) -> Page<ElevatorView> {
@@ -38,17 +39,18 @@ fn show(caller: SignedIn<Text>, request: Request, elevator: Code) -> ElevatorVie
   database.read(request, state => view(state, access.viewer_for(state, caller, elevator)))
 }
 
-data NewElevator is Json { code: Code, address: Name, manager: Name? }
+data NewElevator is Json { code: Code, address: Name, manager: Name?, needs_order: Bool = false }
 
 fn add(supervisor: Supervisor, request: Request, new: NewElevator) -> Response {
   database.write(request, supervisor.caller, (state, tx) => {
     if state.elevators.has(new.code) { fail error.conflict("that code is in use", code: "taken") }
-    save(edit state, tx, new.code, Details { address: new.address, manager: new.manager })
+    details = Details { address: new.address, manager: new.manager, needs_order: new.needs_order }
+    save(edit state, tx, new.code, details)
     Created(view(state, access.viewer_for(state, supervisor.caller, new.code))).respond()
   })
 }
 
-data Details is Json { address: Name, manager: Name? }
+data Details is Json { address: Name, manager: Name?, needs_order: Bool = false }
 
 fn change(supervisor: Supervisor, request: Request, elevator: Code, details: Details) -> Response {
   database.write(request, supervisor.caller, (state, tx) => {
@@ -59,7 +61,8 @@ fn change(supervisor: Supervisor, request: Request, elevator: Code, details: Det
 }
 
 fn save(edit state: State, tx: Tx, code: Str, details: Details) {
-  state.elevators.put(code, Private(code, Elevator { address: details.address }))
+  row = Elevator { address: details.address, needs_order: details.needs_order }
+  state.elevators.put(code, Private(code, row))
   if details.manager is some(id) {
     state.managers.put(
       code,

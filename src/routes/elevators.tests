@@ -32,3 +32,21 @@ test "an elevator's last manager loses it to the next" {
     expect bo.get("/elevators").int_at("items.size") == 0
   })
 }
+
+test "an elevator shows needs_order, which is false wherever it's left out" {
+  with_server(() => {
+    sabine = log_in("sabine")
+    made = sabine.post("/elevators", `{"code":"e1","address":"Ring 1","needs_order":true}`)
+    plain = sabine.post("/elevators", `{"code":"e2","address":"Ring 2"}`)
+    expect made.json_at("needs_order") == "true" and plain.json_at("needs_order") == "false"
+    expect sabine.get("/elevators").json_at("items") == "[{made.body},{plain.body}]"
+
+    expect sabine.put("/elevators/e1", `{"address":"Ring 1"}`).json_at("needs_order") == "false"
+    details = `{"address":"Ring 2","needs_order":true}`
+    expect sabine.put("/elevators/e2", details).json_at("needs_order") == "true"
+    for bad in ["null", "1", `"true"`] {
+      expect sabine.put("/elevators/e2", details.replace("true", bad)).text_at("field")
+        == "needs_order"
+    }
+  })
+}

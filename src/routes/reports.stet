@@ -9,7 +9,7 @@ import /src/episodes { Trips }
 import /src/follow_up
 import /src/german_time
 import /src/history
-import /src/names { Code, Remarks }
+import /src/names { Code, Name, Remarks }
 import /src/state { State, database }
 import /src/visit { Diagnosis, Follows, Visit }
 import /src/work { Job, Parts, Work, longest_visit }
@@ -37,6 +37,7 @@ data Report is Json {
   release_only: Bool = false,
   work_left: Remarks?,
   follows: Text?,
+  order_number: Name?,
 }
 
 // A report describes its fault, or else names the visit that it has the fault from.
@@ -77,6 +78,7 @@ fn add(mechanic: Mechanic, request: Request, elevator: Code, report: Report) -> 
       repeat_window: tariff.repeat_window,
       work_left: report.work_left,
       follows: fault.follows,
+      order_number: report.order_number,
     }
 
     state.visits.insert((elevator, id), Private(elevator, row))

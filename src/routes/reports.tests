@@ -99,6 +99,21 @@ test "only a repair can leave work, in a text with the limits of the symptoms" {
   })
 }
 
+test "an order number has the limits of an address, and is shown only if it was given" {
+  repair = repair_on("2027-02-01", "belt")
+  with_site(site => {
+    for order_number in ["", " ", "n".repeat(201), "ö".repeat(101)] {
+      refused = site.report(Draft { ..repair, order_number })
+      expect refused.status() == 400 and refused.text_at("field") == "order_number"
+    }
+
+    longest = "n".repeat(200)
+    expect site.report(Draft { ..repair, order_number: longest }).text_at("order_number") == longest
+    plain = site.report(repair_on("2027-02-02", "belt"))
+    expect plain.status() == 201 and not plain.contains("order_number")
+  })
+}
+
 type Kind = repair | release | both
 type Minutes = Int where 1 <= it <= 600
 
@@ -110,9 +125,16 @@ test "every field of a report reads back as it was sent, after a restart" (
   cause: Cause,
   parts: Parts,
   work_left: Name?,
+  order_number: Name?,
 ) {
   set_time_limit(120s)
-  var draft = Draft { ..repair_on("2027-02-01", "belt", cause), trip_counter, symptoms }
+  var draft = Draft {
+    ..repair_on("2027-02-01", "belt", cause),
+    trip_counter,
+    symptoms,
+    order_number,
+  }
+
   freed_at = draft.started_at + 1m * gaps[1]
   draft.failed_at = draft.started_at - 1m * gaps[0]
   draft.finished_at = freed_at + 1m * gaps[2]

@@ -34,6 +34,7 @@ pub data VisitView {
   work_left: Text?,
   follow_up: Status?,
   follows: Text?,
+  order_number: Text?,
   cost: Cost,
   total: Amount,
   charge: Charge,
@@ -61,6 +62,7 @@ pub fn view(state: State, viewer: Viewer, settled: History, position: Size) -> V
     work_left: reported.work_left,
     follow_up: follow_up.status(state, viewer, entry.id, reported),
     follows: entry.follows,
+    order_number: reported.order_number,
     cost: reported.cost,
     total: reported.cost.total(),
     charge: settled.charge(position),
