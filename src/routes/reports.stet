@@ -5,6 +5,7 @@ import server/http { Created, Reply, Request, Response }
 import server/private_rows { Private }
 import server/verbs { Verbs }
 import /src/access { Mechanic, Viewer }
+import /src/charges { Reason }
 import /src/episodes { Trips }
 import /src/follow_up
 import /src/german_time
@@ -44,8 +45,6 @@ data Report is Json {
 type Subject = call(Fault) | follow_up(id: Text)
 data Fault { failed_at: Moment, diagnosis: Diagnosis, follows: Follows? = none }
 
-// Nothing here looks at the allowance or the contract. They decide who pays, and never whether a
-// visit is accepted.
 fn add(mechanic: Mechanic, request: Request, elevator: Code, report: Report) -> Response {
   subject = report.checked_subject()
   database.write(request, mechanic.caller, (state, tx) => {
@@ -81,11 +80,23 @@ fn add(mechanic: Mechanic, request: Request, elevator: Code, report: Report) -> 
       order_number: report.order_number,
     }
 
+    // The visit's reason is known only once it's among the rows. A refusal undoes the whole change.
     state.visits.insert((elevator, id), Private(elevator, row))
     settled = history.load(state, viewer)
     position = settled.position(id) else panic("the visit was just added")
+    check_order_number(state, viewer, row, settled.charge(position).reason)
     Created(visits.view(state, viewer, settled, position)).respond()
   })
+}
+
+fn check_order_number(state: State, viewer: Viewer, new: Visit, reason: Reason) {
+  // Freeing a passenger is never refused for lack of callouts, even if a repair came after it.
+  if new.work.job is not :repair { return }
+
+  stored = state.elevators.get(viewer.elevator()) else panic("a viewer's elevator exists")
+  if viewer.open(stored).needs_order and reason is :no_callouts_left and new.order_number is none {
+    fail error.conflict("this repair needs an order_number", code: "order_needed")
+  }
 }
 
 fn fault_left_by(state: State, viewer: Viewer, id: Str) -> Fault {
