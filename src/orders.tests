@@ -1,6 +1,7 @@
 // Reports at an elevator that needs order numbers.
 import json
 import server/scenarios { Reply, TestClient }
+import ./episodes { Cause }
 import ./scenes { Draft, FollowUpDraft, Site, billed, follow_up_on, morning_on, motor, refusal }
 import ./visit { Diagnosis }
 
@@ -180,5 +181,136 @@ test "a report that freed a passenger needs no number, but its colleague and its
     expect refusal(march_2.send(site.sabine)) == "409 order_needed"
     expect refusal(follow_up_on("2026-03-09", both.text_at("id")).send(site.max))
       == "409 order_needed"
+  })
+}
+
+test "of three faults that are reported at once, two get the callouts and one is refused" (
+  lags: [scenes.Lag; 3],
+) {
+  set_time_limit(120s)
+  with_elevator(site => {
+    staff = [site.max, site.sabine, scenes.hire(site.sabine, "mia", "mechanic")]
+    places = ["doors", "drive", "light"]
+    replies = scenes.race(lags, i => morning_on("2026-03-02", places[i]).send(staff[i]))
+    outcomes = replies.map(it => if it.status() == 201 { billed(it) } else { refusal(it) })
+    expect outcomes.sorted() == ["409 order_needed", included, included]
+    expect site.ann.get("/elevators/e1/visits").int_at("items.size") == 2
+  })
+}
+
+type Place = doors | drive | light
+
+// The second is inside the repeat window of the first, and the last is after the contract.
+table Day | date: Str {
+  first   | "2026-03-02"
+  second  | "2026-03-09"
+  third   | "2026-06-01"
+  fourth  | "2026-09-01"
+  last    | "2027-01-05"
+}
+
+type Kind = repair | release | both
+data Sender { is_max: Bool, gives_number: Bool }
+
+// `which` picks one of the reports, even if it was withdrawn.
+type Step =
+  | repair(Sender, Day, Place)
+  | call(Sender, Day, Place, Cause, Kind)
+  | follow(Sender, Day, which: u8)
+  | correct(which: u8, Place, Cause)
+  | withdraw(which: u8)
+  | set_need(Bool)
+
+// e2 gets all that e1 does, but never needs a number or is given one. `ids` has each report's at
+// both.
+type Twins { site: Site, needs_order: Bool = true, ids: List<(Text, Text)> = [] }
+
+// `body_for` takes the elevator and the order number.
+fn Twins.report(
+  edit self,
+  sender: Sender,
+  frees_passenger: Bool,
+  body_for: fn(Str, Text?) -> Text,
+) {
+  mechanic = if sender.is_max { @site.max } else { @site.sabine }
+  number: Text? = if sender.gives_number { "PO-{@ids.size}" } else { none }
+  before = @site.pages()
+  plain = mechanic.post("/elevators/e2/visits", body_for("e2", none))
+  var reply = mechanic.post("/elevators/e1/visits", body_for("e1", number))
+  if plain.status() != 201 {
+    expect refusal(reply) == refusal(plain)
+    return
+  }
+
+  is_needed = @needs_order and plain.text_at("charge.reason") == "no_callouts_left"
+  if is_needed and number is none and not frees_passenger {
+    expect refusal(reply) == "409 order_needed" and @site.pages() == before
+    reply = mechanic.post("/elevators/e1/visits", body_for("e1", "PO-4711"))
+  }
+
+  expect billed(reply) == billed(plain)
+  @ids.push((reply.text_at("id"), plain.text_at("id")))
+}
+
+fn Twins.apply(edit self, step: Step) {
+  match step {
+    :repair(sender, day, place) => @apply(:call(sender, day, place, :wear, :repair))
+    :call(sender, day, place, cause, kind) => {
+      var draft = morning_on(day.date, place.name)
+      draft.diagnosis.cause = cause
+      if kind is not :repair { draft.passenger_freed_at = draft.started_at + 30m }
+      if kind is :release { draft.release_only = true } else { draft.work_left = "Ordered" }
+      @report(sender, kind is not :repair, (_, order_number) => json.encode(Draft {
+        ..draft,
+        order_number,
+      }))
+    }
+    :follow(sender, day, which) => {
+      (id, twin) = copy @ids[which % @ids.size]
+      @report(sender, false, (elevator, order_number) => {
+        draft = follow_up_on(day.date, if elevator == "e1" { id } else { twin })
+        json.encode(FollowUpDraft { ..draft, order_number })
+      })
+    }
+    :correct(which, place, cause) => {
+      (id, twin) = @ids[which % @ids.size]
+      expect scenes.rediagnose(@site.sabine, "e1", id, place.name, cause).status()
+        == scenes.rediagnose(@site.sabine, "e2", twin, place.name, cause).status()
+    }
+    :withdraw(which) => {
+      (id, twin) = @ids[which % @ids.size]
+      expect scenes.withdraw(@site.sabine, id).status()
+        == scenes.withdraw(@site.sabine, twin, "e2").status()
+    }
+    :set_need(needs_order) => {
+      expect @site.sabine.put("/elevators/e1", details(needs_order)).status() == 200
+      @needs_order = needs_order
+    }
+  }
+}
+
+fn Twins.expect_same_charges(self) {
+  (ours, plain) = (@site.ann.get("/elevators/e1/visits"), @site.ann.get("/elevators/e2/visits"))
+  expect ours.int_at("items.size") == plain.int_at("items.size")
+  for i in 0..ours.int_at("items.size") {
+    expect billed(ours, "items.{i}.charge") == billed(plain, "items.{i}.charge")
+    for path in ["items.{i}.id", "items.{i}.charge.episode"] {
+      expect @ids.has((ours.text_at(path), plain.text_at(path)))
+    }
+  }
+}
+
+test "an elevator with order numbers is charged as its twin without them" (steps: [Step; 20]) {
+  set_time_limit(120s)
+  with_elevator(site => {
+    expect scenes.add_elevator(site.sabine, "e2", scenes.member_id("ann")).status() == 201
+    expect scenes.add_contract(site.sabine, "e2", "2026-01-01").status() == 201
+    var twins = Twins { site }
+    for place in [Place.light, Place.drive] {
+      twins.apply(:repair(Sender { is_max: place is :light, gives_number: false }, :second, place))
+    }
+
+    for step in steps { twins.apply(step) }
+    twins.expect_same_charges()
   })
 }

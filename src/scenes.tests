@@ -253,8 +253,8 @@ pub fn rediagnose(
   client.post("/elevators/{elevator}/visits/{id}/corrections", body.finish())
 }
 
-pub fn withdraw(client: TestClient, id: Str) -> Reply {
-  client.post("/elevators/e1/visits/{id}/withdrawal", `{"explanation":"Wrong elevator"}`)
+pub fn withdraw(client: TestClient, id: Str, elevator: Str = "e1") -> Reply {
+  client.post("/elevators/{elevator}/visits/{id}/withdrawal", `{"explanation":"Wrong elevator"}`)
 }
 
 pub fn cancel_follow_up(client: TestClient, id: Str, elevator: Str = "e1") -> Reply {
