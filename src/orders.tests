@@ -7,8 +7,9 @@ import ./visit { Diagnosis }
 
 with scenarios
 
-fn details(needs_order: Bool) -> Text {
-  body = json.object().put("address", "Ring 1").put("manager", scenes.member_id("ann"))
+fn Site.details(self, needs_order: Bool) -> Text {
+  manager = @sabine.get("/elevators/e1").text_at("manager")
+  body = json.object().put("address", "Ring 1").put("manager", manager)
   body.put("needs_order", needs_order).finish()
 }
 
@@ -22,7 +23,7 @@ fn with_elevator(needs_order: Bool = true, scene: fn(Site)) {
     }
 
     if needs_order {
-      expect site.sabine.put("/elevators/e1", details(true)).status() == 200
+      expect site.sabine.put("/elevators/e1", site.details(true)).status() == 200
     }
 
     scene(site)
@@ -83,8 +84,8 @@ test "a supervisor turns the need on and off, for new reports alone" {
     expect billed(site.report(march_2)) == beyond_callouts
 
     (before, next) = (site.pages(), morning_on("2026-03-03", "drive"))
-    expect site.ann.put("/elevators/e1", details(true)).status() == 403
-    expect site.sabine.put("/elevators/e1", details(true)).status() == 200
+    expect site.ann.put("/elevators/e1", site.details(true)).status() == 403
+    expect site.sabine.put("/elevators/e1", site.details(true)).status() == 200
     expect site.pages() == before
     expect refusal(site.report(next)) == "409 order_needed"
 
@@ -234,8 +235,8 @@ fn Twins.report(
 ) {
   mechanic = if sender.is_max { @site.max } else { @site.sabine }
   number: Text? = if sender.gives_number { "PO-{@ids.size}" } else { none }
-  before = @site.pages()
   plain = mechanic.post("/elevators/e2/visits", body_for("e2", none))
+  before = @site.pages()
   var reply = mechanic.post("/elevators/e1/visits", body_for("e1", number))
   if plain.status() != 201 {
     expect refusal(reply) == refusal(plain)
@@ -283,7 +284,7 @@ fn Twins.apply(edit self, step: Step) {
         == scenes.withdraw(@site.sabine, twin, "e2").status()
     }
     :set_need(needs_order) => {
-      expect @site.sabine.put("/elevators/e1", details(needs_order)).status() == 200
+      expect @site.sabine.put("/elevators/e1", @site.details(needs_order)).status() == 200
       @needs_order = needs_order
     }
   }
