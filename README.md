@@ -107,6 +107,9 @@ the wait is a free return, which leaves the follow-up open and doesn't make it f
 Each of a follow-up's crew must give `follows`. One who forgets can be taken for a free return, until
 that report is withdrawn and made again.
 
+A new breakdown can't be told from that. So it's a free return, even outside every repeat window, if a
+follow-up on a related component begins during its repair, unless either is damage.
+
 A report on a broad component, such as the doors, can link two faults and so make or hide a free
 return. A supervisor puts that right by correcting it to the exact component.
 

@@ -276,6 +276,13 @@ test "a colleague who forgets to follow starts no episode, whoever begins or rep
   expect grouped([first, forgot.during(8, 9), follow_up]) == "0 1 0"
 }
 
+test "a follow-up that begins during a new repair doesn't make it a return if either is damage" {
+  (planned, new) = each((Cause.wear, Cause.misuse), (Cause.misuse, Cause.wear))
+  follow_up = repair(60, belt, planned).during(9, 11).following(0)
+  expect grouped([repair(0, belt, planned), repair(60, belt, new).during(8, 10), follow_up])
+    == "0 1 0"
+}
+
 test "new damage during a follow-up is a new fault" {
   cause = each(Cause.wear, Cause.misuse)
   follow_up = repair(7, belt, cause).during(9, 11).following(0)

@@ -47,6 +47,20 @@ test "a breakdown during the wait is free, and so is its follow-up, but not the 
   })
 }
 
+test "a new breakdown is a free return if a related follow-up begins during its repair" {
+  (component, follow_up_from, charge) = each(
+    ("operator", "09:59", "free_return fault_not_fixed 0.00 150.00 0.00"),
+    ("operator", "10:00", "included callout_used 150.00 0.00 0.00"),
+    ("lock", "09:59", "included callout_used 150.00 0.00 0.00"),
+  )
+  with_order((site, a) => {
+    breakdown = site.report(morning_on("2026-06-01", component)).text_at("id")
+    expect billed(follow_up_on("2026-06-01", a, follow_up_from, "11:00").send(site.sabine))
+      .starts_with("included same_callout")
+    expect billed(site.show(breakdown)) == charge
+  })
+}
+
 test "an announcement covers one crew, whoever of them reports first" {
   is_motor_first = each(false, true)
   with_order((site, a) => {
