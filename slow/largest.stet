@@ -57,7 +57,7 @@ fn add_elevator(api: web.Client) {
     `
   _ = post(api, "/tariffs", tariff)
   _ = post(api, "/plans", plan)
-  _ = post(api, "/elevators", `{"code":"e1","address":"Ring 1"}`)
+  _ = post(api, "/elevators", `{"code":"e1","address":"Ring 1","needs_order":true}`)
   for year in 1821..=2020 {
     body =
       json.object().put("plan", "full").put("starts_on", "{year}-01-01").put("trips_per_year", 0)
@@ -83,6 +83,7 @@ fn largest_work(number: Int) -> json.Writer {
     .put("symptoms", "s".repeat(4_000))
     .put("parts", List.filled(50, Part { name: "p".repeat(200) }))
     .put("work_left", "w".repeat(4_000))
+    .put("order_number", "o".repeat(200))
 }
 
 // Reports a release and a repair, which have the larger quota. Returns the visit's id.

@@ -29,8 +29,8 @@ fn start() -> exec.Child {
 
 fn post(api: web.Client, path: Url, body: json.Whole) { _ = api.post_json<json.Tree>(path, body) }
 
-// Reports a visit in that hour of 2026. Returns its id, or none if the elevator is full.
-fn report(api: web.Client, elevator: Str, hour: Int, kind: Kind) -> Text? {
+// Reports a visit in that hour of 2026.
+fn send(api: web.Client, elevator: Str, hour: Int, kind: Kind) -> web.Response {
   started_at =
     (time.parse("2026-01-01T00:00:00+01:00") else panic("that's a timestamp")) + 1h * hour
   freed_at: Moment? = if kind is :repair { none } else { started_at + 10m }
@@ -46,6 +46,12 @@ fn report(api: web.Client, elevator: Str, hour: Int, kind: Kind) -> Text? {
     .finish()
   request = web.Request { method: "POST", body: :json(body) }
   :response(reply) = api.send("/elevators/{elevator}/visits", request) else panic("no reply came")
+  reply
+}
+
+// Returns the visit's id, or none if the elevator is full.
+fn report(api: web.Client, elevator: Str, hour: Int, kind: Kind) -> Text? {
+  reply = send(api, elevator, hour, kind)
   if reply.status == 201 { return reply.json().at("id").text() }
   check(
     reply.status == 409 and reply.text().contains("This elevator has too many visits."),
@@ -92,6 +98,27 @@ fn releases_have_extra_room(api: web.Client) {
   }
 }
 
+// e2 is full by now, and hour 4,000 is outside all of its repeat windows.
+fn missing_order_comes_before_quota(api: web.Client) {
+  plan = `
+    {"code":"bare","name":"Bare","base_callouts":0,"trips_per_extra_callout":1,
+    "coverage":{"minor_parts_percent":0,"major_parts_percent":0,"weekends":false}}
+    `
+  post(api, "/plans", plan)
+  post(
+    api,
+    "/elevators/e2/contracts",
+    `{"plan":"bare","starts_on":"2026-01-01","trips_per_year":0}`,
+  )
+  details = web.Request { method: "PUT", body: :json(`{"address":"Ring 1","needs_order":true}`) }
+  _ = api.request("/elevators/e2", details)
+  check(
+    send(api, "e2", 4_000, :repair).json().at("error").text() == "order_needed",
+    "a full elevator asks for the order number first",
+  )
+  check(report(api, "e2", 4_000, :both) is none, "a release is refused only by the quota")
+}
+
 fn main() {
   url = settings.url("URL") else panic("URL isn't set")
   var api = web.Client { site: web.site(url) }
@@ -108,5 +135,6 @@ fn main() {
 
   withdrawals_make_room(api)
   releases_have_extra_room(api)
+  missing_order_comes_before_quota(api)
   check(exec.stop(server, :term, 10s) is :exited(0), "the server stops cleanly")
 }
