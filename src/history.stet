@@ -237,6 +237,20 @@ fn entry_for(state: State, id: Str, reported: Visit, diagnosis: Diagnosis) -> En
   Entry { id, mechanic: reported.mechanic, diagnosis, facts, follows: reported.follows?.visit }
 }
 
+pub proof fn charges_ignore_order_numbers(
+  state: State,
+  id: Text,
+  reported: Visit,
+  diagnosis: Diagnosis,
+) {
+  claim entry_for(state, id, reported, diagnosis)
+    == entry_for(state, id, Visit { ..reported, order_number: none }, diagnosis)
+}
+
+pub proof fn charges_ignore_needs_order(state: State, other: State, viewer: Viewer) {
+  claim load(State { ..state, elevators: other.elevators }, viewer) == load(state, viewer)
+}
+
 pub fn History.position(self, id: Str) -> Size? { @entries.find_where(entry => entry.id == id) }
 
 // Returns where a list that starts from that visit begins, even if it has been withdrawn. That's

@@ -90,7 +90,13 @@ fn add(mechanic: Mechanic, request: Request, elevator: Code, report: Report) -> 
 }
 
 fn check_order_number(state: State, viewer: Viewer, new: Visit, reason: Reason) {
+  spec is_needed = viewer.sees(state.elevators.row(viewer.elevator()))?.needs_order == some(true)
+    and reason is :no_callouts_left
+  claim if new.work.job is :repair { fails == (is_needed and new.order_number is none) }
+
   // Freeing a passenger is never refused for lack of callouts, even if a repair came after it.
+  claim if new.work.job.freed_at() is not none { succeeds }
+
   if new.work.job is not :repair { return }
 
   stored = state.elevators.get(viewer.elevator()) else panic("a viewer's elevator exists")
@@ -153,6 +159,7 @@ fn Report.checked_work(self, now: Moment) -> Work {
     and @finished_at <= now + 5m
   claim if succeeds { has_good_times }
   claim if has_good_times and @passenger_freed_at is none and not @release_only { succeeds }
+  claim if succeeds { result.job.freed_at() == @passenger_freed_at }
 
   // Whenever the failure really was, it's refused if it's dated a year too early.
   claim every real: Moment {
