@@ -75,9 +75,8 @@ Its repair is still `no_callouts_left`, and a number can't be added later, so th
   `open` again, in its old place on the waiting list.
 - Only a cancellation shows `cancels_follow_up`. A visit whose follow-up is `open` or `cancelled` can
   be withdrawn.
-- At an elevator with `needs_order`, a new report whose own reason would be `no_callouts_left` needs an
-  `order_number`, unless that report itself freed a passenger. Its colleagues and follow-ups need one
-  even then. The reason comes from the reports stored so far, and a refused one isn't among them.
+- Only the report that freed a passenger is let off its order number, and not its colleagues or its
+  follow-ups. Whether one is needed goes by the reports stored so far, which leaves out refused ones.
 - A null `order_number` counts as left out, and a visit without one doesn't show the field. A null
   `needs_order` gets 400.
 - Under a contract, the plan pays a release's travel fee and the time until the passenger is free,

@@ -102,6 +102,23 @@ the wait is a free return, which leaves the follow-up open and doesn't make it f
 | 400 `bad_times` | A follow-up starts before the visit that it follows ended |
 | 409 `no_follow_up` | That visit has no `open` follow-up. But a colleague may follow a `done` one, if their times overlap those of every report, not withdrawn, that follows it |
 
+## Order numbers
+
+Some managers pay for a repair beyond their callouts only if the bill quotes their order number. A
+supervisor gives their elevators `"needs_order":true`, and every elevator shows that field.
+
+Any report may have `order_number`, a text of 1 to 200 bytes, which the visit then shows. It can't be
+added or changed later, and several reports may give the same one.
+
+At an elevator with `needs_order`, a new report whose own reason would be `no_callouts_left` gets 409
+`order_needed` if it has no number. Nothing is stored, and the mechanic can send it again with one.
+Colleagues and follow-ups each give it themselves. Other refusals come first, apart from the quota's.
+But a report with `passenger_freed_at` needs no number, even if its repair is charged, since freeing a
+passenger is never refused for lack of callouts.
+
+This is checked only when the report is made. A visit without a number can become `no_callouts_left`
+through a late report, a correction, a withdrawal or a change of contract, and is charged as usual.
+
 ## Limits
 
 Each of a follow-up's crew must give `follows`. One who forgets can be taken for a free return, until
@@ -143,7 +160,7 @@ may have an `Idempotency-Key` header. Each role may do what those above it may.
 | | `POST /elevators/:code/visits/:id/withdrawal` | `explanation`. For a report with wrong times or parts. A visit whose follow-up is `done` gets 409 `has_follow_up` |
 | | `POST /elevators/:code/visits/:id/follow-up/cancellation` | `explanation`. Cancels an `open` follow-up for good, and any other gets 409 `no_follow_up`. It's kept as a correction with `"cancels_follow_up":true` |
 | | `POST /components`, `/tariffs`, `/plans` | |
-| | `POST /elevators`, `PUT /elevators/:code` | `address`, and `manager`, a member's id. Without one, it has no manager |
+| | `POST /elevators`, `PUT /elevators/:code` | `address`, and `manager`, a member's id. Without one, it has no manager. `needs_order` is false if it's left out, in a `PUT` too |
 | | `POST /elevators/:code/contracts`, `DELETE …/contracts/:starts_on` | |
 | | `GET /members`, `PUT /members/:id/role` | `role` is `manager`, `mechanic` or `supervisor` |
 
@@ -199,6 +216,11 @@ limits. That the route stores just the reports that pass is only tested.
 - In the calculation, a follow-up follows the visit that its stored report names, and has the last
   correction of the report that it names as its chain's first. That the route stores the right two is
   only tested.
+- Neither a report's order number nor an elevator's `needs_order` goes into the calculation.
+- Given a new visit's reason, the check on its order number refuses a repair without a release just if
+  that's `no_callouts_left`, its elevator has `needs_order` and it has no number. It never refuses a
+  report with `passenger_freed_at`. That the route gives it the right reason, and that a refusal leaves
+  nothing behind, are only tested.
 - The place at which a list goes on after a withdrawn visit skips no visit that began later, and
   repeats none that began sooner. Finding that visit from a `next`, and the place among those that
   began with it, are only tested.
@@ -219,6 +241,8 @@ years don't overlap.
   follow-up belongs to.
 - The waiting list, cancelling a follow-up, and which corrections and withdrawals are refused in a
   chain. src/chains.tests checks drawn requests against a plain list of the reports.
+- That only a new report is refused for lack of an order number, and which refusal comes first.
+  src/orders.tests sends drawn requests to an elevator with order numbers and to a twin without them.
 - That all of a returning crew is free, and that work on another fault doesn't lengthen a job. A report
   that fits both faults can change that, as Limits says.
 - German dates and weekends, that a report is stored as it was sent and priced by its day's tariff,
