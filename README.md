@@ -166,64 +166,74 @@ may have an `Idempotency-Key` header. Each role may do what those above it may.
 
 ## What's proved, and what's tested
 
-**Proved** of the calculation (src/settlement.stet and what it calls), for any visits and contracts:
-- Two reports look like the same fault just when the tree, the days and the trips say so, as above.
+The proofs cover the calculation and the checks below, and trust sign-in and the store. That a route
+stores just the reports that pass, as they were sent, and replies with what was calculated, is only
+tested.
+
+**Proved of callouts,** for any visits and contracts:
+- A contract year runs up to the day before its anniversary, and has the allowance given above.
+- A year never gives more callouts than that, and a visit is `no_callouts_left` only if all of its
+  year's are used. That the earliest visits get them is only tested, as is the `remaining` that's shown.
 - One fault episode uses at most one callout. A report is `same_callout` only if its episode has used
-  one, and once it has, none of its later reports is charged for lack of callouts.
+  one, and from then on none of its reports is `no_callouts_left`.
+- Two reports for the same fault never both use a callout, with one exception. The later may use one
+  if it also fits a second fault, which failed outside that contract year and got no callout.
+
+**Proved of episodes and free returns:**
+- Two reports count as the same fault just when the tree, the days and the trips say so, as above.
+- A visit joins an episode only if it's for the same fault as an earlier visit there. The exception is
+  a free return, for which another report on its job may show the fault, if neither is for damage.
+- An episode's first visit is never a free return, and nor is a repair of damage.
 - A follow-up is in the episode of the visit that it follows, and is a free return just when that is.
-  It never uses a callout, and is `same_callout` if that visit used or shared one. This relies on its
-  being a repair of that visit's fault, with its cause and day of failure, which is checked on every
-  call.
-- Leaving damage and follow-ups aside, a report for the same fault as an earlier repair is either a
-  free return or in that repair's episode, if the two give the same diagnosis, failure time and trip
-  counter. So is one for which that repair is the first it fits, if the others it fits are for that
-  repair's fault too. Follow-ups count among the repairs that it may fit.
-- Two reports for the same fault never both use a callout, unless the later also fits a repair in
-  another episode, which failed outside that report's contract year and got no callout.
-- A visit starts its own episode, and isn't a free return, unless it looks like the same fault as an
-  earlier visit in the episode that it joins. The one exception is a free return that isn't damage,
-  and whose job has a report that does look like that fault and isn't damage either. A repair of
-  damage is never a free return.
-- Leaving follow-ups aside, repairs for the same fault whose times overlap, directly or through another
-  of them, are one job. And a visit that isn't a follow-up is a free return just when its episode has
-  had a repair, and the episode's first job was over when the visit began.
-- A visit for the same fault as an earlier repair or follow-up, unless it's damage or a follow-up
-  itself, is a free return and costs the customer nothing if that episode's first job was over. That's
-  always so if no repair was under way at the elevator, or only follow-ups were.
-- Each visit gets the first reason in the table that fits. Its release, travel, labor, surcharge and
-  parts are paid as that row and its own year's plan say, to the cent, and so the three shares add up
-  to its cost. A contract never raises the bill for a given cost.
-- Under a contract, the cost of freeing a passenger adds nothing to the customer's share, and a visit
-  that does only that is never chargeable and uses no callout.
-- A contract year runs up to the day before its anniversary, and has the allowance given above. It
-  never gives more callouts than that, and says that none are left only if all are used.
+  It never uses a callout, and is `same_callout` if that visit used or shared one. That it's a repair
+  with that visit's fault, cause and day of failure is checked on every call.
+
+The next four are proved of reports that aren't follow-ups:
+- Repairs for the same fault whose times overlap, directly or through another of them, are one job.
+- A visit is a free return just when its episode has had a repair, and the episode's first job was over
+  when the visit began.
+- A visit for the same fault as an earlier repair or follow-up is a free return if that episode's first
+  job was over, unless the visit is for damage. The job is always over if no repair, other than a
+  follow-up, was under way at the elevator.
+- A report is either a free return or in an earlier repair's episode if the two give the same diagnosis,
+  failure time and trip counter, and that isn't damage. The same goes for the first repair that it
+  fits, if neither is damage and it fits no repair or follow-up of another fault.
+
+It isn't proved that a colleague on a first repair is never taken for a free return, or that a
+follow-up makes a new breakdown free just as Limits says. REVIEWS.md has a case where each goes wrong.
+
+**Proved of the money:**
 - Each line of a visit's cost is its exact price, rounded to the nearest cent, and none of a release's
   travel or time is priced as the repair's. Which of the time was on a weekend is only tested.
+- Each visit gets the first reason in the table that fits. Each line is paid as that row and the plan
+  of the visit's contract year say, to the cent, so the three shares add up to the cost.
+- A customer never pays more for a visit than if it were chargeable with no contract.
+- Under a contract, freeing a passenger adds nothing to the customer's share, and a visit that does
+  only that is never chargeable and uses no callout.
 
-**Proved** of the check on a new report's times: it refuses a failure from more than 300 days before
-the visit, and so any that's dated a year too early, and passes a repair whose times are within the
-limits. That the route stores just the reports that pass is only tested.
+**Proved of the checks on a new report:**
+- A failure from more than 300 days before the visit is refused. So a failure that's dated a year too
+  early is refused, if the visit's own times are right. A repair without a release passes this check
+  if its times are within the limits.
+- A follow-up to a visit that isn't withdrawn passes its check just if that visit announced it and had
+  ended, it wasn't cancelled, and its times overlap those of that visit's other follow-ups, apart from
+  withdrawn ones. Finding a cancellation is only tested.
+- A repair without a release gets `order_needed` just if its elevator has `needs_order`, it has no
+  number and its reason is `no_callouts_left`. A report with `passenger_freed_at` never gets it. That
+  this check is given the right reason, and that a refusal leaves nothing behind, are only tested.
 
-**Proved** of the stored data, trusting sign-in and the store:
-- The charges are worked out from each of the elevator's reports once, as last corrected and without
-  the withdrawn ones, in the order that the visits began, and from its contracts and no others. The
-  order of visits that began together is only tested.
-- The list of changes between two histories has just the visits whose charges differ, each with both
-  charges. That a correction compares the histories before and after it is only tested.
-- The check on a follow-up to a standing report passes just if that report announced it and had ended,
-  it wasn't cancelled, and its times overlap those of every report, not withdrawn, that follows the
-  same one. That the route stores just the follow-ups that pass is only tested.
-- In the calculation, a follow-up follows the visit that its stored report names, and has the last
-  correction of the report that it names as its chain's first. That the route stores the right two is
-  only tested.
+**Proved of the stored data:**
+- The charges are worked out from the elevator's own contracts and reports. Each report counts once, as
+  last corrected, unless it's withdrawn. They're taken in the order that the visits began. The order of
+  visits that began together is only tested.
+- A follow-up is calculated with the visit that it's stored as following, and with the last correction
+  of the report that's stored as its chain's first. That the right two are stored is only tested.
 - Neither a report's order number nor an elevator's `needs_order` goes into the calculation.
-- Given a new visit's reason, the check on its order number refuses a repair without a release just if
-  that's `no_callouts_left`, its elevator has `needs_order` and it has no number. It never refuses a
-  report with `passenger_freed_at`. That the route gives it the right reason, and that a refusal leaves
-  nothing behind, are only tested.
-- The place at which a list goes on after a withdrawn visit skips no visit that began later, and
-  repeats none that began sooner. Finding that visit from a `next`, and the place among those that
-  began with it, are only tested.
+- A correction's list of changes has just the visits whose charges differ, each with both charges. That
+  it compares the charges from just before and just after the correction is only tested.
+- A list that goes on from a withdrawn visit skips no visit that began later, and repeats none that
+  began sooner. Finding that visit from a `next`, and its place among those that began with it, are
+  only tested.
 - No route alters or removes a report or a correction, or amends a report without adding a correction
   for that elevator.
 - A manager can open only the stored rows of their own elevators.
@@ -245,10 +255,10 @@ years don't overlap.
   src/orders.tests sends drawn requests to an elevator with order numbers and to a twin without them.
 - That all of a returning crew is free, and that work on another fault doesn't lengthen a job. A report
   that fits both faults can change that, as Limits says.
-- German dates and weekends, that a report is stored as it was sent and priced by its day's tariff,
-  and that a release is accepted with no callouts left.
+- German dates and weekends, that a report is priced by its day's tariff, and that a release is
+  accepted with no callouts left.
 - That a report isn't refused while its quota has room, and that a withdrawal makes room.
-- The replies, and that none tells a manager of another's elevator.
+- That no reply tells a manager of another's elevator.
 - Crashes, retries and simultaneous requests.
 
 test/walkthrough.sh runs the example above, and test/quota.stet fills elevators with reports.
