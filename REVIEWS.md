@@ -84,3 +84,65 @@ I saw each of these. They're documented or look deliberate, but could hurt a use
 10. **A new manager sees the last one's bills and order numbers,** and the last one can no longer see them.
 11. **The quota is for an elevator's whole life.** At 2,000 standing reports a repair gets 409, and the
     only way to make room is to withdraw real ones.
+
+## 2027-01-08, a second look (4867223)
+
+No new bug. The code hasn't changed since the review above, so its two bugs are still open.
+
+### What I tried
+
+All of it was on the built server, and I kept to what the review above didn't list.
+- About 120,000 random histories, checked against my own model of jobs and returns, on components
+  that contain no others. I also took a release out of each that had one, to see if the bill fell.
+  The only crews that were part free return had a follow-up for damage, as in bug 1. The other
+  surprises are 2 and 11 below, and NOTES.md's rules on a release's window and on ties.
+- Data from four older builds, left by a kill. All of it opened, and the charges were the same, except
+  for the build from before jobs (e61b812). Each older build then refused the data.
+- A journal that was cut short, altered, missing, linked, replaced in use, or opened twice. A cut one
+  starts with a warning, and without the reports after the cut. An altered one doesn't start.
+- Retry keys after `order_needed`, from another mechanic, and across a change of role. Misspelled and
+  repeated fields, sign-up names, logging out, and dates from the year 0 to 9999.
+- Every list in small pages and with bad cursors, with elevator codes that begin alike.
+- One job of 2,000 reports, 60 corrections of 1,001 charges each, and a waiting list over 10,000
+  elevators. Each request that I timed took 30 ms or less.
+
+### For the owner to decide
+
+I saw each of these. They're documented or look deliberate, but could hurt a user. The setup and the
+default report are as in the review above.
+
+1. **Trips from before a repair count against it.** The belt fails on March 2 at counter 1,000, and the
+   elevator runs on until it's repaired on March 20, at 13,000, which the report can't give. It fails
+   again on March 23, at 13,500, and gets the motor. The repair held for 500 trips, but that's
+   `callout_used`, 550 / 0 / 400. If March 20 is a follow-up, which gives that day's counter, it's free.
+2. **Freeing a passenger can cost the customer a free return.** After a repair on March 2 and a release
+   alone on March 30, a repair with the motor on April 9 is free. Add a release alone on April 8, for
+   `external`, and April 9 joins that one instead: `callout_used`, 550 / 0 / 400.
+3. **A correction reaches just one of a crew.** Two mechanics report one job, and the second lists the
+   motor. Correct the first to `misuse`, and the second still uses a callout, at 550 / 0 / 400. Correct
+   it to `lock`, and the job uses both callouts. Nothing says that a colleague's report is left.
+4. **One stay on site can be its own failed repair.** A mechanic who repairs `operator` and `lock`
+   can't report both for the same hour. Reported as 09:00 to 10:00 and 10:00 to 11:00, the lock and its
+   motor are a free return, 0 / 950 / 0. So is the rest of a repair after a lunch break.
+5. **Some of a follow-up's crew can't give `follows`.** One mechanic follows from 09:00 to 11:00, and
+   another until 16:00. A third, from 13:00 to 16:00 with the motor, gets 409 `no_follow_up`. Sent
+   without `follows`, it's 0 / 1,150 / 0. Limits' cure, to make the report again, doesn't work here.
+6. **A crew can announce the same work twice.** Both colleagues give `work_left`, and both follow the
+   first report on March 9. The second stays on the waiting list. A visit with the motor on March 16
+   can follow it, at 550 / 0 / 400, though it's within March 9's repeat window.
+7. **The plan pays for all the time before a release.** Eight hours on `misuse`, with
+   `passenger_freed_at` at their end, were 850 / 0 / 0. A mechanic who frees someone during a repair
+   can't report that separately unless they split the repair, as in 4.
+8. **The same work can be billed twice.** Two colleagues who each list the one motor cost the customer
+   800. One mechanic's report for the same hour was also accepted at two elevators.
+9. **A report that's made again loses its correction.** One with the motor was corrected to `misuse`,
+   0 / 0 / 950, and withdrawn. Sent again with the mechanic's diagnosis, it was 550 / 0 / 400.
+10. **Who reports first can decide who pays.** A follow-up for damage and a new wear repair with the
+    motor both begin at 09:00 on June 2. The repair is 550 / 0 / 400 if it's reported first, and
+    0 / 950 / 0 if it's second. Whoever fixes bug 1 should try this too.
+11. **One job can use two callouts if damage links it.** Wear from 09:00 to 10:00, `misuse` from 09:30
+    to 12:00, and wear from 11:00 to 12:00 used both. The last has to be outside the first's window, as
+    with a failure at 11:00 and counter 12,000, so this takes a slip or a very long job.
+12. **A stranger can sign up under a name that looks like a colleague's,** such as `sabine` with a
+    Cyrillic last letter. `GET /members` gives a supervisor only the name to go by when giving a role
+    or an elevator.
