@@ -6,12 +6,6 @@ import ./scenes {
 
 with scenarios
 
-fn Site.show(self, id: Str) -> Reply { @ann.get("/elevators/e1/visits/{id}") }
-
-fn Site.callouts_left(self) -> Int {
-  @ann.get("/elevators/e1/callouts").int_at("years.0.remaining")
-}
-
 test "a follow-up shares its visit's callout after any wait, and opens a new window" {
   with_order((site, a) => {
     expect site.show(a).text_at("follow_up") == "open"

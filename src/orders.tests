@@ -50,8 +50,6 @@ fn Draft.send(self, mechanic: TestClient, elevator: Str = "e1") -> Reply {
   mechanic.post("/elevators/{elevator}/visits", json.encode(self))
 }
 
-fn Site.show(self, id: Str) -> Reply { @ann.get("/elevators/e1/visits/{id}") }
-
 // All that Ann can read of what happened at e1.
 fn Site.pages(self) -> List<Text> {
   paths = ["visits", "callouts", "corrections"].map(name => "/elevators/e1/{name}")

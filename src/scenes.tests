@@ -127,6 +127,7 @@ pub data Draft {
   finished_at: Moment,
   diagnosis: Diagnosis,
   trip_counter: Int = 0,
+  trip_counter_at_finish: Int? = none,
   symptoms: Text = "It doesn't move",
   parts: List<Part> = [],
   passenger_freed_at: Moment? = none,
@@ -169,6 +170,12 @@ pub fn Draft.as_release(self) -> Draft {
 
 pub fn Site.report(self, draft: Draft) -> Reply {
   @max.post("/elevators/e1/visits", json.encode(draft))
+}
+
+pub fn Site.show(self, id: Str) -> Reply { @ann.get("/elevators/e1/visits/{id}") }
+
+pub fn Site.callouts_left(self) -> Int {
+  @ann.get("/elevators/e1/callouts").int_at("years.0.remaining")
 }
 
 // A repair of the belt that leaves work for a follow-up.
