@@ -29,6 +29,7 @@ pub data Finding {
   is_repair: Bool,
   window: RepeatWindow,
   follows: Size? = none,
+  trip_counter_at_finish: Trips? = none,
 }
 
 // Only these start a job or lengthen one.

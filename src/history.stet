@@ -114,6 +114,7 @@ spec fn is_as_stored(state: State, viewer: Viewer, entry: Entry) -> Bool {
     and finding.started_at == reported.work.started_at
     and finding.finished_at == reported.work.finished_at
     and finding.trip_counter == reported.trip_counter
+    and finding.trip_counter_at_finish == reported.trip_counter_at_finish
     and finding.is_repair == (reported.work.job is :repair | :release_then_repair(_))
     and finding.window == reported.repeat_window
     and entry.facts.failed_on == german_time.date_of(reported.failed_at)
@@ -227,6 +228,7 @@ fn entry_for(state: State, id: Str, reported: Visit, diagnosis: Diagnosis) -> En
     started_at: reported.work.started_at,
     finished_at: reported.work.finished_at,
     trip_counter: reported.trip_counter,
+    trip_counter_at_finish: reported.trip_counter_at_finish,
     component: component.lineage,
     cause: diagnosis.cause,
     is_repair: reported.work.job.has_repair(),

@@ -23,4 +23,5 @@ pub data Visit {
   work_left: Remarks? = none,
   follows: Follows? = none,
   order_number: Name? = none,
+  trip_counter_at_finish: Trips? = none,
 }

@@ -31,6 +31,7 @@ data Report is Json {
   started_at: Moment,
   finished_at: Moment,
   trip_counter: Trips,
+  trip_counter_at_finish: Trips?,
   symptoms: Remarks,
   diagnosis: Diagnosis?,
   parts: Parts = [],
@@ -70,6 +71,7 @@ fn add(mechanic: Mechanic, request: Request, elevator: Code, report: Report) -> 
       mechanic: tx.user_id,
       failed_at: fault.failed_at,
       trip_counter: report.trip_counter,
+      trip_counter_at_finish: report.trip_counter_at_finish,
       symptoms: report.symptoms,
       diagnosis: fault.diagnosis,
       work: done,

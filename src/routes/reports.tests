@@ -114,6 +114,20 @@ test "an order number has the limits of an address, and is shown only if it was 
   })
 }
 
+test "the reading at a visit's end has the trip counter's limits, and a null is left out" {
+  repair = repair_on("2027-02-01", "belt")
+  with_site(site => {
+    for reading in [-1, 1_000_000_001] {
+      refused = site.report(Draft { ..repair, trip_counter_at_finish: reading })
+      expect refused.status() == 400 and refused.text_at("field") == "trip_counter_at_finish"
+    }
+
+    with_null = json.encode(Draft { ..repair, trip_counter_at_finish: 777 }).replace("777", "null")
+    plain = site.max.post("/elevators/e1/visits", with_null)
+    expect plain.status() == 201 and not plain.contains("trip_counter_at_finish")
+  })
+}
+
 type Kind = repair | release | both
 type Minutes = Int where 1 <= it <= 600
 
@@ -121,6 +135,7 @@ test "every field of a report reads back as it was sent, after a restart" (
   kind: Kind,
   gaps: [Minutes; 3],
   trip_counter: Trips,
+  trip_counter_at_finish: Trips?,
   symptoms: Name,
   cause: Cause,
   parts: Parts,
@@ -131,6 +146,7 @@ test "every field of a report reads back as it was sent, after a restart" (
   var draft = Draft {
     ..repair_on("2027-02-01", "belt", cause),
     trip_counter,
+    trip_counter_at_finish,
     symptoms,
     order_number,
   }

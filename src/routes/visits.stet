@@ -25,6 +25,7 @@ pub data VisitView {
   started_at: Moment,
   finished_at: Moment,
   trip_counter: Int,
+  trip_counter_at_finish: Int?,
   symptoms: Text,
   diagnosis: Diagnosis,
   parts: Parts,
@@ -53,6 +54,7 @@ pub fn view(state: State, viewer: Viewer, settled: History, position: Size) -> V
     started_at: reported.work.started_at,
     finished_at: reported.work.finished_at,
     trip_counter: reported.trip_counter,
+    trip_counter_at_finish: reported.trip_counter_at_finish,
     symptoms: reported.symptoms,
     diagnosis: entry.diagnosis,
     parts: reported.work.parts,
