@@ -66,8 +66,9 @@ pub data Placement { episode: Size, is_return: Bool }
 // Returns whether `later` looks like the fault that `earlier` attended to.
 pub fn is_same_fault(earlier: Finding, later: Finding) -> Bool {
   spec micros_later = later.failed_at.micros() - earlier.finished_at.micros()
+  spec reading = earlier.trip_counter_at_finish else earlier.trip_counter
   spec has_held = micros_later > earlier.window.days * 86_400 * 1_000_000
-    or (micros_later > 0 and later.trip_counter > earlier.trip_counter + earlier.window.trips)
+    or (micros_later > 0 and later.trip_counter > reading + earlier.window.trips)
   claim result == (component.are_related(earlier.component, later.component) and not has_held)
 
   // A failure that was already there during a visit is never taken for a new fault, whatever the

@@ -299,3 +299,19 @@ test "a release joins the repair of its damage, though a follow-up is under way"
   ]
   expect grouped(visits) == "0 0 2 2"
 }
+
+type Run = Int where 0 <= it <= 2_000
+
+test "only the trips since a visit ended count against it, whatever kind it was" (
+  at_failure: Run,
+  at_finish: Run,
+  since: Run,
+) {
+  // Day 50 is inside the days of the second visit alone.
+  for visit in [repair(25, belt), release(25, belt), repair(25, belt).following(0)] {
+    first = repair(0, belt, trips: at_failure)
+    second = Finding { ..visit, trip_counter: at_failure, trip_counter_at_finish: at_finish }
+    expect grouped([first, second, repair(50, belt, trips: at_finish + since)])
+      .ends_with(if since <= 1_000 { " 0r" } else { " 2" })
+  }
+}
