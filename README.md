@@ -61,6 +61,12 @@ is or contains the other, or if they have the same parent. A cause is `wear`, `m
 `not_found`, `misuse` or `external`. The last two are damage, and new damage never joins an episode
 that has had a repair.
 
+The window's trips count from the visit's `trip_counter`, or from its `trip_counter_at_finish` if it has
+one. That's the reading when the visit ended, and any report may give it. **Give it whenever the two
+differ,** as when the elevator ran on between the failure and the repair, or a new controller reads
+lower. It has `trip_counter`'s limits and decides nothing else. The visit shows it only if it was
+given, and a null counts as left out.
+
 Repairs for the same fault whose times overlap, directly or through another of them, are one **job**.
 Times that only touch don't overlap: after a repair from 09:00 to 10:00, one from 10:00 is a return.
 A release alone that begins during a job belongs to it, but isn't a repair, and doesn't lengthen it.

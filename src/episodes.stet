@@ -32,6 +32,9 @@ pub data Finding {
   trip_counter_at_finish: Trips? = none,
 }
 
+// The reading from which the trips of the visit's repeat window count.
+pub fn Finding.last_reading(self) -> Trips { @trip_counter_at_finish else @trip_counter }
+
 // Only these start a job or lengthen one.
 pub fn Finding.is_ordinary_repair(self) -> Bool {
   claim result == (@is_repair and @follows is none)
@@ -81,7 +84,7 @@ pub fn is_same_fault(earlier: Finding, later: Finding) -> Bool {
   // A repair that held for no time held for no trips, whatever a counter that was read later says.
   // If the counter was replaced, the trips may be negative, and that's inside the window too.
   time_held = later.failed_at - earlier.finished_at
-  trips_held = if time_held > 0s { later.trip_counter - earlier.trip_counter } else { 0 }
+  trips_held = if time_held > 0s { later.trip_counter - earlier.last_reading() } else { 0 }
   time_held <= 24h * earlier.window.days
     and trips_held <= earlier.window.trips
     and component.are_related(earlier.component, later.component)
