@@ -38,7 +38,8 @@ Its repair is still `no_callouts_left`, and a number can't be added later, so th
 - Visits are grouped, and get callouts, in the order that they began. If two began together, the one
   reported first comes first. Reports with the same diagnosis (as corrected), failure time and trip
   counter all have the place of the first of them that isn't withdrawn. Of those, reports of damage
-  that began together go in the order that they ended.
+  that began together go in the order that they ended, and then of their readings at the end, which
+  rule 8 needs.
 - So if two faults' repairs begin at the same moment, the last callout goes to the one whose crew
   reported first, even if that report was of a release or a later shift. Rule 8 needs that.
 - A visit that fits several episodes joins that of the latest failed repair it fits, or else the one
@@ -47,7 +48,7 @@ Its repair is still `no_callouts_left`, and a number can't be added later, so th
   new repeat window.
 - Of colleagues in several episodes, a visit joins one who gave the same diagnosis, failure time and
   trip counter. Otherwise it joins the first that it fits, unless it also fits a later one who isn't
-  on the first one's fault.
+  on the first one's fault. Where several of a crew that it fits began together, each counts as the first.
 - Colleagues who name unrelated components, such as the belt and the lock, report two faults, and each
   can use a callout. But they're one if a report that's related to both, as on the doors, came first.
 - A report that fits two faults that are both being repaired is for the later one. If that has no

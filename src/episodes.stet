@@ -462,9 +462,20 @@ fn Grouping.colleague_to_join(self, earlier: [Finding], finding: Finding, moment
 
   earlier.find_last_where(it => are_one_crew(it, finding) and is_colleague(it, finding))
     else earlier[..last_elsewhere + 1].find_last_where(
-      it => is_colleague(it, finding) and not is_same_fault(earlier[first], it)
+      it => is_colleague(it, finding) and not is_on_crews_fault(it, earlier, first, finding)
     )
     else first
+}
+
+// Returns whether `other` fits the repair at `first`, or one that `finding` would have met first if
+// their crew had reported in another order. Each has its own repeat window.
+fn is_on_crews_fault(other: Finding, earlier: [Finding], first: Size, finding: Finding) -> Bool {
+  is_same_fault(earlier[first], other) or earlier[first..].any(it => {
+    it.started_at == earlier[first].started_at
+      and are_one_crew(it, earlier[first])
+      and is_colleague(it, finding)
+      and is_same_fault(it, other)
+  })
 }
 
 // Returns a visit to the fault that a job came back to, if any of its reports shows that one wasn't

@@ -36,11 +36,13 @@ fn crew_places(as_reported: [Entry]) -> Map<Crew, Size> {
 }
 
 // A history is sorted by this. Entries of equal rank stay in the order that they were reported.
-fn Entry.rank(self, places: Map<Crew, Size>) -> (Moment, Size, Moment) {
+fn Entry.rank(self, places: Map<Crew, Size>) -> (Moment, Size, Moment, Trips) {
   // Each of a crew's repairs of damage has its own episode, and a later visit joins the last that
-  // it fits. So those go in the order that they ended, and their repeat windows close.
+  // it fits. So those go in the order that their repeat windows close, by time and then by trips.
   Finding { started_at, finished_at, cause, .. } = @facts.finding
-  (started_at, places[@crew()], if cause.is_damage { finished_at } else { started_at })
+  place = places[@crew()]
+  if not cause.is_damage { return (started_at, place, started_at, 0) }
+  (started_at, place, finished_at, @facts.finding.last_reading())
 }
 
 spec fn ids_differ(entries: [Entry]) -> Bool {

@@ -35,7 +35,7 @@ data Fault {
   window_days: WindowDays = 0,
 }
 
-data Shift { start: Hour, hours: Hours, is_repair: Bool }
+data Shift { start: Hour, hours: Hours, is_repair: Bool, steps_at_finish: CounterSteps? = none }
 data Report { fault: Fault, shift: Shift }
 
 fn Report.entry(self, id: Int) -> Entry {
@@ -47,6 +47,7 @@ fn Report.entry(self, id: Int) -> Entry {
     started_at,
     finished_at: started_at + 1h * shift.hours,
     trip_counter: 600 * fault.steps,
+    trip_counter_at_finish: if shift.steps_at_finish is some(steps) { 600 * steps } else { none },
     component: samples.lineage(fault.place.path),
     cause: fault.cause,
     is_repair: shift.is_repair,
@@ -137,6 +138,33 @@ test "the order of two repairs of damage doesn't decide which episode the next v
   lock = Report { ..repair(:lock), fault: Fault { place: :lock, failure: :after(3) } }
   (short, long) = (repair(:doors, 0, 2, :misuse), repair(:doors, 0, 3, :misuse))
   expect swaps_that_change_shares([short, long, repair(:motor, hours: 4), lock]) == []
+}
+
+// An hour's repair with that reading at its end, whose repeat window only the trips can close.
+fn read_at_finish(place: Place, cause: Cause, steps: CounterSteps) -> Report {
+  shift = Shift { start: 0, hours: 1, is_repair: true, steps_at_finish: steps }
+  Report { fault: Fault { place, cause, window_days: 1 }, shift }
+}
+
+// It's inside the window of such a repair just if that ended at one step or more.
+fn later_failure(place: Place) -> Report {
+  Report { ..repair(place, 2, 2), fault: Fault { place, steps: 2, failure: :after(2) } }
+}
+
+test "the order of two repairs of damage doesn't matter if they ended with different readings" {
+  (low, high) = (read_at_finish(:doors, :misuse, 0), read_at_finish(:doors, :misuse, 2))
+  expect swaps_that_change_shares([low, high, repair(:motor, hours: 4), later_failure(:lock)]) == []
+}
+
+test "two colleagues' order doesn't matter if a report that fits just one joins another fault" {
+  crew = [read_at_finish(:belt, :wear, 0), read_at_finish(:belt, :wear, 2)]
+  others = [repair(:motor, hours: 4), repair(:lock, 1, 3), later_failure(:doors)]
+  expect swaps_that_change_shares(crew[..] + others + [repair(:belt, start: 3).counted(1)]) == []
+}
+
+test "the reading at the end doesn't decide which colleague uses the callout" {
+  crew = [read_at_finish(:belt, :wear, each(0, 2)), read_at_finish(:belt, :wear, 1)]
+  expect charges_for(crew, 1).map(it => it.reason) == [:callout_used, :same_callout]
 }
 
 fn every_report(places: [Place], starts: [Hour], lengths: [Hours]) -> List<Report> {

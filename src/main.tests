@@ -67,6 +67,7 @@ fn set_up_customer(name: Str) -> Customer {
     draft.symptoms = "Stuck, says {name}"
     draft.work_left = "Motor ordered for {name}"
     draft.order_number = "Order of {name}"
+    draft.trip_counter_at_finish = 500
     draft.parts = [scenes.motor, scenes.motor]
     draft.passenger_freed_at = draft.started_at + 10m
     max.post("/elevators/{code}/visits", json.encode(draft)).text_at("id")
