@@ -97,7 +97,7 @@ fn Model.follow(edit self, at: Size, shift: Shift) {
   var draft = scenes.follow_up_on(shift.day.date, @rows[at].id, from, to)
   if shift.leaves_work { draft = draft.leaving_work() }
   reply = draft.send(@staff[shift.who])
-  is_colleague = @follow_up(at) == "done" and @followers(at).all(row => row.shift.overlaps(shift))
+  is_colleague = @follow_up(at) == "done" and @followers(at).any(row => row.shift.overlaps(shift))
   if is_accepted(reply, [
     (@rows[at].is_withdrawn, "400 bad_follow_up"),
     (shift.begins() < @rows[at].shift.ends(), "400 bad_times"),

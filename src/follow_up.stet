@@ -48,14 +48,15 @@ pub fn check_may_follow(state: State, viewer: Viewer, id: Str, new: Work) {
   spec is_announced = standing(state, viewer, id) is some(announcer)
     and announcer.work_left is not none
     and announcer.work.finished_at <= new.started_at
-  spec is_one_job = every other: Text {
-    if work_following(state, viewer, id, other) is some(done) {
-      done.started_at < new.finished_at and new.started_at < done.finished_at
-    }
+  spec is_first = every other: Text { work_following(state, viewer, id, other) is none }
+  spec is_colleague = any other: Text {
+    work_following(state, viewer, id, other) is some(done)
+      and done.started_at < new.finished_at
+      and new.started_at < done.finished_at
   }
 
   spec cancellations = state.corrections.rows_with(it => it.cancelled, (viewer.elevator(), id))
-  claim succeeds == (is_announced and is_one_job and cancellations.size() == 0)
+  claim succeeds == (is_announced and (is_first or is_colleague) and cancellations.size() == 0)
 
   followed = standing_report(state, viewer, id) else panic("the caller has found the visit")
   error.check(
