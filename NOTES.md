@@ -27,7 +27,8 @@ Its repair is still `no_callouts_left`, and a number can't be added later, so th
 11. A `next` that I was given still works after its visit is withdrawn, and skips no visit that began
     later. One for the waiting list still works after its item has left the list.
 12. I'm charged for a follow-up only if the report that it follows announced it, and one announcement
-    covers only one job.
+    covers only one job: a new follow-up is accepted only if the visit's follow-up is `open`, or it
+    overlaps a standing report that follows that visit.
 13. A follow-up is always in the episode of the visit that it follows, and is a free return just when
     that is, after any correction or late report. It never uses a callout itself.
 14. Neither an order number nor `needs_order` ever changes a stored visit's charge.

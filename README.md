@@ -106,7 +106,10 @@ the wait is a free return, which leaves the follow-up open and doesn't make it f
 |-|-|
 | 400 `bad_follow_up` | A release alone has `work_left`, a follow-up has `failed_at`, `diagnosis` or a release, or `follows` is withdrawn or isn't this elevator's visit |
 | 400 `bad_times` | A follow-up starts before the visit that it follows ended |
-| 409 `no_follow_up` | That visit has no `open` follow-up. But a colleague may follow a `done` one, if their times overlap those of every report, not withdrawn, that follows it |
+| 409 `no_follow_up` | That visit has no `open` follow-up. But a colleague may follow a `done` one, if their times overlap those of at least one report, not withdrawn, that follows it |
+
+That's checked only when a report is made, so withdrawing the one that linked two others leaves both as
+follow-ups.
 
 ## Order numbers
 
@@ -222,8 +225,8 @@ follow-up makes a new breakdown free just as Limits says. REVIEWS.md has a case 
   early is refused, if the visit's own times are right. A repair without a release passes this check
   if its times are within the limits.
 - A follow-up to a visit that isn't withdrawn passes its check just if that visit announced it and had
-  ended, it wasn't cancelled, and its times overlap those of that visit's other follow-ups, apart from
-  withdrawn ones. Finding a cancellation is only tested.
+  ended, it wasn't cancelled, and it's that visit's only follow-up or overlaps another of them, leaving
+  out withdrawn ones. Finding a cancellation is only tested.
 - A repair without a release gets `order_needed` just if its elevator has `needs_order`, it has no
   number and its reason is `no_callouts_left`. A report with `passenger_freed_at` never gets it. That
   this check is given the right reason, and that a refusal leaves nothing behind, are only tested.

@@ -67,7 +67,7 @@ pub fn check_may_follow(state: State, viewer: Viewer, id: Str, new: Work) {
 
   may_follow = match status(state, viewer, id, followed) {
     some(:open) => true
-    some(:done) => not has_follower(state, viewer, id, other => not other.overlaps(new))
+    some(:done) => has_follower(state, viewer, id, other => other.overlaps(new))
     some(:cancelled) | none => false
   }
 

@@ -72,7 +72,7 @@ test "an announcement covers one crew, whoever of them reports first" {
       expect refusal(draft.send(mechanic)) == "409 already_reported"
     }
 
-    third = follow_up_on("2026-03-09", a, "10:00", "11:00")
+    third = follow_up_on("2026-03-09", a, "10:30", "11:00")
     expect refusal(third.send(hire(site.sabine, "mia", "mechanic"))) == "409 no_follow_up"
   })
 }
