@@ -1,7 +1,10 @@
 // Scenes about who gets a free return, on README's terms.
-import server/scenarios
+import json
+import server/scenarios { Reply }
 import ./samples { at }
-import ./scenes { Draft, Site, billed, morning_on, motor, with_readme_site }
+import ./scenes {
+  Draft, FollowUpDraft, Site, billed, follow_up_on, morning_on, motor, with_readme_site,
+}
 
 with scenarios
 
@@ -39,5 +42,48 @@ test "a repair's trips count from the reading at its end, if the report gives on
     } else {
       expect not shown.contains("trip_counter_at_finish")
     }
+  })
+}
+
+// README's site, and the id of a repair of misuse on March 2 that left work.
+fn with_old_misuse(scene: fn(Site, Text)) {
+  with_readme_site(site => {
+    var misuse = scenes.announcing("2026-03-02")
+    misuse.diagnosis.cause = :misuse
+    scene(site, site.report(misuse).text_at("id"))
+  })
+}
+
+// Reports as a new mechanic, so that the times may overlap another report's.
+fn Site.report_as(self, name: Str, draft: Draft) -> Reply {
+  scenes.hire(@sabine, name, "mechanic").post("/elevators/e1/visits", json.encode(draft))
+}
+
+test "a follow-up for damage doesn't make a colleague on a first repair free" {
+  (from, to) = each(("10:00", "11:00"), ("11:00", "12:00"))
+  with_old_misuse((site, a) => {
+    x = site.report(morning_on("2026-06-02", "belt", "09:00", "12:00")).text_at("id")
+    y = site.report_as("mia", with_motor(morning_on("2026-06-02", "belt", from, to))).text_at("id")
+    f = follow_up_on("2026-06-02", a, "09:30", "10:30").send(site.sabine)
+    expect billed(f) == "chargeable damage 0.00 0.00 150.00"
+    expect site.charge_of(x) == "included callout_used 350.00 0.00 0.00"
+    expect site.charge_of(y) == "included same_callout 550.00 0.00 400.00"
+    expect site.show(y).text_at("charge.episode") == x
+  })
+}
+
+test "a follow-up for damage makes a lone repair free only if it had ended, whoever reports first" {
+  (from, to, charge) = each(
+    ("09:00", "10:00", "included callout_used 550.00 0.00 400.00"),
+    ("08:30", "10:30", "included callout_used 550.00 0.00 400.00"),
+    ("08:00", "09:00", "free_return fault_not_fixed 0.00 950.00 0.00"),
+  )
+  is_follow_up_first = each(false, true)
+  with_old_misuse((site, a) => {
+    f = FollowUpDraft { ..follow_up_on("2026-06-02", a, from, to), trip_counter: 1_001 }
+    if is_follow_up_first { expect f.send(site.sabine).status() == 201 }
+    x = site.report(with_motor(morning_on("2026-06-02", "belt"))).text_at("id")
+    if not is_follow_up_first { expect f.send(site.sabine).status() == 201 }
+    expect site.charge_of(x) == charge
   })
 }
