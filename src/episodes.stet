@@ -197,8 +197,15 @@ pub spec fn job_fits(findings: [Finding], job_of: [Job], job_id: Int, earlier: F
   }
 }
 
+// `visit` is a follow-up for damage, and hadn't ended when `job` began.
+pub spec fn is_unfinished_damage(visit: Finding, job: Job) -> Bool {
+  visit.follows is not none
+    and visit.cause is :misuse | :external
+    and visit.finished_at > job.started_at
+}
+
 // The visit at `j` looks like the fault of the one at `i`, or is a return with a crew that does.
-// Damage neither follows a crew nor leads one.
+// Damage neither follows a crew nor leads one, and nobody returns to its unfinished follow-up.
 pub spec fn may_follow(
   findings: [Finding],
   job_of: [Job],
@@ -206,6 +213,7 @@ pub spec fn may_follow(
   j: Int,
   is_return: Bool,
 ) -> Bool {
+  if is_return and is_unfinished_damage(findings[i], job_of[j]) { return false }
   is_same_fault(findings[i], findings[j])
     or (is_return
       and not findings[j].cause.is_damage

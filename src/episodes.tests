@@ -315,3 +315,41 @@ test "only the trips since a visit ended count against it, whatever kind it was"
       .ends_with(if since <= 1_000 { " 0r" } else { " 2" })
   }
 }
+
+// Repairs and releases on day 60 that begin before, with and after one another.
+fn every_visit_of_a_day() -> List<Finding> {
+  var visits = List<Finding>()
+  for path in [belt, lock, "doors"] {
+    for cause in [Cause.wear, :misuse] {
+      for (from, to) in [(8, 10), (9, 10), (9, 12), (10, 11), (11, 12)] {
+        visits.push(repair(60, path, cause).during(from, to))
+        visits.push(release(60, path, cause).during(from, to))
+      }
+    }
+  }
+
+  visits
+}
+
+// The returns, other than follow-ups, among visits that are in the order of their reports.
+fn returns_among(reported: [Finding]) -> List<Finding> {
+  findings = reported.sorted_by(it => it.started_at)
+  var returns = List<Finding>()
+  for at, placed in group(findings, jobs.find(findings)) {
+    if placed.is_return and findings[at].follows is none { returns.push(findings[at]) }
+  }
+
+  returns
+}
+
+test "a follow-up for damage makes and hides no return until it has ended" {
+  path = each(belt, "doors")
+  earlier = [repair(0, path, :misuse), repair(40, each(belt, "drive"))]
+  follow_up = repair(60, path, :misuse).during(9, 12).following(0)
+  visits = every_visit_of_a_day()
+  for a in visits {
+    for b in visits {
+      expect returns_among(earlier[..] + [a, follow_up, b]) == returns_among(earlier[..] + [a, b])
+    }
+  }
+}
