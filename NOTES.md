@@ -33,6 +33,7 @@ Its repair is still `no_callouts_left`, and a number can't be added later, so th
     that is, after any correction or late report. It never uses a callout itself.
 14. Neither an order number nor `needs_order` ever changes a stored visit's charge.
 15. A report that's refused for lack of an order number leaves nothing behind.
+16. A follow-up for damage is never taken for a failed repair by a job that began before it ended.
 
 ## Other rules
 
@@ -72,6 +73,8 @@ Its repair is still `no_callouts_left`, and a number can't be added later, so th
 - A free return is wholly the manufacturer's, even a part that the plan doesn't cover.
 - A follow-up belongs to the job for its fault that it begins during, as a release does, and neither
   lengthens it nor links it to another. New damage never joins a follow-up, even as a release alone.
+- A release alone doesn't belong to a follow-up for damage that it begins during. If no other work on
+  its fault is under way, its job begins when it does.
 - A follow-up can't have `release_only` either. A null `failed_at` or `diagnosis` counts as left out.
 - A follow-up takes room in the quota like any repair. Once all that follow a visit are withdrawn, it's
   `open` again, in its old place on the waiting list.

@@ -102,6 +102,9 @@ contract of the day of the failure, so it never uses a callout. It's priced by i
 and opens a new repeat window, but doesn't lengthen a job. A breakdown within the repeat window during
 the wait is a free return, which leaves the follow-up open and doesn't make it free.
 
+A follow-up for damage makes another report a free return only if it had ended when that report's job
+began. Other visits can still make that report free.
+
 | A report gets the first that fits | When |
 |-|-|
 | 400 `bad_follow_up` | A release alone has `work_left`, a follow-up has `failed_at`, `diagnosis` or a release, or `follows` is withdrawn or isn't this elevator's visit |

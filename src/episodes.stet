@@ -42,6 +42,11 @@ pub fn Finding.is_ordinary_repair(self) -> Bool {
   @is_repair and @follows is none
 }
 
+// A job can't have come back to a follow-up for damage that hadn't ended when it began.
+fn Finding.is_unfinished_for(self, job: Job) -> Bool {
+  @follows is not none and @cause.is_damage and job.started_at < @finished_at
+}
+
 // Returns whether each follow-up comes after the repair that it follows, and repairs its fault.
 pub fn are_linked(findings: [Finding]) -> Bool {
   every j in 0..findings.size {
@@ -279,6 +284,7 @@ pub fn group(findings: [Finding], job_of: [Job]) -> List<Placement> {
       if repairs(findings[i], findings[j])
           and not findings[j].cause.is_damage
           and findings[j].follows is none
+          and not is_unfinished_damage(findings[i], job_of[j])
           and is_after_first_job(findings, job_of, result, result[i].episode, j) {
         result[j].is_return
       }
@@ -314,6 +320,7 @@ pub fn group(findings: [Finding], job_of: [Job]) -> List<Placement> {
         if repairs(findings[i], findings[j])
             and not findings[j].cause.is_damage
             and findings[j].follows is none
+            and not is_unfinished_damage(findings[i], job_of[j])
             and is_after_first_job(
               findings,
               job_of,
@@ -352,7 +359,7 @@ pub fn group(findings: [Finding], job_of: [Job]) -> List<Placement> {
     previous = if finding.cause.is_damage {
       grouping.previous_for_damage(findings, job_of, at)
     } else {
-      own = grouping.previous_for_fault(findings[..at], finding, finding.started_at)
+      own = grouping.previous_for_fault(findings[..at], finding, job, finding.started_at)
       is_crew_back = grouping.was_left(unfixed, finding.started_at)
       if is_crew_back and not grouping.was_left(own, finding.started_at) { unfixed } else { own }
     }
@@ -399,24 +406,39 @@ fn Grouping.previous_for_fault(
   self,
   earlier: [Finding],
   finding: Finding,
+  job: Job,
   moment: Moment,
 ) -> Size? {
   require earlier.size <= @placements.size
   claim if result is some(found) {
-    found < earlier.size and is_same_fault(earlier[found], finding)
+    found < earlier.size
+      and is_same_fault(earlier[found], finding)
+      and if is_unfinished_damage(earlier[found], job) { not @was_left(found, moment) }
   }
 
   claim every i in 0..earlier.size {
-    if @was_left(i, moment) and repairs(earlier[i], finding) { @was_left(result, moment) }
+    if @was_left(i, moment)
+        and repairs(earlier[i], finding)
+        and not is_unfinished_damage(earlier[i], job) {
+      @was_left(result, moment)
+    }
   }
 
   claim if not @was_left(result, moment) { @is_right_colleague(earlier, finding, result) }
 
-  latest = try earlier.find_last_where(it => is_same_fault(it, finding))
+  latest = try last_before(earlier.size, i => {
+    is_same_fault(earlier[i], finding)
+      and not (earlier[i].is_unfinished_for(job) and @was_left(i, moment))
+  })
+
   rest = earlier[..latest + 1]
-  last_before(rest.size, i => @was_left(i, moment) and repairs(rest[i], finding))
+  failed_repair = last_before(
+    rest.size,
+    i => @was_left(i, moment) and not rest[i].is_unfinished_for(job) and repairs(rest[i], finding),
+  )
+  failed_repair
     else @colleague_to_join(rest, finding, moment)
-    else rest.find_last_where(it => repairs(it, finding))
+    else last_before(rest.size, i => not @was_left(i, moment) and repairs(rest[i], finding))
     else latest
 }
 
@@ -453,7 +475,7 @@ spec fn Grouping.is_right_colleague(
 fn Grouping.colleague_to_join(self, earlier: [Finding], finding: Finding, moment: Moment) -> Size? {
   require earlier.size <= @placements.size
   proved require every i in 0..earlier.size {
-    if repairs(earlier[i], finding) { not @was_left(i, moment) }
+    if is_colleague(earlier[i], finding) { not @was_left(i, moment) }
   }
 
   claim @is_right_colleague(earlier, finding, result)
@@ -501,7 +523,7 @@ fn Grouping.unfixed_before_job(self, findings: [Finding], job_of: [Job], first: 
 
     // A follow-up counts here, or a colleague who forgot `follows` could use a second callout.
     previous: Size? = match findings[at].follows {
-      none => @previous_for_fault(findings[..first], findings[at], job.started_at)
+      none => @previous_for_fault(findings[..first], findings[at], job, job.started_at)
       some(followed) => if followed < first { followed } else { none }
     }
 

@@ -48,6 +48,7 @@ pub fn find(findings: [Finding]) -> List<Job> {
   claim result.size == findings.size
   claim links_overlaps(findings, result)
   claim ends_at_breaks(findings, result)
+  claim every at in 0..result.size { result[at].started_at <= findings[at].started_at }
 
   var jobs = List<Job>()
   for at, finding in findings {
@@ -103,14 +104,15 @@ pub fn find(findings: [Finding]) -> List<Job> {
   })
 }
 
-// An ordinary repair's job comes first, so that no follow-up takes a release away from it.
+// An ordinary repair's job comes first, so that no follow-up takes a release away from it. Nothing
+// joins a follow-up for damage, which would otherwise pass one release's free return on to another.
 fn job_under_way(findings: [Finding], jobs: [Job], at: Size) -> Job {
   visit = findings[at]
   var of_follow_up: Job? = none
   for i, job in jobs {
     if job.started_at <= visit.started_at < job.finished_at and repairs(findings[i], visit) {
       if findings[i].follows is none { return job }
-      of_follow_up = of_follow_up else job
+      if not findings[i].cause.is_damage { of_follow_up = of_follow_up else job }
     }
   }
 

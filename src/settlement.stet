@@ -228,6 +228,7 @@ pub fn settle(visits: [Facts], contracts: [Contract]) -> List<Settlement> {
       if episodes.repairs(visits[i].finding, visits[j].finding)
           and not visits[j].finding.cause.is_damage
           and visits[j].finding.follows is none
+          and not episodes.is_unfinished_damage(visits[i].finding, job_of[j])
           and was_left(visits, job_of, result, result[i].episode, j) {
         result[j].reason is :fault_not_fixed and result[j].shares.customer == 0
       }
@@ -240,6 +241,7 @@ pub fn settle(visits: [Facts], contracts: [Contract]) -> List<Settlement> {
       if episodes.repairs(visits[i].finding, visits[j].finding)
           and not visits[j].finding.cause.is_damage
           and visits[j].finding.follows is none
+          and not episodes.is_unfinished_damage(visits[i].finding, job_of[j])
           and jobs.is_quiet_before(visits.map(visit => visit.finding), j) {
         result[j].reason is :fault_not_fixed and result[j].shares.customer == 0
       }
@@ -392,6 +394,7 @@ pub fn settle(visits: [Facts], contracts: [Contract]) -> List<Settlement> {
       if episodes.repairs(findings[i], findings[j])
           and not findings[j].cause.is_damage
           and findings[j].follows is none
+          and not episodes.is_unfinished_damage(findings[i], job_of[j])
           and was_left(visits, job_of, settlements, settlements[i].episode, j) {
         placements[j].is_return
       }
