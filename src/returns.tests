@@ -87,3 +87,17 @@ test "a follow-up for damage makes a lone repair free only if it had ended, whoe
     expect site.charge_of(x) == charge
   })
 }
+
+test "freeing a passenger after damage doesn't take away a free return" {
+  var rescue = morning_on("2026-04-08", "belt").as_release()
+  rescue.diagnosis.cause = :external
+  with_readme_site(site => {
+    a = site.report(morning_on("2026-03-02", "belt")).text_at("id")
+    expect billed(site.report(morning_on("2026-03-30", "belt").as_release()))
+      == "free_return fault_not_fixed 0.00 150.00 0.00"
+    expect billed(site.report(rescue)) == "included passenger_release 150.00 0.00 0.00"
+    b = site.report(with_motor(morning_on("2026-04-09", "belt")))
+    expect billed(b) == "free_return fault_not_fixed 0.00 950.00 0.00"
+    expect b.text_at("charge.episode") == a and site.callouts_left() == 1
+  })
+}
