@@ -235,6 +235,20 @@ spec fn keeps_faults_apart(findings: [Finding], job_of: [Job], placed: [Placemen
   }
 }
 
+// A visit that fits a return is one too, unless it's damage or a follow-up.
+spec fn returns_stay_free(findings: [Finding], placed: [Placement]) -> Bool {
+  every j in 0..placed.size {
+    every i in 0..j {
+      if placed[i].is_return
+          and is_same_fault(findings[i], findings[j])
+          and not findings[j].cause.is_damage
+          and findings[j].follows is none {
+        placed[j].is_return
+      }
+    }
+  }
+}
+
 pub fn group(findings: [Finding], job_of: [Job]) -> List<Placement> {
   proved require are_in_order(findings) and are_linked(findings)
   require job_of.size == findings.size
@@ -290,6 +304,8 @@ pub fn group(findings: [Finding], job_of: [Job]) -> List<Placement> {
       }
     }
   }
+
+  claim returns_stay_free(findings, result)
 
   var grouping = Grouping { placements: [], repaired_at: List.filled(findings.size, none) }
   var unfixed_by_job = Map<Size, Size?>()

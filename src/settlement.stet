@@ -248,6 +248,18 @@ pub fn settle(visits: [Facts], contracts: [Contract]) -> List<Settlement> {
     }
   }
 
+  // A failure within the repeat window of any free return is free too, whatever came between.
+  claim every j in 0..result.size {
+    every i in 0..j {
+      if result[i].reason is :fault_not_fixed
+          and episodes.is_same_fault(visits[i].finding, visits[j].finding)
+          and not visits[j].finding.cause.is_damage
+          and visits[j].finding.follows is none {
+        result[j].reason is :fault_not_fixed and result[j].shares.customer == 0
+      }
+    }
+  }
+
   // Nobody returns to a repair that's still under way.
   claim every j in 0..result.size {
     if result[j].reason is :fault_not_fixed {
