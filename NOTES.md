@@ -34,6 +34,8 @@ Its repair is still `no_callouts_left`, and a number can't be added later, so th
 14. Neither an order number nor `needs_order` ever changes a stored visit's charge.
 15. A report that's refused for lack of an order number leaves nothing behind.
 16. A follow-up for damage is never taken for a failed repair by a job that began before it ended.
+17. A failure within the repeat window of a free return for the same fault is free too, whatever came
+    between, unless it's damage.
 
 ## Other rules
 
@@ -44,10 +46,10 @@ Its repair is still `no_callouts_left`, and a number can't be added later, so th
   rule 8 needs.
 - So if two faults' repairs begin at the same moment, the last callout goes to the one whose crew
   reported first, even if that report was of a release or a later shift. Rule 8 needs that.
-- A visit that fits several episodes joins that of the latest failed repair it fits, or else the one
-  that its crew came back to, or else a colleague's who found no damage, or else that of the latest
-  repair of damage, or else of the latest release. Episodes are never merged, and each visit opens a
-  new repeat window.
+- A visit that fits several episodes joins that of the latest failed repair it fits, or else of the
+  latest release that was a free return, or else the one that its crew came back to, or else a
+  colleague's who found no damage, or else that of the latest repair of damage, or else of the latest
+  release. Episodes are never merged, and each visit opens a new repeat window.
 - Of colleagues in several episodes, a visit joins one who gave the same diagnosis, failure time and
   trip counter. Otherwise it joins the first that it fits, unless it also fits a later one who isn't
   on the first one's fault. Where several of a crew that it fits began together, each counts as the first.

@@ -59,7 +59,8 @@ came within both the days and the trips of that visit's repeat window. A failure
 there when the visit ended is within it, whatever the trip counters say. Components are related if one
 is or contains the other, or if they have the same parent. A cause is `wear`, `manufacturing_defect`,
 `not_found`, `misuse` or `external`. The last two are damage, and new damage never joins an episode
-that has had a repair.
+that has had a repair. A report that's neither damage nor a follow-up is a free return if it fits an
+earlier free return, even a release alone, whatever else it fits.
 
 The window's trips count from the visit's `trip_counter`, or from its `trip_counter_at_finish` if it has
 one. That's the reading when the visit ended, and any report may give it. **Give it whenever the two

@@ -416,8 +416,9 @@ fn Grouping.was_left(self, visit: Size?, moment: Moment) -> Bool {
 }
 
 // Returns the visit whose episode `finding` joins, as things stood at `moment`. A failed repair
-// comes first, so that no colleague or release can hide it. Next is a colleague who found no
-// damage, since damage may have its own episode, in which the fault would use a second callout.
+// comes first and then a release that was a return, so that nothing in between can hide them. Next
+// is a colleague who found no damage, since damage may have its own episode, in which the fault
+// would use a second callout.
 fn Grouping.previous_for_fault(
   self,
   earlier: [Finding],
@@ -453,6 +454,10 @@ fn Grouping.previous_for_fault(
     i => @was_left(i, moment) and not rest[i].is_unfinished_for(job) and repairs(rest[i], finding),
   )
   failed_repair
+    else last_before(
+      rest.size,
+      i => @placements[i].is_return and @was_left(i, moment) and is_same_fault(rest[i], finding),
+    )
     else @colleague_to_join(rest, finding, moment)
     else last_before(rest.size, i => not @was_left(i, moment) and repairs(rest[i], finding))
     else latest

@@ -89,6 +89,28 @@ test "a fault that trapped someone inside the window is repaired as a return aft
   expect grouped([repair(0, belt), release(30, belt), repair(32, belt)]) == "0 0r 0r"
 }
 
+test "neither a later release nor a colleague hides a release that was a return" {
+  other = each(
+    release(40, belt, :external),
+    repair(40, belt, :misuse),
+    release(40, lock),
+    repair(40, lock),
+  )
+  visits = [
+    repair(0, belt),
+    release(30, belt),
+    other.during(8, 10),
+    repair(40, "doors").during(9, 10),
+  ]
+  expect grouped(visits).ends_with(" 0r")
+}
+
+test "a return joins a failed repair, or else the latest release that was one" {
+  earlier = [repair(0, belt), repair(5, lock), release(20, lock), release(25, belt)]
+  expect grouped(earlier[..] + [repair(35, "doors")]) == "0 1 1r 0r 1r"
+  expect grouped(earlier[..] + [repair(36, "doors")]) == "0 1 1r 0r 0r"
+}
+
 test "work on another fault doesn't make two jobs one" {
   visits = [
     repair(0, belt).during(9, 10),
