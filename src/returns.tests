@@ -1,6 +1,7 @@
 // Scenes about who gets a free return, on README's terms.
 import json
 import server/scenarios { Reply }
+import ./episodes { Cause }
 import ./samples { at }
 import ./scenes {
   Draft, FollowUpDraft, Site, billed, follow_up_on, morning_on, motor, with_readme_site,
@@ -99,5 +100,27 @@ test "freeing a passenger after damage doesn't take away a free return" {
     b = site.report(with_motor(morning_on("2026-04-09", "belt")))
     expect billed(b) == "free_return fault_not_fixed 0.00 950.00 0.00"
     expect b.text_at("charge.episode") == a and site.callouts_left() == 1
+  })
+}
+
+test "a follow-up frees both breakdowns that it begins during, whichever is reported first" {
+  (cause, lock_charge) = each(
+    (Cause.wear, "free_return fault_not_fixed 0.00 250.00 0.00"),
+    (Cause.misuse, "chargeable damage 0.00 0.00 250.00"),
+  )
+  var lock = morning_on("2026-06-02", "lock", "09:00", "11:00")
+  lock.diagnosis.cause = cause
+  belt = with_motor(morning_on("2026-06-02", "belt", "09:00", "11:00"))
+  var breakdowns = [(lock, lock_charge), (belt, "free_return fault_not_fixed 0.00 1050.00 0.00")]
+  if each(false, true) { breakdowns.reverse() }
+  with_readme_site(site => {
+    a = site.report(Draft { ..morning_on("2026-03-02", "operator"), work_left: "Motor ordered" })
+    ids = breakdowns.map(
+      ((draft, _)) => site.report_as(draft.diagnosis.component, draft).text_at("id")
+    )
+    f = follow_up_on("2026-06-02", a.text_at("id"), "10:00", "11:00").send(site.max)
+    expect billed(f) == "included same_callout 150.00 0.00 0.00"
+    for i, (_, charge) in breakdowns { expect site.charge_of(ids[i]) == charge }
+    expect site.callouts_left() == 1
   })
 }
