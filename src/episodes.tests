@@ -375,3 +375,37 @@ test "a follow-up for damage makes and hides no return until it has ended" {
     }
   }
 }
+
+test "every related breakdown is a return if a follow-up begins during its repair" {
+  path = each(belt, "doors")
+  follow_up = repair(60, path).during(each(9, 10), 11).following(0)
+  visits = every_visit_of_a_day()
+  breakdowns = visits.filter(it => {
+    it.is_repair
+      and it.cause is :wear
+      and it.started_at <= follow_up.started_at < it.finished_at
+      and component.are_related(it.component, follow_up.component)
+  })
+
+  for breakdown in breakdowns {
+    for a in visits {
+      for b in visits {
+        expect returns_among([repair(0, path), a, breakdown, b, follow_up]).has(breakdown)
+      }
+    }
+  }
+}
+
+test "a follow-up on the doors treats the belt's repairs the same, whatever is done to the lock" {
+  (first, follow_up) = (repair(0, "doors"), repair(60, "doors").during(each(9, 10, 11), 12))
+  of_a_day = every_visit_of_a_day().filter(it => it.is_repair)
+  belts = of_a_day.filter(it => it.component == samples.lineage(belt))
+  for other in of_a_day.filter(it => it.component == samples.lineage(lock)) {
+    for a in belts {
+      for b in belts {
+        expect returns_among([first, other, a, b, follow_up.following(0)]).filter(it => it != other)
+          == returns_among([first, a, b, follow_up.following(0)])
+      }
+    }
+  }
+}
