@@ -73,8 +73,8 @@ Its repair is still `no_callouts_left`, and a number can't be added later, so th
 - A failure outside a visit's repeat window doesn't join it, even if it's damage. Only a returning
   crew's reports join without fitting.
 - A free return is wholly the manufacturer's, even a part that the plan doesn't cover.
-- A follow-up belongs to the job for its fault that it begins during, as a release does, and neither
-  lengthens it nor links it to another. New damage never joins a follow-up, even as a release alone.
+- A follow-up counts for every job on its fault that it begins during, and a release alone for just the
+  first. Neither lengthens a job or links two. New damage never joins a follow-up, even as a release alone.
 - A release alone doesn't belong to a follow-up for damage that it begins during. If no other work on
   its fault is under way, its job begins when it does.
 - A follow-up can't have `release_only` either. A null `failed_at` or `diagnosis` counts as left out.

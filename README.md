@@ -138,7 +138,8 @@ Each of a follow-up's crew must give `follows`. One who forgets can be taken for
 that report is withdrawn and made again.
 
 A new breakdown can't be told from that. So it's a free return, even outside every repeat window, if a
-follow-up on a related component begins during its repair, unless either is damage.
+follow-up on a related component begins during its repair, unless either is damage. One follow-up does
+that for every such breakdown, but doesn't make their repairs one job.
 
 A report on a broad component, such as the doors, can link two faults and so make or hide a free
 return. A supervisor puts that right by correcting it to the exact component.

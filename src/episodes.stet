@@ -194,9 +194,9 @@ spec fn keeps_crews_together(findings: [Finding], placed: [Placement]) -> Bool {
 }
 
 // One of the job's reports that found no damage looks like the fault that `earlier` attended to.
-pub spec fn job_fits(findings: [Finding], job_of: [Job], job_id: Int, earlier: Finding) -> Bool {
+pub spec fn job_fits(findings: [Finding], job_of: [Job], job: Job, earlier: Finding) -> Bool {
   any k in 0..findings.size {
-    job_of[k].id == job_id
+    jobs.is_on_job(findings, job_of, job, k)
       and not findings[k].cause.is_damage
       and is_same_fault(earlier, findings[k])
   }
@@ -222,7 +222,7 @@ pub spec fn may_follow(
   is_same_fault(findings[i], findings[j])
     or (is_return
       and not findings[j].cause.is_damage
-      and job_fits(findings, job_of, job_of[j].id, findings[i]))
+      and job_fits(findings, job_of, job_of[j], findings[i]))
 }
 
 // A visit has its own episode, unless it may follow a visit of the one that it's in.
@@ -308,7 +308,7 @@ pub fn group(findings: [Finding], job_of: [Job]) -> List<Placement> {
   claim returns_stay_free(findings, result)
 
   var grouping = Grouping { placements: [], repaired_at: List.filled(findings.size, none) }
-  var unfixed_by_job = Map<Size, Size?>()
+  var unfixed_by_job = Map<Job, Size?>()
   for at, finding in findings {
     invariant grouping.placements.size == at and grouping.repaired_at.size == findings.size
     invariant every i in 0..at {
@@ -353,8 +353,12 @@ pub fn group(findings: [Finding], job_of: [Job]) -> List<Placement> {
       if grouping.placements[i].is_return { grouping.was_left(i, findings[i].started_at) }
     }
 
-    invariant every job_id, found in unfixed_by_job {
-      if found is some(i) { i < at and job_fits(findings, job_of, job_id, findings[i]) }
+    invariant every seen, found in unfixed_by_job {
+      if found is some(i) {
+        i < at
+          and job_fits(findings, job_of, seen, findings[i])
+          and not is_unfinished_damage(findings[i], seen)
+      }
     }
 
     invariant keeps_faults_apart(findings, job_of, grouping.placements)
@@ -368,10 +372,8 @@ pub fn group(findings: [Finding], job_of: [Job]) -> List<Placement> {
     }
 
     job = job_of[at]
-    unfixed = unfixed_by_job.get_or_insert_by(
-      job.id,
-      () => grouping.unfixed_before_job(findings, job_of, at),
-    )
+    unfixed =
+      unfixed_by_job.get_or_insert_by(job, () => grouping.unfixed_before_job(findings, job_of, at))
     previous = if finding.cause.is_damage {
       grouping.previous_for_damage(findings, job_of, at)
     } else {
@@ -535,12 +537,14 @@ fn Grouping.unfixed_before_job(self, findings: [Finding], job_of: [Job], first: 
   proved require are_linked(findings)
   require job_of.size == findings.size
   claim if result is some(found) {
-    found < first and job_fits(findings, job_of, job_of[first].id, findings[found])
+    found < first
+      and job_fits(findings, job_of, job_of[first], findings[found])
+      and not is_unfinished_damage(findings[found], job_of[first])
   }
 
   job = job_of[first]
-  for at in first..findings.size {
-    if job_of[at].id != job.id or findings[at].cause.is_damage { continue }
+  for at in jobs.reports_on(findings, job_of, first) {
+    if findings[at].cause.is_damage { continue }
 
     // A follow-up counts here, or a colleague who forgot `follows` could use a second callout.
     previous: Size? = match findings[at].follows {

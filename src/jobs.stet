@@ -5,6 +5,8 @@ import ./episodes { Finding, repairs }
 // to the end of its last.
 pub data Job { id: Size, started_at: Moment, finished_at: Moment }
 
+fn Job.is_under_way(self, moment: Moment) -> Bool { @started_at <= moment < @finished_at }
+
 // A job lasts until its repairs have ended. Overlapping repairs of one fault are one job, and so
 // any chain of them is too. That leaves out follow-ups.
 pub spec fn links_overlaps(findings: [Finding], jobs: [Job]) -> Bool {
@@ -110,11 +112,46 @@ fn job_under_way(findings: [Finding], jobs: [Job], at: Size) -> Job {
   visit = findings[at]
   var of_follow_up: Job? = none
   for i, job in jobs {
-    if job.started_at <= visit.started_at < job.finished_at and repairs(findings[i], visit) {
+    if job.is_under_way(visit.started_at) and repairs(findings[i], visit) {
       if findings[i].follows is none { return job }
       if not findings[i].cause.is_damage { of_follow_up = of_follow_up else job }
     }
   }
 
   of_follow_up else jobs[at]
+}
+
+// The visit at `at` has that job, or is a follow-up for its fault that begins during it.
+pub spec fn is_on_job(findings: [Finding], jobs: [Job], job: Job, at: Int) -> Bool {
+  jobs[at] == job
+    or (findings[at].follows is not none
+      and job.started_at <= findings[at].started_at < job.finished_at
+      and any i in 0..findings.size {
+        jobs[i] == job and findings[i].follows is none and repairs(findings[i], findings[at])
+      })
+}
+
+// Returns the positions, from `first` on, of the reports on that visit's job. `find` gives a
+// follow-up one job, but it's on each that it begins during.
+pub fn reports_on(findings: [Finding], jobs: [Job], first: Size) -> List<Size> {
+  require jobs.size == findings.size
+  claim every at in result {
+    at < findings.size and is_on_job(findings, jobs, jobs[first], at)
+  }
+
+  job = jobs[first]
+  var own_repairs = List<Size>(), reports = List<Size>()
+  for at in first..jobs.size {
+    if jobs[at] == job and findings[at].is_ordinary_repair() { own_repairs.push(at) }
+  }
+
+  for at in first..jobs.size {
+    visit = findings[at]
+    follows_during = job.is_under_way(visit.started_at)
+      and visit.follows is not none
+      and own_repairs.any(i => repairs(findings[i], visit))
+    if jobs[at] == job or follows_during { reports.push(at) }
+  }
+
+  reports
 }
