@@ -443,6 +443,15 @@ fn Grouping.previous_for_fault(
     }
   }
 
+  claim every i in 0..earlier.size {
+    if @was_left(i, moment)
+        and @placements[i].is_return
+        and is_same_fault(earlier[i], finding)
+        and not is_unfinished_damage(earlier[i], job) {
+      @was_left(result, moment)
+    }
+  }
+
   claim if not @was_left(result, moment) { @is_right_colleague(earlier, finding, result) }
 
   latest = try last_before(earlier.size, i => {
@@ -451,18 +460,30 @@ fn Grouping.previous_for_fault(
   })
 
   rest = earlier[..latest + 1]
-  failed_repair = last_before(
-    rest.size,
-    i => @was_left(i, moment) and not rest[i].is_unfinished_for(job) and repairs(rest[i], finding),
-  )
-  failed_repair
-    else last_before(
-      rest.size,
-      i => @placements[i].is_return and @was_left(i, moment) and is_same_fault(rest[i], finding),
+  @last_to_return_to(rest, job, moment, i => repairs(rest[i], finding))
+    else @last_to_return_to(
+      rest,
+      job,
+      moment,
+      i => @placements[i].is_return and is_same_fault(rest[i], finding),
     )
     else @colleague_to_join(rest, finding, moment)
     else last_before(rest.size, i => not @was_left(i, moment) and repairs(rest[i], finding))
     else latest
+}
+
+// Returns the last visit that `matches`, of those that a report on `job` could be a return to.
+fn Grouping.last_to_return_to(
+  self,
+  earlier: [Finding],
+  job: Job,
+  moment: Moment,
+  matches: fn(Size) -> Bool,
+) -> Size? {
+  last_before(
+    earlier.size,
+    i => @was_left(i, moment) and not earlier[i].is_unfinished_for(job) and matches(i),
+  )
 }
 
 // What `joins_colleagues` and `keeps_crews_together` need of each visit's choice.

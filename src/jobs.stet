@@ -57,6 +57,7 @@ pub fn find(findings: [Finding]) -> List<Job> {
     invariant jobs.size == at
     invariant links_overlaps(findings, jobs)
     invariant ends_at_breaks(findings, jobs)
+    invariant every i in 0..at { jobs[i].started_at <= findings[i].started_at }
 
     var job = Job { id: at, started_at: finding.started_at, finished_at: finding.finished_at }
 
@@ -65,9 +66,11 @@ pub fn find(findings: [Finding]) -> List<Job> {
     var joined = List<Job>()
     if finding.is_ordinary_repair() {
       for i, other in jobs {
-        invariant finding.finished_at <= job.finished_at
+        invariant job.started_at <= finding.started_at and finding.finished_at <= job.finished_at
         invariant every it in joined {
-          finding.started_at < it.finished_at and it.finished_at <= job.finished_at
+          finding.started_at < it.finished_at
+            and job.started_at <= it.started_at
+            and it.finished_at <= job.finished_at
         }
 
         invariant every k in 0..i {
@@ -142,10 +145,16 @@ pub fn reports_on(findings: [Finding], jobs: [Job], first: Size) -> List<Size> {
   job = jobs[first]
   var own_repairs = List<Size>(), reports = List<Size>()
   for at in first..jobs.size {
+    invariant every i in own_repairs {
+      i < jobs.size and jobs[i] == job and findings[i].follows is none
+    }
+
     if jobs[at] == job and findings[at].is_ordinary_repair() { own_repairs.push(at) }
   }
 
   for at in first..jobs.size {
+    invariant every i in reports { i < jobs.size and is_on_job(findings, jobs, job, i) }
+
     visit = findings[at]
     follows_during = job.is_under_way(visit.started_at)
       and visit.follows is not none
