@@ -135,7 +135,8 @@ pub spec fn is_on_job(findings: [Finding], jobs: [Job], job: Job, at: Int) -> Bo
 }
 
 // Returns the positions, from `first` on, of the reports on that visit's job. `find` gives a
-// follow-up one job, but it's on each that it begins during.
+// follow-up one job, but it's on each that it begins during. `findings` are in the order that the
+// visits began.
 pub fn reports_on(findings: [Finding], jobs: [Job], first: Size) -> List<Size> {
   require jobs.size == findings.size
   claim every at in result {
@@ -143,8 +144,9 @@ pub fn reports_on(findings: [Finding], jobs: [Job], first: Size) -> List<Size> {
   }
 
   job = jobs[first]
+  end = findings.partition_point(it => it.started_at <= job.finished_at)
   var own_repairs = List<Size>(), reports = List<Size>()
-  for at in first..jobs.size {
+  for at in first..end {
     invariant every i in own_repairs {
       i < jobs.size and jobs[i] == job and findings[i].follows is none
     }
@@ -152,7 +154,7 @@ pub fn reports_on(findings: [Finding], jobs: [Job], first: Size) -> List<Size> {
     if jobs[at] == job and findings[at].is_ordinary_repair() { own_repairs.push(at) }
   }
 
-  for at in first..jobs.size {
+  for at in first..end {
     invariant every i in reports { i < jobs.size and is_on_job(findings, jobs, job, i) }
 
     visit = findings[at]
