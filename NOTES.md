@@ -2,9 +2,10 @@
 
 ## Open questions for the owner
 
-**How should a repair get its order number if the same report freed a passenger?** Refusing that report
-with `order_needed` would break rule 2, so one with `passenger_freed_at` is accepted without a number.
-Its repair is still `no_callouts_left`, and a number can't be added later, so that bill may quote none.
+**May stored charges change, to close a rare gap in rule 8?** Two colleagues repair misuse of the doors
+from 09:00 to 10:00, and one of them follows it up from 10:00 to 13:00. A worn lock is repaired from 09:00
+to 12:00, and a worn belt from 10:00. The belt uses a second callout if the colleague with the follow-up
+reported first, and otherwise shares the lock's. That stays for now, as mending it would alter old bills.
 
 ## Rules that must always hold
 
@@ -101,7 +102,8 @@ Its repair is still `no_callouts_left`, and a number can't be added later, so th
   of any visit to that elevator, however old. A recorded correction keeps the charges that it listed.
 - Symptoms are kept for people to read. Only the diagnosis, the times and the trips decide anything.
 - A second visit for the same call that wasn't announced gives the same `failed_at`, so it's a free
-  return even if the elevator ran meanwhile. It has to begin within 300 days of the failure.
+  return even if the elevator ran meanwhile. It has to begin within 300 days of the failure. But an
+  unannounced second repair of the same damage is charged.
 - Any visit but a bare release counts as a repair, even one that found no fault.
 - A mechanic can't report overlapping times at one elevator. A visit lasts a week at most, and may
   finish at most five minutes ahead of the server's clock.

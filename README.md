@@ -149,6 +149,9 @@ A new report gets 400 `bad_times` if its `failed_at` is more than 300 days of 24
 month, isn't noticed, and can change who pays. Nor is the same wrong year in all of a report's times.
 The 300 days don't apply to a follow-up.
 
+A report that freed a passenger is accepted without an order number, and one can't be added later. So
+the bill for its repair may quote none.
+
 A report gets 409 once its elevator has 2,000 that aren't withdrawn. One with `passenger_freed_at`
 gets it only at 2,100. Withdrawn reports are kept, and take no room.
 
