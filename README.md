@@ -199,25 +199,27 @@ tested.
 **Proved of episodes and free returns:**
 - Two reports count as the same fault just when the tree, the days and the trips say so, as above.
 - A visit joins an episode only if it's for the same fault as an earlier visit there. The exception is
-  a free return, for which another report on its job may show the fault, if neither is for damage.
+  a free return, for which another report on its job may show the fault, if neither is for damage. A
+  follow-up counts as on each job for its fault that it begins during.
+- For a free return, that earlier visit is never just a follow-up for damage that hadn't ended when the
+  return's job began. A job begins no later than any of its reports, and just when is only tested.
 - An episode's first visit is never a free return, and nor is a repair of damage.
 - A follow-up is in the episode of the visit that it follows, and is a free return just when that is.
   It never uses a callout, and is `same_callout` if that visit used or shared one. That it's a repair
   with that visit's fault, cause and day of failure is checked on every call.
 
-The next four are proved of reports that aren't follow-ups:
+The next five are proved of reports that aren't follow-ups:
 - Repairs for the same fault whose times overlap, directly or through another of them, are one job.
 - A visit is a free return just when its episode has had a repair, and the episode's first job was over
   when the visit began.
 - A visit for the same fault as an earlier repair or follow-up is a free return if that episode's first
   job was over, unless the visit is for damage. The job is always over if no repair, other than a
-  follow-up, was under way at the elevator.
+  follow-up, was under way at the elevator. A follow-up for damage counts only if it had ended when the
+  visit's job began.
+- A visit for the same fault as an earlier free return of any kind is free too, unless it's for damage.
 - A report is either a free return or in an earlier repair's episode if the two give the same diagnosis,
   failure time and trip counter, and that isn't damage. The same goes for the first repair that it
   fits, if neither is damage and it fits no repair or follow-up of another fault.
-
-It isn't proved that a colleague on a first repair is never taken for a free return, or that a
-follow-up makes a new breakdown free just as Limits says. REVIEWS.md has a case where each goes wrong.
 
 **Proved of the money:**
 - Each line of a visit's cost is its exact price, rounded to the nearest cent, and none of a release's
@@ -261,7 +263,12 @@ years don't overlap.
 
 **Only tested:**
 - That who of a crew reports first changes no shares. src/history.tests swaps colleagues among other
-  visits, in about 190,000 histories of four reports and in drawn ones of up to eight.
+  visits, in about 190,000 histories of four reports and in drawn ones of up to eight. NOTES.md's open
+  question has a rare case where it does.
+- That a colleague on a first repair isn't taken for a free return, and that a follow-up frees every
+  related breakdown whose repair it begins during. src/episodes.tests tries that breakdown among all
+  pairs of 60 other visits.
+- Which episode a free return joins, if it fits several.
 - That new damage stays out of an episode that has had a repair, and that a release alone for damage
   isn't a free return.
 - That overlapping repairs of unrelated faults are separate jobs, and which job a release or a
