@@ -80,6 +80,7 @@ fn largest_work(number: Int) -> json.Writer {
     .put("started_at", failed_at + 1h * number)
     .put("finished_at", failed_at + 1h * (number + 1))
     .put("trip_counter", 1_000_000_000)
+    .put("trip_counter_at_finish", 1_000_000_000)
     .put("symptoms", "s".repeat(4_000))
     .put("parts", List.filled(50, Part { name: "p".repeat(200) }))
     .put("work_left", "w".repeat(4_000))
