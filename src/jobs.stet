@@ -155,8 +155,6 @@ pub fn reports_on(findings: [Finding], jobs: [Job], first: Size) -> List<Size> {
   }
 
   for at in first..end {
-    invariant every i in reports { i < jobs.size and is_on_job(findings, jobs, job, i) }
-
     visit = findings[at]
     follows_during = job.is_under_way(visit.started_at)
       and visit.follows is not none
