@@ -96,8 +96,8 @@ reported first, and otherwise shares the lock's. That stays for now, as mending 
 - Public holidays don't count as weekends.
 - `trip_counter` is taken as the reading at the failure. If a mechanic gives a later one that's past
   the window's trips, a failure that came after the repair ended is a new fault.
-- If the trip counter went backward, as with a new controller, time alone decides whether the fault
-  has come back.
+- If the trip counter went backward since a visit's last reading, as with a new controller, time alone
+  decides whether the fault has come back.
 - Charges are never final. A late report, a correction or a change of contract can alter the charges
   of any visit to that elevator, however old. A recorded correction keeps the charges that it listed.
 - Symptoms are kept for people to read. Only the diagnosis, the times and the trips decide anything.

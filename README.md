@@ -199,8 +199,8 @@ tested.
 **Proved of episodes and free returns:**
 - Two reports count as the same fault just when the tree, the days and the trips say so, as above.
 - A visit joins an episode only if it's for the same fault as an earlier visit there. The exception is
-  a free return, for which another report on its job may show the fault, if neither is for damage. A
-  follow-up counts as on each job for its fault that it begins during.
+  a free return, for which another report on its job may show the fault, if neither is for damage. So
+  may a follow-up for that job's fault that begins during it.
 - For a free return, that earlier visit is never just a follow-up for damage that hadn't ended when the
   return's job began. A job begins no later than any of its reports, and just when is only tested.
 - An episode's first visit is never a free return, and nor is a repair of damage.
