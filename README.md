@@ -65,8 +65,9 @@ earlier free return, even a release alone, whatever else it fits.
 The window's trips count from the visit's `trip_counter`, or from its `trip_counter_at_finish` if it has
 one. That's the reading when the visit ended, and any report may give it. **Give it whenever the two
 differ,** as when the elevator ran on between the failure and the repair, or a new controller reads
-lower. It has `trip_counter`'s limits and decides nothing else. The visit shows it only if it was
-given, and a null counts as left out.
+lower. It has `trip_counter`'s limits and decides nothing else, apart from the order of colleagues'
+reports of damage with the very same times. The visit shows it only if it was given, and a null counts
+as left out.
 
 Repairs for the same fault whose times overlap, directly or through another of them, are one **job**.
 Times that only touch don't overlap: after a repair from 09:00 to 10:00, one from 10:00 is a return.
