@@ -1,12 +1,5 @@
 # Notes
 
-## Open questions for the owner
-
-**May stored charges change, to close a rare gap in rule 8?** Two colleagues repair misuse of the doors
-from 09:00 to 10:00, and one of them follows it up from 10:00 to 13:00. A worn lock is repaired from 09:00
-to 12:00, and a worn belt from 10:00. The belt uses a second callout if the colleague with the follow-up
-reported first, and otherwise shares the lock's. That stays for now, as mending it would alter old bills.
-
 ## Rules that must always hold
 
 1. One fault uses at most one of my callouts, however many visits it takes or mechanics attend.
@@ -22,7 +15,11 @@ reported first, and otherwise shares the lock's. That stays for now, as mending 
 6. Only a supervisor can correct a diagnosis, and the mechanic's report and every correction are kept.
 7. No other building manager sees my elevators, visits or charges.
 8. When colleagues give the same diagnosis, failure time and trip counter, who reports first changes
-   no report's shares.
+   no report's shares. Its limit is a rare case, which stays so that stored charges do: one of two
+   colleagues on damage follows it up while related repairs keep their job going. Say both repair
+   misuse of the doors from 09:00 to 10:00, and one follows it up until 13:00. A worn lock is repaired
+   from 09:00 to 12:00, and a worn belt from 10:00. The belt uses a second callout if the colleague
+   with the follow-up reported first, and otherwise shares the lock's.
 9. A new report whose failure is dated a year too early is never accepted.
 10. A withdrawn report is kept, but never takes the room of another.
 11. A `next` that I was given still works after its visit is withdrawn, and skips no visit that began
