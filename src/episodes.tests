@@ -173,6 +173,24 @@ test "a whole crew is a return if one of its reports is, whoever reports first" 
   expect grouped([repair(0, belt), colleague, inside]) == "0 0r 0r"
 }
 
+test "the fault that a job came back to comes before a colleague's" {
+  (first, other) = (repair(0, belt), repair(7, lock).during(8, 12))
+  crew = [repair(7, lock).during(9, 12), repair(7, "doors").during(10, 11)]
+  expect grouped([first, other, crew[0]]) == "0 1 1"
+  expect grouped([first, other, crew[0], crew[1]]) == "0 0r 0r 0r"
+}
+
+test "a release whose fault was repaired comes before that, if the visit fits no repair" {
+  // The job comes back to the damaged lock, but of the earlier visits the belt fits only the
+  // release.
+  earlier = [release(0, "doors"), repair(0, lock), repair(1, lock, :misuse)]
+  job = [lock, belt, "doors"].map(path => repair(7, path).during(9, 10))
+  expect grouped(earlier[..] + job) == "0 0 2 2r 0r 0r"
+
+  damage = repair(7, belt, :misuse).during(9, 10)
+  expect grouped(earlier[..] + [damage] + job) == "0 0 2 3 2r 2r 2r"
+}
+
 test "a release during a return is a return, whoever reports first" {
   (back, rescue) = (repair(7, "doors").during(9, 10), release(7, lock).during(9, 10))
   expect grouped([repair(0, belt), back, rescue]) == "0 0r 0r"
