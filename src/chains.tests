@@ -1,9 +1,8 @@
 // Drawn reports, follow-ups and supervisors' changes, checked against a plain list of the reports.
 import json
 import server/scenarios { Reply, TestClient }
-import ./episodes { Cause }
+import ./diagnosis { Cause, Diagnosis }
 import ./scenes { Site, refusal }
-import ./visit { Diagnosis }
 
 with scenarios
 

@@ -1,7 +1,7 @@
 // Drawn reports, corrections and withdrawals, checked against what the building manager reads.
 import json
 import server/scenarios { Reply, TestClient, kill, start }
-import ./episodes { Cause }
+import ./diagnosis { Cause }
 import ./scenes { Draft, Site, hire, motor, rediagnose, release_on, repair_on, withdraw }
 
 with scenarios

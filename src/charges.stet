@@ -1,6 +1,7 @@
 // Decides what kind of visit one visit is, and divides its cost.
 import ./contract { Coverage }
-import ./episodes { Cause, Finding }
+import ./diagnosis { Cause }
+import ./episodes { Finding }
 import ./money { Amount }
 import ./work { Cost }
 

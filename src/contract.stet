@@ -1,8 +1,8 @@
 // Maintenance plans, and the contract years in which an elevator has one.
 import time { Date }
-import ./episodes { Trips }
 import ./money { Percent }
 import ./names { Name }
+import ./repeat_window { Trips }
 
 pub type BaseCallouts = Int where 0 <= it <= 1_000
 pub type TripsPerCallout = Int where it >= 1

@@ -1,7 +1,7 @@
 // What is stored about a supervisor's corrections.
+import ./diagnosis { Diagnosis }
 import ./history { ChargeChange }
 import ./names { Remarks }
-import ./visit { Diagnosis }
 
 // What the latest correction made of a report. One that was withdrawn has no diagnosis.
 pub data Amendment { diagnosis: Diagnosis? }

@@ -2,8 +2,8 @@
 import json
 import tasks
 import server/scenarios { Reply, TestClient }
+import ./diagnosis { Diagnosis }
 import ./scenes { Draft, Site, billed, hire, motor, rediagnose, repair_on }
-import ./visit { Diagnosis }
 
 with scenarios
 

@@ -1,21 +1,8 @@
 // Groups one elevator's visits into fault episodes.
 import ./component { Lineage }
+import ./diagnosis { Cause }
 import ./jobs { Job }
-
-// Damage is the customer's risk, and no plan covers its repair.
-pub table Cause        | is_damage: Bool {
-  wear                 | false
-  manufacturing_defect | false
-  not_found            | false
-  misuse               | true
-  external             | true
-}
-
-pub type Trips = Int where 0 <= it <= 1_000_000_000
-pub type Days = Int where 0 <= it <= 3_650
-
-// How long a repair has to hold. The window closes when either limit is passed.
-pub data RepeatWindow { days: Days, trips: Trips }
+import ./repeat_window { RepeatWindow, Trips }
 
 // What grouping needs to know about a visit. `is_repair` is false if it only freed a passenger.
 // A follow-up has `follows`, the position of the visit that announced it.

@@ -4,11 +4,13 @@ import time { Date }
 import ./access { Viewer }
 import ./charges { Decision, Reason, Shares }
 import ./contract { Contract }
-import ./episodes { Finding, Trips }
+import ./diagnosis { Diagnosis }
+import ./episodes { Finding }
 import ./german_time
+import ./repeat_window { Trips }
 import ./settlement { Facts, Settlement }
 import ./state { State }
-import ./visit { Diagnosis, Visit }
+import ./visit { Visit }
 
 // `follows` is an id. Its position isn't known until the entries are sorted, so `facts` has none.
 pub data Entry {

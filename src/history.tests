@@ -1,5 +1,6 @@
 // Histories in which colleagues report among other visits, and many begin at the same moment.
-import ./episodes { Cause, RepeatWindow }
+import ./diagnosis { Cause }
+import ./repeat_window { RepeatWindow }
 import ./samples
 import ./work { Cost }
 

@@ -5,7 +5,7 @@ import server/access_test { Customer }
 import server/request_search
 import server/scenarios { Reply, TestClient, kill, start }
 import server/two_worlds
-import ./episodes { Cause }
+import ./diagnosis { Cause }
 import ./scenes { Site, hire, log_in, member_id, rediagnose, repair_on, sign_up, with_site }
 
 fn report_once(site: Site, i: Int) -> Reply {

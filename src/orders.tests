@@ -1,9 +1,8 @@
 // Reports at an elevator that needs order numbers.
 import json
 import server/scenarios { Reply, TestClient }
-import ./episodes { Cause }
+import ./diagnosis { Cause, Diagnosis }
 import ./scenes { Draft, FollowUpDraft, Site, billed, follow_up_on, morning_on, motor, refusal }
-import ./visit { Diagnosis }
 
 with scenarios
 

@@ -1,7 +1,7 @@
 // Scenes about who gets a free return, on README's terms.
 import json
 import server/scenarios { Reply }
-import ./episodes { Cause }
+import ./diagnosis { Cause }
 import ./samples { at }
 import ./scenes {
   Draft, FollowUpDraft, Site, billed, follow_up_on, morning_on, motor, with_readme_site,

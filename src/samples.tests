@@ -2,8 +2,8 @@
 import time
 import ./component { Lineage }
 import ./contract { Contract, Coverage, Plan }
-import ./episodes { RepeatWindow }
 import ./names { Code }
+import ./repeat_window { RepeatWindow }
 import ./tariff { Tariff }
 import ./work { Rates }
 

@@ -3,10 +3,9 @@
 import json
 import tasks
 import server/scenarios { Reply, TestClient, anonymous, as_user }
+import ./diagnosis { Cause, Diagnosis }
 import ./main
-import ./episodes { Cause }
 import ./samples
-import ./visit { Diagnosis }
 import ./work { Part }
 
 // Runs a scene on a new server, whose first supervisor is Sabine.

@@ -1,7 +1,8 @@
 import sim
 import tasks
 import time
-import ./episodes { Cause, RepeatWindow }
+import ./diagnosis { Cause }
+import ./repeat_window { RepeatWindow }
 import ./samples { contract_from }
 
 type Kind = repair | release | both

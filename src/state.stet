@@ -8,9 +8,10 @@ import ./access { Role }
 import ./component { Component }
 import ./contract { Contract, Plan, StartDate }
 import ./correction { Amendment, Correction }
+import ./diagnosis { Diagnosis }
 import ./names { Name }
 import ./tariff { Tariff }
-import ./visit { Diagnosis, Visit }
+import ./visit { Visit }
 
 // Charges are worked out from all of an elevator's rows, so each elevator has a quota.
 const max_contract_years = 200

@@ -1,9 +1,8 @@
 // What is stored about a visit.
-import ./episodes { Cause, RepeatWindow, Trips }
-import ./names { Code, Name, Remarks }
+import ./diagnosis { Diagnosis }
+import ./names { Name, Remarks }
+import ./repeat_window { RepeatWindow, Trips }
 import ./work { Cost, Work }
-
-pub data Diagnosis { component: Code, cause: Cause }
 
 // The ids of the visit that announced a follow-up, and of the report that began their chain.
 pub data Follows { visit: Text, first: Text }

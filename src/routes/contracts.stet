@@ -7,10 +7,10 @@ import server/private_rows { Private }
 import server/verbs { Verbs }
 import /src/access { Supervisor }
 import /src/contract { Contract, Coverage, StartDate }
-import /src/episodes { Trips }
 import /src/german_time
 import /src/history { History }
 import /src/names { Code }
+import /src/repeat_window { Trips }
 import /src/state { database }
 
 pub fn add_routes(edit router: http.Router<Text>) {

@@ -7,11 +7,11 @@ import server/saved_state { Tx }
 import server/verbs { Verbs }
 import /src/access { Supervisor, Viewer }
 import /src/correction { Amendment, Correction }
+import /src/diagnosis { Diagnosis }
 import /src/follow_up
 import /src/history { ChargeChange }
 import /src/names { Code, Remarks }
 import /src/state { State, database }
-import /src/visit { Diagnosis }
 import ./paging { Page, Wanted }
 
 pub fn add_routes(edit router: http.Router<Text>) {

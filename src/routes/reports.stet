@@ -6,13 +6,14 @@ import server/private_rows { Private }
 import server/verbs { Verbs }
 import /src/access { Mechanic, Viewer }
 import /src/charges { Reason }
-import /src/episodes { Trips }
+import /src/diagnosis { Diagnosis }
 import /src/follow_up
 import /src/german_time
 import /src/history
 import /src/names { Code, Name, Remarks }
+import /src/repeat_window { Trips }
 import /src/state { State, database }
-import /src/visit { Diagnosis, Follows, Visit }
+import /src/visit { Follows, Visit }
 import /src/work { Job, Parts, Work, longest_visit }
 import ./visits
 

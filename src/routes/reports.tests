@@ -1,9 +1,9 @@
 import server/scenarios
-import /src/episodes { Cause }
+import /src/diagnosis { Cause }
 import /src/names { Name }
 import /src/samples { at }
 import /src/scenes {
-  Draft, billed, morning_on, motor, repair_on, release_on, tariff_from, with_readme_site, with_site,
+  Draft, billed, morning_on, motor, release_on, repair_on, tariff_from, with_readme_site, with_site,
 }
 
 with scenarios

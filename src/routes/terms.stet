@@ -6,8 +6,8 @@ import server/http { Created, Reply, Request, Response }
 import server/verbs { Verbs }
 import /src/access { Mechanic, Supervisor }
 import /src/contract { BaseCallouts, Coverage, Plan, TripsPerCallout }
-import /src/episodes { RepeatWindow }
 import /src/names { Code, Name }
+import /src/repeat_window { RepeatWindow }
 import /src/state { database }
 import /src/tariff { Tariff }
 import /src/work { Rates }

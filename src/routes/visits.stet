@@ -4,12 +4,12 @@ import json { Json }
 import server/http { Request, SignedIn }
 import server/verbs { Verbs }
 import /src/access { Viewer }
+import /src/diagnosis { Diagnosis }
 import /src/follow_up { Status }
 import /src/history { Charge, History }
 import /src/money { Amount }
 import /src/names { Code }
 import /src/state { State, database }
-import /src/visit { Diagnosis }
 import /src/work { Cost, Parts }
 import ./paging { Page, Wanted }
 

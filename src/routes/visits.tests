@@ -1,5 +1,5 @@
 import server/scenarios
-import /src/episodes { Cause }
+import /src/diagnosis { Cause }
 import /src/samples
 import /src/scenes {
   Draft, billed, ids_in, morning_on, motor, release_on, repair_on, tariff_from, with_readme_site,

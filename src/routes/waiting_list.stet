@@ -4,10 +4,11 @@ import json { Json }
 import server/http { Request, SignedIn }
 import server/verbs { Verbs }
 import /src/access { Viewer }
+import /src/diagnosis { Diagnosis }
 import /src/follow_up
 import /src/history
 import /src/state { State, database }
-import /src/visit { Diagnosis, Visit }
+import /src/visit { Visit }
 import ./paging { Page, Wanted }
 
 pub fn add_routes(edit router: http.Router<Text>) { router.read("GET /follow-ups", list) }
