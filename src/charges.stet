@@ -1,7 +1,7 @@
 // Decides what kind of visit one visit is, and divides its cost.
 import ./contract { Coverage }
 import ./diagnosis { Cause }
-import ./episodes { Finding }
+import ./finding { Finding }
 import ./money { Amount }
 import ./work { Cost }
 

@@ -1,3 +1,6 @@
+import ./component
+import ./diagnosis { Cause }
+import ./repeat_window { RepeatWindow, Trips }
 import ./samples
 
 const belt = "doors/operator/belt"

@@ -5,7 +5,7 @@ import ./access { Viewer }
 import ./charges { Decision, Reason, Shares }
 import ./contract { Contract }
 import ./diagnosis { Diagnosis }
-import ./episodes { Finding }
+import ./finding { Finding, are_in_order }
 import ./german_time
 import ./repeat_window { Trips }
 import ./settlement { Facts, Settlement }
@@ -86,7 +86,7 @@ pub type History {
   settlements: List<Settlement>,
 }
   claim ids_differ(@entries)
-  claim episodes.are_in_order(@entries.map(entry => entry.facts).map(visit => visit.finding))
+  claim are_in_order(@entries.map(entry => entry.facts).map(visit => visit.finding))
   claim @settlements == settlement.settle(linked_facts(@entries), @contracts)
 
 // An episode is known by the id of its first visit.

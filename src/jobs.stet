@@ -1,5 +1,5 @@
 // Works out which repairs were one job, as when a heavy repair takes two mechanics.
-import ./episodes { Finding, repairs }
+import ./finding { Finding, repairs }
 
 // `id` is the position of one of the job's visits. Its times run from the start of its first repair
 // to the end of its last.

@@ -3,7 +3,10 @@
 import time { Date }
 import ./charges { Allowance, Decision, Reason, Shares }
 import ./contract { Contract, Coverage }
-import ./episodes { Finding, Placement }
+import ./episodes { Placement }
+import ./finding {
+  Finding, agree, are_in_order, are_linked, fits_one_fault, is_same_fault, repairs, shares_fault,
+}
 import ./jobs { Job }
 import ./work { Cost }
 
@@ -109,8 +112,8 @@ spec fn was_left(
 // diagnosis, failure time and trip counter, or since it fits no other fault.
 spec fn are_one_crew(visits: [Facts], i: Int, j: Int) -> Bool {
   findings = visits.map(visit => visit.finding)
-  episodes.shares_fault(findings[i], findings[j])
-    and (episodes.agree(findings[i], findings[j]) or episodes.fits_one_fault(findings, i, j))
+  shares_fault(findings[i], findings[j])
+    and (agree(findings[i], findings[j]) or fits_one_fault(findings, i, j))
 }
 
 pub fn callouts_used(settlements: [Settlement], year: Int) -> Size {
@@ -121,8 +124,8 @@ pub fn callouts_used(settlements: [Settlement], year: Int) -> Size {
 
 // The visits get the callouts in the order that they began.
 pub fn settle(visits: [Facts], contracts: [Contract]) -> List<Settlement> {
-  proved require episodes.are_in_order(visits.map(visit => visit.finding))
-  require episodes.are_linked(visits.map(visit => visit.finding))
+  proved require are_in_order(visits.map(visit => visit.finding))
+  require are_linked(visits.map(visit => visit.finding))
   require every visit in visits {
     if visit.finding.follows is some(i) {
       i < visits.size and visits[i].failed_on == visit.failed_on
@@ -178,11 +181,11 @@ pub fn settle(visits: [Facts], contracts: [Contract]) -> List<Settlement> {
   // Any report that looks like that fault uses a callout only for a second fault, which has none.
   claim every j in 0..result.size {
     every i in 0..j {
-      if episodes.is_same_fault(visits[i].finding, visits[j].finding)
+      if is_same_fault(visits[i].finding, visits[j].finding)
           and result[i].reason is :callout_used
           and result[j].reason is :callout_used {
         any k in 0..j {
-          episodes.shares_fault(visits[k].finding, visits[j].finding)
+          shares_fault(visits[k].finding, visits[j].finding)
             and result[k].episode == result[j].episode
             and result[k].reason is :no_contract | :no_callouts_left
             and result[k].year != result[j].year
@@ -225,7 +228,7 @@ pub fn settle(visits: [Facts], contracts: [Contract]) -> List<Settlement> {
   // A repair that didn't hold is followed by a free return.
   claim every j in 0..result.size {
     every i in 0..j {
-      if episodes.repairs(visits[i].finding, visits[j].finding)
+      if repairs(visits[i].finding, visits[j].finding)
           and not visits[j].finding.cause.is_damage
           and visits[j].finding.follows is none
           and not episodes.is_unfinished_damage(visits[i].finding, job_of[j])
@@ -238,7 +241,7 @@ pub fn settle(visits: [Facts], contracts: [Contract]) -> List<Settlement> {
   // Whatever makes a job, a failed repair costs the customer nothing once everyone has left.
   claim every j in 0..result.size {
     every i in 0..j {
-      if episodes.repairs(visits[i].finding, visits[j].finding)
+      if repairs(visits[i].finding, visits[j].finding)
           and not visits[j].finding.cause.is_damage
           and visits[j].finding.follows is none
           and not episodes.is_unfinished_damage(visits[i].finding, job_of[j])
@@ -252,7 +255,7 @@ pub fn settle(visits: [Facts], contracts: [Contract]) -> List<Settlement> {
   claim every j in 0..result.size {
     every i in 0..j {
       if result[i].reason is :fault_not_fixed
-          and episodes.is_same_fault(visits[i].finding, visits[j].finding)
+          and is_same_fault(visits[i].finding, visits[j].finding)
           and not visits[j].finding.cause.is_damage
           and visits[j].finding.follows is none {
         result[j].reason is :fault_not_fixed and result[j].shares.customer == 0
@@ -403,7 +406,7 @@ pub fn settle(visits: [Facts], contracts: [Contract]) -> List<Settlement> {
 
   prove every j in 0..visits.size {
     every i in 0..j {
-      if episodes.repairs(findings[i], findings[j])
+      if repairs(findings[i], findings[j])
           and not findings[j].cause.is_damage
           and findings[j].follows is none
           and not episodes.is_unfinished_damage(findings[i], job_of[j])
@@ -424,7 +427,7 @@ pub fn settle(visits: [Facts], contracts: [Contract]) -> List<Settlement> {
   prove every j in 0..visits.size {
     every k in 0..j {
       if settlements[j].reason is :callout_used
-          and episodes.shares_fault(findings[k], findings[j])
+          and shares_fault(findings[k], findings[j])
           and placements[k].episode == placements[j].episode {
         settlements[k].reason is :no_contract | :no_callouts_left
           and settlements[k].year != settlements[j].year
@@ -434,15 +437,12 @@ pub fn settle(visits: [Facts], contracts: [Contract]) -> List<Settlement> {
 
   prove every j in 0..visits.size {
     every i in 0..j {
-      if episodes.is_same_fault(findings[i], findings[j])
+      if is_same_fault(findings[i], findings[j])
           and settlements[i].reason is :callout_used
           and settlements[j].reason is :callout_used {
-        episodes.shares_fault(findings[i], findings[j])
-          and not placements[j].is_return
-          and any k in 0..j {
-            episodes.shares_fault(findings[k], findings[j])
-              and placements[k].episode == placements[j].episode
-          }
+        shares_fault(findings[i], findings[j]) and not placements[j].is_return and any k in 0..j {
+          shares_fault(findings[k], findings[j]) and placements[k].episode == placements[j].episode
+        }
       }
     }
   }
