@@ -1,22 +1,22 @@
 // Chooses the earlier visit whose episode a report joins.
 part of episodes
 
-// Returns the visit whose episode `finding` joins, as things stood at `moment`. A failed repair
-// comes first and then a release that was a return, so that nothing in between can hide them. Next
-// is a colleague who found no damage, since damage may have its own episode, in which the fault
-// would use a second callout.
-fn Grouping.previous_for_fault(
+// Returns the visit whose episode `finding` joins, as things stood at `moment`, or none if it's a
+// new fault. It found no damage. `job_returns_to` is the visit that its whole job came back to.
+fn Grouping.choose(
   self,
   earlier: [Finding],
   finding: Finding,
   job: Job,
   moment: Moment,
+  job_returns_to: Size?,
 ) -> Size? {
   require earlier.size <= @placements.size
   claim if result is some(found) {
-    found < earlier.size
-      and is_same_fault(earlier[found], finding)
-      and if is_unfinished_damage(earlier[found], job) { not @was_left(found, moment) }
+    (result == job_returns_to and @was_left(found, moment))
+      or (found < earlier.size
+        and is_same_fault(earlier[found], finding)
+        and if is_unfinished_damage(earlier[found], job) { not @was_left(found, moment) })
   }
 
   claim every i in 0..earlier.size {
@@ -38,36 +38,135 @@ fn Grouping.previous_for_fault(
 
   claim if not @was_left(result, moment) { @is_right_colleague(earlier, finding, result) }
 
-  latest = try last_before(earlier.size, i => {
-    is_same_fault(earlier[i], finding)
-      and not (is_unfinished_for(earlier[i], job) and @was_left(i, moment))
-  })
+  crews_return: Size? = if @was_left(job_returns_to, moment) { job_returns_to } else { none }
 
-  rest = earlier[..latest + 1]
-  @last_to_return_to(rest, job, moment, i => repairs(rest[i], finding))
-    else @last_to_return_to(
-      rest,
-      job,
-      moment,
-      i => @placements[i].is_return and is_same_fault(rest[i], finding),
-    )
-    else @colleague_to_join(rest, finding, moment)
-    else last_before(rest.size, i => not @was_left(i, moment) and repairs(rest[i], finding))
+  // `latest` is the last resort, but is found first for speed. A new fault fits nothing, and then
+  // takes one pass over the visits and not one for each step. Nor need a step look past `latest`.
+  latest = @latest_fit(earlier, finding, job, moment) else return crews_return
+  visits = earlier[..latest + 1]
+
+  // The first four make it a return, so that nothing in between can hide one. A colleague who found
+  // no damage is next, since in the episode of some damage the fault would use a second callout.
+  @failed_repair(visits, finding, job, moment)
+    else @earlier_return(visits, finding, job, moment)
+    else @release_since_repaired(visits, finding, latest, moment)
+    else crews_return
+    else @colleague_to_join(visits, finding, moment)
+    else @repair_under_way(visits, finding, moment)
     else latest
 }
 
-// Returns the last visit that `matches`, of those that a report on `job` could be a return to.
-fn Grouping.last_to_return_to(
+// New damage never joins an episode that has had a repair. But a release during the repair of that
+// damage isn't new, and joins it just as if it had been reported first.
+fn Grouping.choose_for_damage(self, findings: [Finding], job_of: [Job], at: Size) -> Size? {
+  claim if result is some(found) {
+    found < at
+      and is_same_fault(findings[found], findings[at])
+      and if findings[at].is_repair { @repaired_at[@placements[found].episode] is none }
+  }
+
+  finding = findings[at]
+  last_before(at, i => {
+    is_during_its_repair = not finding.is_repair
+      and findings[i].is_ordinary_repair()
+      and findings[i].cause.is_damage
+      and job_of[i] == job_of[at]
+    may_join = is_during_its_repair or @repaired_at[@placements[i].episode] is none
+    may_join and is_same_fault(findings[i], finding)
+  })
+}
+
+// Returns a visit to the fault that a job came back to, if any of its reports shows that one wasn't
+// fixed. `first` is the job's first report that isn't a follow-up.
+fn Grouping.choose_for_job(self, findings: [Finding], job_of: [Job], first: Size) -> Size? {
+  proved require are_linked(findings)
+  require job_of.size == findings.size
+  claim if result is some(found) {
+    found < first
+      and job_fits(findings, job_of, job_of[first], findings[found])
+      and not is_unfinished_damage(findings[found], job_of[first])
+  }
+
+  job = job_of[first]
+  for at in jobs.reports_on(findings, job_of, first) {
+    if findings[at].cause.is_damage { continue }
+
+    // A follow-up counts here, or a colleague who forgot `follows` could use a second callout.
+    chosen: Size? = match findings[at].follows {
+      none => @choose(findings[..first], findings[at], job, job.started_at, job_returns_to: none)
+      some(followed) => if followed < first { followed } else { none }
+    }
+
+    if @was_left(chosen, job.started_at) { return chosen }
+  }
+
+  none
+}
+
+// Returns the latest visit that `finding` fits, and whose episode it may join.
+fn Grouping.latest_fit(
   self,
   earlier: [Finding],
+  finding: Finding,
   job: Job,
   moment: Moment,
-  matches: fn(Size) -> Bool,
+) -> Size? {
+  last_before(earlier.size, i => {
+    is_same_fault(earlier[i], finding)
+      and not (is_unfinished_for(earlier[i], job) and @was_left(i, moment))
+  })
+}
+
+fn Grouping.failed_repair(
+  self,
+  earlier: [Finding],
+  finding: Finding,
+  job: Job,
+  moment: Moment,
 ) -> Size? {
   last_before(
     earlier.size,
-    i => @was_left(i, moment) and not is_unfinished_for(earlier[i], job) and matches(i),
+    i => @may_return_to(earlier, i, job, moment) and repairs(earlier[i], finding),
   )
+}
+
+// Returns the latest return that `finding` fits. With no failed repair, that's a release.
+fn Grouping.earlier_return(
+  self,
+  earlier: [Finding],
+  finding: Finding,
+  job: Job,
+  moment: Moment,
+) -> Size? {
+  last_before(earlier.size, i => {
+    @may_return_to(earlier, i, job, moment)
+      and @placements[i].is_return
+      and is_same_fault(earlier[i], finding)
+  })
+}
+
+// Returns `latest` if its episode's first job is over, and `finding` fits no repair that's under
+// way. With no failed repair, `latest` is then a release from before the end of that job.
+fn Grouping.release_since_repaired(
+  self,
+  earlier: [Finding],
+  finding: Finding,
+  latest: Size,
+  moment: Moment,
+) -> Size? {
+  if not @was_left(latest, moment) { return none }
+  if @repair_under_way(earlier, finding, moment) is none { latest } else { none }
+}
+
+// Returns the latest repair that `finding` fits and whose episode's first job isn't over. With no
+// colleague to join, that's a repair of damage.
+fn Grouping.repair_under_way(self, earlier: [Finding], finding: Finding, moment: Moment) -> Size? {
+  last_before(earlier.size, i => not @was_left(i, moment) and repairs(earlier[i], finding))
+}
+
+// Returns whether a report on `job` could be a return to the visit at `at`.
+fn Grouping.may_return_to(self, earlier: [Finding], at: Size, job: Job, moment: Moment) -> Bool {
+  @was_left(at, moment) and not is_unfinished_for(earlier[at], job)
 }
 
 // A job can't have come back to a follow-up for damage that hadn't ended when it began.
@@ -138,53 +237,6 @@ fn is_on_crews_fault(other: Finding, earlier: [Finding], first: Size, finding: F
       and are_one_crew(it, earlier[first])
       and is_colleague(it, finding)
       and is_same_fault(it, other)
-  })
-}
-
-// Returns a visit to the fault that a job came back to, if any of its reports shows that one wasn't
-// fixed. `first` is the job's first report that isn't a follow-up.
-fn Grouping.unfixed_before_job(self, findings: [Finding], job_of: [Job], first: Size) -> Size? {
-  proved require are_linked(findings)
-  require job_of.size == findings.size
-  claim if result is some(found) {
-    found < first
-      and job_fits(findings, job_of, job_of[first], findings[found])
-      and not is_unfinished_damage(findings[found], job_of[first])
-  }
-
-  job = job_of[first]
-  for at in jobs.reports_on(findings, job_of, first) {
-    if findings[at].cause.is_damage { continue }
-
-    // A follow-up counts here, or a colleague who forgot `follows` could use a second callout.
-    previous: Size? = match findings[at].follows {
-      none => @previous_for_fault(findings[..first], findings[at], job, job.started_at)
-      some(followed) => if followed < first { followed } else { none }
-    }
-
-    if @was_left(previous, job.started_at) { return previous }
-  }
-
-  none
-}
-
-// New damage never joins an episode that has had a repair. But a release during the repair of that
-// damage isn't new, and joins it just as if it had been reported first.
-fn Grouping.previous_for_damage(self, findings: [Finding], job_of: [Job], at: Size) -> Size? {
-  claim if result is some(found) {
-    found < at
-      and is_same_fault(findings[found], findings[at])
-      and if findings[at].is_repair { @repaired_at[@placements[found].episode] is none }
-  }
-
-  finding = findings[at]
-  last_before(at, i => {
-    is_during_its_repair = not finding.is_repair
-      and findings[i].is_ordinary_repair()
-      and findings[i].cause.is_damage
-      and job_of[i] == job_of[at]
-    may_join = is_during_its_repair or @repaired_at[@placements[i].episode] is none
-    may_join and is_same_fault(findings[i], finding)
   })
 }
 

@@ -174,7 +174,7 @@ pub fn group(findings: [Finding], job_of: [Job]) -> List<Placement> {
   claim returns_stay_free(findings, result)
 
   var grouping = Grouping { placements: [], repaired_at: List.filled(findings.size, none) }
-  var unfixed_by_job = Map<Job, Size?>()
+  var returns_by_job = Map<Job, Size?>()
   for at, finding in findings {
     invariant grouping.placements.size == at and grouping.repaired_at.size == findings.size
     invariant every i in 0..at {
@@ -219,7 +219,7 @@ pub fn group(findings: [Finding], job_of: [Job]) -> List<Placement> {
       if grouping.placements[i].is_return { grouping.was_left(i, findings[i].started_at) }
     }
 
-    invariant every seen, found in unfixed_by_job {
+    invariant every seen, found in returns_by_job {
       if found is some(i) {
         i < at
           and job_fits(findings, job_of, seen, findings[i])
@@ -238,18 +238,16 @@ pub fn group(findings: [Finding], job_of: [Job]) -> List<Placement> {
     }
 
     job = job_of[at]
-    unfixed =
-      unfixed_by_job.get_or_insert_by(job, () => grouping.unfixed_before_job(findings, job_of, at))
-    previous = if finding.cause.is_damage {
-      grouping.previous_for_damage(findings, job_of, at)
+    returns_to =
+      returns_by_job.get_or_insert_by(job, () => grouping.choose_for_job(findings, job_of, at))
+    chosen = if finding.cause.is_damage {
+      grouping.choose_for_damage(findings, job_of, at)
     } else {
-      own = grouping.previous_for_fault(findings[..at], finding, job, finding.started_at)
-      is_crew_back = grouping.was_left(unfixed, finding.started_at)
-      if is_crew_back and not grouping.was_left(own, finding.started_at) { unfixed } else { own }
+      grouping.choose(findings[..at], finding, job, finding.started_at, returns_to)
     }
 
-    episode = if previous is some(i) { grouping.placements[i].episode } else { at }
-    is_return = grouping.was_left(previous, finding.started_at)
+    episode = if chosen is some(i) { grouping.placements[i].episode } else { at }
+    is_return = grouping.was_left(chosen, finding.started_at)
 
     prove every i in 0..at {
       if shares_fault(findings[i], finding) and not is_return and agree(findings[i], finding) {
@@ -262,7 +260,7 @@ pub fn group(findings: [Finding], job_of: [Job]) -> List<Placement> {
       }
     }
 
-    prove if previous is some(k) and k < at and agree(findings[k], finding) {
+    prove if chosen is some(k) and k < at and agree(findings[k], finding) {
       every i in 0..at {
         shares_fault(findings[i], findings[k]) == shares_fault(findings[i], finding)
       }
