@@ -115,6 +115,48 @@ spec fn returns_stay_free(findings: [Finding], placed: [Placement]) -> Bool {
   }
 }
 
+// No failed repair is missed, whatever came in between.
+spec fn misses_no_failed_repair(findings: [Finding], job_of: [Job], placed: [Placement]) -> Bool {
+  every j in 0..placed.size {
+    every i in 0..j {
+      if repairs(findings[i], findings[j])
+          and not findings[j].cause.is_damage
+          and findings[j].follows is none
+          and not is_unfinished_damage(findings[i], job_of[j])
+          and is_after_first_job(findings, job_of, placed, placed[i].episode, j) {
+        placed[j].is_return
+      }
+    }
+  }
+}
+
+// An episode with a repair has an end to its first job, and none of that job's repairs ends later.
+spec fn Grouping.covers_every_repair(self, findings: [Finding], job_of: [Job]) -> Bool {
+  every i in 0..@placements.size {
+    if findings[i].is_repair {
+      @repaired_at[@placements[i].episode] is some(end)
+        and (@placements[i].is_return
+          or findings[i].follows is not none
+          or job_of[i].finished_at <= end)
+    }
+  }
+}
+
+// Each such end is that of the job of one of the episode's first repairs.
+spec fn Grouping.has_only_real_ends(self, findings: [Finding], job_of: [Job]) -> Bool {
+  every episode in 0..findings.size {
+    if @repaired_at[episode] is some(end) {
+      any i in 0..@placements.size {
+        findings[i].is_ordinary_repair()
+          and @placements[i].episode == episode
+          and not @placements[i].is_return
+          and job_of[i].finished_at == end
+      }
+    }
+  }
+}
+
+// Places the visits one at a time, in the order that they began. `job_of` has each one's job.
 pub fn group(findings: [Finding], job_of: [Job]) -> List<Placement> {
   proved require are_in_order(findings) and are_linked(findings)
   require job_of.size == findings.size
@@ -158,63 +200,16 @@ pub fn group(findings: [Finding], job_of: [Job]) -> List<Placement> {
     if findings[j].is_repair and findings[j].cause.is_damage { not result[j].is_return }
   }
 
-  // No failed repair is missed, whatever came in between.
-  claim every j in 0..result.size {
-    every i in 0..j {
-      if repairs(findings[i], findings[j])
-          and not findings[j].cause.is_damage
-          and findings[j].follows is none
-          and not is_unfinished_damage(findings[i], job_of[j])
-          and is_after_first_job(findings, job_of, result, result[i].episode, j) {
-        result[j].is_return
-      }
-    }
-  }
-
+  claim misses_no_failed_repair(findings, job_of, result)
   claim returns_stay_free(findings, result)
 
   var grouping = Grouping { placements: [], repaired_at: List.filled(findings.size, none) }
   var returns_by_job = Map<Job, Size?>()
   for at, finding in findings {
     invariant grouping.placements.size == at and grouping.repaired_at.size == findings.size
-    invariant every i in 0..at {
-      if findings[i].is_repair {
-        grouping.repaired_at[grouping.placements[i].episode] is some(end)
-          and (grouping.placements[i].is_return
-            or findings[i].follows is not none
-            or job_of[i].finished_at <= end)
-      }
-    }
-
-    invariant every episode in 0..findings.size {
-      if grouping.repaired_at[episode] is some(end) {
-        any i in 0..at {
-          findings[i].is_ordinary_repair()
-            and grouping.placements[i].episode == episode
-            and not grouping.placements[i].is_return
-            and job_of[i].finished_at == end
-        }
-      }
-    }
-
-    invariant every j in 0..at {
-      every i in 0..j {
-        if repairs(findings[i], findings[j])
-            and not findings[j].cause.is_damage
-            and findings[j].follows is none
-            and not is_unfinished_damage(findings[i], job_of[j])
-            and is_after_first_job(
-              findings,
-              job_of,
-              grouping.placements,
-              grouping.placements[i].episode,
-              j,
-            ) {
-          grouping.placements[j].is_return
-        }
-      }
-    }
-
+    invariant grouping.covers_every_repair(findings, job_of)
+    invariant grouping.has_only_real_ends(findings, job_of)
+    invariant misses_no_failed_repair(findings, job_of, grouping.placements)
     invariant every i in 0..at {
       if grouping.placements[i].is_return { grouping.was_left(i, findings[i].started_at) }
     }
