@@ -13,32 +13,36 @@ fn Grouping.choose(
 ) -> Size? {
   require earlier.size <= @placements.size
   claim if result is some(found) {
-    (result == job_returns_to and @was_left(found, moment))
+    (result == job_returns_to and @is_first_job_over(found, moment))
       or (found < earlier.size
         and is_same_fault(earlier[found], finding)
-        and if is_unfinished_damage(earlier[found], job) { not @was_left(found, moment) })
+        and if is_unfinished_damage(earlier[found], job) { not @is_first_job_over(found, moment) })
   }
 
   claim every i in 0..earlier.size {
-    if @was_left(i, moment)
+    if @is_first_job_over(i, moment)
         and repairs(earlier[i], finding)
         and not is_unfinished_damage(earlier[i], job) {
-      @was_left(result, moment)
+      @is_first_job_over(result, moment)
     }
   }
 
   claim every i in 0..earlier.size {
-    if @was_left(i, moment)
+    if @is_first_job_over(i, moment)
         and @placements[i].is_return
         and is_same_fault(earlier[i], finding)
         and not is_unfinished_damage(earlier[i], job) {
-      @was_left(result, moment)
+      @is_first_job_over(result, moment)
     }
   }
 
-  claim if not @was_left(result, moment) { @is_right_colleague(earlier, finding, result) }
+  claim if not @is_first_job_over(result, moment) { @is_right_colleague(earlier, finding, result) }
 
-  crews_return: Size? = if @was_left(job_returns_to, moment) { job_returns_to } else { none }
+  crews_return: Size? = if @is_first_job_over(job_returns_to, moment) {
+    job_returns_to
+  } else {
+    none
+  }
 
   // `latest` is the last resort, but is found first for speed. A new fault fits nothing, and then
   // takes one pass over the visits and not one for each step. Nor need a step look past `latest`.
@@ -62,7 +66,7 @@ fn Grouping.choose_for_damage(self, findings: [Finding], job_of: [Job], at: Size
   claim if result is some(found) {
     found < at
       and is_same_fault(findings[found], findings[at])
-      and if findings[at].is_repair { @repaired_at[@placements[found].episode] is none }
+      and if findings[at].is_repair { @first_job_ends[@placements[found].episode] is none }
   }
 
   finding = findings[at]
@@ -71,7 +75,7 @@ fn Grouping.choose_for_damage(self, findings: [Finding], job_of: [Job], at: Size
       and findings[i].is_ordinary_repair()
       and findings[i].cause.is_damage
       and job_of[i] == job_of[at]
-    may_join = is_during_its_repair or @repaired_at[@placements[i].episode] is none
+    may_join = is_during_its_repair or @first_job_ends[@placements[i].episode] is none
     may_join and is_same_fault(findings[i], finding)
   })
 }
@@ -97,7 +101,7 @@ fn Grouping.choose_for_job(self, findings: [Finding], job_of: [Job], first: Size
       some(followed) => if followed < first { followed } else { none }
     }
 
-    if @was_left(chosen, job.started_at) { return chosen }
+    if @is_first_job_over(chosen, job.started_at) { return chosen }
   }
 
   none
@@ -113,7 +117,7 @@ fn Grouping.latest_fit(
 ) -> Size? {
   last_before(earlier.size, i => {
     is_same_fault(earlier[i], finding)
-      and not (is_unfinished_for(earlier[i], job) and @was_left(i, moment))
+      and not (is_unfinished_for(earlier[i], job) and @is_first_job_over(i, moment))
   })
 }
 
@@ -154,19 +158,19 @@ fn Grouping.release_since_repaired(
   latest: Size,
   moment: Moment,
 ) -> Size? {
-  if not @was_left(latest, moment) { return none }
+  if not @is_first_job_over(latest, moment) { return none }
   if @repair_under_way(earlier, finding, moment) is none { latest } else { none }
 }
 
 // Returns the latest repair that `finding` fits and whose episode's first job isn't over. With no
 // colleague to join, that's a repair of damage.
 fn Grouping.repair_under_way(self, earlier: [Finding], finding: Finding, moment: Moment) -> Size? {
-  last_before(earlier.size, i => not @was_left(i, moment) and repairs(earlier[i], finding))
+  last_before(earlier.size, i => not @is_first_job_over(i, moment) and repairs(earlier[i], finding))
 }
 
 // Returns whether a report on `job` could be a return to the visit at `at`.
 fn Grouping.may_return_to(self, earlier: [Finding], at: Size, job: Job, moment: Moment) -> Bool {
-  @was_left(at, moment) and not is_unfinished_for(earlier[at], job)
+  @is_first_job_over(at, moment) and not is_unfinished_for(earlier[at], job)
 }
 
 // A job can't have come back to a follow-up for damage that hadn't ended when it began.
@@ -207,14 +211,14 @@ spec fn Grouping.is_right_colleague(
 fn Grouping.colleague_to_join(self, earlier: [Finding], finding: Finding, moment: Moment) -> Size? {
   require earlier.size <= @placements.size
   proved require every i in 0..earlier.size {
-    if is_colleague(earlier[i], finding) { not @was_left(i, moment) }
+    if is_colleague(earlier[i], finding) { not @is_first_job_over(i, moment) }
   }
 
   claim @is_right_colleague(earlier, finding, result)
 
   first = try first_before(
     earlier.size,
-    i => not @was_left(i, moment) and is_colleague(earlier[i], finding),
+    i => not @is_first_job_over(i, moment) and is_colleague(earlier[i], finding),
   )
   episode = @placements[first].episode
   last_elsewhere = last_before(

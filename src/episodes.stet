@@ -11,13 +11,13 @@ import ./jobs { Job }
 // its episode's first job is over. But a follow-up is one just if the visit that it follows is.
 pub data Placement { episode: Size, is_return: Bool }
 
-// The visits that have been placed so far. `repaired_at` has the time that each episode's first job
-// ends, if it has had a repair.
-type Grouping { placements: List<Placement>, repaired_at: List<Moment?> }
-  claim every placed in @placements { placed.episode < @repaired_at.size }
+// The visits that have been placed so far. `first_job_ends` is by episode, and has none for one
+// that has had no repair.
+type Grouping { placements: List<Placement>, first_job_ends: List<Moment?> }
+  claim every placed in @placements { placed.episode < @first_job_ends.size }
 
 // The episode had a repair before the visit at `at`, and its first job was over when that began.
-pub spec fn is_after_first_job(
+pub spec fn is_first_job_over(
   findings: [Finding],
   job_of: [Job],
   placed: [Placement],
@@ -123,7 +123,7 @@ spec fn misses_no_failed_repair(findings: [Finding], job_of: [Job], placed: [Pla
           and not findings[j].cause.is_damage
           and findings[j].follows is none
           and not is_unfinished_damage(findings[i], job_of[j])
-          and is_after_first_job(findings, job_of, placed, placed[i].episode, j) {
+          and is_first_job_over(findings, job_of, placed, placed[i].episode, j) {
         placed[j].is_return
       }
     }
@@ -134,7 +134,7 @@ spec fn misses_no_failed_repair(findings: [Finding], job_of: [Job], placed: [Pla
 spec fn Grouping.covers_every_repair(self, findings: [Finding], job_of: [Job]) -> Bool {
   every i in 0..@placements.size {
     if findings[i].is_repair {
-      @repaired_at[@placements[i].episode] is some(end)
+      @first_job_ends[@placements[i].episode] is some(end)
         and (@placements[i].is_return
           or findings[i].follows is not none
           or job_of[i].finished_at <= end)
@@ -145,7 +145,7 @@ spec fn Grouping.covers_every_repair(self, findings: [Finding], job_of: [Job]) -
 // Each such end is that of the job of one of the episode's first repairs.
 spec fn Grouping.has_only_real_ends(self, findings: [Finding], job_of: [Job]) -> Bool {
   every episode in 0..findings.size {
-    if @repaired_at[episode] is some(end) {
+    if @first_job_ends[episode] is some(end) {
       any i in 0..@placements.size {
         findings[i].is_ordinary_repair()
           and @placements[i].episode == episode
@@ -166,7 +166,7 @@ pub fn group(findings: [Finding], job_of: [Job]) -> List<Placement> {
     if findings[j].follows is some(i) {
       result[j] == result[i]
     } else {
-      result[j].is_return == is_after_first_job(findings, job_of, result, result[j].episode, j)
+      result[j].is_return == is_first_job_over(findings, job_of, result, result[j].episode, j)
     }
   }
 
@@ -203,15 +203,15 @@ pub fn group(findings: [Finding], job_of: [Job]) -> List<Placement> {
   claim misses_no_failed_repair(findings, job_of, result)
   claim returns_stay_free(findings, result)
 
-  var grouping = Grouping { placements: [], repaired_at: List.filled(findings.size, none) }
+  var grouping = Grouping { placements: [], first_job_ends: List.filled(findings.size, none) }
   var returns_by_job = Map<Job, Size?>()
   for at, finding in findings {
-    invariant grouping.placements.size == at and grouping.repaired_at.size == findings.size
+    invariant grouping.placements.size == at and grouping.first_job_ends.size == findings.size
     invariant grouping.covers_every_repair(findings, job_of)
     invariant grouping.has_only_real_ends(findings, job_of)
     invariant misses_no_failed_repair(findings, job_of, grouping.placements)
     invariant every i in 0..at {
-      if grouping.placements[i].is_return { grouping.was_left(i, findings[i].started_at) }
+      if grouping.placements[i].is_return { grouping.is_first_job_over(i, findings[i].started_at) }
     }
 
     invariant every seen, found in returns_by_job {
@@ -242,7 +242,7 @@ pub fn group(findings: [Finding], job_of: [Job]) -> List<Placement> {
     }
 
     episode = if chosen is some(i) { grouping.placements[i].episode } else { at }
-    is_return = grouping.was_left(chosen, finding.started_at)
+    is_return = grouping.is_first_job_over(chosen, finding.started_at)
 
     prove every i in 0..at {
       if shares_fault(findings[i], finding) and not is_return and agree(findings[i], finding) {
@@ -264,7 +264,7 @@ pub fn group(findings: [Finding], job_of: [Job]) -> List<Placement> {
     grouping.placements.push(Placement { episode, is_return })
     if finding.is_repair and not is_return {
       end = job.finished_at
-      grouping.repaired_at[episode] = max(grouping.repaired_at[episode] else end, end)
+      grouping.first_job_ends[episode] = max(grouping.first_job_ends[episode] else end, end)
     }
   }
 
@@ -272,6 +272,6 @@ pub fn group(findings: [Finding], job_of: [Job]) -> List<Placement> {
 }
 
 // Returns whether there's a visit, and its episode's first job was over by `moment`.
-fn Grouping.was_left(self, visit: Size?, moment: Moment) -> Bool {
-  visit is some(i) and @repaired_at[@placements[i].episode] is some(end) and end <= moment
+fn Grouping.is_first_job_over(self, visit: Size?, moment: Moment) -> Bool {
+  visit is some(i) and @first_job_ends[@placements[i].episode] is some(end) and end <= moment
 }

@@ -1,13 +1,13 @@
 import server/scenarios { Reply, TestClient }
 import ./scenes {
   Draft, FollowUpDraft, Site, announcing, billed, cancel_follow_up, follow_up_on, hire, morning_on,
-  motor, rediagnose, refusal, with_order, withdraw,
+  motor, rediagnose, refusal, with_open_follow_up, withdraw,
 }
 
 with scenarios
 
 test "a follow-up shares its visit's callout after any wait, and opens a new window" {
-  with_order((site, a) => {
+  with_open_follow_up((site, a) => {
     expect site.show(a).text_at("follow_up") == "open"
 
     // May 2 is a Saturday.
@@ -30,7 +30,7 @@ test "a follow-up shares its visit's callout after any wait, and opens a new win
 }
 
 test "a breakdown during the wait is free, and so is its follow-up, but not the first one" {
-  with_order((site, a) => {
+  with_open_follow_up((site, a) => {
     b = site.report(announcing("2026-03-09"))
     expect billed(b) == "free_return fault_not_fixed 0.00 150.00 0.00"
     expect site.show(a).text_at("follow_up") == "open"
@@ -47,7 +47,7 @@ test "a new breakdown is a free return if a related follow-up begins during its 
     ("operator", "10:00", "included callout_used 150.00 0.00 0.00"),
     ("lock", "09:59", "included callout_used 150.00 0.00 0.00"),
   )
-  with_order((site, a) => {
+  with_open_follow_up((site, a) => {
     breakdown = site.report(morning_on("2026-06-01", component)).text_at("id")
     expect billed(follow_up_on("2026-06-01", a, follow_up_from, "11:00").send(site.sabine))
       .starts_with("included same_callout")
@@ -57,7 +57,7 @@ test "a new breakdown is a free return if a related follow-up begins during its 
 
 test "an announcement covers one crew, whoever of them reports first" {
   is_motor_first = each(false, true)
-  with_order((site, a) => {
+  with_open_follow_up((site, a) => {
     var crew = [
       (site.max, follow_up_on("2026-03-09", a), "150.00 0.00 0.00"),
       (
@@ -78,7 +78,7 @@ test "an announcement covers one crew, whoever of them reports first" {
 }
 
 test "a late shift may follow once a colleague links it, and stays if that one is withdrawn" {
-  with_order((site, a) => {
+  with_open_follow_up((site, a) => {
     (mia, noa) = (hire(site.sabine, "mia", "mechanic"), hire(site.sabine, "noa", "mechanic"))
     all_day = follow_up_on("2026-03-09", a, "09:00", "16:00")
     late = follow_up_on("2026-03-09", a, "13:00", "16:00").with_motor()
@@ -99,7 +99,7 @@ test "a late shift may follow once a colleague links it, and stays if that one i
 }
 
 test "a follow-up outlasts the 300 days and the contract, and changes with a late report" {
-  with_order((site, a) => {
+  with_open_follow_up((site, a) => {
     fitted = follow_up_on("2027-01-05", a).with_motor().send(site.max)
     expect billed(fitted) == "included same_callout 550.00 0.00 400.00"
 
@@ -113,14 +113,14 @@ test "a follow-up outlasts the 300 days and the contract, and changes with a lat
 }
 
 test "a follow-up is priced by its own day's tariff" {
-  with_order((site, a) => {
+  with_open_follow_up((site, a) => {
     expect site.sabine.post("/tariffs", scenes.tariff_from("2026-03-09", "120")).status() == 201
     expect follow_up_on("2026-03-09", a).send(site.max).json_at("cost.labor") == "120.00"
   })
 }
 
 test "correcting the first report corrects its whole chain" {
-  with_order((site, a) => {
+  with_open_follow_up((site, a) => {
     b = follow_up_on("2026-03-09", a).leaving_work().send(site.max).text_at("id")
     c = follow_up_on("2026-03-16", b).with_motor().send(site.max).text_at("id")
     reply = rediagnose(site.sabine, "e1", a, "belt", :misuse)
@@ -140,7 +140,7 @@ test "correcting the first report corrects its whole chain" {
 }
 
 test "a visit can be withdrawn only once nothing follows it" {
-  with_order((site, a) => {
+  with_open_follow_up((site, a) => {
     crew = [site.max, site.sabine].map(it => follow_up_on("2026-03-09", a).send(it).text_at("id"))
     for id in crew {
       expect refusal(withdraw(site.sabine, a)) == "409 has_follow_up"
@@ -156,7 +156,7 @@ test "a visit can be withdrawn only once nothing follows it" {
 }
 
 test "a follow-up that can't be one is refused, and isn't stored" {
-  with_order((site, a) => {
+  with_open_follow_up((site, a) => {
     (good, call) = (follow_up_on("2026-03-09", a), announcing("2026-03-09"))
     expect refusal(site.report(call.as_release())) == "400 bad_follow_up"
     for draft in [
@@ -184,7 +184,7 @@ test "a follow-up that can't be one is refused, and isn't stored" {
 }
 
 test "a report that follows nothing still needs its failure and its diagnosis" {
-  with_order((site, a) => {
+  with_open_follow_up((site, a) => {
     var draft = FollowUpDraft { ..follow_up_on("2026-03-09", a), follows: none }
     expect draft.send(site.max).text_at("message") == "failed_at: is needed"
     draft.failed_at = draft.started_at
@@ -193,7 +193,7 @@ test "a report that follows nothing still needs its failure and its diagnosis" {
 }
 
 test "a supervisor cancels an open follow-up for good, and that changes no charge" {
-  with_order((site, a) => {
+  with_open_follow_up((site, a) => {
     b = follow_up_on("2026-03-09", a).send(site.max).text_at("id")
     expect refusal(withdraw(site.sabine, a)) == "409 has_follow_up"
     expect refusal(cancel_follow_up(site.sabine, a)) == "409 no_follow_up"
@@ -221,7 +221,7 @@ test "a supervisor cancels an open follow-up for good, and that changes no charg
 }
 
 test "a cancellation needs a standing visit that left work" {
-  with_order((site, a) => {
+  with_open_follow_up((site, a) => {
     finished = site.report(morning_on("2026-03-09", "lock")).text_at("id")
     expect refusal(cancel_follow_up(site.sabine, finished)) == "409 no_follow_up"
     expect cancel_follow_up(site.sabine, "nothing").status() == 404
@@ -232,7 +232,7 @@ test "a cancellation needs a standing visit that left work" {
 }
 
 test "a follow-up whose own follow-up is cancelled is still corrected with its chain" {
-  with_order((site, a) => {
+  with_open_follow_up((site, a) => {
     b = follow_up_on("2026-03-09", a).leaving_work().send(site.max).text_at("id")
     corrected = rediagnose(site.sabine, "e1", a, "lock", :wear).json_at("after")
     reply = cancel_follow_up(site.sabine, b)

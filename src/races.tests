@@ -71,7 +71,7 @@ test "a withdrawal that races a correction and a colleague's report is final" (l
 
 test "of follow-ups on different days that are sent at once, one is taken" (lags: [Lag; 3]) {
   set_time_limit(120s)
-  scenes.with_order((site, a) => {
+  scenes.with_open_follow_up((site, a) => {
     replies = race(lags, i => follow_up_on("2026-03-1{i}", a).send(site.max))
     expect replies.map(reply => reply.status()).sorted() == [201, 409, 409]
     expect site.ann.get("/elevators/e1/visits").int_at("items.size") == 2
@@ -82,7 +82,7 @@ test "a follow-up that races a cancellation and a withdrawal wins against both o
   lags: [Lag; 3],
 ) {
   set_time_limit(120s)
-  scenes.with_order((site, a) => {
+  scenes.with_open_follow_up((site, a) => {
     statuses = race(lags, i => match i {
       0 => follow_up_on("2026-03-09", a).send(site.max)
       1 => scenes.cancel_follow_up(site.sabine, a)

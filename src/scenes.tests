@@ -183,7 +183,7 @@ pub fn announcing(day: Str) -> Draft {
 }
 
 // README's site with a contract for 2026 alone, and the id of a visit on March 2 that left work.
-pub fn with_order(scene: fn(Site, Text)) {
+pub fn with_open_follow_up(scene: fn(Site, Text)) {
   with_readme_site(site => {
     expect site.sabine.delete("/elevators/e1/contracts/2027-01-01").status() == 204
     first = site.report(announcing("2026-03-02"))

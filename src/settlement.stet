@@ -89,7 +89,7 @@ spec fn is_billed_by_the_terms(visit: Facts, contracts: [Contract], settled: Set
 }
 
 // The episode had a repair before the visit at `at`, and its first job was over when that began.
-spec fn was_left(
+spec fn is_first_job_over(
   visits: [Facts],
   job_of: [Job],
   settled: [Settlement],
@@ -110,7 +110,7 @@ spec fn was_left(
 
 // The visit at `j` is for the fault of the repair at `i` beyond doubt, since they give the same
 // diagnosis, failure time and trip counter, or since it fits no other fault.
-spec fn are_one_crew(visits: [Facts], i: Int, j: Int) -> Bool {
+spec fn is_surely_same_fault(visits: [Facts], i: Int, j: Int) -> Bool {
   findings = visits.map(visit => visit.finding)
   shares_fault(findings[i], findings[j])
     and (agree(findings[i], findings[j]) or fits_one_fault(findings, i, j))
@@ -163,7 +163,7 @@ pub fn settle(visits: [Facts], contracts: [Contract]) -> List<Settlement> {
   // A crew's reports of one fault land in one episode, whatever is reported between them.
   claim every j in 0..result.size {
     every i in 0..j {
-      if are_one_crew(visits, i, j) and result[j].reason is not :fault_not_fixed {
+      if is_surely_same_fault(visits, i, j) and result[j].reason is not :fault_not_fixed {
         result[i].episode == result[j].episode
       }
     }
@@ -172,7 +172,7 @@ pub fn settle(visits: [Facts], contracts: [Contract]) -> List<Settlement> {
   // So once a fault has a callout, its crew neither uses a second nor is charged for lack of one.
   claim every j in 0..result.size {
     every i in 0..j {
-      if are_one_crew(visits, i, j) and result[i].reason is :callout_used {
+      if is_surely_same_fault(visits, i, j) and result[i].reason is :callout_used {
         result[j].reason is not :callout_used | :no_callouts_left
       }
     }
@@ -232,7 +232,7 @@ pub fn settle(visits: [Facts], contracts: [Contract]) -> List<Settlement> {
           and not visits[j].finding.cause.is_damage
           and visits[j].finding.follows is none
           and not episodes.is_unfinished_damage(visits[i].finding, job_of[j])
-          and was_left(visits, job_of, result, result[i].episode, j) {
+          and is_first_job_over(visits, job_of, result, result[i].episode, j) {
         result[j].reason is :fault_not_fixed and result[j].shares.customer == 0
       }
     }
@@ -278,7 +278,7 @@ pub fn settle(visits: [Facts], contracts: [Contract]) -> List<Settlement> {
   claim every j in 0..result.size {
     if visits[j].finding.follows is none {
       (result[j].reason is :fault_not_fixed)
-        == was_left(visits, job_of, result, result[j].episode, j)
+        == is_first_job_over(visits, job_of, result, result[j].episode, j)
     }
   }
 
@@ -399,8 +399,8 @@ pub fn settle(visits: [Facts], contracts: [Contract]) -> List<Settlement> {
 
   prove every j in 0..visits.size {
     every i in 0..=j {
-      was_left(visits, job_of, settlements, settlements[i].episode, j)
-        == episodes.is_after_first_job(findings, job_of, placements, placements[i].episode, j)
+      is_first_job_over(visits, job_of, settlements, settlements[i].episode, j)
+        == episodes.is_first_job_over(findings, job_of, placements, placements[i].episode, j)
     }
   }
 
@@ -410,7 +410,7 @@ pub fn settle(visits: [Facts], contracts: [Contract]) -> List<Settlement> {
           and not findings[j].cause.is_damage
           and findings[j].follows is none
           and not episodes.is_unfinished_damage(findings[i], job_of[j])
-          and was_left(visits, job_of, settlements, settlements[i].episode, j) {
+          and is_first_job_over(visits, job_of, settlements, settlements[i].episode, j) {
         placements[j].is_return
       }
     }
@@ -419,7 +419,7 @@ pub fn settle(visits: [Facts], contracts: [Contract]) -> List<Settlement> {
   prove every j in 0..visits.size {
     every i in 0..j {
       if findings[i].is_repair and jobs.is_quiet_before(findings, j) {
-        was_left(visits, job_of, settlements, settlements[i].episode, j)
+        is_first_job_over(visits, job_of, settlements, settlements[i].episode, j)
       }
     }
   }

@@ -123,7 +123,7 @@ fn Shift.repairs_through(self, hour: Int) -> Bool {
 }
 
 // Returns whether there was an hour, up to this one, at which the repairs that had begun were over.
-fn has_been_left(shifts: [Shift], by_hour: Int) -> Bool {
+fn were_repairs_over(shifts: [Shift], by_hour: Int) -> Bool {
   for hour in 0..=by_hour {
     has_begun = shifts.any(it => it.kind is not :release and it.start < hour)
     if has_begun and not shifts.any(it => it.repairs_through(hour)) { return true }
@@ -142,11 +142,11 @@ test "each of a crew is decided by its own day of failure" {
     == [:callout_used, :no_callouts_left, :callout_used, :same_callout]
 }
 
-test "a visit is a free return just when the mechanics had left the fault" (drawn: List<Shift>) {
+test "a visit is a free return just when the first job was over" (drawn: List<Shift>) {
   shifts = drawn.sorted_by(it => it.start)
   results = settled(shifts.map(it => it.report(0, "doors", :wear)))
   for at, shift in shifts {
-    is_return = has_been_left(shifts, shift.start)
+    is_return = were_repairs_over(shifts, shift.start)
     expect results[at].reason.decision == if is_return { :free_return } else { :included }
     expect results[at].episode == 0
   }

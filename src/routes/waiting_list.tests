@@ -1,13 +1,13 @@
 import server/scenarios
 import /src/scenes {
-  Site, announcing, cancel_follow_up, follow_up_on, member_id, sign_up, waiting_in, with_order,
-  withdraw,
+  Site, announcing, cancel_follow_up, follow_up_on, member_id, sign_up, waiting_in,
+  with_open_follow_up, withdraw,
 }
 
 with scenarios
 
 test "an open follow-up is listed for staff and for its manager, with its current diagnosis" {
-  with_order((site, a) => {
+  with_open_follow_up((site, a) => {
     expect scenes.rediagnose(site.sabine, "e1", a, "lock", :misuse).status() == 201
     item = json.object()
       .put("elevator", "e1")
@@ -27,7 +27,7 @@ test "an open follow-up is listed for staff and for its manager, with its curren
 
 test "a visit is off the list while it's followed, and once it's cancelled or withdrawn" {
   is_cancelled = each(true, false)
-  with_order((site, a) => {
+  with_open_follow_up((site, a) => {
     b = follow_up_on("2026-03-09", a).leaving_work().send(site.max).text_at("id")
     expect waiting_in(site.ann.get("/follow-ups")) == [b]
     expect withdraw(site.sabine, b).status() == 201
@@ -42,7 +42,7 @@ test "a visit is off the list while it's followed, and once it's cancelled or wi
 }
 
 test "the list is in the order reported, and goes on after the next item has left it" {
-  with_order((site, a) => {
+  with_open_follow_up((site, a) => {
     ids = ["2026-02-02", "2026-02-03"].map(day => site.report(announcing(day)).text_at("id"))
     first = site.ann.get("/follow-ups?limit=1")
     expect waiting_in(first) == [a]
@@ -58,7 +58,7 @@ fn Site.announce_at(self, elevator: Str, day: Str) -> Text {
 
 test "pages go through the caller's elevators by code" {
   limit = each(1, 2, 3, 200)
-  with_order((site, a) => {
+  with_open_follow_up((site, a) => {
     bo = sign_up("bo")
     for (code, manager) in [
       ("e10", "ann"),
@@ -94,7 +94,7 @@ test "pages go through the caller's elevators by code" {
 }
 
 test "a cursor has to name a place, but needn't name a visit" {
-  with_order((site, a) => {
+  with_open_follow_up((site, a) => {
     expect site.ann.get("/follow-ups?from={a}").text_at("field") == "from"
     expect waiting_in(site.ann.get("/follow-ups?from=a.z")) == [a]
     for from in ["e1.{"z".repeat(10_000)}", "{"z".repeat(10_000)}.", "e1%00.%00"] {
