@@ -119,7 +119,7 @@ spec fn is_as_stored(state: State, viewer: Viewer, entry: Entry) -> Bool {
     and finding.finished_at == reported.work.finished_at
     and finding.trip_counter == reported.trip_counter
     and finding.trip_counter_at_finish == reported.trip_counter_at_finish
-    and finding.is_repair == (reported.work.job is :repair | :release_then_repair(_))
+    and finding.is_repair == (reported.work.kind is :repair | :release_then_repair(_))
     and finding.window == reported.repeat_window
     and entry.facts.failed_on == german_time.date_of(reported.failed_at)
     and entry.facts.cost == reported.cost
@@ -235,7 +235,7 @@ fn entry_for(state: State, id: Str, reported: Visit, diagnosis: Diagnosis) -> En
     trip_counter_at_finish: reported.trip_counter_at_finish,
     component: component.lineage,
     cause: diagnosis.cause,
-    is_repair: reported.work.job.has_repair(),
+    is_repair: reported.work.kind.has_repair(),
     window: reported.repeat_window,
   }
 

@@ -41,7 +41,7 @@ pub data AmendmentIndexes { withdrawn: store.Index<Text> }
 
 pub VisitIndexes is store.Indexes<(Text, Text), Private<Visit>> {
   fn add_keys(edit self, key: (Text, Text), stored: Private<Visit>) {
-    if stored.read_for_index(@without_release).work.job is :repair { @without_release.add(key.0) }
+    if stored.read_for_index(@without_release).work.kind is :repair { @without_release.add(key.0) }
     if stored.read_for_index(@with_work_left).work_left is not none { @with_work_left.add(key.0) }
     if stored.read_for_index(@followed).follows is some(follows) {
       @followed.add((key.0, follows.visit))

@@ -1,7 +1,7 @@
 // These tests break each rule in `State.rules` on purpose. The routes never do, so nothing else
 // would notice if a rule were weakened.
 import ./samples
-import ./work { Job, Work }
+import ./work { VisitKind, Work }
 
 // Returns whether the rules let Ann, in this role, make the edit.
 fn is_allowed(before: State, role: Role, make_edit: fn(edit State)) -> Bool {
@@ -61,10 +61,10 @@ fn put_visit(
   edit state: State,
   id: Int,
   symptoms: Str = "Stuck",
-  job: Job = :repair,
+  kind: VisitKind = :repair,
   elevator: Str = "e1",
 ) {
-  done = Work { started_at: Moment.epoch(), finished_at: Moment.epoch(), job, parts: [] }
+  done = Work { started_at: Moment.epoch(), finished_at: Moment.epoch(), kind, parts: [] }
   row = Visit {
     mechanic: "ann",
     failed_at: Moment.epoch(),
@@ -151,7 +151,7 @@ test "a corrected report can be corrected again, but a withdrawal is final" {
 
 type Lift = e1 | e2
 
-table Kind      | job: Job {
+table Kind      | stored: VisitKind {
   repair        | :repair
   older_release | :release
   release       | :release_alone(Moment.epoch())
@@ -177,7 +177,7 @@ test "a report is refused just when those that aren't withdrawn fill its quota" 
 ) {
   set_time_limit(120s)
   var saved = State {}
-  for id in 0..level.reports { put_visit(edit saved, id, job: earlier.job) }
+  for id in 0..level.reports { put_visit(edit saved, id, kind: earlier.stored) }
 
   // The ids of each elevator's reports that count.
   var counted: List<List<Int>> = [List.filled_by(level.reports, id => id), []]
@@ -187,7 +187,7 @@ test "a report is refused just when those that aren't withdrawn fill its quota" 
     match step {
       :report(kind) => {
         id = level.reports + number
-        put_visit(edit after, id, job: kind.job, elevator: lift.name)
+        put_visit(edit after, id, kind: kind.stored, elevator: lift.name)
         has_room = ids.size < if kind is :repair { 2_000 } else { 2_100 }
         if has_room { ids.push(id) }
       }

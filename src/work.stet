@@ -1,4 +1,5 @@
 // What a mechanic did on a visit, and what that costs.
+import server/store
 import ./german_time
 import ./money { Amount, Euros, Percent, Price }
 import ./names { Name }
@@ -13,22 +14,23 @@ pub type Parts = List<Part> where it.size <= 50
 
 // A release is the freeing of a trapped passenger, and comes before any repair. Only older rows
 // have the case `release`, which is a release alone whose time wasn't stored.
-pub type Job =
+pub type VisitKind =
   | repair
   | release
   | release_then_repair(freed_at: Moment)
   | release_alone(freed_at: Moment)
 
-pub fn Job.has_repair(self) -> Bool { self is :repair | :release_then_repair(_) }
+pub fn VisitKind.has_repair(self) -> Bool { self is :repair | :release_then_repair(_) }
 
-pub fn Job.freed_at(self) -> Moment? {
+pub fn VisitKind.freed_at(self) -> Moment? {
   match self {
     :release_then_repair(freed_at) | :release_alone(freed_at) => freed_at
     :repair | :release => none
   }
 }
 
-pub data Work { started_at: Moment, finished_at: Moment, job: Job, parts: Parts }
+pub data Work { started_at: Moment, finished_at: Moment, kind: VisitKind, parts: Parts }
+pub Work is store.Row { kind as "job" }  // That's its name in the stored rows.
 
 // Times that only touch don't overlap.
 pub fn Work.overlaps(self, other: Work) -> Bool {
@@ -80,14 +82,14 @@ pub fn Work.cost(self, rates: Rates) -> Cost {
 
   // A customer may have to pay the repair's lines, so none of a release's travel or time is in
   // them.
-  claim result.travel == if @job is :repair { rates.travel_fee } else { 0 }
-  claim if @job is :repair { result.release == 0 }
-  claim if @job is :release_alone(_) | :release {
+  claim result.travel == if @kind is :repair { rates.travel_fee } else { 0 }
+  claim if @kind is :repair { result.release == 0 }
+  claim if @kind is :release_alone(_) | :release {
     result.labor == 0 and result.weekend_surcharge == 0
   }
 
   // No line is more than half a cent from its exact price.
-  spec split = match @job {
+  spec split = match @kind {
     :repair => @started_at
     :release_alone(_) | :release => @finished_at
     :release_then_repair(freed_at) => freed_at
@@ -98,20 +100,20 @@ pub fn Work.cost(self, rates: Rates) -> Cost {
   }
 
   claim is_nearest_cent(result.weekend_surcharge.units, exact_surcharge(rates, split, @finished_at))
-  claim if @job is not :repair and @started_at <= split {
+  claim if @kind is not :repair and @started_at <= split {
     is_nearest_cent(
       result.release.units - rates.travel_fee.units,
       exact_labor(rates, @started_at, split) + exact_surcharge(rates, @started_at, split),
     )
   }
 
-  repair_start = match @job {
+  repair_start = match @kind {
     :repair => @started_at
     :release_alone(_) | :release => @finished_at
     :release_then_repair(freed_at) => freed_at
   }
 
-  is_rescue = @job is not :repair
+  is_rescue = @kind is not :repair
   release_time = rates.price(
     worked: repair_start - @started_at,
     weekend: german_time.weekend_time(@started_at, repair_start),

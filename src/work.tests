@@ -2,8 +2,8 @@ import ./samples { at }
 
 const rates = Rates { travel_fee: 50, hourly_rate: 100, weekend_surcharge_percent: 50 }
 
-fn two_hours(start: Str, job: Job) -> Work {
-  Work { started_at: at(start), finished_at: at(start) + 2h, job, parts: [] }
+fn two_hours(start: Str, kind: VisitKind) -> Work {
+  Work { started_at: at(start), finished_at: at(start) + 2h, kind, parts: [] }
 }
 
 test "a repair costs its travel, its time and its parts" {
@@ -27,8 +27,8 @@ test "only the time on a weekend has a surcharge" {
 
 test "a release takes in the travel, and the time and surcharge until the passenger is free" {
   saturday = "2027-01-09T09:00:00+01:00"
-  job = each(Job.release_alone(at(saturday) + 30m), Job.release)
-  alone = two_hours(saturday, job).cost(rates)
+  kind = each(VisitKind.release_alone(at(saturday) + 30m), VisitKind.release)
+  alone = two_hours(saturday, kind).cost(rates)
   expect alone.release == 350 and alone.total() == 350
 
   both = two_hours(saturday, :release_then_repair(at(saturday) + 30m)).cost(rates)
@@ -39,9 +39,9 @@ test "a release takes in the travel, and the time and surcharge until the passen
 // Ten minutes cost 16.666…, and their surcharge 8.333….
 test "a weekend surcharge is rounded once" {
   start = at("2027-01-09T09:00:00+01:00")
-  work = Work { started_at: start, finished_at: start + 10m, job: :repair, parts: [] }
+  work = Work { started_at: start, finished_at: start + 10m, kind: :repair, parts: [] }
   expect work.cost(rates).weekend_surcharge == 8.33
-  expect Work { ..work, job: :release_alone(start) }.cost(rates).release == 75
+  expect Work { ..work, kind: :release_alone(start) }.cost(rates).release == 75
 }
 
 test "the longest visit can be priced at the highest rates" {
@@ -50,7 +50,7 @@ test "the longest visit can be priced at the highest rates" {
   work = Work {
     started_at: start,
     finished_at: start + longest_visit,
-    job: :release_alone(start),
+    kind: :release_alone(start),
     parts: [],
   }
 

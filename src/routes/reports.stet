@@ -14,7 +14,7 @@ import /src/names { Code, Name, Remarks }
 import /src/repeat_window { Trips }
 import /src/state { State, database }
 import /src/visit { Follows, Visit }
-import /src/work { Job, Parts, Work, longest_visit }
+import /src/work { VisitKind, Parts, Work, longest_visit }
 import ./visits
 
 // How far the clock of a mechanic's device may be ahead of the server's.
@@ -95,12 +95,12 @@ fn add(mechanic: Mechanic, request: Request, elevator: Code, report: Report) -> 
 fn check_order_number(state: State, viewer: Viewer, new: Visit, reason: Reason) {
   spec is_needed = viewer.sees(state.elevators.row(viewer.elevator()))?.needs_order == some(true)
     and reason is :no_callouts_left
-  claim if new.work.job is :repair { fails == (is_needed and new.order_number is none) }
+  claim if new.work.kind is :repair { fails == (is_needed and new.order_number is none) }
 
   // Freeing a passenger is never refused for lack of callouts, even if a repair came after it.
-  claim if new.work.job.freed_at() is not none { succeeds }
+  claim if new.work.kind.freed_at() is not none { succeeds }
 
-  if new.work.job is not :repair { return }
+  if new.work.kind is not :repair { return }
 
   stored = state.elevators.get(viewer.elevator()) else panic("a viewer's elevator exists")
   if viewer.open(stored).needs_order and reason is :no_callouts_left and new.order_number is none {
@@ -162,7 +162,7 @@ fn Report.checked_work(self, now: Moment) -> Work {
     and @finished_at <= now + 5m
   claim if succeeds { has_good_times }
   claim if has_good_times and @passenger_freed_at is none and not @release_only { succeeds }
-  claim if succeeds { result.job.freed_at() == @passenger_freed_at }
+  claim if succeeds { result.kind.freed_at() == @passenger_freed_at }
 
   // Whenever the failure really was, it's refused if it's dated a year too early.
   claim every real: Moment {
@@ -192,10 +192,10 @@ fn Report.checked_work(self, now: Moment) -> Work {
     code: "bad_times",
   )
 
-  Work { started_at: @started_at, finished_at: @finished_at, job: @checked_job(), parts: @parts }
+  Work { started_at: @started_at, finished_at: @finished_at, kind: @checked_kind(), parts: @parts }
 }
 
-fn Report.checked_job(self) -> Job {
+fn Report.checked_kind(self) -> VisitKind {
   freed_at = @passenger_freed_at else {
     error.check(not @release_only, "a release needs passenger_freed_at", code: "bad_release")
     return :repair

@@ -58,9 +58,9 @@ pub fn view(state: State, viewer: Viewer, settled: History, position: Size) -> V
     symptoms: reported.symptoms,
     diagnosis: entry.diagnosis,
     parts: reported.work.parts,
-    passenger_freed: reported.work.job is not :repair,
-    passenger_freed_at: reported.work.job.freed_at(),
-    release_only: not reported.work.job.has_repair(),
+    passenger_freed: reported.work.kind is not :repair,
+    passenger_freed_at: reported.work.kind.freed_at(),
+    release_only: not reported.work.kind.has_repair(),
     work_left: reported.work_left,
     follow_up: follow_up.status(state, viewer, entry.id, reported),
     follows: entry.follows,
