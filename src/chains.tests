@@ -84,7 +84,7 @@ fn Model.call(edit self, shift: Shift, diagnosis: Diagnosis) {
   var draft =
     scenes.morning_on(shift.day.date, "belt", "{shift.start}:00", "{shift.start + shift.hours}:00")
   draft.diagnosis = diagnosis
-  if shift.leaves_work { draft.work_left = "Ordered" }
+  if shift.leaves_work { draft = draft.leaving_work() }
   reply = @staff[shift.who].post("/elevators/e1/visits", json.encode(draft))
   if is_accepted(reply, [(@is_busy(shift), "409 already_reported")]) {
     @rows.push(Row { id: reply.text_at("id"), shift, source: :own(diagnosis) })

@@ -17,14 +17,13 @@ data Call { day: Day, place: Place, cause: Cause, is_release: Bool }
 
 fn Call.draft(self) -> Draft {
   day = "2027-02-0{@day}"
-  var draft = if @is_release {
+  draft = if @is_release {
     release_on(day, @place.name)
   } else {
-    Draft { ..repair_on(day, @place.name), parts: [motor] }
+    repair_on(day, @place.name).with_motor()
   }
 
-  draft.diagnosis.cause = @cause
-  draft
+  draft.caused_by(@cause)
 }
 
 // Whoever was free at that time reports it. Returns none if nobody was.

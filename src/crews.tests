@@ -2,7 +2,6 @@
 import json
 import tasks
 import server/scenarios { Reply, TestClient }
-import ./diagnosis { Diagnosis }
 import ./scenes { Draft, Site, billed, hire, motor, rediagnose, repair_on }
 
 with scenarios
@@ -25,15 +24,13 @@ fn shift(day: Str = "03-02", from: Str = "09:00", to: Str = "10:00") -> Draft {
   scenes.morning_on("2026-{day}", "motor", from, to)
 }
 
-fn with_motor(draft: Draft) -> Draft { Draft { ..draft, parts: [motor] } }
-
 fn report(mechanic: TestClient, draft: Draft) -> Reply {
   mechanic.post("/elevators/e1/visits", json.encode(draft))
 }
 
 // A reports no parts, and then B the motor, both from 09:00 to 10:00.
 fn Crew.replace_motor(self, day: Str = "03-02") -> (Reply, Reply) {
-  (report(@a, shift(day)), report(@b, with_motor(shift(day))))
+  (report(@a, shift(day)), report(@b, shift(day).with_motor()))
 }
 
 fn Crew.callouts_used(self) -> Int {
@@ -52,7 +49,8 @@ test "a second mechanic on the same job shares its callout" {
 
 test "if the other mechanic reports first, the reasons swap and the shares stay" {
   with_crew(crew => {
-    expect billed(report(crew.b, with_motor(shift()))) == "included callout_used 550.00 0.00 400.00"
+    expect billed(report(crew.b, shift().with_motor()))
+      == "included callout_used 550.00 0.00 400.00"
     expect billed(report(crew.a, shift())) == "included same_callout 150.00 0.00 0.00"
     expect crew.callouts_used() == 1
   })
@@ -69,9 +67,9 @@ test "a crew shares the last callout" {
 }
 
 test "a crew that began with another fault keeps the last callout, whoever of them reports first" {
-  release = Draft { ..shift(), passenger_freed_at: shift().finished_at, release_only: true }
+  release = shift().as_release()
   (first, last) = each((shift(), release), (release, shift()))
-  drive = Draft { ..shift(), diagnosis: Diagnosis { component: "drive", cause: :wear } }
+  drive = scenes.morning_on("2026-03-02", "drive")
   with_crew(crew => {
     _ = report(crew.a, repair_on("2026-01-12", "brake"))
     _ = report(crew.a, first)
@@ -133,7 +131,7 @@ test "coming back with a part is free, however far the elevator has run meanwhil
   later = Draft { ..shift("03-23"), failed_at: shift().failed_at, trip_counter: 15_000 }
   with_crew(crew => {
     _ = report(crew.a, shift())
-    expect billed(report(crew.a, with_motor(later)))
+    expect billed(report(crew.a, later.with_motor()))
       == "free_return fault_not_fixed 0.00 950.00 0.00"
     expect crew.callouts_used() == 1
   })
@@ -176,7 +174,7 @@ test "a crew that reports at the same moment uses one callout" (lags: [scenes.La
   set_time_limit(120s)
   with_crew(crew => {
     mechanics = [crew.a, crew.b, crew.c]
-    replies = scenes.race(lags, i => report(mechanics[i], with_motor(shift())))
+    replies = scenes.race(lags, i => report(mechanics[i], shift().with_motor()))
     bills = replies.map(reply => billed(reply))
     expect bills.count(it => it == "included callout_used 550.00 0.00 400.00") == 1
     expect bills.count(it => it == "included same_callout 550.00 0.00 400.00") == 2
@@ -185,9 +183,8 @@ test "a crew that reports at the same moment uses one callout" (lags: [scenes.La
 }
 
 test "new damage doesn't make a colleague's report a free return" {
-  var damage = scenes.morning_on("2026-03-09", "doors")
-  damage.diagnosis.cause = :misuse
-  lock = with_motor(scenes.morning_on("2026-03-09", "lock", "09:30", "10:30"))
+  damage = scenes.morning_on("2026-03-09", "doors").caused_by(:misuse)
+  lock = scenes.morning_on("2026-03-09", "lock", "09:30", "10:30").with_motor()
   scenes.with_readme_site(site => {
     expect site.report(scenes.morning_on("2026-03-02", "belt")).status() == 201
     expect billed(site.report(damage)) == "chargeable damage 0.00 0.00 150.00"

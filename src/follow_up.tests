@@ -1,7 +1,7 @@
 import server/scenarios { Reply, TestClient }
 import ./scenes {
-  Draft, FollowUpDraft, Site, announcing, billed, cancel_follow_up, follow_up_on, hire, morning_on,
-  motor, rediagnose, refusal, with_open_follow_up, withdraw,
+  Draft, Site, announcing, billed, cancel_follow_up, follow_up_on, hire, morning_on, motor,
+  rediagnose, refusal, with_open_follow_up, withdraw,
 }
 
 with scenarios
@@ -160,12 +160,12 @@ test "a follow-up that can't be one is refused, and isn't stored" {
     (good, call) = (follow_up_on("2026-03-09", a), announcing("2026-03-09"))
     expect refusal(site.report(call.as_release())) == "400 bad_follow_up"
     for draft in [
-      FollowUpDraft { ..good, failed_at: call.failed_at },
-      FollowUpDraft { ..good, diagnosis: call.diagnosis },
-      FollowUpDraft { ..good, passenger_freed_at: call.finished_at },
-      FollowUpDraft { ..good, release_only: true },
-      FollowUpDraft { ..good, follows: "", finished_at: good.started_at },
-      FollowUpDraft { ..good, follows: "x".repeat(60_000) },
+      Draft { ..good, failed_at: call.failed_at },
+      Draft { ..good, diagnosis: call.diagnosis },
+      Draft { ..good, passenger_freed_at: call.finished_at },
+      Draft { ..good, release_only: true },
+      Draft { ..good, follows: "", finished_at: good.started_at },
+      Draft { ..good, follows: "x".repeat(60_000) },
     ] {
       expect refusal(draft.send(site.max)) == "400 bad_follow_up"
     }
@@ -185,7 +185,7 @@ test "a follow-up that can't be one is refused, and isn't stored" {
 
 test "a report that follows nothing still needs its failure and its diagnosis" {
   with_open_follow_up((site, a) => {
-    var draft = FollowUpDraft { ..follow_up_on("2026-03-09", a), follows: none }
+    var draft = Draft { ..follow_up_on("2026-03-09", a), follows: none }
     expect draft.send(site.max).text_at("message") == "failed_at: is needed"
     draft.failed_at = draft.started_at
     expect draft.send(site.max).text_at("message") == "diagnosis: is needed"

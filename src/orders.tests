@@ -2,7 +2,7 @@
 import json
 import server/scenarios { Reply, TestClient }
 import ./diagnosis { Cause, Diagnosis }
-import ./scenes { Draft, FollowUpDraft, Site, billed, follow_up_on, morning_on, motor, refusal }
+import ./scenes { Draft, Site, billed, follow_up_on, morning_on, motor, refusal }
 
 with scenarios
 
@@ -45,10 +45,6 @@ const march_2 = morning_on("2026-03-02", "doors")
 
 fn Draft.numbered(self) -> Draft { Draft { ..self, order_number: "PO-4711" } }
 
-fn Draft.send(self, mechanic: TestClient, elevator: Str = "e1") -> Reply {
-  mechanic.post("/elevators/{elevator}/visits", json.encode(self))
-}
-
 // All that Ann can read of what happened at e1.
 fn Site.pages(self) -> List<Text> {
   paths = ["visits", "callouts", "corrections"].map(name => "/elevators/e1/{name}")
@@ -56,7 +52,7 @@ fn Site.pages(self) -> List<Text> {
 }
 
 test "a repair beyond the callouts is refused until it has a number, which is then kept" {
-  repair = Draft { ..march_2, parts: [motor] }
+  repair = march_2.with_motor()
   with_callouts_used_up(site => {
     // Even the key of a refused report isn't left behind.
     (max, before) = (site.max.with_header("idempotency-key", "march-2"), site.pages())
@@ -93,12 +89,11 @@ test "a supervisor turns the need on and off, for new reports alone" {
 }
 
 test "a free return, damage and a visit without a contract need no number" {
-  misuse = Diagnosis { component: "drive", cause: :misuse }
   with_callouts_used_up(site => {
     expect billed(site.report(march_2.numbered())) == beyond_callouts
     expect billed(site.report(morning_on("2026-03-09", "doors")))
       == "free_return fault_not_fixed 0.00 150.00 0.00"
-    expect billed(site.report(Draft { ..morning_on("2026-03-10", "drive"), diagnosis: misuse }))
+    expect billed(site.report(morning_on("2026-03-10", "drive").caused_by(:misuse)))
       == "chargeable damage 0.00 0.00 150.00"
     expect billed(site.report(morning_on("2027-01-05", "doors")))
       == "chargeable no_contract 0.00 0.00 150.00"
@@ -107,7 +102,7 @@ test "a free return, damage and a visit without a contract need no number" {
 
 test "colleagues and follow-ups each give the number themselves" {
   with_callouts_used_up(site => {
-    a = site.report(Draft { ..march_2.numbered(), work_left: "Motor ordered" }).text_at("id")
+    a = site.report(march_2.numbered().leaving_work()).text_at("id")
     colleague = morning_on("2026-03-02", "doors", "09:30", "10:30")
     (fitting, before) = (follow_up_on("2026-03-09", a), site.pages())
     expect refusal(colleague.send(site.sabine)) == "409 order_needed"
@@ -116,8 +111,7 @@ test "colleagues and follow-ups each give the number themselves" {
     expect site.show(a).text_at("follow_up") == "open" and site.pages() == before
 
     expect billed(colleague.numbered().send(site.sabine)) == beyond_callouts
-    expect billed(FollowUpDraft { ..fitting, order_number: "PO-4711" }.send(site.max))
-      == beyond_callouts
+    expect billed(Draft { ..fitting, order_number: "PO-4711" }.send(site.max)) == beyond_callouts
     expect site.show(a).text_at("follow_up") == "done"
   })
 }
@@ -135,14 +129,12 @@ test "a late report may take the callout of a visit that has no number" {
 }
 
 test "a withdrawal, a correction and a new contract may each charge a visit that has no number" {
-  misuse = Diagnosis { component: "drive", cause: :misuse }
   with_callouts_used_up(site => {
     first = site.report(march_2.numbered()).text_at("id")
     back = site.report(morning_on("2026-03-09", "doors")).text_at("id")
     expect scenes.withdraw(site.sabine, first).status() == 201
 
-    damage =
-      site.report(Draft { ..morning_on("2026-03-10", "drive"), diagnosis: misuse }).text_at("id")
+    damage = site.report(morning_on("2026-03-10", "drive").caused_by(:misuse)).text_at("id")
     expect scenes.rediagnose(site.sabine, "e1", damage, "drive", :wear).status() == 201
 
     expect site.sabine.delete("/elevators/e1/contracts/2026-01-01").status() == 204
@@ -254,8 +246,7 @@ fn Twins.apply(edit self, step: Step) {
   match step {
     :repair(sender, day, place) => @apply(:call(sender, day, place, :wear, :repair))
     :call(sender, day, place, cause, kind) => {
-      var draft = morning_on(day.date, place.name)
-      draft.diagnosis.cause = cause
+      var draft = morning_on(day.date, place.name).caused_by(cause)
       if kind is not :repair { draft.passenger_freed_at = draft.started_at + 30m }
       if kind is :release { draft.release_only = true } else { draft.work_left = "Ordered" }
       @report(sender, kind is not :repair, (_, order_number) => json.encode(Draft {
@@ -267,7 +258,7 @@ fn Twins.apply(edit self, step: Step) {
       (id, twin) = copy @ids[which % @ids.size]
       @report(sender, false, (elevator, order_number) => {
         draft = follow_up_on(day.date, if elevator == "e1" { id } else { twin })
-        json.encode(FollowUpDraft { ..draft, order_number })
+        json.encode(Draft { ..draft, order_number })
       })
     }
     :correct(which, place, cause) => {

@@ -3,13 +3,9 @@ import json
 import server/scenarios { Reply }
 import ./diagnosis { Cause }
 import ./samples { at }
-import ./scenes {
-  Draft, FollowUpDraft, Site, billed, follow_up_on, morning_on, motor, with_readme_site,
-}
+import ./scenes { Draft, Site, billed, follow_up_on, morning_on, motor, with_readme_site }
 
 with scenarios
-
-fn with_motor(draft: Draft) -> Draft { Draft { ..draft, parts: [motor] } }
 
 fn Site.charge_of(self, id: Str) -> Text { billed(@show(id)) }
 
@@ -28,7 +24,7 @@ test "a repair's trips count from the reading at its end, if the report gives on
   failed_at = at("2026-03-02T08:00:00+01:00")
   with_readme_site(site => {
     a = site.report(Draft { ..morning_on("2026-03-20", "belt"), failed_at, trip_counter_at_finish })
-    b = site.report(Draft { ..with_motor(morning_on("2026-03-23", "belt")), trip_counter })
+    b = site.report(Draft { ..morning_on("2026-03-23", "belt").with_motor(), trip_counter })
     expect billed(b) == if is_free { free } else { included }
     expect (b.text_at("charge.episode") == a.text_at("id")) == is_free
     expect site.callouts_left() == if is_free { 1 } else { 0 }
@@ -49,8 +45,7 @@ test "a repair's trips count from the reading at its end, if the report gives on
 // README's site, and the id of a repair of misuse on March 2 that left work.
 fn with_old_misuse(scene: fn(Site, Text)) {
   with_readme_site(site => {
-    var misuse = scenes.announcing("2026-03-02")
-    misuse.diagnosis.cause = :misuse
+    misuse = scenes.announcing("2026-03-02").caused_by(:misuse)
     scene(site, site.report(misuse).text_at("id"))
   })
 }
@@ -64,7 +59,7 @@ test "a follow-up for damage doesn't make a colleague on a first repair free" {
   (from, to) = each(("10:00", "11:00"), ("11:00", "12:00"))
   with_old_misuse((site, a) => {
     x = site.report(morning_on("2026-06-02", "belt", "09:00", "12:00")).text_at("id")
-    y = site.report_as("mia", with_motor(morning_on("2026-06-02", "belt", from, to))).text_at("id")
+    y = site.report_as("bea", morning_on("2026-06-02", "belt", from, to).with_motor()).text_at("id")
     f = follow_up_on("2026-06-02", a, "09:30", "10:30").send(site.sabine)
     expect billed(f) == "chargeable damage 0.00 0.00 150.00"
     expect site.charge_of(x) == "included callout_used 350.00 0.00 0.00"
@@ -81,23 +76,22 @@ test "a follow-up for damage makes a lone repair free only if it had ended, whoe
   )
   is_follow_up_first = each(false, true)
   with_old_misuse((site, a) => {
-    f = FollowUpDraft { ..follow_up_on("2026-06-02", a, from, to), trip_counter: 1_001 }
+    f = Draft { ..follow_up_on("2026-06-02", a, from, to), trip_counter: 1_001 }
     if is_follow_up_first { expect f.send(site.sabine).status() == 201 }
-    x = site.report(with_motor(morning_on("2026-06-02", "belt"))).text_at("id")
+    x = site.report(morning_on("2026-06-02", "belt").with_motor()).text_at("id")
     if not is_follow_up_first { expect f.send(site.sabine).status() == 201 }
     expect site.charge_of(x) == charge
   })
 }
 
 test "freeing a passenger after damage doesn't take away a free return" {
-  var rescue = morning_on("2026-04-08", "belt").as_release()
-  rescue.diagnosis.cause = :external
+  rescue = morning_on("2026-04-08", "belt").as_release().caused_by(:external)
   with_readme_site(site => {
     a = site.report(morning_on("2026-03-02", "belt")).text_at("id")
     expect billed(site.report(morning_on("2026-03-30", "belt").as_release()))
       == "free_return fault_not_fixed 0.00 150.00 0.00"
     expect billed(site.report(rescue)) == "included passenger_release 150.00 0.00 0.00"
-    b = site.report(with_motor(morning_on("2026-04-09", "belt")))
+    b = site.report(morning_on("2026-04-09", "belt").with_motor())
     expect billed(b) == "free_return fault_not_fixed 0.00 950.00 0.00"
     expect b.text_at("charge.episode") == a and site.callouts_left() == 1
   })
@@ -108,15 +102,14 @@ test "a follow-up frees both breakdowns that it begins during, whichever is repo
     (Cause.wear, "free_return fault_not_fixed 0.00 250.00 0.00"),
     (Cause.misuse, "chargeable damage 0.00 0.00 250.00"),
   )
-  var lock = morning_on("2026-06-02", "lock", "09:00", "11:00")
-  lock.diagnosis.cause = cause
-  belt = with_motor(morning_on("2026-06-02", "belt", "09:00", "11:00"))
+  lock = morning_on("2026-06-02", "lock", "09:00", "11:00").caused_by(cause)
+  belt = morning_on("2026-06-02", "belt", "09:00", "11:00").with_motor()
   var breakdowns = [(lock, lock_charge), (belt, "free_return fault_not_fixed 0.00 1050.00 0.00")]
   if each(false, true) { breakdowns.reverse() }
   with_readme_site(site => {
-    a = site.report(Draft { ..morning_on("2026-03-02", "operator"), work_left: "Motor ordered" })
+    a = site.report(morning_on("2026-03-02", "operator").leaving_work())
     ids = breakdowns.map(
-      ((draft, _)) => site.report_as(draft.diagnosis.component, draft).text_at("id")
+      ((draft, _)) => site.report_as(if draft == lock { "bea" } else { "cem" }, draft).text_at("id")
     )
     f = follow_up_on("2026-06-02", a.text_at("id"), "10:00", "11:00").send(site.max)
     expect billed(f) == "included same_callout 150.00 0.00 0.00"

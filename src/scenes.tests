@@ -119,12 +119,12 @@ pub fn with_readme_site(scene: fn(Site)) {
   })
 }
 
-// A report's body.
+// A report's body. A good one has either `follows`, or `failed_at` and `diagnosis`.
 pub data Draft {
-  failed_at: Moment,
+  failed_at: Moment?,
   started_at: Moment,
   finished_at: Moment,
-  diagnosis: Diagnosis,
+  diagnosis: Diagnosis?,
   trip_counter: Int = 0,
   trip_counter_at_finish: Int? = none,
   symptoms: Text = "It doesn't move",
@@ -132,6 +132,7 @@ pub data Draft {
   passenger_freed_at: Moment? = none,
   release_only: Bool = false,
   work_left: Text? = none,
+  follows: Text? = none,
   order_number: Text? = none,
 }
 
@@ -163,6 +164,22 @@ pub fn morning_on(day: Str, component: Str, from: Str = "09:00", to: Str = "10:0
   }
 }
 
+// A repair of the belt that leaves work for a follow-up.
+pub fn announcing(day: Str) -> Draft { morning_on(day, "belt").leaving_work() }
+
+pub fn follow_up_on(day: Str, follows: Str, from: Str = "09:00", to: Str = "10:00") -> Draft {
+  Draft { ..morning_on(day, "belt", from, to), failed_at: none, diagnosis: none, follows }
+}
+
+pub fn Draft.caused_by(self, cause: Cause) -> Draft {
+  found = @diagnosis else panic("a follow-up has no cause of its own")
+  Draft { ..self, diagnosis: Diagnosis { ..found, cause } }
+}
+
+pub fn Draft.with_motor(self) -> Draft { Draft { ..self, parts: [motor] } }
+
+pub fn Draft.leaving_work(self) -> Draft { Draft { ..self, work_left: "Motor ordered" } }
+
 pub fn Draft.as_release(self) -> Draft {
   Draft { ..self, passenger_freed_at: @finished_at, release_only: true }
 }
@@ -177,11 +194,6 @@ pub fn Site.callouts_left(self) -> Int {
   @ann.get("/elevators/e1/callouts").int_at("years.0.remaining")
 }
 
-// A repair of the belt that leaves work for a follow-up.
-pub fn announcing(day: Str) -> Draft {
-  Draft { ..morning_on(day, "belt"), work_left: "Motor ordered" }
-}
-
 // README's site with a contract for 2026 alone, and the id of a visit on March 2 that left work.
 pub fn with_open_follow_up(scene: fn(Site, Text)) {
   with_readme_site(site => {
@@ -192,41 +204,7 @@ pub fn with_open_follow_up(scene: fn(Site, Text)) {
   })
 }
 
-// A follow-up's body. A good one leaves the last four fields alone.
-pub data FollowUpDraft {
-  follows: Text?,
-  started_at: Moment,
-  finished_at: Moment,
-  trip_counter: Int = 1_000,
-  symptoms: Text = "Came back as planned",
-  parts: List<Part> = [],
-  work_left: Text? = none,
-  order_number: Text? = none,
-  failed_at: Moment? = none,
-  diagnosis: Diagnosis? = none,
-  passenger_freed_at: Moment? = none,
-  release_only: Bool = false,
-}
-
-pub FollowUpDraft is json.Json
-
-pub fn follow_up_on(
-  day: Str,
-  follows: Str,
-  from: Str = "09:00",
-  to: Str = "10:00",
-) -> FollowUpDraft {
-  Draft { started_at, finished_at, .. } = morning_on(day, "belt", from, to)
-  FollowUpDraft { follows, started_at, finished_at }
-}
-
-pub fn FollowUpDraft.with_motor(self) -> FollowUpDraft { FollowUpDraft { ..self, parts: [motor] } }
-
-pub fn FollowUpDraft.leaving_work(self) -> FollowUpDraft {
-  FollowUpDraft { ..self, work_left: "Wrong motor delivered" }
-}
-
-pub fn FollowUpDraft.send(self, mechanic: TestClient, elevator: Str = "e1") -> Reply {
+pub fn Draft.send(self, mechanic: TestClient, elevator: Str = "e1") -> Reply {
   mechanic.post("/elevators/{elevator}/visits", json.encode(self))
 }
 

@@ -43,7 +43,7 @@ test "a report on a broad component links two faults, until it's corrected to th
   with_readme_site(site => {
     release = site.report(morning_on("2026-03-02", "doors", "08:15", "08:30").as_release())
     expect site.report(morning_on("2026-03-02", "lock")).status() == 201
-    belt = site.report(Draft { ..morning_on("2026-03-09", "belt"), parts: [motor] })
+    belt = site.report(morning_on("2026-03-09", "belt").with_motor())
     expect billed(belt) == "free_return fault_not_fixed 0.00 950.00 0.00"
 
     expect rediagnose(site.sabine, "e1", release.text_at("id"), "lock", :wear).status() == 201

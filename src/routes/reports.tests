@@ -34,7 +34,7 @@ test "a report that can't be true is refused" {
       Draft { ..release, passenger_freed_at: none },
       Draft { ..release, passenger_freed_at: good.started_at - 1s },
       Draft { ..release, passenger_freed_at: good.finished_at + 1s },
-      Draft { ..release, parts: [motor] },
+      release.with_motor(),
     ] {
       expect site.report(draft).text_at("error") == "bad_release"
     }
@@ -46,7 +46,7 @@ test "a report that can't be true is refused" {
 }
 
 test "a mistyped year is refused, and doesn't make a repair free" {
-  again = Draft { ..morning_on("2027-01-05", "belt"), parts: [motor] }
+  again = morning_on("2027-01-05", "belt").with_motor()
   with_readme_site(site => {
     expect site.report(morning_on("2026-03-02", "belt")).status() == 201
     mistyped = site.report(Draft { ..again, failed_at: at("2026-01-05T08:00:00+01:00") })

@@ -10,7 +10,7 @@ with scenarios
 
 test "a manager sees an included visit, a free return and a chargeable visit" {
   with_site(site => {
-    first = site.report(Draft { ..repair_on("2027-02-06", "motor"), parts: [motor] })  // a Saturday
+    first = site.report(repair_on("2027-02-06", "motor").with_motor())  // a Saturday
     second = site.report(Draft { ..repair_on("2027-02-08", "belt"), trip_counter: 1_000 })
     third = site.report(Draft { ..repair_on("2027-02-09", "belt"), trip_counter: 2_001 })
     expect billed(first) == "included callout_used 550.00 0.00 450.00"
@@ -38,8 +38,7 @@ test "passengers are freed at the plan's cost on a weekend with no callouts left
 }
 
 test "damage from outside a release's window has its own episode" {
-  var damage = morning_on("2026-03-02", "belt")
-  damage.diagnosis.cause = :misuse
+  damage = morning_on("2026-03-02", "belt").caused_by(:misuse)
   with_readme_site(site => {
     expect site.report(morning_on("2026-01-05", "belt").as_release()).status() == 201
     reply = site.report(damage)
