@@ -2,7 +2,7 @@
 import json
 import server/scenarios { Reply, TestClient }
 import ./diagnosis { Cause, Diagnosis }
-import ./scenes { Site, refusal }
+import ./scenes { Site, refusal, with_readme_site }
 
 with scenarios
 
@@ -176,9 +176,8 @@ test "follow-ups are taken, shown, listed and charged as a plain list of the rep
   steps: [Step; 24],
 ) {
   set_time_limit(120s)
-  scenes.with_readme_site(site => {
-    expect site.sabine.delete("/elevators/e1/contracts/2027-01-01").status() == 204
-    staff = [site.max, site.sabine, scenes.hire(site.sabine, "mia", "mechanic")]
+  with_readme_site(site => {
+    staff = [site.max, site.sabine, site.mia]
     var model = Model { site, staff }
     first = Shift { who: 0, day: :first, start: 10, hours: 1, leaves_work: true }
     model.apply(:call(first, :belt, :wear))

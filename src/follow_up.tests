@@ -73,27 +73,28 @@ test "an announcement covers one crew, whoever of them reports first" {
     }
 
     third = follow_up_on("2026-03-09", a, "10:30", "11:00")
-    expect refusal(third.send(hire(site.sabine, "mia", "mechanic"))) == "409 no_follow_up"
+    expect refusal(third.send(site.mia)) == "409 no_follow_up"
   })
 }
 
 test "a late shift may follow once a colleague links it, and stays if that one is withdrawn" {
   with_open_follow_up((site, a) => {
-    (mia, noa) = (hire(site.sabine, "mia", "mechanic"), hire(site.sabine, "noa", "mechanic"))
     all_day = follow_up_on("2026-03-09", a, "09:00", "16:00")
     late = follow_up_on("2026-03-09", a, "13:00", "16:00").with_motor()
     expect follow_up_on("2026-03-09", a, "09:00", "11:00").send(site.max).status() == 201
-    expect refusal(late.send(mia)) == "409 no_follow_up"
+    expect refusal(late.send(site.mia)) == "409 no_follow_up"
 
     link = all_day.send(site.sabine).text_at("id")
-    accepted = late.send(mia)
+    accepted = late.send(site.mia)
     expect accepted.status() == 201
     expect billed(accepted) == "included same_callout 750.00 0.00 400.00"
-    expect refusal(follow_up_on("2026-03-09", a, "16:00", "17:00").send(noa)) == "409 no_follow_up"
+    expect refusal(follow_up_on("2026-03-09", a, "16:00", "17:00").send(site.noa))
+      == "409 no_follow_up"
 
     expect withdraw(site.sabine, link).status() == 201
     expect billed(site.show(accepted.text_at("id"))) == billed(accepted)
-    expect refusal(follow_up_on("2026-03-09", a, "11:00", "13:00").send(noa)) == "409 no_follow_up"
+    expect refusal(follow_up_on("2026-03-09", a, "11:00", "13:00").send(site.noa))
+      == "409 no_follow_up"
     expect all_day.send(site.sabine).status() == 201
   })
 }

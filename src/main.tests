@@ -25,7 +25,7 @@ test "whatever fails, an acknowledged report is kept and a retry doesn't save it
 
     for i in 0..3 { expect report_once(site, i).status() == 201 }
     expect site.ann.get("/elevators/e1/visits").int_at("items.size") == 3
-    expect site.ann.get("/elevators/e1/callouts").int_at("years.0.used") == 1
+    expect site.callouts_used() == 1
   })
 }
 

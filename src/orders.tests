@@ -2,7 +2,7 @@
 import json
 import server/scenarios { Reply, TestClient }
 import ./diagnosis { Cause, Diagnosis }
-import ./scenes { Draft, Site, billed, follow_up_on, morning_on, motor, refusal }
+import ./scenes { Draft, Site, billed, follow_up_on, morning_on, motor, refusal, with_readme_site }
 
 with scenarios
 
@@ -12,25 +12,13 @@ fn Site.details(self, needs_order: Bool) -> Text {
   body.put("needs_order", needs_order).finish()
 }
 
-// README's site, with two callouts for 2026 and no other contract. The doors, the drive and the
-// light are unrelated.
-fn with_elevator(needs_order: Bool = true, scene: fn(Site)) {
-  scenes.with_readme_site(site => {
-    expect site.sabine.delete("/elevators/e1/contracts/2027-01-01").status() == 204
-    for code in ["drive", "light"] {
-      expect scenes.add_component(site.sabine, code).status() == 201
-    }
-
-    if needs_order {
-      expect site.sabine.put("/elevators/e1", site.details(true)).status() == 200
-    }
-
-    scene(site)
-  })
+fn Site.set_needs_order(self, needs_order: Bool) {
+  expect @sabine.put("/elevators/e1", @details(needs_order)).status() == 200
 }
 
 fn with_callouts_used_up(needs_order: Bool = true, scene: fn(Site)) {
-  with_elevator(needs_order, site => {
+  with_readme_site(site => {
+    if needs_order { site.set_needs_order(true) }
     for day in ["2026-01-05", "2026-02-16"] {
       expect billed(site.report(morning_on(day, "light"))) == included
     }
@@ -78,7 +66,7 @@ test "a supervisor turns the need on and off, for new reports alone" {
 
     (before, next) = (site.pages(), morning_on("2026-03-03", "drive"))
     expect site.ann.put("/elevators/e1", site.details(true)).status() == 403
-    expect site.sabine.put("/elevators/e1", site.details(true)).status() == 200
+    site.set_needs_order(true)
     expect site.pages() == before
     expect refusal(site.report(next)) == "409 order_needed"
 
@@ -117,7 +105,8 @@ test "colleagues and follow-ups each give the number themselves" {
 }
 
 test "a late report may take the callout of a visit that has no number" {
-  with_elevator(site => {
+  with_readme_site(site => {
+    site.set_needs_order(true)
     expect billed(site.report(morning_on("2026-02-16", "light"))) == included
     a = site.report(march_2)
     expect billed(a) == included
@@ -145,7 +134,8 @@ test "a withdrawal, a correction and a new contract may each charge a visit that
 }
 
 test "an included report may have a number, and the other refusals come first" {
-  with_elevator(site => {
+  with_readme_site(site => {
+    site.set_needs_order(true)
     first = site.report(Draft { ..morning_on("2026-01-05", "light"), order_number: "PO-1" })
     expect billed(first) == included and first.text_at("order_number") == "PO-1"
     expect billed(site.report(morning_on("2026-02-16", "light"))) == included
@@ -178,8 +168,9 @@ test "of three faults that are reported at once, two get the callouts and one is
   lags: [scenes.Lag; 3],
 ) {
   set_time_limit(120s)
-  with_elevator(site => {
-    staff = [site.max, site.sabine, scenes.hire(site.sabine, "mia", "mechanic")]
+  with_readme_site(site => {
+    site.set_needs_order(true)
+    staff = [site.max, site.sabine, site.mia]
     places = ["doors", "drive", "light"]
     replies = scenes.race(lags, i => morning_on("2026-03-02", places[i]).send(staff[i]))
     outcomes = replies.map(it => if it.status() == 201 { billed(it) } else { refusal(it) })
@@ -272,7 +263,7 @@ fn Twins.apply(edit self, step: Step) {
         == scenes.withdraw(@site.sabine, twin, "e2").status()
     }
     :set_need(needs_order) => {
-      expect @site.sabine.put("/elevators/e1", @site.details(needs_order)).status() == 200
+      @site.set_needs_order(needs_order)
       @needs_order = needs_order
     }
   }
@@ -291,7 +282,8 @@ fn Twins.expect_same_charges(self) {
 
 test "an elevator with order numbers is charged as its twin without them" (steps: [Step; 20]) {
   set_time_limit(120s)
-  with_elevator(site => {
+  with_readme_site(site => {
+    site.set_needs_order(true)
     expect scenes.add_elevator(site.sabine, "e2", scenes.member_id("ann")).status() == 201
     expect scenes.add_contract(site.sabine, "e2", "2026-01-01").status() == 201
     var twins = Twins { site }

@@ -13,7 +13,7 @@ test "simultaneous reports are decided in the order that they were saved" (
 ) {
   set_time_limit(120s)
   with_site(site => {
-    staff = [site.max, site.sabine, hire(site.sabine, "mia", "mechanic")]
+    staff = [site.max, site.sabine, site.mia]
     replies = race(lags, i => {
       staff[i].post("/elevators/e1/visits", json.encode(repair_on("2027-02-01", places[i].name)))
     })

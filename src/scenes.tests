@@ -83,25 +83,30 @@ pub fn add_catalog(supervisor: TestClient) {
   expect supervisor.post("/tariffs", tariff_from("2026-01-01", "100")).status() == 201
 }
 
-// Sabine is a supervisor and Max a mechanic. Ann manages e1, which has one callout for 2027.
-pub data Site { sabine: TestClient, max: TestClient, ann: TestClient }
+// Sabine is a supervisor, and Max, Mia and Noa are mechanics. Ann manages the elevator e1.
+pub data Site {
+  sabine: TestClient,
+  max: TestClient,
+  mia: TestClient,
+  noa: TestClient,
+  ann: TestClient,
+}
 
+// On the terms of `add_catalog`, so e1 has one callout for 2027.
 pub fn with_site(scene: fn(Site)) {
   with_server(() => {
-    (sabine, ann) = (log_in("sabine"), sign_up("ann"))
+    sabine = log_in("sabine")
     add_catalog(sabine)
-    expect add_elevator(sabine, "e1", member_id("ann")).status() == 201
-    expect add_contract(sabine, "e1", "2027-01-01").status() == 201
-    scene(Site { sabine, max: hire(sabine, "max", "mechanic"), ann })
+    scene(add_site(sabine, "2027-01-01"))
   })
 }
 
-// The same people, on README's terms, so e1 has two callouts for each of 2026 and 2027. The doors
-// contain the operator and the lock, and the operator the belt, which isn't related to the lock.
+// On README's terms, so e1 has two callouts for 2026. The doors contain the operator and the lock,
+// and the operator the belt, which isn't related to the lock. The drive and the light stand alone.
 pub fn with_readme_site(scene: fn(Site)) {
   with_server(() => {
-    (sabine, ann) = (log_in("sabine"), sign_up("ann"))
-    expect add_component(sabine, "doors").status() == 201
+    sabine = log_in("sabine")
+    for code in ["doors", "drive", "light"] { expect add_component(sabine, code).status() == 201 }
     for (code, parent) in [("operator", "doors"), ("lock", "doors"), ("belt", "operator")] {
       expect add_component(sabine, code, parent).status() == 201
     }
@@ -110,13 +115,30 @@ pub fn with_readme_site(scene: fn(Site)) {
     tariff = tariff_from("2020-01-01", "100").replace(`trips":1000`, `trips":10000`)
     expect sabine.post("/plans", plan).status() == 201
     expect sabine.post("/tariffs", tariff).status() == 201
-    expect add_elevator(sabine, "e1", member_id("ann")).status() == 201
-    for day in ["2026-01-01", "2027-01-01"] {
-      expect add_contract(sabine, "e1", day).status() == 201
-    }
-
-    scene(Site { sabine, max: hire(sabine, "max", "mechanic"), ann })
+    scene(add_site(sabine, "2026-01-01"))
   })
+}
+
+// README's site, and the id of a visit on March 2 that left work.
+pub fn with_open_follow_up(scene: fn(Site, Text)) {
+  with_readme_site(site => {
+    first = site.report(announcing("2026-03-02"))
+    expect billed(first) == "included callout_used 150.00 0.00 0.00"
+    scene(site, first.text_at("id"))
+  })
+}
+
+fn add_site(sabine: TestClient, contract_from: Str) -> Site {
+  ann = sign_up("ann")
+  expect add_elevator(sabine, "e1", member_id("ann")).status() == 201
+  expect add_contract(sabine, "e1", contract_from).status() == 201
+  Site {
+    sabine,
+    max: hire(sabine, "max", "mechanic"),
+    mia: hire(sabine, "mia", "mechanic"),
+    noa: hire(sabine, "noa", "mechanic"),
+    ann,
+  }
 }
 
 // A report's body. A good one has either `follows`, or `failed_at` and `diagnosis`.
@@ -194,15 +216,7 @@ pub fn Site.callouts_left(self) -> Int {
   @ann.get("/elevators/e1/callouts").int_at("years.0.remaining")
 }
 
-// README's site with a contract for 2026 alone, and the id of a visit on March 2 that left work.
-pub fn with_open_follow_up(scene: fn(Site, Text)) {
-  with_readme_site(site => {
-    expect site.sabine.delete("/elevators/e1/contracts/2027-01-01").status() == 204
-    first = site.report(announcing("2026-03-02"))
-    expect billed(first) == "included callout_used 150.00 0.00 0.00"
-    scene(site, first.text_at("id"))
-  })
-}
+pub fn Site.callouts_used(self) -> Int { @ann.get("/elevators/e1/callouts").int_at("years.0.used") }
 
 pub fn Draft.send(self, mechanic: TestClient, elevator: Str = "e1") -> Reply {
   mechanic.post("/elevators/{elevator}/visits", json.encode(self))

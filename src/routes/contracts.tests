@@ -41,12 +41,12 @@ test "a manager sees the callouts that remain in today's contract year" {
 test "two mechanics who report at once can't both have the last callout" (lags: [scenes.Lag; 2]) {
   set_time_limit(120s)
   with_site(site => {
-    mechanics = [site.max, hire(site.sabine, "mia", "mechanic")]
+    mechanics = [site.max, site.mia]
     drafts = [repair_on("2027-02-01", "belt"), repair_on("2027-02-01", "drive")]
     replies =
       scenes.race(lags, i => mechanics[i].post("/elevators/e1/visits", json.encode(drafts[i])))
     reasons = replies.map(reply => reply.text_at("charge.reason"))
     expect reasons.sorted() == ["callout_used", "no_callouts_left"]
-    expect site.ann.get("/elevators/e1/callouts").int_at("years.0.used") == 1
+    expect site.callouts_used() == 1
   })
 }

@@ -48,6 +48,7 @@ test "a report that can't be true is refused" {
 test "a mistyped year is refused, and doesn't make a repair free" {
   again = morning_on("2027-01-05", "belt").with_motor()
   with_readme_site(site => {
+    expect scenes.add_contract(site.sabine, "e1", "2027-01-01").status() == 201
     expect site.report(morning_on("2026-03-02", "belt")).status() == 201
     mistyped = site.report(Draft { ..again, failed_at: at("2026-01-05T08:00:00+01:00") })
     expect mistyped.status() == 400 and mistyped.text_at("error") == "bad_times"
@@ -61,6 +62,7 @@ test "a failure may be 300 days before its visit, and not a second more" {
   repair = morning_on("2027-01-05", "belt")
   draft = each(repair, repair.as_release(), Draft { ..repair.as_release(), release_only: false })
   with_readme_site(site => {
+    expect scenes.add_contract(site.sabine, "e1", "2027-01-01").status() == 201
     early = site.report(Draft { ..draft, failed_at: at("2026-03-11T08:59:59+01:00") })
     expect early.status() == 400 and early.text_at("error") == "bad_times"
     expect site.report(Draft { ..draft, failed_at: at("2026-03-11T09:00:00+01:00") }).status()
