@@ -2,7 +2,7 @@
 import json
 import server/scenarios { Reply, TestClient }
 import ./diagnosis { Cause, Diagnosis }
-import ./scenes { Site, refusal, with_readme_site }
+import ./scenes { Site, refusal, report, with_readme_site }
 
 with scenarios
 
@@ -85,7 +85,7 @@ fn Model.call(edit self, shift: Shift, diagnosis: Diagnosis) {
     scenes.morning_on(shift.day.date, "belt", "{shift.start}:00", "{shift.start + shift.hours}:00")
   draft.diagnosis = diagnosis
   if shift.leaves_work { draft = draft.leaving_work() }
-  reply = @staff[shift.who].post("/elevators/e1/visits", json.encode(draft))
+  reply = report(@staff[shift.who], draft)
   if is_accepted(reply, [(@is_busy(shift), "409 already_reported")]) {
     @rows.push(Row { id: reply.text_at("id"), shift, source: :own(diagnosis) })
   }
@@ -95,7 +95,7 @@ fn Model.follow(edit self, at: Size, shift: Shift) {
   (from, to) = ("{shift.start}:00", "{shift.start + shift.hours}:00")
   var draft = scenes.follow_up_on(shift.day.date, @rows[at].id, from, to)
   if shift.leaves_work { draft = draft.leaving_work() }
-  reply = draft.send(@staff[shift.who])
+  reply = report(@staff[shift.who], draft)
   is_colleague = @follow_up(at) == "done" and @followers(at).any(row => row.shift.overlaps(shift))
   if is_accepted(reply, [
     (@rows[at].is_withdrawn, "400 bad_follow_up"),

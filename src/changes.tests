@@ -1,8 +1,7 @@
 // Drawn reports, corrections and withdrawals, checked against what the building manager reads.
-import json
 import server/scenarios { Reply, TestClient, kill, start }
 import ./diagnosis { Cause }
-import ./scenes { Draft, Site, hire, motor, rediagnose, release_on, repair_on, withdraw }
+import ./scenes { Draft, Site, hire, motor, rediagnose, release_on, repair_on, report, withdraw }
 
 with scenarios
 
@@ -27,9 +26,9 @@ fn Call.draft(self) -> Draft {
 }
 
 // Whoever was free at that time reports it. Returns none if nobody was.
-fn Call.report(self, staff: [TestClient]) -> Text? {
+fn Call.attend(self, staff: [TestClient]) -> Text? {
   for member in staff {
-    reply = member.post("/elevators/e1/visits", json.encode(@draft()))
+    reply = report(member, @draft())
     if reply.status() == 201 { return reply.text_at("id") }
     expect reply.text_at("error") == "already_reported"
   }
@@ -66,7 +65,7 @@ test "a correction or a withdrawal lists just the charges that read differently 
 ) {
   set_time_limit(120s)
   scenes.with_site(site => {
-    var standing = calls.filter_map(call => call.report([site.max, site.sabine]))
+    var standing = calls.filter_map(call => call.attend([site.max, site.sabine]))
     var recorded = List<Text>()
     for amend in amends {
       if standing.is_empty() { break }

@@ -1,18 +1,15 @@
 // Scenes in which several mechanics attend one fault.
-import json
 import tasks
 import server/scenarios { Reply, TestClient }
-import ./scenes { Draft, Site, billed, hire, motor, rediagnose, repair_on, with_readme_site }
+import ./scenes {
+  Draft, Site, billed, hire, motor, rediagnose, repair_on, report, with_readme_site,
+}
 
 with scenarios
 
 // Work on a worn belt that failed at 08:00 on that day of 2026, in German winter time.
 fn shift(day: Str = "03-02", from: Str = "09:00", to: Str = "10:00") -> Draft {
   scenes.morning_on("2026-{day}", "belt", from, to)
-}
-
-fn report(mechanic: TestClient, draft: Draft) -> Reply {
-  mechanic.post("/elevators/e1/visits", json.encode(draft))
 }
 
 // Max reports no parts, and then Mia the motor, both from 09:00 to 10:00.
@@ -169,8 +166,8 @@ test "new damage doesn't make a colleague's report a free return" {
   damage = scenes.morning_on("2026-03-09", "doors").caused_by(:misuse)
   lock = scenes.morning_on("2026-03-09", "lock", "09:30", "10:30").with_motor()
   with_readme_site(site => {
-    expect site.report(scenes.morning_on("2026-03-02", "belt")).status() == 201
-    expect billed(site.report(damage)) == "chargeable damage 0.00 0.00 150.00"
+    expect report(site.max, scenes.morning_on("2026-03-02", "belt")).status() == 201
+    expect billed(report(site.max, damage)) == "chargeable damage 0.00 0.00 150.00"
     expect billed(report(site.mia, lock)) == "included callout_used 550.00 0.00 400.00"
   })
 }

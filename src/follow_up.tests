@@ -1,7 +1,7 @@
 import server/scenarios { Reply, TestClient }
 import ./scenes {
   Draft, Site, announcing, billed, cancel_follow_up, follow_up_on, hire, morning_on, motor,
-  rediagnose, refusal, with_open_follow_up, withdraw,
+  rediagnose, refusal, report, with_open_follow_up, withdraw,
 }
 
 with scenarios
@@ -13,7 +13,7 @@ test "a follow-up shares its visit's callout after any wait, and opens a new win
     // May 2 is a Saturday.
     var draft = follow_up_on("2026-05-02", a).with_motor()
     draft.trip_counter = 50_000
-    fitted = draft.send(site.max)
+    fitted = report(site.max, draft)
     expect billed(fitted) == "included same_callout 550.00 0.00 450.00"
     expect fitted.text_at("charge.episode") == a and fitted.text_at("follows") == a
     expect fitted.int_at("trip_counter") == 50_000 and not fitted.contains("follow_up")
@@ -23,7 +23,7 @@ test "a follow-up shares its visit's callout after any wait, and opens a new win
 
     expect site.show(a).text_at("follow_up") == "done" and site.callouts_left() == 1
 
-    again = site.report(Draft { ..morning_on("2026-05-11", "belt"), trip_counter: 55_000 })
+    again = report(site.max, Draft { ..morning_on("2026-05-11", "belt"), trip_counter: 55_000 })
     expect billed(again) == "free_return fault_not_fixed 0.00 150.00 0.00"
     expect again.text_at("charge.episode") == a
   })
@@ -31,12 +31,12 @@ test "a follow-up shares its visit's callout after any wait, and opens a new win
 
 test "a breakdown during the wait is free, and so is its follow-up, but not the first one" {
   with_open_follow_up((site, a) => {
-    b = site.report(announcing("2026-03-09"))
+    b = report(site.max, announcing("2026-03-09"))
     expect billed(b) == "free_return fault_not_fixed 0.00 150.00 0.00"
     expect site.show(a).text_at("follow_up") == "open"
-    expect billed(follow_up_on("2026-03-16", a).with_motor().send(site.max))
+    expect billed(report(site.max, follow_up_on("2026-03-16", a).with_motor()))
       == "included same_callout 550.00 0.00 400.00"
-    expect billed(follow_up_on("2026-03-17", b.text_at("id")).with_motor().send(site.max))
+    expect billed(report(site.max, follow_up_on("2026-03-17", b.text_at("id")).with_motor()))
       == "free_return fault_not_fixed 0.00 950.00 0.00"
   })
 }
@@ -48,8 +48,8 @@ test "a new breakdown is a free return if a related follow-up begins during its 
     ("lock", "09:59", "included callout_used 150.00 0.00 0.00"),
   )
   with_open_follow_up((site, a) => {
-    breakdown = site.report(morning_on("2026-06-01", component)).text_at("id")
-    expect billed(follow_up_on("2026-06-01", a, follow_up_from, "11:00").send(site.sabine))
+    breakdown = report(site.max, morning_on("2026-06-01", component)).text_at("id")
+    expect billed(report(site.sabine, follow_up_on("2026-06-01", a, follow_up_from, "11:00")))
       .starts_with("included same_callout")
     expect billed(site.show(breakdown)) == charge
   })
@@ -68,12 +68,12 @@ test "an announcement covers one crew, whoever of them reports first" {
     ]
     if is_motor_first { crew.reverse() }
     for (mechanic, draft, shares) in crew {
-      expect billed(draft.send(mechanic)) == "included same_callout {shares}"
-      expect refusal(draft.send(mechanic)) == "409 already_reported"
+      expect billed(report(mechanic, draft)) == "included same_callout {shares}"
+      expect refusal(report(mechanic, draft)) == "409 already_reported"
     }
 
     third = follow_up_on("2026-03-09", a, "10:30", "11:00")
-    expect refusal(third.send(site.mia)) == "409 no_follow_up"
+    expect refusal(report(site.mia, third)) == "409 no_follow_up"
   })
 }
 
@@ -81,31 +81,31 @@ test "a late shift may follow once a colleague links it, and stays if that one i
   with_open_follow_up((site, a) => {
     all_day = follow_up_on("2026-03-09", a, "09:00", "16:00")
     late = follow_up_on("2026-03-09", a, "13:00", "16:00").with_motor()
-    expect follow_up_on("2026-03-09", a, "09:00", "11:00").send(site.max).status() == 201
-    expect refusal(late.send(site.mia)) == "409 no_follow_up"
+    expect report(site.max, follow_up_on("2026-03-09", a, "09:00", "11:00")).status() == 201
+    expect refusal(report(site.mia, late)) == "409 no_follow_up"
 
-    link = all_day.send(site.sabine).text_at("id")
-    accepted = late.send(site.mia)
+    link = report(site.sabine, all_day).text_at("id")
+    accepted = report(site.mia, late)
     expect accepted.status() == 201
     expect billed(accepted) == "included same_callout 750.00 0.00 400.00"
-    expect refusal(follow_up_on("2026-03-09", a, "16:00", "17:00").send(site.noa))
+    expect refusal(report(site.noa, follow_up_on("2026-03-09", a, "16:00", "17:00")))
       == "409 no_follow_up"
 
     expect withdraw(site.sabine, link).status() == 201
     expect billed(site.show(accepted.text_at("id"))) == billed(accepted)
-    expect refusal(follow_up_on("2026-03-09", a, "11:00", "13:00").send(site.noa))
+    expect refusal(report(site.noa, follow_up_on("2026-03-09", a, "11:00", "13:00")))
       == "409 no_follow_up"
-    expect all_day.send(site.sabine).status() == 201
+    expect report(site.sabine, all_day).status() == 201
   })
 }
 
 test "a follow-up outlasts the 300 days and the contract, and changes with a late report" {
   with_open_follow_up((site, a) => {
-    fitted = follow_up_on("2027-01-05", a).with_motor().send(site.max)
+    fitted = report(site.max, follow_up_on("2027-01-05", a).with_motor())
     expect billed(fitted) == "included same_callout 550.00 0.00 400.00"
 
     for day in ["2026-01-05", "2026-02-16"] {
-      expect site.report(morning_on(day, "lock")).status() == 201
+      expect report(site.max, morning_on(day, "lock")).status() == 201
     }
 
     expect billed(site.show(a)) == "chargeable no_callouts_left 0.00 0.00 150.00"
@@ -116,14 +116,14 @@ test "a follow-up outlasts the 300 days and the contract, and changes with a lat
 test "a follow-up is priced by its own day's tariff" {
   with_open_follow_up((site, a) => {
     expect site.sabine.post("/tariffs", scenes.tariff_from("2026-03-09", "120")).status() == 201
-    expect follow_up_on("2026-03-09", a).send(site.max).json_at("cost.labor") == "120.00"
+    expect report(site.max, follow_up_on("2026-03-09", a)).json_at("cost.labor") == "120.00"
   })
 }
 
 test "correcting the first report corrects its whole chain" {
   with_open_follow_up((site, a) => {
-    b = follow_up_on("2026-03-09", a).leaving_work().send(site.max).text_at("id")
-    c = follow_up_on("2026-03-16", b).with_motor().send(site.max).text_at("id")
+    b = report(site.max, follow_up_on("2026-03-09", a).leaving_work()).text_at("id")
+    c = report(site.max, follow_up_on("2026-03-16", b).with_motor()).text_at("id")
     reply = rediagnose(site.sabine, "e1", a, "belt", :misuse)
     expect reply.int_at("changes.size") == 3 and site.callouts_left() == 2
     for at, (id, total) in [(a, "150.00"), (b, "150.00"), (c, "950.00")] {
@@ -136,13 +136,14 @@ test "correcting the first report corrects its whole chain" {
     expect refusal(rediagnose(site.sabine, "e1", b, "belt", :wear)) == "409 is_follow_up"
 
     // A colleague who reports after the correction has it too.
-    expect follow_up_on("2026-03-16", b).send(site.sabine).text_at("diagnosis.cause") == "misuse"
+    expect report(site.sabine, follow_up_on("2026-03-16", b)).text_at("diagnosis.cause") == "misuse"
   })
 }
 
 test "a visit can be withdrawn only once nothing follows it" {
   with_open_follow_up((site, a) => {
-    crew = [site.max, site.sabine].map(it => follow_up_on("2026-03-09", a).send(it).text_at("id"))
+    crew =
+      [site.max, site.sabine].map(it => report(it, follow_up_on("2026-03-09", a)).text_at("id"))
     for id in crew {
       expect refusal(withdraw(site.sabine, a)) == "409 has_follow_up"
       expect withdraw(site.sabine, id).status() == 201
@@ -151,7 +152,7 @@ test "a visit can be withdrawn only once nothing follows it" {
 
     expect site.show(a).text_at("follow_up") == "open"
     expect withdraw(site.sabine, a).status() == 201
-    expect refusal(follow_up_on("2026-03-09", a).send(site.max)) == "400 bad_follow_up"
+    expect refusal(report(site.max, follow_up_on("2026-03-09", a))) == "400 bad_follow_up"
     expect site.ann.get("/elevators/e1/visits?from={crew[0]}").int_at("items.size") == 0
   })
 }
@@ -159,7 +160,7 @@ test "a visit can be withdrawn only once nothing follows it" {
 test "a follow-up that can't be one is refused, and isn't stored" {
   with_open_follow_up((site, a) => {
     (good, call) = (follow_up_on("2026-03-09", a), announcing("2026-03-09"))
-    expect refusal(site.report(call.as_release())) == "400 bad_follow_up"
+    expect refusal(report(site.max, call.as_release())) == "400 bad_follow_up"
     for draft in [
       Draft { ..good, failed_at: call.failed_at },
       Draft { ..good, diagnosis: call.diagnosis },
@@ -168,34 +169,34 @@ test "a follow-up that can't be one is refused, and isn't stored" {
       Draft { ..good, follows: "", finished_at: good.started_at },
       Draft { ..good, follows: "x".repeat(60_000) },
     ] {
-      expect refusal(draft.send(site.max)) == "400 bad_follow_up"
+      expect refusal(report(site.max, draft)) == "400 bad_follow_up"
     }
 
     expect scenes.add_elevator(site.sabine, "e2", scenes.member_id("ann")).status() == 201
-    expect refusal(good.send(site.max, "e2")) == "400 bad_follow_up"
-    expect refusal(follow_up_on("2026-03-02", a, "09:59", "11:00").send(site.sabine))
+    expect refusal(report(site.max, good, "e2")) == "400 bad_follow_up"
+    expect refusal(report(site.sabine, follow_up_on("2026-03-02", a, "09:59", "11:00")))
       == "400 bad_times"
     expect scenes.ids_in(site.ann.get("/elevators/e1/visits")) == [a]
     expect scenes.ids_in(site.ann.get("/elevators/e2/visits")) == []
 
-    b = follow_up_on("2026-03-02", a, "10:00", "11:00").send(site.sabine).text_at("id")
-    expect refusal(follow_up_on("2026-03-09", b).send(site.max)) == "409 no_follow_up"
-    expect refusal(follow_up_on("2026-03-01", b).send(site.max)) == "400 bad_times"
+    b = report(site.sabine, follow_up_on("2026-03-02", a, "10:00", "11:00")).text_at("id")
+    expect refusal(report(site.max, follow_up_on("2026-03-09", b))) == "409 no_follow_up"
+    expect refusal(report(site.max, follow_up_on("2026-03-01", b))) == "400 bad_times"
   })
 }
 
 test "a report that follows nothing still needs its failure and its diagnosis" {
   with_open_follow_up((site, a) => {
     var draft = Draft { ..follow_up_on("2026-03-09", a), follows: none }
-    expect draft.send(site.max).text_at("message") == "failed_at: is needed"
+    expect report(site.max, draft).text_at("message") == "failed_at: is needed"
     draft.failed_at = draft.started_at
-    expect draft.send(site.max).text_at("message") == "diagnosis: is needed"
+    expect report(site.max, draft).text_at("message") == "diagnosis: is needed"
   })
 }
 
 test "a supervisor cancels an open follow-up for good, and that changes no charge" {
   with_open_follow_up((site, a) => {
-    b = follow_up_on("2026-03-09", a).send(site.max).text_at("id")
+    b = report(site.max, follow_up_on("2026-03-09", a)).text_at("id")
     expect refusal(withdraw(site.sabine, a)) == "409 has_follow_up"
     expect refusal(cancel_follow_up(site.sabine, a)) == "409 no_follow_up"
     withdrawal = withdraw(site.sabine, b)
@@ -213,7 +214,7 @@ test "a supervisor cancels an open follow-up for good, and that changes no charg
       == "[{withdrawal.body},{reply.body}]"
     expect site.show(a).text_at("follow_up") == "cancelled"
     expect billed(site.show(a)) == "included callout_used 150.00 0.00 0.00"
-    expect refusal(follow_up_on("2026-03-09", a).send(site.max)) == "409 no_follow_up"
+    expect refusal(report(site.max, follow_up_on("2026-03-09", a))) == "409 no_follow_up"
     expect refusal(cancel_follow_up(site.sabine, a)) == "409 no_follow_up"
 
     expect rediagnose(site.sabine, "e1", a, "lock", :wear).status() == 201
@@ -223,7 +224,7 @@ test "a supervisor cancels an open follow-up for good, and that changes no charg
 
 test "a cancellation needs a standing visit that left work" {
   with_open_follow_up((site, a) => {
-    finished = site.report(morning_on("2026-03-09", "lock")).text_at("id")
+    finished = report(site.max, morning_on("2026-03-09", "lock")).text_at("id")
     expect refusal(cancel_follow_up(site.sabine, finished)) == "409 no_follow_up"
     expect cancel_follow_up(site.sabine, "nothing").status() == 404
     expect cancel_follow_up(site.sabine, a).status() == 201
@@ -234,7 +235,7 @@ test "a cancellation needs a standing visit that left work" {
 
 test "a follow-up whose own follow-up is cancelled is still corrected with its chain" {
   with_open_follow_up((site, a) => {
-    b = follow_up_on("2026-03-09", a).leaving_work().send(site.max).text_at("id")
+    b = report(site.max, follow_up_on("2026-03-09", a).leaving_work()).text_at("id")
     corrected = rediagnose(site.sabine, "e1", a, "lock", :wear).json_at("after")
     reply = cancel_follow_up(site.sabine, b)
     expect reply.json_at("before") == corrected and reply.json_at("after") == corrected

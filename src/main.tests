@@ -1,16 +1,15 @@
 // Tests of the server as a whole. Those of each route are beside it, in routes/.
-import json
 import tasks
 import server/access_test { Customer }
 import server/request_search
 import server/scenarios { Reply, TestClient, kill, start }
 import server/two_worlds
 import ./diagnosis { Cause }
-import ./scenes { Site, hire, log_in, member_id, rediagnose, repair_on, sign_up, with_site }
+import ./scenes { Site, hire, log_in, member_id, rediagnose, repair_on, report, sign_up, with_site }
 
 fn report_once(site: Site, i: Int) -> Reply {
-  body = json.encode(repair_on("2027-02-0{i + 1}", "belt"))
-  site.max.with_header("idempotency-key", "key-{i}").post("/elevators/e1/visits", body)
+  max = site.max.with_header("idempotency-key", "key-{i}")
+  report(max, repair_on("2027-02-0{i + 1}", "belt"))
 }
 
 test "whatever fails, an acknowledged report is kept and a retry doesn't save it twice"
@@ -31,7 +30,7 @@ test "whatever fails, an acknowledged report is kept and a retry doesn't save it
 
 test "charges, callouts and corrections are the same after a crash" with scenarios {
   with_site(site => {
-    id = site.report(repair_on("2027-02-01", "belt")).text_at("id")
+    id = report(site.max, repair_on("2027-02-01", "belt")).text_at("id")
     expect rediagnose(site.sabine, "e1", id, "belt", :misuse).status() == 201
     paths = ["visits", "callouts", "corrections"].map(name => "/elevators/e1/{name}")
     before = paths.map(path => site.ann.get(path).body)
@@ -70,7 +69,7 @@ fn set_up_customer(name: Str) -> Customer {
     draft.trip_counter_at_finish = 500
     draft.parts = [scenes.motor, scenes.motor]
     draft.passenger_freed_at = draft.started_at + 10m
-    max.post("/elevators/{code}/visits", json.encode(draft)).text_at("id")
+    report(max, draft, code).text_at("id")
   })
 
   expect rediagnose(sabine, code, ids[0], "motor", :wear).status() == 201
@@ -79,7 +78,7 @@ fn set_up_customer(name: Str) -> Customer {
   expect withdrawal.status() == 201
 
   fitting = scenes.follow_up_on("2027-02-20", ids[2]).with_motor().leaving_work()
-  expect fitting.send(max, code).status() == 201
+  expect report(max, fitting, code).status() == 201
   expect scenes.cancel_follow_up(sabine, ids[3], code).status() == 201
 
   spare = log_in(name)
@@ -125,7 +124,7 @@ fn add_serviced_elevator(supervisor: TestClient, code: Str, manager_id: Str) -> 
   expect scenes.add_elevator(supervisor, code, manager_id).status() == 201
   expect scenes.add_contract(supervisor, code, "2027-01-01").status() == 201
   draft = scenes.announcing("2027-02-01")
-  visit = supervisor.post("/elevators/{code}/visits", json.encode(draft))
+  visit = report(supervisor, draft, code)
   expect rediagnose(supervisor, code, visit.text_at("id"), "motor", :wear).status() == 201
   visit
 }

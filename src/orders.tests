@@ -2,7 +2,9 @@
 import json
 import server/scenarios { Reply, TestClient }
 import ./diagnosis { Cause, Diagnosis }
-import ./scenes { Draft, Site, billed, follow_up_on, morning_on, motor, refusal, with_readme_site }
+import ./scenes {
+  Draft, Site, billed, follow_up_on, morning_on, motor, refusal, report, with_readme_site,
+}
 
 with scenarios
 
@@ -20,7 +22,7 @@ fn with_callouts_used_up(needs_order: Bool = true, scene: fn(Site)) {
   with_readme_site(site => {
     if needs_order { site.set_needs_order(true) }
     for day in ["2026-01-05", "2026-02-16"] {
-      expect billed(site.report(morning_on(day, "light"))) == included
+      expect billed(report(site.max, morning_on(day, "light"))) == included
     }
 
     scene(site)
@@ -44,10 +46,10 @@ test "a repair beyond the callouts is refused until it has a number, which is th
   with_callouts_used_up(site => {
     // Even the key of a refused report isn't left behind.
     (max, before) = (site.max.with_header("idempotency-key", "march-2"), site.pages())
-    expect refusal(repair.send(max)) == "409 order_needed"
+    expect refusal(report(max, repair)) == "409 order_needed"
     expect site.pages() == before
 
-    accepted = repair.numbered().send(max)
+    accepted = report(max, repair.numbered())
     expect accepted.status() == 201
     expect billed(accepted) == "chargeable no_callouts_left 0.00 0.00 950.00"
 
@@ -62,44 +64,44 @@ test "a repair beyond the callouts is refused until it has a number, which is th
 test "a supervisor turns the need on and off, for new reports alone" {
   with_callouts_used_up(needs_order: false, site => {
     expect site.ann.get("/elevators/e1").json_at("needs_order") == "false"
-    expect billed(site.report(march_2)) == beyond_callouts
+    expect billed(report(site.max, march_2)) == beyond_callouts
 
     (before, next) = (site.pages(), morning_on("2026-03-03", "drive"))
     expect site.ann.put("/elevators/e1", site.details(true)).status() == 403
     site.set_needs_order(true)
     expect site.pages() == before
-    expect refusal(site.report(next)) == "409 order_needed"
+    expect refusal(report(site.max, next)) == "409 order_needed"
 
     expect site.sabine.put("/elevators/e1", `{"address":"Ring 1"}`).json_at("needs_order")
       == "false"
-    expect site.report(next).status() == 201
+    expect report(site.max, next).status() == 201
   })
 }
 
 test "a free return, damage and a visit without a contract need no number" {
   with_callouts_used_up(site => {
-    expect billed(site.report(march_2.numbered())) == beyond_callouts
-    expect billed(site.report(morning_on("2026-03-09", "doors")))
+    expect billed(report(site.max, march_2.numbered())) == beyond_callouts
+    expect billed(report(site.max, morning_on("2026-03-09", "doors")))
       == "free_return fault_not_fixed 0.00 150.00 0.00"
-    expect billed(site.report(morning_on("2026-03-10", "drive").caused_by(:misuse)))
+    expect billed(report(site.max, morning_on("2026-03-10", "drive").caused_by(:misuse)))
       == "chargeable damage 0.00 0.00 150.00"
-    expect billed(site.report(morning_on("2027-01-05", "doors")))
+    expect billed(report(site.max, morning_on("2027-01-05", "doors")))
       == "chargeable no_contract 0.00 0.00 150.00"
   })
 }
 
 test "colleagues and follow-ups each give the number themselves" {
   with_callouts_used_up(site => {
-    a = site.report(march_2.numbered().leaving_work()).text_at("id")
+    a = report(site.max, march_2.numbered().leaving_work()).text_at("id")
     colleague = morning_on("2026-03-02", "doors", "09:30", "10:30")
     (fitting, before) = (follow_up_on("2026-03-09", a), site.pages())
-    expect refusal(colleague.send(site.sabine)) == "409 order_needed"
-    expect refusal(fitting.send(site.max)) == "409 order_needed"
-    expect refusal(fitting.leaving_work().send(site.max)) == "409 order_needed"
+    expect refusal(report(site.sabine, colleague)) == "409 order_needed"
+    expect refusal(report(site.max, fitting)) == "409 order_needed"
+    expect refusal(report(site.max, fitting.leaving_work())) == "409 order_needed"
     expect site.show(a).text_at("follow_up") == "open" and site.pages() == before
 
-    expect billed(colleague.numbered().send(site.sabine)) == beyond_callouts
-    expect billed(Draft { ..fitting, order_number: "PO-4711" }.send(site.max)) == beyond_callouts
+    expect billed(report(site.sabine, colleague.numbered())) == beyond_callouts
+    expect billed(report(site.max, Draft { ..fitting, order_number: "PO-4711" })) == beyond_callouts
     expect site.show(a).text_at("follow_up") == "done"
   })
 }
@@ -107,10 +109,10 @@ test "colleagues and follow-ups each give the number themselves" {
 test "a late report may take the callout of a visit that has no number" {
   with_readme_site(site => {
     site.set_needs_order(true)
-    expect billed(site.report(morning_on("2026-02-16", "light"))) == included
-    a = site.report(march_2)
+    expect billed(report(site.max, morning_on("2026-02-16", "light"))) == included
+    a = report(site.max, march_2)
     expect billed(a) == included
-    expect billed(site.report(morning_on("2026-01-05", "light"))) == included
+    expect billed(report(site.max, morning_on("2026-01-05", "light"))) == included
 
     shown = site.show(a.text_at("id"))
     expect billed(shown) == beyond_callouts and not shown.contains("order_number")
@@ -119,15 +121,15 @@ test "a late report may take the callout of a visit that has no number" {
 
 test "a withdrawal, a correction and a new contract may each charge a visit that has no number" {
   with_callouts_used_up(site => {
-    first = site.report(march_2.numbered()).text_at("id")
-    back = site.report(morning_on("2026-03-09", "doors")).text_at("id")
+    first = report(site.max, march_2.numbered()).text_at("id")
+    back = report(site.max, morning_on("2026-03-09", "doors")).text_at("id")
     expect scenes.withdraw(site.sabine, first).status() == 201
 
-    damage = site.report(morning_on("2026-03-10", "drive").caused_by(:misuse)).text_at("id")
+    damage = report(site.max, morning_on("2026-03-10", "drive").caused_by(:misuse)).text_at("id")
     expect scenes.rediagnose(site.sabine, "e1", damage, "drive", :wear).status() == 201
 
     expect site.sabine.delete("/elevators/e1/contracts/2026-01-01").status() == 204
-    uncovered = site.report(morning_on("2026-06-01", "doors")).text_at("id")
+    uncovered = report(site.max, morning_on("2026-06-01", "doors")).text_at("id")
     expect scenes.add_contract(site.sabine, "e1", "2026-01-01").status() == 201
     for id in [back, damage, uncovered] { expect billed(site.show(id)) == beyond_callouts }
   })
@@ -136,30 +138,34 @@ test "a withdrawal, a correction and a new contract may each charge a visit that
 test "an included report may have a number, and the other refusals come first" {
   with_readme_site(site => {
     site.set_needs_order(true)
-    first = site.report(Draft { ..morning_on("2026-01-05", "light"), order_number: "PO-1" })
+    first = report(site.max, Draft { ..morning_on("2026-01-05", "light"), order_number: "PO-1" })
     expect billed(first) == included and first.text_at("order_number") == "PO-1"
-    expect billed(site.report(morning_on("2026-02-16", "light"))) == included
-    expect site.report(Draft { ..march_2, order_number: "" }).status() == 400
-    expect refusal(site.report(morning_on("2026-03-02", "doors", "10:00", "09:00")))
+    expect billed(report(site.max, morning_on("2026-02-16", "light"))) == included
+    expect report(site.max, Draft { ..march_2, order_number: "" }).status() == 400
+    expect refusal(report(site.max, morning_on("2026-03-02", "doors", "10:00", "09:00")))
       == "400 bad_times"
 
-    a = site.report(march_2.numbered()).text_at("id")
-    expect refusal(site.report(march_2)) == "409 already_reported"
-    expect refusal(follow_up_on("2026-03-09", a).send(site.max)) == "409 no_follow_up"
+    a = report(site.max, march_2.numbered()).text_at("id")
+    expect refusal(report(site.max, march_2)) == "409 already_reported"
+    expect refusal(report(site.max, follow_up_on("2026-03-09", a))) == "409 no_follow_up"
   })
 }
 
 test "a report that freed a passenger needs no number, but its colleague and its follow-up do" {
   with_callouts_used_up(site => {
-    expect billed(site.report(morning_on("2026-02-23", "drive").as_release()))
+    expect billed(report(site.max, morning_on("2026-02-23", "drive").as_release()))
       == "included passenger_release 150.00 0.00 0.00"
 
     freed_at = march_2.started_at + 30m
-    both =
-      site.report(Draft { ..march_2, passenger_freed_at: freed_at, work_left: "Motor ordered" })
+    both = report(site.max, Draft {
+      ..march_2,
+      passenger_freed_at: freed_at,
+      work_left: "Motor ordered",
+    })
+
     expect billed(both) == "chargeable no_callouts_left 100.00 0.00 50.00"
-    expect refusal(march_2.send(site.sabine)) == "409 order_needed"
-    expect refusal(follow_up_on("2026-03-09", both.text_at("id")).send(site.max))
+    expect refusal(report(site.sabine, march_2)) == "409 order_needed"
+    expect refusal(report(site.max, follow_up_on("2026-03-09", both.text_at("id"))))
       == "409 order_needed"
   })
 }
@@ -172,7 +178,7 @@ test "of three faults that are reported at once, two get the callouts and one is
     site.set_needs_order(true)
     staff = [site.max, site.sabine, site.mia]
     places = ["doors", "drive", "light"]
-    replies = scenes.race(lags, i => morning_on("2026-03-02", places[i]).send(staff[i]))
+    replies = scenes.race(lags, i => report(staff[i], morning_on("2026-03-02", places[i])))
     outcomes = replies.map(it => if it.status() == 201 { billed(it) } else { refusal(it) })
     expect outcomes.sorted() == ["409 order_needed", included, included]
     expect site.ann.get("/elevators/e1/visits").int_at("items.size") == 2
@@ -206,18 +212,18 @@ type Step =
 // both.
 type Twins { site: Site, needs_order: Bool = true, ids: List<(Text, Text)> = [] }
 
-// `body_for` takes the elevator and the order number.
-fn Twins.report(
+// `draft_for` takes the elevator.
+fn Twins.report_to_both(
   edit self,
   sender: Sender,
   frees_passenger: Bool,
-  body_for: fn(Str, Text?) -> Text,
+  draft_for: fn(Str) -> Draft,
 ) {
   mechanic = if sender.is_max { @site.max } else { @site.sabine }
   number: Text? = if sender.gives_number { "PO-{@ids.size}" } else { none }
-  plain = mechanic.post("/elevators/e2/visits", body_for("e2", none))
+  plain = report(mechanic, draft_for("e2"), "e2")
   before = @site.pages()
-  var reply = mechanic.post("/elevators/e1/visits", body_for("e1", number))
+  var reply = report(mechanic, Draft { ..draft_for("e1"), order_number: number })
   if plain.status() != 201 {
     expect refusal(reply) == refusal(plain)
     return
@@ -226,7 +232,7 @@ fn Twins.report(
   is_needed = @needs_order and plain.text_at("charge.reason") == "no_callouts_left"
   if is_needed and number is none and not frees_passenger {
     expect refusal(reply) == "409 order_needed" and @site.pages() == before
-    reply = mechanic.post("/elevators/e1/visits", body_for("e1", "PO-4711"))
+    reply = report(mechanic, draft_for("e1").numbered())
   }
 
   expect billed(reply) == billed(plain)
@@ -240,16 +246,12 @@ fn Twins.apply(edit self, step: Step) {
       var draft = morning_on(day.date, place.name).caused_by(cause)
       if kind is not :repair { draft.passenger_freed_at = draft.started_at + 30m }
       if kind is :release { draft.release_only = true } else { draft.work_left = "Ordered" }
-      @report(sender, kind is not :repair, (_, order_number) => json.encode(Draft {
-        ..draft,
-        order_number,
-      }))
+      @report_to_both(sender, kind is not :repair, _ => draft)
     }
     :follow(sender, day, which) => {
       (id, twin) = copy @ids[which % @ids.size]
-      @report(sender, false, (elevator, order_number) => {
-        draft = follow_up_on(day.date, if elevator == "e1" { id } else { twin })
-        json.encode(Draft { ..draft, order_number })
+      @report_to_both(sender, false, elevator => {
+        follow_up_on(day.date, if elevator == "e1" { id } else { twin })
       })
     }
     :correct(which, place, cause) => {

@@ -1,7 +1,8 @@
 // Requests that arrive at the same moment have to end as if they had come one at a time.
-import json
 import server/scenarios
-import ./scenes { Lag, follow_up_on, hire, race, rediagnose, repair_on, with_site, withdraw }
+import ./scenes {
+  Lag, follow_up_on, hire, race, rediagnose, repair_on, report, with_site, withdraw,
+}
 
 with scenarios
 
@@ -14,9 +15,7 @@ test "simultaneous reports are decided in the order that they were saved" (
   set_time_limit(120s)
   with_site(site => {
     staff = [site.max, site.sabine, site.mia]
-    replies = race(lags, i => {
-      staff[i].post("/elevators/e1/visits", json.encode(repair_on("2027-02-01", places[i].name)))
-    })
+    replies = race(lags, i => { report(staff[i], repair_on("2027-02-01", places[i].name)) })
 
     saved = replies.sorted_by(reply => reply.text_at("id"))
     expect saved[0].text_at("charge.reason") == "callout_used"
@@ -35,7 +34,7 @@ test "simultaneous reports are decided in the order that they were saved" (
 test "a report that's sent three times at once is billed once" (lags: [Lag; 3]) {
   set_time_limit(120s)
   with_site(site => {
-    replies = race(lags, _ => site.report(repair_on("2027-02-01", "belt")))
+    replies = race(lags, _ => report(site.max, repair_on("2027-02-01", "belt")))
     expect replies.map(reply => reply.status()).sorted() == [201, 409, 409]
     expect site.ann.get("/elevators/e1/visits").int_at("items.size") == 1
   })
@@ -45,11 +44,11 @@ test "a withdrawal that races a correction and a colleague's report is final" (l
   set_time_limit(120s)
   with_site(site => {
     draft = repair_on("2027-02-01", "belt")
-    id = site.sabine.post("/elevators/e1/visits", json.encode(draft)).text_at("id")
-    [withdrawal, correction, report] = race(lags, i => match i {
+    id = report(site.sabine, draft).text_at("id")
+    [withdrawal, correction, colleague] = race(lags, i => match i {
       0 => withdraw(site.sabine, id)
       1 => rediagnose(site.sabine, "e1", id, "belt", :misuse)
-      else => site.report(draft)
+      else => report(site.max, draft)
     }) else panic("each request has a reply")
 
     recorded = site.ann.get("/elevators/e1/corrections").json_at("items")
@@ -62,17 +61,17 @@ test "a withdrawal that races a correction and a colleague's report is final" (l
     // The colleague ends up with the callout and the episode. Any change since their reply is
     // listed.
     page = site.ann.get("/elevators/e1/visits")
-    expect page.int_at("items.size") == 1 and page.text_at("items.0.id") == report.text_at("id")
+    expect page.int_at("items.size") == 1 and page.text_at("items.0.id") == colleague.text_at("id")
     expect page.text_at("items.0.charge.reason") == "callout_used"
-    expect recorded.contains(report.text_at("id"))
-      == (report.json_at("charge") != page.json_at("items.0.charge"))
+    expect recorded.contains(colleague.text_at("id"))
+      == (colleague.json_at("charge") != page.json_at("items.0.charge"))
   })
 }
 
 test "of follow-ups on different days that are sent at once, one is taken" (lags: [Lag; 3]) {
   set_time_limit(120s)
   scenes.with_open_follow_up((site, a) => {
-    replies = race(lags, i => follow_up_on("2026-03-1{i}", a).send(site.max))
+    replies = race(lags, i => report(site.max, follow_up_on("2026-03-1{i}", a)))
     expect replies.map(reply => reply.status()).sorted() == [201, 409, 409]
     expect site.ann.get("/elevators/e1/visits").int_at("items.size") == 2
   })
@@ -84,7 +83,7 @@ test "a follow-up that races a cancellation and a withdrawal wins against both o
   set_time_limit(120s)
   scenes.with_open_follow_up((site, a) => {
     statuses = race(lags, i => match i {
-      0 => follow_up_on("2026-03-09", a).send(site.max)
+      0 => report(site.max, follow_up_on("2026-03-09", a))
       1 => scenes.cancel_follow_up(site.sabine, a)
       else => withdraw(site.sabine, a)
     }).map(reply => reply.status())

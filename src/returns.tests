@@ -1,9 +1,8 @@
 // Scenes about who gets a free return, on README's terms.
-import json
 import server/scenarios { Reply }
 import ./diagnosis { Cause }
 import ./samples { at }
-import ./scenes { Draft, Site, billed, follow_up_on, morning_on, motor, with_readme_site }
+import ./scenes { Draft, Site, billed, follow_up_on, morning_on, motor, report, with_readme_site }
 
 with scenarios
 
@@ -23,8 +22,13 @@ test "a repair's trips count from the reading at its end, if the report gives on
   (trip_counter_at_finish, trip_counter, is_free) = each(cases)
   failed_at = at("2026-03-02T08:00:00+01:00")
   with_readme_site(site => {
-    a = site.report(Draft { ..morning_on("2026-03-20", "belt"), failed_at, trip_counter_at_finish })
-    b = site.report(Draft { ..morning_on("2026-03-23", "belt").with_motor(), trip_counter })
+    a = report(site.max, Draft {
+      ..morning_on("2026-03-20", "belt"),
+      failed_at,
+      trip_counter_at_finish,
+    })
+
+    b = report(site.max, Draft { ..morning_on("2026-03-23", "belt").with_motor(), trip_counter })
     expect billed(b) == if is_free { free } else { included }
     expect (b.text_at("charge.episode") == a.text_at("id")) == is_free
     expect site.callouts_left() == if is_free { 1 } else { 0 }
@@ -46,21 +50,16 @@ test "a repair's trips count from the reading at its end, if the report gives on
 fn with_old_misuse(scene: fn(Site, Text)) {
   with_readme_site(site => {
     misuse = scenes.announcing("2026-03-02").caused_by(:misuse)
-    scene(site, site.report(misuse).text_at("id"))
+    scene(site, report(site.max, misuse).text_at("id"))
   })
-}
-
-// Reports as a new mechanic, so that the times may overlap another report's.
-fn Site.report_as(self, name: Str, draft: Draft) -> Reply {
-  scenes.hire(@sabine, name, "mechanic").post("/elevators/e1/visits", json.encode(draft))
 }
 
 test "a follow-up for damage doesn't make a colleague on a first repair free" {
   (from, to) = each(("10:00", "11:00"), ("11:00", "12:00"))
   with_old_misuse((site, a) => {
-    x = site.report(morning_on("2026-06-02", "belt", "09:00", "12:00")).text_at("id")
-    y = site.report_as("bea", morning_on("2026-06-02", "belt", from, to).with_motor()).text_at("id")
-    f = follow_up_on("2026-06-02", a, "09:30", "10:30").send(site.sabine)
+    x = report(site.max, morning_on("2026-06-02", "belt", "09:00", "12:00")).text_at("id")
+    y = report(site.mia, morning_on("2026-06-02", "belt", from, to).with_motor()).text_at("id")
+    f = report(site.sabine, follow_up_on("2026-06-02", a, "09:30", "10:30"))
     expect billed(f) == "chargeable damage 0.00 0.00 150.00"
     expect site.charge_of(x) == "included callout_used 350.00 0.00 0.00"
     expect site.charge_of(y) == "included same_callout 550.00 0.00 400.00"
@@ -77,9 +76,9 @@ test "a follow-up for damage makes a lone repair free only if it had ended, whoe
   is_follow_up_first = each(false, true)
   with_old_misuse((site, a) => {
     f = Draft { ..follow_up_on("2026-06-02", a, from, to), trip_counter: 1_001 }
-    if is_follow_up_first { expect f.send(site.sabine).status() == 201 }
-    x = site.report(morning_on("2026-06-02", "belt").with_motor()).text_at("id")
-    if not is_follow_up_first { expect f.send(site.sabine).status() == 201 }
+    if is_follow_up_first { expect report(site.sabine, f).status() == 201 }
+    x = report(site.max, morning_on("2026-06-02", "belt").with_motor()).text_at("id")
+    if not is_follow_up_first { expect report(site.sabine, f).status() == 201 }
     expect site.charge_of(x) == charge
   })
 }
@@ -87,11 +86,11 @@ test "a follow-up for damage makes a lone repair free only if it had ended, whoe
 test "freeing a passenger after damage doesn't take away a free return" {
   rescue = morning_on("2026-04-08", "belt").as_release().caused_by(:external)
   with_readme_site(site => {
-    a = site.report(morning_on("2026-03-02", "belt")).text_at("id")
-    expect billed(site.report(morning_on("2026-03-30", "belt").as_release()))
+    a = report(site.max, morning_on("2026-03-02", "belt")).text_at("id")
+    expect billed(report(site.max, morning_on("2026-03-30", "belt").as_release()))
       == "free_return fault_not_fixed 0.00 150.00 0.00"
-    expect billed(site.report(rescue)) == "included passenger_release 150.00 0.00 0.00"
-    b = site.report(morning_on("2026-04-09", "belt").with_motor())
+    expect billed(report(site.max, rescue)) == "included passenger_release 150.00 0.00 0.00"
+    b = report(site.max, morning_on("2026-04-09", "belt").with_motor())
     expect billed(b) == "free_return fault_not_fixed 0.00 950.00 0.00"
     expect b.text_at("charge.episode") == a and site.callouts_left() == 1
   })
@@ -107,11 +106,11 @@ test "a follow-up frees both breakdowns that it begins during, whichever is repo
   var breakdowns = [(lock, lock_charge), (belt, "free_return fault_not_fixed 0.00 1050.00 0.00")]
   if each(false, true) { breakdowns.reverse() }
   with_readme_site(site => {
-    a = site.report(morning_on("2026-03-02", "operator").leaving_work())
-    ids = breakdowns.map(
-      ((draft, _)) => site.report_as(if draft == lock { "bea" } else { "cem" }, draft).text_at("id")
+    a = report(site.max, morning_on("2026-03-02", "operator").leaving_work())
+    ids = [report(site.mia, breakdowns[0].0), report(site.noa, breakdowns[1].0)].map(
+      it => it.text_at("id")
     )
-    f = follow_up_on("2026-06-02", a.text_at("id"), "10:00", "11:00").send(site.max)
+    f = report(site.max, follow_up_on("2026-06-02", a.text_at("id"), "10:00", "11:00"))
     expect billed(f) == "included same_callout 150.00 0.00 0.00"
     for i, (_, charge) in breakdowns { expect site.charge_of(ids[i]) == charge }
     expect site.callouts_left() == 1

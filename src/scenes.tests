@@ -122,7 +122,7 @@ pub fn with_readme_site(scene: fn(Site)) {
 // README's site, and the id of a visit on March 2 that left work.
 pub fn with_open_follow_up(scene: fn(Site, Text)) {
   with_readme_site(site => {
-    first = site.report(announcing("2026-03-02"))
+    first = report(site.max, announcing("2026-03-02"))
     expect billed(first) == "included callout_used 150.00 0.00 0.00"
     scene(site, first.text_at("id"))
   })
@@ -206,10 +206,6 @@ pub fn Draft.as_release(self) -> Draft {
   Draft { ..self, passenger_freed_at: @finished_at, release_only: true }
 }
 
-pub fn Site.report(self, draft: Draft) -> Reply {
-  @max.post("/elevators/e1/visits", json.encode(draft))
-}
-
 pub fn Site.show(self, id: Str) -> Reply { @ann.get("/elevators/e1/visits/{id}") }
 
 pub fn Site.callouts_left(self) -> Int {
@@ -217,10 +213,6 @@ pub fn Site.callouts_left(self) -> Int {
 }
 
 pub fn Site.callouts_used(self) -> Int { @ann.get("/elevators/e1/callouts").int_at("years.0.used") }
-
-pub fn Draft.send(self, mechanic: TestClient, elevator: Str = "e1") -> Reply {
-  mechanic.post("/elevators/{elevator}/visits", json.encode(self))
-}
 
 pub fn refusal(reply: Reply) -> Text { "{reply.status()} {reply.text_at("error")}" }
 
@@ -237,6 +229,15 @@ pub fn ids_in(page: Reply) -> List<Text> {
 
 pub fn waiting_in(page: Reply) -> List<Text> {
   List.filled_by(page.int_at("items.size"), i => page.text_at("items.{i}.visit"))
+}
+
+pub fn report(client: TestClient, draft: Draft, elevator: Str = "e1") -> Reply {
+  report_json(client, json.encode(draft), elevator)
+}
+
+// For a body that a Draft can't write, such as one with a null.
+pub fn report_json(client: TestClient, body: Str, elevator: Str = "e1") -> Reply {
+  client.post("/elevators/{elevator}/visits", body)
 }
 
 pub fn rediagnose(

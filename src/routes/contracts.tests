@@ -1,6 +1,6 @@
 import tasks
 import server/scenarios { wait }
-import /src/scenes { add_contract, hire, repair_on, with_site }
+import /src/scenes { add_contract, hire, repair_on, report, with_site }
 
 with scenarios
 
@@ -23,7 +23,7 @@ test "contract years don't overlap, and a wrong one can be replaced" {
 test "a manager sees the callouts that remain in today's contract year" {
   with_site(site => {
     expect site.ann.get("/elevators/e1/callouts").int_at("remaining") == 1
-    for day in ["2027-02-01", "2027-02-02"] { _ = site.report(repair_on(day, "belt")) }
+    for day in ["2027-02-01", "2027-02-02"] { _ = report(site.max, repair_on(day, "belt")) }
     expect site.ann.get("/elevators/e1/callouts").int_at("remaining") == 0
 
     _ = site.sabine.delete("/elevators/e1/contracts/2027-01-01")
@@ -43,8 +43,7 @@ test "two mechanics who report at once can't both have the last callout" (lags: 
   with_site(site => {
     mechanics = [site.max, site.mia]
     drafts = [repair_on("2027-02-01", "belt"), repair_on("2027-02-01", "drive")]
-    replies =
-      scenes.race(lags, i => mechanics[i].post("/elevators/e1/visits", json.encode(drafts[i])))
+    replies = scenes.race(lags, i => report(mechanics[i], drafts[i]))
     reasons = replies.map(reply => reply.text_at("charge.reason"))
     expect reasons.sorted() == ["callout_used", "no_callouts_left"]
     expect site.callouts_used() == 1

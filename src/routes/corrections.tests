@@ -1,15 +1,15 @@
 import server/scenarios
 import /src/scenes {
-  Draft, billed, morning_on, motor, rediagnose, repair_on, with_readme_site, with_site,
+  Draft, billed, morning_on, motor, rediagnose, repair_on, report, with_readme_site, with_site,
 }
 
 with scenarios
 
 test "a correction shows every charge that it changes, and correcting it back restores them" {
   with_site(site => {
-    first = site.report(repair_on("2027-02-01", "belt")).text_at("id")
-    _ = site.report(repair_on("2027-02-02", "belt"))
-    third = site.report(repair_on("2027-02-03", "drive")).text_at("id")
+    first = report(site.max, repair_on("2027-02-01", "belt")).text_at("id")
+    _ = report(site.max, repair_on("2027-02-02", "belt"))
+    third = report(site.max, repair_on("2027-02-03", "drive")).text_at("id")
     original = site.ann.get("/elevators/e1/visits").body
 
     // The callout passes from the first visit to the third.
@@ -31,8 +31,8 @@ test "a correction shows every charge that it changes, and correcting it back re
 
 test "a corrected component can join two episodes" {
   with_site(site => {
-    first = site.report(repair_on("2027-02-01", "belt")).text_at("id")
-    second = site.report(repair_on("2027-02-02", "drive")).text_at("id")
+    first = report(site.max, repair_on("2027-02-01", "belt")).text_at("id")
+    second = report(site.max, repair_on("2027-02-02", "drive")).text_at("id")
     reply = rediagnose(site.sabine, "e1", second, "motor", :wear)
     expect billed(reply, "changes.0.after") == "free_return fault_not_fixed 0.00 150.00 0.00"
     expect reply.text_at("changes.0.after.episode") == first
@@ -41,9 +41,9 @@ test "a corrected component can join two episodes" {
 
 test "a report on a broad component links two faults, until it's corrected to the exact one" {
   with_readme_site(site => {
-    release = site.report(morning_on("2026-03-02", "doors", "08:15", "08:30").as_release())
-    expect site.report(morning_on("2026-03-02", "lock")).status() == 201
-    belt = site.report(morning_on("2026-03-09", "belt").with_motor())
+    release = report(site.max, morning_on("2026-03-02", "doors", "08:15", "08:30").as_release())
+    expect report(site.max, morning_on("2026-03-02", "lock")).status() == 201
+    belt = report(site.max, morning_on("2026-03-09", "belt").with_motor())
     expect billed(belt) == "free_return fault_not_fixed 0.00 950.00 0.00"
 
     expect rediagnose(site.sabine, "e1", release.text_at("id"), "lock", :wear).status() == 201
@@ -54,7 +54,7 @@ test "a report on a broad component links two faults, until it's corrected to th
 
 test "a correction needs a supervisor, a visit and a component" {
   with_site(site => {
-    id = site.report(repair_on("2027-02-01", "belt")).text_at("id")
+    id = report(site.max, repair_on("2027-02-01", "belt")).text_at("id")
     expect rediagnose(site.max, "e1", id, "belt", :misuse).status() == 403
     expect rediagnose(site.ann, "e1", id, "belt", :misuse).status() == 403
     expect rediagnose(site.sabine, "e1", "nothing", "belt", :misuse).status() == 404
@@ -65,8 +65,8 @@ test "a correction needs a supervisor, a visit and a component" {
 
 test "a withdrawn report counts for nothing, and can be made again" {
   with_site(site => {
-    first = site.report(repair_on("2027-02-01", "belt")).text_at("id")
-    _ = site.report(repair_on("2027-02-02", "belt"))
+    first = report(site.max, repair_on("2027-02-01", "belt")).text_at("id")
+    _ = report(site.max, repair_on("2027-02-02", "belt"))
     (path, why) = ("/elevators/e1/visits/{first}/withdrawal", `{"explanation":"Wrong parts"}`)
     expect site.max.post(path, why).status() == 403
 
@@ -75,6 +75,7 @@ test "a withdrawn report counts for nothing, and can be made again" {
     expect billed(reply, "changes.1.after") == "included callout_used 150.00 0.00 0.00"
     expect site.sabine.post(path, why).status() == 404
     expect rediagnose(site.sabine, "e1", first, "belt", :wear).status() == 404
-    expect site.report(repair_on("2027-02-01", "belt")).text_at("charge.reason") == "callout_used"
+    expect report(site.max, repair_on("2027-02-01", "belt")).text_at("charge.reason")
+      == "callout_used"
   })
 }

@@ -3,7 +3,8 @@ import /src/diagnosis { Cause }
 import /src/names { Name }
 import /src/samples { at }
 import /src/scenes {
-  Draft, billed, morning_on, motor, release_on, repair_on, tariff_from, with_readme_site, with_site,
+  Draft, billed, morning_on, motor, release_on, repair_on, report, report_json, tariff_from,
+  with_readme_site, with_site,
 }
 
 with scenarios
@@ -11,9 +12,9 @@ with scenarios
 test "a visit is priced by the tariff of its day" {
   with_site(site => {
     _ = site.sabine.post("/tariffs", tariff_from("2027-02-02", "120"))
-    expect site.report(repair_on("2027-02-01", "belt")).json_at("cost.labor") == "100.00"
-    expect site.report(repair_on("2027-02-02", "belt")).json_at("cost.labor") == "120.00"
-    expect site.report(repair_on("2025-12-31", "belt")).text_at("error") == "no_tariff"
+    expect report(site.max, repair_on("2027-02-01", "belt")).json_at("cost.labor") == "100.00"
+    expect report(site.max, repair_on("2027-02-02", "belt")).json_at("cost.labor") == "120.00"
+    expect report(site.max, repair_on("2025-12-31", "belt")).text_at("error") == "no_tariff"
   })
 }
 
@@ -27,7 +28,7 @@ test "a report that can't be true is refused" {
       Draft { ..good, finished_at: at("9999-12-31T23:59:59Z") },
       repair_on("2027-03-02", "belt"),
     ] {
-      expect site.report(draft).text_at("error") == "bad_times"
+      expect report(site.max, draft).text_at("error") == "bad_times"
     }
 
     for draft in [
@@ -36,12 +37,13 @@ test "a report that can't be true is refused" {
       Draft { ..release, passenger_freed_at: good.finished_at + 1s },
       release.with_motor(),
     ] {
-      expect site.report(draft).text_at("error") == "bad_release"
+      expect report(site.max, draft).text_at("error") == "bad_release"
     }
 
-    expect site.report(repair_on("2027-02-01", "wings")).text_at("field") == "diagnosis.component"
-    expect site.max.post("/elevators/e9/visits", json.encode(good)).status() == 404
-    expect site.ann.post("/elevators/e1/visits", json.encode(good)).status() == 403
+    expect report(site.max, repair_on("2027-02-01", "wings")).text_at("field")
+      == "diagnosis.component"
+    expect report(site.max, good, "e9").status() == 404
+    expect report(site.ann, good).status() == 403
   })
 }
 
@@ -49,12 +51,12 @@ test "a mistyped year is refused, and doesn't make a repair free" {
   again = morning_on("2027-01-05", "belt").with_motor()
   with_readme_site(site => {
     expect scenes.add_contract(site.sabine, "e1", "2027-01-01").status() == 201
-    expect site.report(morning_on("2026-03-02", "belt")).status() == 201
-    mistyped = site.report(Draft { ..again, failed_at: at("2026-01-05T08:00:00+01:00") })
+    expect report(site.max, morning_on("2026-03-02", "belt")).status() == 201
+    mistyped = report(site.max, Draft { ..again, failed_at: at("2026-01-05T08:00:00+01:00") })
     expect mistyped.status() == 400 and mistyped.text_at("error") == "bad_times"
     expect mistyped.contains("300 days")
     expect site.ann.get("/elevators/e1/visits").int_at("items.size") == 1
-    expect billed(site.report(again)) == "included callout_used 550.00 0.00 400.00"
+    expect billed(report(site.max, again)) == "included callout_used 550.00 0.00 400.00"
   })
 }
 
@@ -63,9 +65,9 @@ test "a failure may be 300 days before its visit, and not a second more" {
   draft = each(repair, repair.as_release(), Draft { ..repair.as_release(), release_only: false })
   with_readme_site(site => {
     expect scenes.add_contract(site.sabine, "e1", "2027-01-01").status() == 201
-    early = site.report(Draft { ..draft, failed_at: at("2026-03-11T08:59:59+01:00") })
+    early = report(site.max, Draft { ..draft, failed_at: at("2026-03-11T08:59:59+01:00") })
     expect early.status() == 400 and early.text_at("error") == "bad_times"
-    expect site.report(Draft { ..draft, failed_at: at("2026-03-11T09:00:00+01:00") }).status()
+    expect report(site.max, Draft { ..draft, failed_at: at("2026-03-11T09:00:00+01:00") }).status()
       == 201
   })
 }
@@ -74,30 +76,30 @@ test "a mechanic can't report the same time twice" {
   with_site(site => {
     first = repair_on("2027-02-01", "belt")
     next = Draft { ..first, started_at: first.finished_at, finished_at: first.finished_at + 1h }
-    expect site.report(first).status() == 201
-    expect site.report(first).text_at("error") == "already_reported"
-    expect site.report(Draft { ..next, started_at: next.started_at - 1s }).status() == 409
-    expect site.report(next).status() == 201
+    expect report(site.max, first).status() == 201
+    expect report(site.max, first).text_at("error") == "already_reported"
+    expect report(site.max, Draft { ..next, started_at: next.started_at - 1s }).status() == 409
+    expect report(site.max, next).status() == 201
   })
 }
 
 test "a release alone keeps the time that the passenger was freed" {
-  report = json.decode<Report>(json.encode(release_on("2027-02-01", "belt")))
-  slower = Report { ..report, passenger_freed_at: report.finished_at }
-  expect slower.checked_work(report.finished_at) != report.checked_work(report.finished_at)
+  sent = json.decode<Report>(json.encode(release_on("2027-02-01", "belt")))
+  slower = Report { ..sent, passenger_freed_at: sent.finished_at }
+  expect slower.checked_work(sent.finished_at) != sent.checked_work(sent.finished_at)
 }
 
 test "only a repair can leave work, in a text with the limits of the symptoms" {
   release = Draft { ..release_on("2027-02-01", "belt"), work_left: "w".repeat(4_000) }
   repair = Draft { ..release, release_only: false }
   with_site(site => {
-    refused = site.report(release)
+    refused = report(site.max, release)
     expect refused.status() == 400 and refused.text_at("error") == "bad_follow_up"
     for work_left in ["", " ", "w".repeat(4_001)] {
-      expect site.report(Draft { ..repair, work_left }).text_at("field") == "work_left"
+      expect report(site.max, Draft { ..repair, work_left }).text_at("field") == "work_left"
     }
 
-    expect site.report(repair).text_at("work_left") == repair.work_left
+    expect report(site.max, repair).text_at("work_left") == repair.work_left
   })
 }
 
@@ -105,13 +107,14 @@ test "an order number has the limits of an address, and is shown only if it was 
   repair = repair_on("2027-02-01", "belt")
   with_site(site => {
     for order_number in ["", " ", "n".repeat(201), "ö".repeat(101)] {
-      refused = site.report(Draft { ..repair, order_number })
+      refused = report(site.max, Draft { ..repair, order_number })
       expect refused.status() == 400 and refused.text_at("field") == "order_number"
     }
 
     longest = "n".repeat(200)
-    expect site.report(Draft { ..repair, order_number: longest }).text_at("order_number") == longest
-    plain = site.report(repair_on("2027-02-02", "belt"))
+    expect report(site.max, Draft { ..repair, order_number: longest }).text_at("order_number")
+      == longest
+    plain = report(site.max, repair_on("2027-02-02", "belt"))
     expect plain.status() == 201 and not plain.contains("order_number")
   })
 }
@@ -120,12 +123,12 @@ test "the reading at a visit's end has the trip counter's limits, and a null is 
   repair = repair_on("2027-02-01", "belt")
   with_site(site => {
     for reading in [-1, 1_000_000_001] {
-      refused = site.report(Draft { ..repair, trip_counter_at_finish: reading })
+      refused = report(site.max, Draft { ..repair, trip_counter_at_finish: reading })
       expect refused.status() == 400 and refused.text_at("field") == "trip_counter_at_finish"
     }
 
     with_null = json.encode(Draft { ..repair, trip_counter_at_finish: 777 }).replace("777", "null")
-    plain = site.max.post("/elevators/e1/visits", with_null)
+    plain = report_json(site.max, with_null)
     expect plain.status() == 201 and not plain.contains("trip_counter_at_finish")
   })
 }
@@ -163,7 +166,7 @@ test "every field of a report reads back as it was sent, after a restart" (
   // Going through Report takes in any field that it gains.
   sent = json.encode(json.decode<Report>(json.encode(draft)))
   with_site(site => {
-    id = site.max.post("/elevators/e1/visits", sent).text_at("id")
+    id = report_json(site.max, sent).text_at("id")
     scenarios.kill()
     scenarios.start([])
     shown = json.parse(site.ann.get("/elevators/e1/visits/{id}").body)
@@ -193,7 +196,7 @@ test "a report of any kind is stored just if its failure is at most 300 days bef
       if kind is not :repair { draft.passenger_freed_at = draft.finished_at }
       draft.release_only = kind is :release
 
-      reply = site.report(draft)
+      reply = report(site.max, draft)
       if (whole_days, seconds) <= (300, 0) {
         expect reply.status() == 201
         accepted.push(reply.text_at("id"))

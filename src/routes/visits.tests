@@ -2,17 +2,17 @@ import server/scenarios
 import /src/diagnosis { Cause }
 import /src/samples
 import /src/scenes {
-  Draft, billed, ids_in, morning_on, motor, release_on, repair_on, tariff_from, with_readme_site,
-  with_site, withdraw,
+  Draft, billed, ids_in, morning_on, motor, release_on, repair_on, report, tariff_from,
+  with_readme_site, with_site, withdraw,
 }
 
 with scenarios
 
 test "a manager sees an included visit, a free return and a chargeable visit" {
   with_site(site => {
-    first = site.report(repair_on("2027-02-06", "motor").with_motor())  // a Saturday
-    second = site.report(Draft { ..repair_on("2027-02-08", "belt"), trip_counter: 1_000 })
-    third = site.report(Draft { ..repair_on("2027-02-09", "belt"), trip_counter: 2_001 })
+    first = report(site.max, repair_on("2027-02-06", "motor").with_motor())  // a Saturday
+    second = report(site.max, Draft { ..repair_on("2027-02-08", "belt"), trip_counter: 1_000 })
+    third = report(site.max, Draft { ..repair_on("2027-02-09", "belt"), trip_counter: 2_001 })
     expect billed(first) == "included callout_used 550.00 0.00 450.00"
     expect billed(second) == "free_return fault_not_fixed 0.00 150.00 0.00"
     expect billed(third) == "chargeable no_callouts_left 0.00 0.00 150.00"
@@ -29,10 +29,11 @@ test "a manager sees an included visit, a free return and a chargeable visit" {
 
 test "passengers are freed at the plan's cost on a weekend with no callouts left" {
   with_site(site => {
-    _ = site.report(repair_on("2027-02-01", "belt"))
-    alone = site.report(release_on("2027-02-06", "drive"))
+    _ = report(site.max, repair_on("2027-02-01", "belt"))
+    alone = report(site.max, release_on("2027-02-06", "drive"))
     expect billed(alone) == "included passenger_release 200.00 0.00 0.00"
-    with_repair = site.report(Draft { ..release_on("2027-02-07", "brake"), release_only: false })
+    with_repair =
+      report(site.max, Draft { ..release_on("2027-02-07", "brake"), release_only: false })
     expect billed(with_repair) == "chargeable no_callouts_left 125.00 0.00 75.00"
   })
 }
@@ -40,16 +41,17 @@ test "passengers are freed at the plan's cost on a weekend with no callouts left
 test "damage from outside a release's window has its own episode" {
   damage = morning_on("2026-03-02", "belt").caused_by(:misuse)
   with_readme_site(site => {
-    expect site.report(morning_on("2026-01-05", "belt").as_release()).status() == 201
-    reply = site.report(damage)
+    expect report(site.max, morning_on("2026-01-05", "belt").as_release()).status() == 201
+    reply = report(site.max, damage)
     expect reply.text_at("charge.episode") == reply.text_at("id")
   })
 }
 
 test "a late report takes its place by when the visit began" {
   with_site(site => {
-    id = site.report(repair_on("2027-02-08", "belt")).text_at("id")
-    expect site.report(repair_on("2027-02-01", "belt")).text_at("charge.decision") == "included"
+    id = report(site.max, repair_on("2027-02-08", "belt")).text_at("id")
+    expect report(site.max, repair_on("2027-02-01", "belt")).text_at("charge.decision")
+      == "included"
     expect site.ann.get("/elevators/e1/visits/{id}").text_at("charge.decision") == "free_return"
   })
 }
@@ -57,8 +59,8 @@ test "a late report takes its place by when the visit began" {
 test "the day of the failure in Germany decides the contract year" {
   with_site(site => {
     new_year = samples.at("2026-12-31T23:00:00Z")
-    before = site.report(Draft { ..repair_on("2027-01-04", "belt"), failed_at: new_year - 1s })
-    after = site.report(Draft { ..repair_on("2027-01-05", "drive"), failed_at: new_year })
+    before = report(site.max, Draft { ..repair_on("2027-01-04", "belt"), failed_at: new_year - 1s })
+    after = report(site.max, Draft { ..repair_on("2027-01-05", "drive"), failed_at: new_year })
     expect billed(before) == "chargeable no_contract 0.00 0.00 150.00"
     expect billed(after) == "included callout_used 150.00 0.00 0.00"
   })
@@ -66,7 +68,7 @@ test "the day of the failure in Germany decides the contract year" {
 
 test "a page's next still works after its visit is withdrawn" {
   with_readme_site(site => {
-    ids = [2, 3, 4].map(day => site.report(morning_on("2026-03-0{day}", "belt")).text_at("id"))
+    ids = [2, 3, 4].map(day => report(site.max, morning_on("2026-03-0{day}", "belt")).text_at("id"))
     next = site.ann.get("/elevators/e1/visits?limit=1").text_at("next")
     for at in 1..=2 {
       expect withdraw(site.sabine, ids[at]).status() == 201
@@ -80,9 +82,9 @@ test "a page's next still works after its visit is withdrawn" {
 test "a list can't start from what was never a visit of its elevator" {
   with_site(site => {
     draft = repair_on("2027-02-01", "belt")
-    expect site.report(draft).status() == 201
+    expect report(site.max, draft).status() == 201
     expect scenes.add_elevator(site.sabine, "e2", scenes.member_id("ann")).status() == 201
-    other = site.max.post("/elevators/e2/visits", json.encode(draft)).text_at("id")
+    other = report(site.max, draft, "e2").text_at("id")
     unknown = site.ann.get("/elevators/e1/visits?from=nothing")
     expect unknown.status() == 400 and unknown.text_at("field") == "from"
     expect site.ann.get("/elevators/e1/visits?from={other}").status() == 400
@@ -110,7 +112,7 @@ fn add_visits(site: scenes.Site, reports: [Listed]) {
     if listed.is_late { draft.started_at += 1s }
     if listed.is_long { draft.finished_at += 1h }
     mechanic = scenes.hire(site.sabine, "mechanic{i}", "mechanic")
-    id = mechanic.post("/elevators/e1/visits", json.encode(draft)).text_at("id")
+    id = report(mechanic, draft).text_at("id")
     if listed.corrected is some(found) {
       expect scenes.rediagnose(site.sabine, "e1", id, found.component, found.cause).status() == 201
     }

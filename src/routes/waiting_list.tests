@@ -1,6 +1,6 @@
 import server/scenarios
 import /src/scenes {
-  Site, announcing, cancel_follow_up, follow_up_on, member_id, sign_up, waiting_in,
+  Site, announcing, cancel_follow_up, follow_up_on, member_id, report, sign_up, waiting_in,
   with_open_follow_up, withdraw,
 }
 
@@ -28,7 +28,7 @@ test "an open follow-up is listed for staff and for its manager, with its curren
 test "a visit is off the list while it's followed, and once it's cancelled or withdrawn" {
   is_cancelled = each(true, false)
   with_open_follow_up((site, a) => {
-    b = follow_up_on("2026-03-09", a).leaving_work().send(site.max).text_at("id")
+    b = report(site.max, follow_up_on("2026-03-09", a).leaving_work()).text_at("id")
     expect waiting_in(site.ann.get("/follow-ups")) == [b]
     expect withdraw(site.sabine, b).status() == 201
     expect waiting_in(site.ann.get("/follow-ups")) == [a]
@@ -43,17 +43,13 @@ test "a visit is off the list while it's followed, and once it's cancelled or wi
 
 test "the list is in the order reported, and goes on after the next item has left it" {
   with_open_follow_up((site, a) => {
-    ids = ["2026-02-02", "2026-02-03"].map(day => site.report(announcing(day)).text_at("id"))
+    ids = ["2026-02-02", "2026-02-03"].map(day => report(site.max, announcing(day)).text_at("id"))
     first = site.ann.get("/follow-ups?limit=1")
     expect waiting_in(first) == [a]
     expect cancel_follow_up(site.sabine, ids[0]).status() == 201
     rest = site.ann.get("/follow-ups?limit=1&from={first.text_at("next")}")
     expect waiting_in(rest) == [ids[1]] and rest.json_at("next") == "null"
   })
-}
-
-fn Site.announce_at(self, elevator: Str, day: Str) -> Text {
-  @max.post("/elevators/{elevator}/visits", json.encode(announcing(day))).text_at("id")
 }
 
 test "pages go through the caller's elevators by code" {
@@ -72,7 +68,7 @@ test "pages go through the caller's elevators by code" {
 
     days = ["2026-03-09", "2026-03-02"]
     [e10, f, e1_b, e] = ["e10", "f", "e1-b", "e"].map(
-      code => days.map(day => site.announce_at(code, day))
+      code => days.map(day => report(site.max, announcing(day), code).text_at("id"))
     ) else panic("each elevator has its ids")
     for (client, expected) in [
       (site.max, e + [a] + e1_b + e10 + f),
