@@ -2,7 +2,7 @@
 import json
 import server/scenarios { Reply, TestClient }
 import ./diagnosis { Cause, Diagnosis }
-import ./scenes { Site, refusal, report, with_readme_site }
+import ./scenes { Site, refusal, report, with_readme_site, withdraw }
 
 with scenarios
 
@@ -117,14 +117,14 @@ fn Model.apply(edit self, step: Step) {
     }
     :correct(which, place, cause) => {
       at = which % @rows.size
-      reply = scenes.rediagnose(@site.sabine, "e1", @rows[at].id, place.name, cause)
+      reply = scenes.rediagnose(@site.sabine, @rows[at].id, place.name, cause)
       if @may_change(at, reply, @rows[at].source is :follows(_), "409 is_follow_up") {
         @rows[at].source = :own(Diagnosis { component: place.name, cause })
       }
     }
     :withdraw(which) => {
       at = which % @rows.size
-      reply = scenes.withdraw(@site.sabine, @rows[at].id)
+      reply = withdraw(@site.sabine, @rows[at].id)
       if @may_change(at, reply, @follow_up(at) == "done", "409 has_follow_up") {
         @rows[at].is_withdrawn = true
       }

@@ -1,7 +1,7 @@
 // Drawn reports, corrections and withdrawals, checked against what the building manager reads.
 import server/scenarios { Reply, TestClient, kill, start }
 import ./diagnosis { Cause }
-import ./scenes { Draft, Site, hire, motor, rediagnose, release_on, repair_on, report, withdraw }
+import ./scenes { Draft, Site, motor, rediagnose, release_on, repair_on, report, withdraw }
 
 with scenarios
 
@@ -72,7 +72,7 @@ test "a correction or a withdrawal lists just the charges that read differently 
       before = read_charges(site)
       reply = match amend {
         :correct(which, place, cause) =>
-          rediagnose(site.sabine, "e1", standing[which % standing.size], place.name, cause)
+          rediagnose(site.sabine, standing[which % standing.size], place.name, cause)
         :withdraw(which) => withdraw(site.sabine, standing.remove(which % standing.size))
         :crash => {
           kill()

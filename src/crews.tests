@@ -1,9 +1,7 @@
 // Scenes in which several mechanics attend one fault.
 import tasks
 import server/scenarios { Reply, TestClient }
-import ./scenes {
-  Draft, Site, billed, hire, motor, rediagnose, repair_on, report, with_readme_site,
-}
+import ./scenes { Draft, Site, billed, rediagnose, repair_on, report, with_readme_site, withdraw }
 
 with scenarios
 
@@ -55,8 +53,7 @@ test "a crew that began with another fault keeps the last callout, whoever of th
     _ = report(site.max, first)
     id = report(site.noa, drive).text_at("id")
     expect billed(report(site.mia, last)).ends_with("150.00 0.00 0.00")
-    expect billed(site.ann.get("/elevators/e1/visits/{id}"))
-      == "chargeable no_callouts_left 0.00 0.00 150.00"
+    expect billed(site.show(id)) == "chargeable no_callouts_left 0.00 0.00 150.00"
   })
 }
 
@@ -129,8 +126,7 @@ test "a crew shares its callout though one of them misreads the trip counter" {
 test "the callout passes to a colleague when a report is withdrawn" {
   with_readme_site(site => {
     (a, b) = site.replace_motor()
-    path = "/elevators/e1/visits/{a.text_at("id")}/withdrawal"
-    reply = site.sabine.post(path, `{"explanation":"Wrong elevator"}`)
+    reply = withdraw(site.sabine, a.text_at("id"))
     expect reply.int_at("changes.size") == 2
     expect reply.text_at("changes.0.visit") == a.text_at("id")
     expect reply.json_at("changes.0.after") == "null"
@@ -144,7 +140,7 @@ test "the callout passes to a colleague when a report is withdrawn" {
 test "the callout passes to a colleague when a report is corrected to damage" {
   with_readme_site(site => {
     (a, _) = site.replace_motor()
-    reply = rediagnose(site.sabine, "e1", a.text_at("id"), "belt", :misuse)
+    reply = rediagnose(site.sabine, a.text_at("id"), "belt", :misuse)
     expect billed(reply, "changes.0.after") == "chargeable damage 0.00 0.00 150.00"
     expect billed(reply, "changes.1.after") == "included callout_used 550.00 0.00 400.00"
   })

@@ -1,7 +1,7 @@
 import server/scenarios { Reply, TestClient }
 import ./scenes {
-  Draft, Site, announcing, billed, cancel_follow_up, follow_up_on, hire, morning_on, motor,
-  rediagnose, refusal, report, with_open_follow_up, withdraw,
+  Draft, announcing, billed, cancel_follow_up, follow_up_on, morning_on, rediagnose, refusal,
+  report, with_open_follow_up, withdraw,
 }
 
 with scenarios
@@ -124,7 +124,7 @@ test "correcting the first report corrects its whole chain" {
   with_open_follow_up((site, a) => {
     b = report(site.max, follow_up_on("2026-03-09", a).leaving_work()).text_at("id")
     c = report(site.max, follow_up_on("2026-03-16", b).with_motor()).text_at("id")
-    reply = rediagnose(site.sabine, "e1", a, "belt", :misuse)
+    reply = rediagnose(site.sabine, a, "belt", :misuse)
     expect reply.int_at("changes.size") == 3 and site.callouts_left() == 2
     for at, (id, total) in [(a, "150.00"), (b, "150.00"), (c, "950.00")] {
       expect reply.text_at("changes.{at}.visit") == id
@@ -133,7 +133,7 @@ test "correcting the first report corrects its whole chain" {
       expect shown.text_at("diagnosis.cause") == "misuse" and shown.text_at("charge.episode") == a
     }
 
-    expect refusal(rediagnose(site.sabine, "e1", b, "belt", :wear)) == "409 is_follow_up"
+    expect refusal(rediagnose(site.sabine, b, "belt", :wear)) == "409 is_follow_up"
 
     // A colleague who reports after the correction has it too.
     expect report(site.sabine, follow_up_on("2026-03-16", b)).text_at("diagnosis.cause") == "misuse"
@@ -147,7 +147,7 @@ test "a visit can be withdrawn only once nothing follows it" {
     for id in crew {
       expect refusal(withdraw(site.sabine, a)) == "409 has_follow_up"
       expect withdraw(site.sabine, id).status() == 201
-      expect rediagnose(site.sabine, "e1", id, "belt", :wear).status() == 404
+      expect rediagnose(site.sabine, id, "belt", :wear).status() == 404
     }
 
     expect site.show(a).text_at("follow_up") == "open"
@@ -217,7 +217,7 @@ test "a supervisor cancels an open follow-up for good, and that changes no charg
     expect refusal(report(site.max, follow_up_on("2026-03-09", a))) == "409 no_follow_up"
     expect refusal(cancel_follow_up(site.sabine, a)) == "409 no_follow_up"
 
-    expect rediagnose(site.sabine, "e1", a, "lock", :wear).status() == 201
+    expect rediagnose(site.sabine, a, "lock", :wear).status() == 201
     expect site.show(a).text_at("follow_up") == "cancelled"
   })
 }
@@ -236,10 +236,10 @@ test "a cancellation needs a standing visit that left work" {
 test "a follow-up whose own follow-up is cancelled is still corrected with its chain" {
   with_open_follow_up((site, a) => {
     b = report(site.max, follow_up_on("2026-03-09", a).leaving_work()).text_at("id")
-    corrected = rediagnose(site.sabine, "e1", a, "lock", :wear).json_at("after")
+    corrected = rediagnose(site.sabine, a, "lock", :wear).json_at("after")
     reply = cancel_follow_up(site.sabine, b)
     expect reply.json_at("before") == corrected and reply.json_at("after") == corrected
-    expect rediagnose(site.sabine, "e1", a, "belt", :misuse).int_at("changes.size") == 2
+    expect rediagnose(site.sabine, a, "belt", :misuse).int_at("changes.size") == 2
     expect site.show(b).text_at("diagnosis.cause") == "misuse"
   })
 }

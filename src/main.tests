@@ -5,7 +5,9 @@ import server/request_search
 import server/scenarios { Reply, TestClient, kill, start }
 import server/two_worlds
 import ./diagnosis { Cause }
-import ./scenes { Site, hire, log_in, member_id, rediagnose, repair_on, report, sign_up, with_site }
+import ./scenes {
+  Site, hire, log_in, member_id, rediagnose, repair_on, report, sign_up, with_site, withdraw,
+}
 
 fn report_once(site: Site, i: Int) -> Reply {
   max = site.max.with_header("idempotency-key", "key-{i}")
@@ -31,7 +33,7 @@ test "whatever fails, an acknowledged report is kept and a retry doesn't save it
 test "charges, callouts and corrections are the same after a crash" with scenarios {
   with_site(site => {
     id = report(site.max, repair_on("2027-02-01", "belt")).text_at("id")
-    expect rediagnose(site.sabine, "e1", id, "belt", :misuse).status() == 201
+    expect rediagnose(site.sabine, id, "belt", :misuse).status() == 201
     paths = ["visits", "callouts", "corrections"].map(name => "/elevators/e1/{name}")
     before = paths.map(path => site.ann.get(path).body)
 
@@ -72,10 +74,8 @@ fn set_up_customer(name: Str) -> Customer {
     report(max, draft, code).text_at("id")
   })
 
-  expect rediagnose(sabine, code, ids[0], "motor", :wear).status() == 201
-  withdrawal =
-    sabine.post("/elevators/{code}/visits/{ids[1]}/withdrawal", `{"explanation":"Twice"}`)
-  expect withdrawal.status() == 201
+  expect rediagnose(sabine, ids[0], "motor", :wear, code).status() == 201
+  expect withdraw(sabine, ids[1], code).status() == 201
 
   fitting = scenes.follow_up_on("2027-02-20", ids[2]).with_motor().leaving_work()
   expect report(max, fitting, code).status() == 201
@@ -125,7 +125,7 @@ fn add_serviced_elevator(supervisor: TestClient, code: Str, manager_id: Str) -> 
   expect scenes.add_contract(supervisor, code, "2027-01-01").status() == 201
   draft = scenes.announcing("2027-02-01")
   visit = report(supervisor, draft, code)
-  expect rediagnose(supervisor, code, visit.text_at("id"), "motor", :wear).status() == 201
+  expect rediagnose(supervisor, visit.text_at("id"), "motor", :wear, code).status() == 201
   visit
 }
 

@@ -1,9 +1,9 @@
 // Reports at an elevator that needs order numbers.
 import json
 import server/scenarios { Reply, TestClient }
-import ./diagnosis { Cause, Diagnosis }
+import ./diagnosis { Cause }
 import ./scenes {
-  Draft, Site, billed, follow_up_on, morning_on, motor, refusal, report, with_readme_site,
+  Draft, Site, billed, follow_up_on, morning_on, refusal, report, with_readme_site, withdraw,
 }
 
 with scenarios
@@ -101,7 +101,7 @@ test "colleagues and follow-ups each give the number themselves" {
     expect site.show(a).text_at("follow_up") == "open" and site.pages() == before
 
     expect billed(report(site.sabine, colleague.numbered())) == beyond_callouts
-    expect billed(report(site.max, Draft { ..fitting, order_number: "PO-4711" })) == beyond_callouts
+    expect billed(report(site.max, fitting.numbered())) == beyond_callouts
     expect site.show(a).text_at("follow_up") == "done"
   })
 }
@@ -123,10 +123,10 @@ test "a withdrawal, a correction and a new contract may each charge a visit that
   with_callouts_used_up(site => {
     first = report(site.max, march_2.numbered()).text_at("id")
     back = report(site.max, morning_on("2026-03-09", "doors")).text_at("id")
-    expect scenes.withdraw(site.sabine, first).status() == 201
+    expect withdraw(site.sabine, first).status() == 201
 
     damage = report(site.max, morning_on("2026-03-10", "drive").caused_by(:misuse)).text_at("id")
-    expect scenes.rediagnose(site.sabine, "e1", damage, "drive", :wear).status() == 201
+    expect scenes.rediagnose(site.sabine, damage, "drive", :wear).status() == 201
 
     expect site.sabine.delete("/elevators/e1/contracts/2026-01-01").status() == 204
     uncovered = report(site.max, morning_on("2026-06-01", "doors")).text_at("id")
@@ -157,12 +157,7 @@ test "a report that freed a passenger needs no number, but its colleague and its
       == "included passenger_release 150.00 0.00 0.00"
 
     freed_at = march_2.started_at + 30m
-    both = report(site.max, Draft {
-      ..march_2,
-      passenger_freed_at: freed_at,
-      work_left: "Motor ordered",
-    })
-
+    both = report(site.max, Draft { ..march_2.leaving_work(), passenger_freed_at: freed_at })
     expect billed(both) == "chargeable no_callouts_left 100.00 0.00 50.00"
     expect refusal(report(site.sabine, march_2)) == "409 order_needed"
     expect refusal(report(site.max, follow_up_on("2026-03-09", both.text_at("id"))))
@@ -256,13 +251,12 @@ fn Twins.apply(edit self, step: Step) {
     }
     :correct(which, place, cause) => {
       (id, twin) = @ids[which % @ids.size]
-      expect scenes.rediagnose(@site.sabine, "e1", id, place.name, cause).status()
-        == scenes.rediagnose(@site.sabine, "e2", twin, place.name, cause).status()
+      expect scenes.rediagnose(@site.sabine, id, place.name, cause).status()
+        == scenes.rediagnose(@site.sabine, twin, place.name, cause, "e2").status()
     }
     :withdraw(which) => {
       (id, twin) = @ids[which % @ids.size]
-      expect scenes.withdraw(@site.sabine, id).status()
-        == scenes.withdraw(@site.sabine, twin, "e2").status()
+      expect withdraw(@site.sabine, id).status() == withdraw(@site.sabine, twin, "e2").status()
     }
     :set_need(needs_order) => {
       @site.set_needs_order(needs_order)

@@ -1,8 +1,6 @@
 // Requests that arrive at the same moment have to end as if they had come one at a time.
 import server/scenarios
-import ./scenes {
-  Lag, follow_up_on, hire, race, rediagnose, repair_on, report, with_site, withdraw,
-}
+import ./scenes { Lag, follow_up_on, race, rediagnose, repair_on, report, with_site, withdraw }
 
 with scenarios
 
@@ -25,9 +23,7 @@ test "simultaneous reports are decided in the order that they were saved" (
         == if is_colleague { "same_callout" } else { "no_callouts_left" }
     }
 
-    for reply in saved {
-      expect site.ann.get("/elevators/e1/visits/{reply.text_at("id")}").body == reply.body
-    }
+    for reply in saved { expect site.show(reply.text_at("id")).body == reply.body }
   })
 }
 
@@ -47,7 +43,7 @@ test "a withdrawal that races a correction and a colleague's report is final" (l
     id = report(site.sabine, draft).text_at("id")
     [withdrawal, correction, colleague] = race(lags, i => match i {
       0 => withdraw(site.sabine, id)
-      1 => rediagnose(site.sabine, "e1", id, "belt", :misuse)
+      1 => rediagnose(site.sabine, id, "belt", :misuse)
       else => report(site.max, draft)
     }) else panic("each request has a reply")
 

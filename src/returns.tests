@@ -2,11 +2,9 @@
 import server/scenarios { Reply }
 import ./diagnosis { Cause }
 import ./samples { at }
-import ./scenes { Draft, Site, billed, follow_up_on, morning_on, motor, report, with_readme_site }
+import ./scenes { Draft, Site, billed, follow_up_on, morning_on, report, with_readme_site }
 
 with scenarios
-
-fn Site.charge_of(self, id: Str) -> Text { billed(@show(id)) }
 
 test "a repair's trips count from the reading at its end, if the report gives one" {
   (free, included) =
@@ -35,7 +33,7 @@ test "a repair's trips count from the reading at its end, if the report gives on
 
     scenarios.kill()
     scenarios.start([])
-    expect site.charge_of(b.text_at("id")) == billed(b)
+    expect billed(site.show(b.text_at("id"))) == billed(b)
     expect not site.show(b.text_at("id")).contains("trip_counter_at_finish")
     shown = site.show(a.text_at("id"))
     if trip_counter_at_finish is some(reading) {
@@ -61,8 +59,8 @@ test "a follow-up for damage doesn't make a colleague on a first repair free" {
     y = report(site.mia, morning_on("2026-06-02", "belt", from, to).with_motor()).text_at("id")
     f = report(site.sabine, follow_up_on("2026-06-02", a, "09:30", "10:30"))
     expect billed(f) == "chargeable damage 0.00 0.00 150.00"
-    expect site.charge_of(x) == "included callout_used 350.00 0.00 0.00"
-    expect site.charge_of(y) == "included same_callout 550.00 0.00 400.00"
+    expect billed(site.show(x)) == "included callout_used 350.00 0.00 0.00"
+    expect billed(site.show(y)) == "included same_callout 550.00 0.00 400.00"
     expect site.show(y).text_at("charge.episode") == x
   })
 }
@@ -79,7 +77,7 @@ test "a follow-up for damage makes a lone repair free only if it had ended, whoe
     if is_follow_up_first { expect report(site.sabine, f).status() == 201 }
     x = report(site.max, morning_on("2026-06-02", "belt").with_motor()).text_at("id")
     if not is_follow_up_first { expect report(site.sabine, f).status() == 201 }
-    expect site.charge_of(x) == charge
+    expect billed(site.show(x)) == charge
   })
 }
 
@@ -107,12 +105,10 @@ test "a follow-up frees both breakdowns that it begins during, whichever is repo
   if each(false, true) { breakdowns.reverse() }
   with_readme_site(site => {
     a = report(site.max, morning_on("2026-03-02", "operator").leaving_work())
-    ids = [report(site.mia, breakdowns[0].0), report(site.noa, breakdowns[1].0)].map(
-      it => it.text_at("id")
-    )
+    sent = [report(site.mia, breakdowns[0].0), report(site.noa, breakdowns[1].0)]
     f = report(site.max, follow_up_on("2026-06-02", a.text_at("id"), "10:00", "11:00"))
     expect billed(f) == "included same_callout 150.00 0.00 0.00"
-    for i, (_, charge) in breakdowns { expect site.charge_of(ids[i]) == charge }
+    for i, (_, charge) in breakdowns { expect billed(site.show(sent[i].text_at("id"))) == charge }
     expect site.callouts_left() == 1
   })
 }

@@ -206,31 +206,6 @@ pub fn Draft.as_release(self) -> Draft {
   Draft { ..self, passenger_freed_at: @finished_at, release_only: true }
 }
 
-pub fn Site.show(self, id: Str) -> Reply { @ann.get("/elevators/e1/visits/{id}") }
-
-pub fn Site.callouts_left(self) -> Int {
-  @ann.get("/elevators/e1/callouts").int_at("years.0.remaining")
-}
-
-pub fn Site.callouts_used(self) -> Int { @ann.get("/elevators/e1/callouts").int_at("years.0.used") }
-
-pub fn refusal(reply: Reply) -> Text { "{reply.status()} {reply.text_at("error")}" }
-
-// A charge's decision and reason, and then the plan's, the manufacturer's and the customer's share.
-pub fn billed(reply: Reply, path: Str = "charge") -> Text {
-  words = ["decision", "reason"].map(field => reply.text_at("{path}.{field}"))
-  shares = ["plan", "manufacturer", "customer"].map(payer => reply.json_at("{path}.shares.{payer}"))
-  (words + shares).join(" ")
-}
-
-pub fn ids_in(page: Reply) -> List<Text> {
-  List.filled_by(page.int_at("items.size"), i => page.text_at("items.{i}.id"))
-}
-
-pub fn waiting_in(page: Reply) -> List<Text> {
-  List.filled_by(page.int_at("items.size"), i => page.text_at("items.{i}.visit"))
-}
-
 pub fn report(client: TestClient, draft: Draft, elevator: Str = "e1") -> Reply {
   report_json(client, json.encode(draft), elevator)
 }
@@ -242,10 +217,10 @@ pub fn report_json(client: TestClient, body: Str, elevator: Str = "e1") -> Reply
 
 pub fn rediagnose(
   client: TestClient,
-  elevator: Str,
   id: Str,
   component: Str,
   cause: Cause,
+  elevator: Str = "e1",
 ) -> Reply {
   diagnosis = json.object().put("component", component).put("cause", cause.name)
   body = json.object().object("diagnosis", diagnosis).put("explanation", "Photos of {elevator}")
@@ -271,4 +246,29 @@ pub fn race(lags: [Lag], send: concurrent fn(Size) -> Reply) -> List<Reply> {
     if lags[i] > 0 { scenarios.wait(1ms * lags[i]) }
     send(i)
   }))
+}
+
+pub fn Site.show(self, id: Str) -> Reply { @ann.get("/elevators/e1/visits/{id}") }
+
+pub fn Site.callouts_left(self) -> Int {
+  @ann.get("/elevators/e1/callouts").int_at("years.0.remaining")
+}
+
+pub fn Site.callouts_used(self) -> Int { @ann.get("/elevators/e1/callouts").int_at("years.0.used") }
+
+pub fn refusal(reply: Reply) -> Text { "{reply.status()} {reply.text_at("error")}" }
+
+// A charge's decision and reason, and then the plan's, the manufacturer's and the customer's share.
+pub fn billed(reply: Reply, path: Str = "charge") -> Text {
+  words = ["decision", "reason"].map(field => reply.text_at("{path}.{field}"))
+  shares = ["plan", "manufacturer", "customer"].map(payer => reply.json_at("{path}.shares.{payer}"))
+  (words + shares).join(" ")
+}
+
+pub fn ids_in(page: Reply) -> List<Text> {
+  List.filled_by(page.int_at("items.size"), i => page.text_at("items.{i}.id"))
+}
+
+pub fn waiting_in(page: Reply) -> List<Text> {
+  List.filled_by(page.int_at("items.size"), i => page.text_at("items.{i}.visit"))
 }

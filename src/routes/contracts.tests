@@ -1,6 +1,6 @@
 import tasks
 import server/scenarios { wait }
-import /src/scenes { add_contract, hire, repair_on, report, with_site }
+import /src/scenes { add_contract, repair_on, report, with_site }
 
 with scenarios
 

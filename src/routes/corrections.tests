@@ -1,6 +1,6 @@
 import server/scenarios
 import /src/scenes {
-  Draft, billed, morning_on, motor, rediagnose, repair_on, report, with_readme_site, with_site,
+  billed, morning_on, rediagnose, repair_on, report, with_readme_site, with_site,
 }
 
 with scenarios
@@ -13,15 +13,15 @@ test "a correction shows every charge that it changes, and correcting it back re
     original = site.ann.get("/elevators/e1/visits").body
 
     // The callout passes from the first visit to the third.
-    reply = rediagnose(site.sabine, "e1", first, "belt", :misuse)
+    reply = rediagnose(site.sabine, first, "belt", :misuse)
     expect reply.int_at("changes.size") == 2
     expect reply.text_at("changes.0.visit") == first and reply.text_at("changes.1.visit") == third
     expect billed(reply, "changes.0.before") == "included callout_used 150.00 0.00 0.00"
     expect billed(reply, "changes.0.after") == "chargeable damage 0.00 0.00 150.00"
     expect billed(reply, "changes.1.after") == "included callout_used 150.00 0.00 0.00"
-    expect site.ann.get("/elevators/e1/visits/{first}").text_at("diagnosis.cause") == "misuse"
+    expect site.show(first).text_at("diagnosis.cause") == "misuse"
 
-    undone = rediagnose(site.sabine, "e1", first, "belt", :wear)
+    undone = rediagnose(site.sabine, first, "belt", :wear)
     expect undone.text_at("before.cause") == "misuse"
     expect site.ann.get("/elevators/e1/visits").body == original
     expect site.ann.get("/elevators/e1/corrections").json_at("items")
@@ -33,7 +33,7 @@ test "a corrected component can join two episodes" {
   with_site(site => {
     first = report(site.max, repair_on("2027-02-01", "belt")).text_at("id")
     second = report(site.max, repair_on("2027-02-02", "drive")).text_at("id")
-    reply = rediagnose(site.sabine, "e1", second, "motor", :wear)
+    reply = rediagnose(site.sabine, second, "motor", :wear)
     expect billed(reply, "changes.0.after") == "free_return fault_not_fixed 0.00 150.00 0.00"
     expect reply.text_at("changes.0.after.episode") == first
   })
@@ -46,19 +46,18 @@ test "a report on a broad component links two faults, until it's corrected to th
     belt = report(site.max, morning_on("2026-03-09", "belt").with_motor())
     expect billed(belt) == "free_return fault_not_fixed 0.00 950.00 0.00"
 
-    expect rediagnose(site.sabine, "e1", release.text_at("id"), "lock", :wear).status() == 201
-    expect billed(site.ann.get("/elevators/e1/visits/{belt.text_at("id")}"))
-      == "included callout_used 550.00 0.00 400.00"
+    expect rediagnose(site.sabine, release.text_at("id"), "lock", :wear).status() == 201
+    expect billed(site.show(belt.text_at("id"))) == "included callout_used 550.00 0.00 400.00"
   })
 }
 
 test "a correction needs a supervisor, a visit and a component" {
   with_site(site => {
     id = report(site.max, repair_on("2027-02-01", "belt")).text_at("id")
-    expect rediagnose(site.max, "e1", id, "belt", :misuse).status() == 403
-    expect rediagnose(site.ann, "e1", id, "belt", :misuse).status() == 403
-    expect rediagnose(site.sabine, "e1", "nothing", "belt", :misuse).status() == 404
-    expect rediagnose(site.sabine, "e1", id, "wings", :misuse).status() == 400
+    expect rediagnose(site.max, id, "belt", :misuse).status() == 403
+    expect rediagnose(site.ann, id, "belt", :misuse).status() == 403
+    expect rediagnose(site.sabine, "nothing", "belt", :misuse).status() == 404
+    expect rediagnose(site.sabine, id, "wings", :misuse).status() == 400
     expect site.ann.get("/elevators/e1/corrections").int_at("items.size") == 0
   })
 }
@@ -67,14 +66,13 @@ test "a withdrawn report counts for nothing, and can be made again" {
   with_site(site => {
     first = report(site.max, repair_on("2027-02-01", "belt")).text_at("id")
     _ = report(site.max, repair_on("2027-02-02", "belt"))
-    (path, why) = ("/elevators/e1/visits/{first}/withdrawal", `{"explanation":"Wrong parts"}`)
-    expect site.max.post(path, why).status() == 403
+    expect scenes.withdraw(site.max, first).status() == 403
 
-    reply = site.sabine.post(path, why)
+    reply = scenes.withdraw(site.sabine, first)
     expect reply.json_at("after") == "null" and reply.json_at("changes.0.after") == "null"
     expect billed(reply, "changes.1.after") == "included callout_used 150.00 0.00 0.00"
-    expect site.sabine.post(path, why).status() == 404
-    expect rediagnose(site.sabine, "e1", first, "belt", :wear).status() == 404
+    expect scenes.withdraw(site.sabine, first).status() == 404
+    expect rediagnose(site.sabine, first, "belt", :wear).status() == 404
     expect report(site.max, repair_on("2027-02-01", "belt")).text_at("charge.reason")
       == "callout_used"
   })

@@ -3,7 +3,7 @@ import /src/diagnosis { Cause }
 import /src/names { Name }
 import /src/samples { at }
 import /src/scenes {
-  Draft, billed, morning_on, motor, release_on, repair_on, report, report_json, tariff_from,
+  Draft, billed, morning_on, release_on, repair_on, report, report_json, tariff_from,
   with_readme_site, with_site,
 }
 
@@ -169,7 +169,7 @@ test "every field of a report reads back as it was sent, after a restart" (
     id = report_json(site.max, sent).text_at("id")
     scenarios.kill()
     scenarios.start([])
-    shown = json.parse(site.ann.get("/elevators/e1/visits/{id}").body)
+    shown = json.parse(site.show(id).body)
     fields = json.parse(sent)
     for field in fields.root().entries() {
       expect shown.at(field.name).json() == field.value.json()

@@ -2,8 +2,8 @@ import server/scenarios
 import /src/diagnosis { Cause }
 import /src/samples
 import /src/scenes {
-  Draft, billed, ids_in, morning_on, motor, release_on, repair_on, report, tariff_from,
-  with_readme_site, with_site, withdraw,
+  Draft, billed, ids_in, morning_on, release_on, repair_on, report, tariff_from, with_readme_site,
+  with_site, withdraw,
 }
 
 with scenarios
@@ -52,7 +52,7 @@ test "a late report takes its place by when the visit began" {
     id = report(site.max, repair_on("2027-02-08", "belt")).text_at("id")
     expect report(site.max, repair_on("2027-02-01", "belt")).text_at("charge.decision")
       == "included"
-    expect site.ann.get("/elevators/e1/visits/{id}").text_at("charge.decision") == "free_return"
+    expect site.show(id).text_at("charge.decision") == "free_return"
   })
 }
 
@@ -89,8 +89,7 @@ test "a list can't start from what was never a visit of its elevator" {
     expect unknown.status() == 400 and unknown.text_at("field") == "from"
     expect site.ann.get("/elevators/e1/visits?from={other}").status() == 400
 
-    path = "/elevators/e2/visits/{other}/withdrawal"
-    expect site.sabine.post(path, `{"explanation":"Twice"}`).status() == 201
+    expect withdraw(site.sabine, other, "e2").status() == 201
     expect site.ann.get("/elevators/e1/visits?from={other}").status() == 400
   })
 }
@@ -114,7 +113,7 @@ fn add_visits(site: scenes.Site, reports: [Listed]) {
     mechanic = scenes.hire(site.sabine, "mechanic{i}", "mechanic")
     id = report(mechanic, draft).text_at("id")
     if listed.corrected is some(found) {
-      expect scenes.rediagnose(site.sabine, "e1", id, found.component, found.cause).status() == 201
+      expect scenes.rediagnose(site.sabine, id, found.component, found.cause).status() == 201
     }
   }
 }

@@ -1,6 +1,6 @@
 import server/scenarios
 import /src/scenes {
-  Site, announcing, cancel_follow_up, follow_up_on, member_id, report, sign_up, waiting_in,
+  announcing, cancel_follow_up, follow_up_on, member_id, report, sign_up, waiting_in,
   with_open_follow_up, withdraw,
 }
 
@@ -8,7 +8,7 @@ with scenarios
 
 test "an open follow-up is listed for staff and for its manager, with its current diagnosis" {
   with_open_follow_up((site, a) => {
-    expect scenes.rediagnose(site.sabine, "e1", a, "lock", :misuse).status() == 201
+    expect scenes.rediagnose(site.sabine, a, "lock", :misuse).status() == 201
     item = json.object()
       .put("elevator", "e1")
       .put("visit", a)
