@@ -2,7 +2,9 @@
 import json
 import server/scenarios { Reply, TestClient }
 import ./diagnosis { Cause, Diagnosis }
-import ./scenes { Site, refusal, report, with_readme_site, withdraw }
+import ./scenes {
+  Site, follow_up_on, morning_on, refusal, report, waiting_in, with_readme_site, withdraw,
+}
 
 with scenarios
 
@@ -82,7 +84,7 @@ fn is_accepted(reply: Reply, refusals: [(Bool, Str)]) -> Bool {
 
 fn Model.call(edit self, shift: Shift, diagnosis: Diagnosis) {
   var draft =
-    scenes.morning_on(shift.day.date, "belt", "{shift.start}:00", "{shift.start + shift.hours}:00")
+    morning_on(shift.day.date, "belt", "{shift.start}:00", "{shift.start + shift.hours}:00")
   draft.diagnosis = diagnosis
   if shift.leaves_work { draft = draft.leaving_work() }
   reply = report(@staff[shift.who], draft)
@@ -93,7 +95,7 @@ fn Model.call(edit self, shift: Shift, diagnosis: Diagnosis) {
 
 fn Model.follow(edit self, at: Size, shift: Shift) {
   (from, to) = ("{shift.start}:00", "{shift.start + shift.hours}:00")
-  var draft = scenes.follow_up_on(shift.day.date, @rows[at].id, from, to)
+  var draft = follow_up_on(shift.day.date, @rows[at].id, from, to)
   if shift.leaves_work { draft = draft.leaving_work() }
   reply = report(@staff[shift.who], draft)
   is_colleague = @follow_up(at) == "done" and @followers(at).any(row => row.shift.overlaps(shift))
@@ -169,7 +171,7 @@ fn Model.expect_shown(self) {
       == first.at("reason").text().replace("callout_used", "same_callout")
   }
 
-  expect scenes.waiting_in(@site.ann.get("/follow-ups")) == waiting
+  expect waiting_in(@site.ann.get("/follow-ups")) == waiting
 }
 
 test "follow-ups are taken, shown, listed and charged as a plain list of the reports says" (

@@ -1,13 +1,16 @@
 // Scenes in which several mechanics attend one fault.
 import tasks
 import server/scenarios { Reply, TestClient }
-import ./scenes { Draft, Site, billed, rediagnose, repair_on, report, with_readme_site, withdraw }
+import ./scenes {
+  Draft, Site, billed, follow_up_on, morning_on, rediagnose, repair_on, report, waiting_in,
+  with_readme_site, withdraw,
+}
 
 with scenarios
 
 // Work on a worn belt that failed at 08:00 on that day of 2026, in German winter time.
 fn shift(day: Str = "03-02", from: Str = "09:00", to: Str = "10:00") -> Draft {
-  scenes.morning_on("2026-{day}", "belt", from, to)
+  morning_on("2026-{day}", "belt", from, to)
 }
 
 // Max reports no parts, and then Mia the motor, both from 09:00 to 10:00.
@@ -47,7 +50,7 @@ test "a crew shares the last callout" {
 test "a crew that began with another fault keeps the last callout, whoever of them reports first" {
   release = shift().as_release()
   (first, last) = each((shift(), release), (release, shift()))
-  drive = scenes.morning_on("2026-03-02", "drive")
+  drive = morning_on("2026-03-02", "drive")
   with_readme_site(site => {
     _ = report(site.max, repair_on("2026-01-12", "light"))
     _ = report(site.max, first)
@@ -159,11 +162,53 @@ test "a crew that reports at the same moment uses one callout" (lags: [scenes.La
 }
 
 test "new damage doesn't make a colleague's report a free return" {
-  damage = scenes.morning_on("2026-03-09", "doors").caused_by(:misuse)
-  lock = scenes.morning_on("2026-03-09", "lock", "09:30", "10:30").with_motor()
+  damage = morning_on("2026-03-09", "doors").caused_by(:misuse)
+  lock = morning_on("2026-03-09", "lock", "09:30", "10:30").with_motor()
   with_readme_site(site => {
-    expect report(site.max, scenes.morning_on("2026-03-02", "belt")).status() == 201
+    expect report(site.max, morning_on("2026-03-02", "belt")).status() == 201
     expect billed(report(site.max, damage)) == "chargeable damage 0.00 0.00 150.00"
     expect billed(report(site.mia, lock)) == "included callout_used 550.00 0.00 400.00"
+  })
+}
+
+test "one job uses two callouts until each of its crew's reports is corrected" {
+  with_readme_site(site => {
+    (first, second) = site.replace_motor()
+    (a, b) = (first.text_at("id"), second.text_at("id"))
+    expect rediagnose(site.sabine, a, "lock", :wear).status() == 201
+    expect billed(site.show(a)) == "included callout_used 150.00 0.00 0.00"
+    expect billed(site.show(b)) == "included callout_used 550.00 0.00 400.00"
+    expect site.callouts_used() == 2
+
+    expect rediagnose(site.sabine, b, "lock", :wear).status() == 201
+    expect billed(site.show(b)) == "included same_callout 550.00 0.00 400.00"
+    expect site.show(b).text_at("charge.episode") == a and site.callouts_used() == 1
+  })
+}
+
+test "work that two colleagues both announce waits twice, and the spare one never lapses" {
+  with_readme_site(site => {
+    a = report(site.max, shift().leaving_work()).text_at("id")
+    b = report(site.mia, shift().leaving_work()).text_at("id")
+    expect waiting_in(site.ann.get("/follow-ups")) == [a, b]
+    expect report(site.max, follow_up_on("2026-03-09", a)).status() == 201
+    expect waiting_in(site.ann.get("/follow-ups")) == [b]
+    expect billed(report(site.max, follow_up_on("2026-12-01", b).with_motor()))
+      == "included same_callout 550.00 0.00 400.00"
+  })
+}
+
+// NOTES.md gives this as the limit of the rule on who reports first. Mending it would alter old
+// bills.
+test "who reports first can matter if one of two colleagues on damage follows it up mid-job" {
+  (is_announcer_first, reason) = each((true, "callout_used"), (false, "same_callout"))
+  misuse = morning_on("2026-03-02", "doors").caused_by(:misuse)
+  with_readme_site(site => {
+    if not is_announcer_first { expect report(site.mia, misuse).status() == 201 }
+    a = report(site.max, misuse.leaving_work()).text_at("id")
+    if is_announcer_first { expect report(site.mia, misuse).status() == 201 }
+    expect report(site.max, follow_up_on("2026-03-02", a, "10:00", "13:00")).status() == 201
+    expect report(site.noa, morning_on("2026-03-02", "lock", "09:00", "12:00")).status() == 201
+    expect report(site.mia, shift(from: "10:00", to: "11:00")).text_at("charge.reason") == reason
   })
 }

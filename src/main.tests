@@ -6,7 +6,8 @@ import server/scenarios { Reply, TestClient, kill, start }
 import server/two_worlds
 import ./diagnosis { Cause }
 import ./scenes {
-  Site, hire, log_in, member_id, rediagnose, repair_on, report, sign_up, with_site, withdraw,
+  Site, announcing, follow_up_on, hire, log_in, member_id, rediagnose, repair_on, report, sign_up,
+  with_site, withdraw,
 }
 
 fn report_once(site: Site, i: Int) -> Reply {
@@ -77,7 +78,7 @@ fn set_up_customer(name: Str) -> Customer {
   expect rediagnose(sabine, ids[0], "motor", :wear, code).status() == 201
   expect withdraw(sabine, ids[1], code).status() == 201
 
-  fitting = scenes.follow_up_on("2027-02-20", ids[2]).with_motor().leaving_work()
+  fitting = follow_up_on("2027-02-20", ids[2]).with_motor().leaving_work()
   expect report(max, fitting, code).status() == 201
   expect scenes.cancel_follow_up(sabine, ids[3], code).status() == 201
 
@@ -123,7 +124,7 @@ test "a building manager can't tell that another's elevator exists" with scenari
 fn add_serviced_elevator(supervisor: TestClient, code: Str, manager_id: Str) -> Reply {
   expect scenes.add_elevator(supervisor, code, manager_id).status() == 201
   expect scenes.add_contract(supervisor, code, "2027-01-01").status() == 201
-  draft = scenes.announcing("2027-02-01")
+  draft = announcing("2027-02-01")
   visit = report(supervisor, draft, code)
   expect rediagnose(supervisor, visit.text_at("id"), "motor", :wear, code).status() == 201
   visit

@@ -1,8 +1,11 @@
 // Scenes about who gets a free return, on README's terms.
+import json
 import server/scenarios { Reply }
 import ./diagnosis { Cause }
 import ./samples { at }
-import ./scenes { Draft, Site, billed, follow_up_on, morning_on, report, with_readme_site }
+import ./scenes {
+  Draft, Site, announcing, billed, follow_up_on, morning_on, report, report_json, with_readme_site,
+}
 
 with scenarios
 
@@ -47,7 +50,7 @@ test "a repair's trips count from the reading at its end, if the report gives on
 // README's site, and the id of a repair of misuse on March 2 that left work.
 fn with_old_misuse(scene: fn(Site, Text)) {
   with_readme_site(site => {
-    misuse = scenes.announcing("2026-03-02").caused_by(:misuse)
+    misuse = announcing("2026-03-02").caused_by(:misuse)
     scene(site, report(site.max, misuse).text_at("id"))
   })
 }
@@ -110,5 +113,42 @@ test "a follow-up frees both breakdowns that it begins during, whichever is repo
     expect billed(f) == "included same_callout 150.00 0.00 0.00"
     for i, (_, charge) in breakdowns { expect billed(site.show(sent[i].text_at("id"))) == charge }
     expect site.callouts_left() == 1
+  })
+}
+
+test "a release without release_only counts as a repair, though it left no time for one" {
+  rescue = Draft { ..morning_on("2026-03-02", "belt").as_release(), release_only: false }
+  with_readme_site(site => {
+    expect billed(report(site.max, rescue)) == "included callout_used 150.00 0.00 0.00"
+    expect billed(report(site.max, morning_on("2026-03-03", "belt").with_motor()))
+      == "free_return fault_not_fixed 0.00 950.00 0.00"
+  })
+}
+
+test "a follow-up's trips count from the reading at its end, and its nulls are left out" {
+  (trip_counter, charge) = each(
+    (23_000, "free_return fault_not_fixed 0.00 150.00 0.00"),
+    (23_001, "included callout_used 150.00 0.00 0.00"),
+  )
+  with_readme_site(site => {
+    a = report(site.max, announcing("2026-03-02").caused_by(:manufacturing_defect)).text_at("id")
+    draft = Draft { ..follow_up_on("2026-06-01", a).with_motor(), trip_counter_at_finish: 13_000 }
+    nulls = `{"failed_at":null,"diagnosis":null,"order_number":null,`
+    f = report_json(site.max, nulls + json.encode(draft).trim_prefix(`{`))
+    expect billed(f) == "included same_callout 150.00 800.00 0.00"
+    expect f.int_at("trip_counter_at_finish") == 13_000 and not f.contains("order_number")
+    expect billed(report(site.max, Draft { ..morning_on("2026-06-08", "belt"), trip_counter }))
+      == charge
+  })
+}
+
+test "an unannounced second repair of the same damage is charged, in its own episode" {
+  first = morning_on("2026-03-02", "belt").caused_by(:misuse)
+  second = morning_on("2026-03-09", "belt").caused_by(:misuse).with_motor()
+  with_readme_site(site => {
+    expect report(site.max, first).status() == 201
+    b = report(site.max, Draft { ..second, failed_at: first.failed_at })
+    expect billed(b) == "chargeable damage 0.00 0.00 950.00"
+    expect b.text_at("charge.episode") == b.text_at("id") and site.callouts_used() == 0
   })
 }

@@ -77,3 +77,15 @@ test "a withdrawn report counts for nothing, and can be made again" {
       == "callout_used"
   })
 }
+
+test "a withdrawn report can't be read, and loses its correction if it's made again" {
+  draft = morning_on("2026-03-02", "belt").with_motor()
+  with_readme_site(site => {
+    a = report(site.max, draft).text_at("id")
+    expect rediagnose(site.sabine, a, "belt", :misuse).status() == 201
+    expect billed(site.show(a)) == "chargeable damage 0.00 0.00 950.00"
+    expect scenes.withdraw(site.sabine, a).status() == 201
+    expect site.sabine.get("/elevators/e1/visits/{a}").status() == 404
+    expect billed(report(site.max, draft)) == "included callout_used 550.00 0.00 400.00"
+  })
+}

@@ -38,6 +38,15 @@ test "passengers are freed at the plan's cost on a weekend with no callouts left
   })
 }
 
+test "a public holiday has no surcharge, and a release with no contract is the customer's" {
+  with_readme_site(site => {
+    expect billed(report(site.max, morning_on("2026-05-01", "belt").caused_by(:not_found)))
+      == "included callout_used 150.00 0.00 0.00"
+    rescue = report(site.max, morning_on("2027-01-05", "belt").as_release())
+    expect rescue.status() == 201 and billed(rescue) == "chargeable no_contract 0.00 0.00 150.00"
+  })
+}
+
 test "damage from outside a release's window has its own episode" {
   damage = morning_on("2026-03-02", "belt").caused_by(:misuse)
   with_readme_site(site => {
