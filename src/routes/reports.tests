@@ -3,7 +3,7 @@ import /src/diagnosis { Cause }
 import /src/names { Name }
 import /src/samples { at }
 import /src/scenes {
-  Draft, billed, morning_on, release_on, repair_on, report, report_json, tariff_from,
+  Draft, billed, morning_on, refusal, release_on, repair_on, report, report_json, tariff_from,
   with_readme_site, with_site,
 }
 
@@ -44,6 +44,32 @@ test "a report that can't be true is refused" {
       == "diagnosis.component"
     expect report(site.max, good, "e9").status() == 404
     expect report(site.ann, good).status() == 403
+  })
+}
+
+test "a report with several faults gets the first refusal" {
+  with_site(site => {
+    // Each step mends the fault that was named. No tariff had started in 2025.
+    expect report(site.max, repair_on("2026-01-01", "belt")).status() == 201
+    var draft = Draft { ..repair_on("2025-12-31", "wings").leaving_work(), release_only: true }
+    draft.failed_at = at("2024-12-31T09:00:00Z")
+    draft.finished_at = at("2028-01-01T12:00:00Z")
+    expect refusal(report(site.max, draft, "e9")) == "400 bad_follow_up"
+    draft.work_left = none
+    expect refusal(report(site.max, draft, "e9")) == "404 not_found"
+    expect report(site.max, draft).contains("hasn't finished")
+    draft.finished_at = at("2027-01-01T12:00:00Z")
+    expect report(site.max, draft).contains("a week at most")
+    draft.finished_at = at("2026-01-01T12:00:00Z")
+    expect report(site.max, draft).contains("300 days")
+    draft.failed_at = draft.started_at
+    expect refusal(report(site.max, draft)) == "400 bad_release"
+    draft.release_only = false
+    expect report(site.max, draft).text_at("field") == "diagnosis.component"
+    draft.diagnosis = Diagnosis { component: "belt", cause: :wear }
+    expect refusal(report(site.max, draft)) == "409 no_tariff"
+    draft.started_at += 24h
+    expect refusal(report(site.max, draft)) == "409 already_reported"
   })
 }
 
