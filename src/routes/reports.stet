@@ -13,9 +13,10 @@ import /src/history
 import /src/names { Code, Name, Remarks }
 import /src/repeat_window { Trips }
 import /src/state { State, database }
+import /src/tariff { Tariff }
 import /src/visit { Follows, Visit }
-import /src/work { VisitKind, Parts, Work, longest_visit }
-import ./visits
+import /src/work { Parts, VisitKind, Work, longest_visit }
+import ./visits { VisitView }
 
 // How far the clock of a mechanic's device may be ahead of the server's.
 const clock_tolerance = 5m
@@ -47,49 +48,87 @@ data Report is Json {
 type Subject = call(Fault) | follow_up(id: Text)
 data Fault { failed_at: Moment, diagnosis: Diagnosis, follows: Follows? = none }
 
+// A report gets the first refusal that it meets here. The quota's comes last, from `State.rules`.
 fn add(mechanic: Mechanic, request: Request, elevator: Code, report: Report) -> Response {
   subject = report.checked_subject()
   database.write(request, mechanic.caller, (state, tx) => {
     viewer = access.viewer_for(state, mechanic.caller, elevator)
-    fault = match subject {
-      :call(described) => described
-      :follow_up(followed) => fault_left_by(state, viewer, followed)
+    (fault, done) = match subject {
+      :call(described) => checked_call(state, report, described, tx.now)
+      :follow_up(followed) => checked_follow_up(state, viewer, report, followed, tx.now)
     }
 
-    done = report.checked_work(tx.now)
-    if subject is :follow_up(followed) { follow_up.check_may_follow(state, viewer, followed, done) }
-    state.check_diagnosis(fault.diagnosis)
-    tariff = state.tariff_on(german_time.date_of(done.started_at))
-      else fail error.conflict("no tariff had started by that day", code: "no_tariff")
-
-    // A report that's sent twice would otherwise be billed twice.
-    if is_already_reported(state, viewer, tx.user_id, done) {
-      fail error.conflict("you've already reported some of that time", code: "already_reported")
-    }
-
-    id = tx.new_id()
-    row = Visit {
-      mechanic: tx.user_id,
-      failed_at: fault.failed_at,
-      trip_counter: report.trip_counter,
-      trip_counter_at_finish: report.trip_counter_at_finish,
-      symptoms: report.symptoms,
-      diagnosis: fault.diagnosis,
-      work: done,
-      cost: done.cost(tariff.rates),
-      repeat_window: tariff.repeat_window,
-      work_left: report.work_left,
-      follows: fault.follows,
-      order_number: report.order_number,
-    }
+    tariff = checked_tariff(state, done)
+    check_not_reported(state, viewer, tx.user_id, done)
+    row = report.priced(tx.user_id, fault, done, tariff)
 
     // The visit's reason is known only once it's among the rows. A refusal undoes the whole change.
-    state.visits.insert((elevator, id), Private(elevator, row))
-    settled = history.load(state, viewer)
-    position = settled.position(id) else panic("the visit was just added")
-    check_order_number(state, viewer, row, settled.charge(position).reason)
-    Created(visits.view(state, viewer, settled, position)).respond()
+    saved = save(edit state, viewer, tx.new_id(), row)
+    check_order_number(state, viewer, row, saved.charge.reason)
+    Created(saved).respond()
   })
+}
+
+fn checked_call(state: State, report: Report, fault: Fault, now: Moment) -> (Fault, Work) {
+  done = report.checked_work(now)
+  state.check_diagnosis(fault.diagnosis)
+  (fault, done)
+}
+
+fn checked_follow_up(
+  state: State,
+  viewer: Viewer,
+  report: Report,
+  id: Str,
+  now: Moment,
+) -> (Fault, Work) {
+  followed = follow_up.standing_report(state, viewer, id)
+    else fail error.bad_request("follows isn't a visit to this elevator", code: "bad_follow_up")
+  done = report.checked_work(now)
+  follow_up.check_may_follow(state, viewer, id, done)
+  follows = Follows { visit: id, first: followed.follows?.first else id }
+  (Fault { failed_at: followed.failed_at, diagnosis: followed.diagnosis, follows }, done)
+}
+
+fn checked_tariff(state: State, done: Work) -> Tariff {
+  state.tariff_on(german_time.date_of(done.started_at))
+    else fail error.conflict("no tariff had started by that day", code: "no_tariff")
+}
+
+// A report that's sent twice would otherwise be billed twice.
+fn check_not_reported(state: State, viewer: Viewer, mechanic: Str, new: Work) {
+  for row in state.visits.all().under(viewer.elevator()) {
+    reported = viewer.open(row.value())
+    if not reported.work.overlaps(new) or reported.mechanic != mechanic { continue }
+    if history.current_diagnosis(state, viewer, row.key().1, reported) is none { continue }
+    fail error.conflict("you've already reported some of that time", code: "already_reported")
+  }
+}
+
+fn Report.priced(self, mechanic: Str, take fault: Fault, take done: Work, tariff: Tariff) -> Visit {
+  Visit {
+    mechanic,
+    failed_at: fault.failed_at,
+    trip_counter: @trip_counter,
+    trip_counter_at_finish: @trip_counter_at_finish,
+    symptoms: @symptoms,
+    diagnosis: fault.diagnosis,
+    cost: done.cost(tariff.rates),
+    work: done,
+    repeat_window: tariff.repeat_window,
+    work_left: @work_left,
+    follows: fault.follows,
+    order_number: @order_number,
+  }
+}
+
+// Returns the visit as a read now shows it, with its charge.
+fn save(edit state: State, viewer: Viewer, id: Str, row: Visit) -> VisitView {
+  elevator = viewer.elevator()
+  state.visits.insert((elevator, id), Private(elevator, row))
+  settled = history.load(state, viewer)
+  position = settled.position(id) else panic("the visit was just added")
+  visits.view(state, viewer, settled, position)
 }
 
 fn check_order_number(state: State, viewer: Viewer, new: Visit, reason: Reason) {
@@ -106,24 +145,6 @@ fn check_order_number(state: State, viewer: Viewer, new: Visit, reason: Reason) 
   if viewer.open(stored).needs_order and reason is :no_callouts_left and new.order_number is none {
     fail error.conflict("this repair needs an order_number", code: "order_needed")
   }
-}
-
-fn fault_left_by(state: State, viewer: Viewer, id: Str) -> Fault {
-  followed = follow_up.standing_report(state, viewer, id)
-    else fail error.bad_request("follows isn't a visit to this elevator", code: "bad_follow_up")
-  follows = Follows { visit: id, first: followed.follows?.first else id }
-  Fault { failed_at: followed.failed_at, diagnosis: followed.diagnosis, follows }
-}
-
-// Returns whether the mechanic has a report, not withdrawn, for some of the time of `new`.
-fn is_already_reported(state: State, viewer: Viewer, mechanic: Str, new: Work) -> Bool {
-  for row in state.visits.all().under(viewer.elevator()) {
-    reported = viewer.open(row.value())
-    if not reported.work.overlaps(new) or reported.mechanic != mechanic { continue }
-    if history.current_diagnosis(state, viewer, row.key().1, reported) is not none { return true }
-  }
-
-  false
 }
 
 fn Report.checked_subject(self) -> Subject {
@@ -174,9 +195,10 @@ fn Report.checked_work(self, now: Moment) -> Work {
   }
 
   // A follow-up gives no failure, so it has no limit on the wait.
-  failed_at = @failed_at else @started_at
+  is_before_failure = @failed_at is some(failed_at) and @started_at < failed_at
+  is_too_late = @failed_at is some(failed_at) and @started_at - failed_at > oldest_failure
   error.check(
-    failed_at <= @started_at and @started_at < @finished_at,
+    not is_before_failure and @started_at < @finished_at,
     "a visit starts no earlier than the failure, and finishes after it starts",
     code: "bad_times",
   )
@@ -187,7 +209,7 @@ fn Report.checked_work(self, now: Moment) -> Work {
     code: "bad_times",
   )
   error.check(
-    @started_at - failed_at <= oldest_failure,
+    not is_too_late,
     "a failure is at most 300 days before its visit starts",
     code: "bad_times",
   )
