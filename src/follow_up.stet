@@ -1,30 +1,17 @@
 // What has become of the work that a report left. That's worked out from the rows, like a charge.
 import error
 import ./access { Viewer }
-import ./history
+import ./standing
 import ./state { State }
 import ./visit { Visit }
 import ./work { Work }
 
 pub type Status = open | done | cancelled
 
-// The elevator's stored report with that id, unless it was withdrawn.
-spec fn standing(state: State, viewer: Viewer, id: Text) -> Visit? {
-  if history.stored_diagnosis(state, viewer, id) is none { return none }
-  viewer.sees(state.visits.row((viewer.elevator(), id)))
-}
-
 // The work of the report `other`, if that's standing and follows the visit `id`.
 spec fn work_following(state: State, viewer: Viewer, id: Text, other: Text) -> Work? {
-  follower = try standing(state, viewer, other)
+  follower = try standing.stored_report(state, viewer, other)
   if follower.follows?.visit == some(id) { follower.work } else { none }
-}
-
-// Returns none if the elevator has no such report, or if it was withdrawn.
-pub fn standing_report(state: State, viewer: Viewer, id: Str) -> Visit? {
-  stored = try state.visits.get((viewer.elevator(), id))
-  if history.current_diagnosis(state, viewer, id, viewer.open(stored)) is none { return none }
-  viewer.open(stored)
 }
 
 // Returns none if the report announced no follow-up.
@@ -45,7 +32,7 @@ pub fn status(state: State, viewer: Viewer, id: Str, reported: Visit) -> Status?
 
 // Fails unless `new` may be reported as the follow-up of that visit, which has to be standing.
 pub fn check_may_follow(state: State, viewer: Viewer, id: Str, new: Work) {
-  spec is_announced = standing(state, viewer, id) is some(announcer)
+  spec is_announced = standing.stored_report(state, viewer, id) is some(announcer)
     and announcer.work_left is not none
     and announcer.work.finished_at <= new.started_at
   spec is_first = every other: Text { work_following(state, viewer, id, other) is none }
@@ -58,7 +45,7 @@ pub fn check_may_follow(state: State, viewer: Viewer, id: Str, new: Work) {
   spec cancellations = state.corrections.rows_with(it => it.cancelled, (viewer.elevator(), id))
   claim succeeds == (is_announced and (is_first or is_colleague) and cancellations.size() == 0)
 
-  followed = standing_report(state, viewer, id) else panic("the caller has found the visit")
+  followed = standing.find(state, viewer, id)?.reported else panic("the caller has found the visit")
   error.check(
     followed.work.finished_at <= new.started_at,
     "a follow-up starts no earlier than the end of the visit that it follows",
@@ -96,14 +83,13 @@ fn has_follower(state: State, viewer: Viewer, id: Str, matches: fn(Work) -> Bool
     prove viewer.sees(state.visits.row((viewer.elevator(), row.key().1))) == some(follower)
     prove follower.follows?.visit == some(id)
     prove work_following(state, viewer, id, row.key().1)
-      == if history.stored_diagnosis(state, viewer, row.key().1) is none {
+      == if standing.stored_diagnosis(state, viewer, row.key().1) is none {
         none
       } else {
         some(follower.work)
       }
 
-    if matches(follower.work)
-        and history.current_diagnosis(state, viewer, row.key().1, follower) is not none {
+    if matches(follower.work) and not standing.is_withdrawn(state, viewer, row.key().1, follower) {
       return true
     }
   }

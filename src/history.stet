@@ -9,6 +9,7 @@ import ./finding { Finding, are_in_order }
 import ./german_time
 import ./repeat_window { Trips }
 import ./settlement { Facts, Settlement }
+import ./standing
 import ./state { State }
 import ./visit { Visit }
 
@@ -96,22 +97,12 @@ pub data Charge { episode: Text, decision: Decision, reason: Reason, shares: Sha
 pub data ChargeChange { visit: Text, before: Charge, after: Charge? }
 pub ChargeChange is Json { writes_null = true }
 
-// The diagnosis of a stored report, as last corrected. It's none if the report was withdrawn. A
-// follow-up is corrected with the first report of its chain.
-pub spec fn stored_diagnosis(state: State, viewer: Viewer, id: Text) -> Diagnosis? {
-  reported = try viewer.sees(state.visits.row((viewer.elevator(), id)))
-  first = reported.follows?.first else id
-  amendment = viewer.sees(state.amendments.row((viewer.elevator(), id)))
-    else viewer.sees(state.amendments.row((viewer.elevator(), first)))
-  if amendment is some(latest) { latest.diagnosis } else { reported.diagnosis }
-}
-
 // The entry has what's stored under its id, for the viewer's elevator.
 spec fn is_as_stored(state: State, viewer: Viewer, entry: Entry) -> Bool {
   opaque
   reported = viewer.sees(state.visits.row((viewer.elevator(), entry.id))) else return false
   finding = entry.facts.finding
-  stored_diagnosis(state, viewer, entry.id) == some(entry.diagnosis)
+  standing.stored_diagnosis(state, viewer, entry.id) == some(entry.diagnosis)
     and state.components.row(entry.diagnosis.component)?.lineage == some(finding.component)
     and finding.cause == entry.diagnosis.cause
     and finding.failed_at == reported.failed_at
@@ -130,7 +121,7 @@ spec fn is_as_stored(state: State, viewer: Viewer, entry: Entry) -> Bool {
 spec fn are_stored_entries(state: State, viewer: Viewer, entries: [Entry]) -> Bool {
   (every entry in entries { is_as_stored(state, viewer, entry) }) and every id: Text {
     entries.count(entry => entry.id == id)
-      == if stored_diagnosis(state, viewer, id) is none { 0 } else { 1 }
+      == if standing.stored_diagnosis(state, viewer, id) is none { 0 } else { 1 }
   }
 }
 
@@ -164,7 +155,7 @@ fn read_entries(state: State, viewer: Viewer) -> List<Entry> {
     invariant every entry in entries { is_as_stored(state, viewer, entry) }
     invariant every id: Text {
       entries.count(entry => entry.id == id)
-        == if stored_diagnosis(state, viewer, id) is none
+        == if standing.stored_diagnosis(state, viewer, id) is none
             or _rest.rows_left().get((viewer.elevator(), id)) is not none {
               0
             } else {
@@ -175,7 +166,7 @@ fn read_entries(state: State, viewer: Viewer) -> List<Entry> {
     reported = viewer.open(row.value())
     prove row.key().0 == viewer.elevator()
     prove viewer.sees(state.visits.row((viewer.elevator(), row.key().1))) == some(reported)
-    diagnosis = current_diagnosis(state, viewer, row.key().1, reported) else continue
+    diagnosis = standing.current_diagnosis(state, viewer, row.key().1, reported) else continue
     prove entries.count(entry => entry.id == row.key().1) == 0
     prove every entry in entries { entry.id != row.key().1 }
     entries.push(entry_for(state, row.key().1, reported, diagnosis))
@@ -212,17 +203,6 @@ fn History.of(take entries: List<Entry>, take contracts: List<Contract>) -> Hist
   entries.sort_by(entry => entry.rank(places))
   settlements = settlement.settle(linked_facts(entries), contracts)
   History { entries, contracts, settlements }
-}
-
-// Returns none if the report was withdrawn, which is the only way that a follow-up is amended.
-pub fn current_diagnosis(state: State, viewer: Viewer, id: Str, reported: Visit) -> Diagnosis? {
-  if state.amendments.get((viewer.elevator(), id)) is some(own) {
-    return viewer.open(own).diagnosis
-  }
-
-  follows = reported.follows else return reported.diagnosis
-  stored = state.amendments.get((viewer.elevator(), follows.first)) else return reported.diagnosis
-  viewer.open(stored).diagnosis
 }
 
 fn entry_for(state: State, id: Str, reported: Visit, diagnosis: Diagnosis) -> Entry {

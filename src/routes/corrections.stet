@@ -11,6 +11,7 @@ import /src/diagnosis { Diagnosis }
 import /src/follow_up
 import /src/history { ChargeChange }
 import /src/names { Code, Remarks }
+import /src/standing { Standing }
 import /src/state { State, database }
 import ./paging { Page, Wanted }
 
@@ -72,7 +73,7 @@ fn correct(
   database.write(request, supervisor.caller, (state, tx) => {
     viewer = access.viewer_for(state, supervisor.caller, elevator)
     state.check_diagnosis(new.diagnosis)
-    if error.found(follow_up.standing_report(state, viewer, id)).follows is not none {
+    if error.found(standing.find(state, viewer, id)).reported.follows is not none {
       fail error.conflict("correct the first report of its chain", code: "is_follow_up")
     }
 
@@ -92,7 +93,7 @@ fn withdraw(
 ) -> Response {
   database.write(request, supervisor.caller, (state, tx) => {
     viewer = access.viewer_for(state, supervisor.caller, elevator)
-    reported = error.found(follow_up.standing_report(state, viewer, id))
+    reported = error.found(standing.find(state, viewer, id)).reported
     if follow_up.status(state, viewer, id, reported) is some(:done) {
       fail error.conflict("withdraw its follow-up first", code: "has_follow_up")
     }
@@ -110,8 +111,7 @@ fn cancel_follow_up(
 ) -> Response {
   database.write(request, supervisor.caller, (state, tx) => {
     viewer = access.viewer_for(state, supervisor.caller, elevator)
-    reported = viewer.open(error.found(state.visits.get((elevator, id))))
-    diagnosis = error.found(history.current_diagnosis(state, viewer, id, reported))
+    Standing { reported, diagnosis } = error.found(standing.find(state, viewer, id))
     if follow_up.status(state, viewer, id, reported) is not some(:open) {
       fail follow_up.not_open()
     }

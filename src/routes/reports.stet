@@ -12,6 +12,7 @@ import /src/german_time
 import /src/history
 import /src/names { Code, Name, Remarks }
 import /src/repeat_window { Trips }
+import /src/standing
 import /src/state { State, database }
 import /src/tariff { Tariff }
 import /src/visit { Follows, Visit }
@@ -82,7 +83,7 @@ fn checked_follow_up(
   id: Str,
   now: Moment,
 ) -> (Fault, Work) {
-  followed = follow_up.standing_report(state, viewer, id)
+  followed = standing.find(state, viewer, id)?.reported
     else fail error.bad_request("follows isn't a visit to this elevator", code: "bad_follow_up")
   done = report.checked_work(now)
   follow_up.check_may_follow(state, viewer, id, done)
@@ -100,7 +101,7 @@ fn check_not_reported(state: State, viewer: Viewer, mechanic: Str, new: Work) {
   for row in state.visits.all().under(viewer.elevator()) {
     reported = viewer.open(row.value())
     if not reported.work.overlaps(new) or reported.mechanic != mechanic { continue }
-    if history.current_diagnosis(state, viewer, row.key().1, reported) is none { continue }
+    if standing.is_withdrawn(state, viewer, row.key().1, reported) { continue }
     fail error.conflict("you've already reported some of that time", code: "already_reported")
   }
 }

@@ -6,7 +6,7 @@ import server/verbs { Verbs }
 import /src/access { Viewer }
 import /src/diagnosis { Diagnosis }
 import /src/follow_up
-import /src/history
+import /src/standing
 import /src/state { State, database }
 import /src/visit { Visit }
 import ./paging { Page, Wanted }
@@ -58,7 +58,7 @@ fn waiting(state: State, viewer: Viewer, id: Str, reported: Visit) -> Waiting? {
     elevator: viewer.elevator(),
     visit: id,
     work_left: try reported.work_left,
-    diagnosis: try history.current_diagnosis(state, viewer, id, reported),
+    diagnosis: try standing.current_diagnosis(state, viewer, id, reported),
     since: reported.work.finished_at,
   }
 }
