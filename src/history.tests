@@ -1,5 +1,6 @@
 // Histories in which colleagues report among other visits, and many begin at the same moment.
 import ./diagnosis { Cause }
+import ./german_time
 import ./repeat_window { RepeatWindow }
 import ./samples
 import ./work { Cost }
@@ -66,7 +67,6 @@ fn Report.entry(self, id: Int) -> Entry {
 
   Entry {
     id: "{id}",
-    mechanic: "",
     diagnosis: Diagnosis { component: fault.place.name, cause: fault.cause },
     facts: Facts { finding, failed_on: german_time.date_of(finding.failed_at), cost },
   }
@@ -312,7 +312,7 @@ test "no swap of colleagues changes any shares, in drawn histories with follow-u
   for second in 0..entries.size {
     for first in 0..second {
       (a, b) = (entries[first], entries[second])
-      if a.crew() != b.crew() or a.facts.finding.window != b.facts.finding.window { continue }
+      if crew_of(a) != crew_of(b) or a.facts.finding.window != b.facts.finding.window { continue }
       var swapped = copy entries
       swapped.swap(first, second)
       changes = History.of(swapped, [year]).changes_since(expected)
