@@ -4,38 +4,11 @@ import time { Date }
 import ./access { Viewer }
 import ./charges { Decision, Reason, Shares }
 import ./contract { Contract }
-import ./diagnosis { Diagnosis }
 import ./finding { Finding, are_in_order }
-import ./repeat_window { Trips }
+import ./ranking
 import ./rows { Entry }
 import ./settlement { Facts, Settlement }
 import ./state { State }
-
-// What the reports of colleagues have in common.
-data Crew { diagnosis: Diagnosis, failed_at: Moment, trip_counter: Trips }
-
-fn crew_of(entry: Entry) -> Crew {
-  Finding { failed_at, trip_counter, .. } = entry.facts.finding
-  Crew { diagnosis: entry.diagnosis, failed_at, trip_counter }
-}
-
-// Of visits that began together, the one reported first comes first. But colleagues all have the
-// place of the first of them to report, so that it doesn't matter which of them that was.
-fn crew_places(as_reported: [Entry]) -> Map<Crew, Size> {
-  var places = Map<Crew, Size>()
-  for place, entry in as_reported { _ = places.get_or_insert(crew_of(entry), place) }
-  places
-}
-
-// A history is sorted by this. Entries of equal rank stay in the order that they were reported.
-fn rank(entry: Entry, places: Map<Crew, Size>) -> (Moment, Size, Moment, Trips) {
-  // Each of a crew's repairs of damage has its own episode, and a later visit joins the last that
-  // it fits. So those go in the order that their repeat windows close, by time and then by trips.
-  Finding { started_at, finished_at, cause, .. } = entry.facts.finding
-  place = places[crew_of(entry)]
-  if not cause.is_damage { return (started_at, place, started_at, 0) }
-  (started_at, place, finished_at, entry.facts.finding.last_reading())
-}
 
 // They're that entry's facts, and lead to the earlier entry that it follows, if it follows one.
 spec fn is_linked(entries: [Entry], at: Int, facts: Facts) -> Bool {
@@ -92,8 +65,8 @@ fn History.of(take entries: List<Entry>, take contracts: List<Contract>) -> Hist
   proved require rows.ids_differ(entries)
   claim is_permutation(result.entries, old entries) and result.contracts == old contracts
 
-  places = crew_places(entries)
-  entries.sort_by(entry => rank(entry, places))
+  places = ranking.crew_places(entries)
+  entries.sort_by(entry => ranking.rank(entry, places))
   settlements = settlement.settle(linked_facts(entries), contracts)
   History { entries, contracts, settlements }
 }
@@ -103,28 +76,6 @@ pub proof fn charges_ignore_needs_order(state: State, other: State, viewer: View
 }
 
 pub fn History.position(self, id: Str) -> Size? { @entries.find_where(entry => entry.id == id) }
-
-// Returns where a list that starts from that visit begins, even if it has been withdrawn. That's
-// none if the elevator never had the visit.
-pub fn History.list_start(self, state: State, viewer: Viewer, id: Str) -> Size? {
-  @position(id) else @position_after(try rows.withdrawn_entry(state, viewer, id))
-}
-
-// Returns the position of the first entry that would come after `withdrawn` if that were put back.
-fn History.position_after(self, withdrawn: Entry) -> Size {
-  spec began = withdrawn.facts.finding.started_at
-  claim result <= @entries.size
-
-  // No visit that began later is skipped, and none that began sooner is repeated.
-  claim every i in 0..result { @entries[i].facts.finding.started_at <= began }
-  claim every i in result..@entries.size { began <= @entries[i].facts.finding.started_at }
-
-  // Ids are in the order of the reports.
-  places = crew_places((@entries + [withdrawn]).sorted_by(entry => entry.id[..]))
-  its_rank = rank(withdrawn, places)
-  @entries.find_where(entry => (rank(entry, places), entry.id[..]) > (its_rank, withdrawn.id[..]))
-    else @entries.size
-}
 
 pub fn History.charge(self, position: Size) -> Charge {
   Settlement { episode, reason, shares, .. } = @settlements[position]

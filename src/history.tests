@@ -1,6 +1,7 @@
 // Histories in which colleagues report among other visits, and many begin at the same moment.
-import ./diagnosis { Cause }
+import ./diagnosis { Cause, Diagnosis }
 import ./german_time
+import ./ranking { crew_of }
 import ./repeat_window { RepeatWindow }
 import ./samples
 import ./work { Cost }

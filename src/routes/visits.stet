@@ -10,6 +10,7 @@ import /src/history { Charge, History }
 import /src/money { Amount }
 import /src/names { Code }
 import /src/state { State, database }
+import /src/visit_cursor
 import /src/work { Cost, Parts }
 import ./paging { Page, Wanted }
 
@@ -71,7 +72,6 @@ pub fn view(state: State, viewer: Viewer, settled: History, position: Size) -> V
   }
 }
 
-// The cursor is the id of a page's first visit.
 fn list(
   caller: SignedIn<Text>,
   request: Request,
@@ -84,7 +84,8 @@ fn list(
     start = if wanted.from.is_empty() {
       0
     } else {
-      error.check_field("from", settled.list_start(state, viewer, wanted.from), "isn't a visit")
+      found = visit_cursor.list_start(state, viewer, settled, wanted.from)
+      error.check_field("from", found, "isn't a visit")
     }
 
     end = min(start + wanted.limit, settled.entries.size)
