@@ -1,6 +1,6 @@
 // What is stored about a supervisor's corrections.
+import ./changes { ChargeChange }
 import ./diagnosis { Diagnosis }
-import ./history { ChargeChange }
 import ./names { Remarks }
 
 // What the latest correction made of a report. One that was withdrawn has no diagnosis.

@@ -1,5 +1,5 @@
-// Reads one elevator's visits and contracts, and settles them.
-import json { Json }
+// One elevator's standing reports, in order and each with its charge. That's worked out from its
+// rows whenever it's needed.
 import time { Date }
 import ./access { Viewer }
 import ./charges { Decision, Reason, Shares }
@@ -9,32 +9,6 @@ import ./ranking
 import ./rows { Entry }
 import ./settlement { Facts, Settlement }
 import ./state { State }
-
-// They're that entry's facts, and lead to the earlier entry that it follows, if it follows one.
-spec fn is_linked(entries: [Entry], at: Int, facts: Facts) -> Bool {
-  (own, position) = (entries[at].facts, facts.finding.follows)
-  facts == Facts { ..own, finding: Finding { ..own.finding, follows: position } }
-    and match position {
-      some(i) => i < at and entries[at].follows == some(entries[i].id)
-      none => entries[at].follows is none
-    }
-}
-
-// Returns the entries' facts, where each follow-up has the position of the visit that it follows.
-fn linked_facts(entries: [Entry]) -> List<Facts> {
-  claim result.size == entries.size
-  claim every at in 0..entries.size { is_linked(entries, at, result[at]) }
-
-  List.filled_by(entries.size, at => {
-    var facts = copy entries[at].facts
-    facts.finding.follows = entries[at].follows.map(id => {
-      entries[..at].find_last_where(entry => entry.id == id)
-        else panic("a visit isn't withdrawn before its follow-up, and began sooner")
-    })
-
-    facts
-  })
-}
 
 // Each entry has the settlement at its position.
 pub type History {
@@ -48,10 +22,6 @@ pub type History {
 
 // An episode is known by the id of its first visit.
 pub data Charge { episode: Text, decision: Decision, reason: Reason, shares: Shares }
-
-// `after` is none if the visit's report was withdrawn.
-pub data ChargeChange { visit: Text, before: Charge, after: Charge? }
-pub ChargeChange is Json { writes_null = true }
 
 pub fn load(state: State, viewer: Viewer) -> History {
   claim rows.are_stored_entries(state, viewer, result.entries)
@@ -83,50 +53,37 @@ pub fn History.charge(self, position: Size) -> Charge {
 }
 
 // What a read of that visit shows, which is nothing if it was withdrawn.
-fn History.charge_of(self, id: Str) -> Charge? { @charge(try @position(id)) }
-
-// Lists the visits of `earlier` whose charges are different now.
-pub fn History.changes_since(self, earlier: History) -> List<ChargeChange> {
-  claim every change in result {
-    earlier.charge_of(change.visit) == some(change.before)
-      and @charge_of(change.visit) == change.after
-      and change.after != some(change.before)
-  }
-
-  claim every entry in earlier.entries {
-    if @charge_of(entry.id) != earlier.charge_of(entry.id) {
-      any change in result { change.visit == entry.id }
-    }
-  }
-
-  var current = Map<Text, Charge>(), changes = List<ChargeChange>()
-  for position, entry in @entries {
-    invariant every id: Text {
-      current.get(id)
-        == if @position(id) is some(at) and at < position { @charge_of(id) } else { none }
-    }
-
-    prove @position(entry.id) == some(position)
-    current[entry.id] = @charge(position)
-  }
-
-  for position, entry in earlier.entries {
-    before = earlier.charge(position)
-    after = current.get(entry.id)
-    prove earlier.position(entry.id) == some(position)
-    prove earlier.charge_of(entry.id) == some(before)
-    prove @charge_of(entry.id) == after
-    if after != before {
-      changes.push(ChargeChange { visit: entry.id, before, after })
-    }
-  }
-
-  changes
-}
+pub fn History.charge_of(self, id: Str) -> Charge? { @charge(try @position(id)) }
 
 // Returns a position in `contracts`.
 pub fn History.year_on(self, day: Date) -> Size? { @contracts.find_where(it => it.covers(day)) }
 
 pub fn History.callouts_used(self, year: Size) -> Size {
   settlement.callouts_used(@settlements, year)
+}
+
+// They're that entry's facts, and lead to the earlier entry that it follows, if it follows one.
+spec fn is_linked(entries: [Entry], at: Int, facts: Facts) -> Bool {
+  (own, position) = (entries[at].facts, facts.finding.follows)
+  facts == Facts { ..own, finding: Finding { ..own.finding, follows: position } }
+    and match position {
+      some(i) => i < at and entries[at].follows == some(entries[i].id)
+      none => entries[at].follows is none
+    }
+}
+
+// Returns the entries' facts, where each follow-up has the position of the visit that it follows.
+fn linked_facts(entries: [Entry]) -> List<Facts> {
+  claim result.size == entries.size
+  claim every at in 0..entries.size { is_linked(entries, at, result[at]) }
+
+  List.filled_by(entries.size, at => {
+    var facts = copy entries[at].facts
+    facts.finding.follows = entries[at].follows.map(id => {
+      entries[..at].find_last_where(entry => entry.id == id)
+        else panic("a visit isn't withdrawn before its follow-up, and began sooner")
+    })
+
+    facts
+  })
 }

@@ -1,4 +1,5 @@
 // Histories in which colleagues report among other visits, and many begin at the same moment.
+import ./changes
 import ./diagnosis { Cause, Diagnosis }
 import ./german_time
 import ./ranking { crew_of }
@@ -274,7 +275,7 @@ test "work on another system changes no visit's episode, and makes or hides no r
   entries = List.filled_by(reports.size, id => reports[id].entry(id))
   year = samples.contract_from("2026-01-01", reports.size)
   doors = History.of(entries.filter(it => it.diagnosis.component != "drive"), [year])
-  expect History.of(entries, [year]).changes_since(doors) == []
+  expect changes.between(doors, History.of(entries, [year])) == []
 }
 
 // A follow-up to one of the first two reports, which begins `wait` hours after that ended. Its
@@ -316,8 +317,8 @@ test "no swap of colleagues changes any shares, in drawn histories with follow-u
       if crew_of(a) != crew_of(b) or a.facts.finding.window != b.facts.finding.window { continue }
       var swapped = copy entries
       swapped.swap(first, second)
-      changes = History.of(swapped, [year]).changes_since(expected)
-      expect changes.filter(it => it.after?.shares != it.before.shares) == []
+      changed = changes.between(expected, History.of(swapped, [year]))
+      expect changed.filter(it => it.after?.shares != it.before.shares) == []
     }
   }
 }

@@ -6,10 +6,11 @@ import server/private_rows { Private }
 import server/saved_state { Tx }
 import server/verbs { Verbs }
 import /src/access { Supervisor, Viewer }
+import /src/changes { ChargeChange }
 import /src/correction { Amendment, Correction }
 import /src/diagnosis { Diagnosis }
 import /src/follow_up
-import /src/history { ChargeChange }
+import /src/history
 import /src/names { Code, Remarks }
 import /src/standing { Standing }
 import /src/state { State, database }
@@ -150,7 +151,7 @@ fn amend(
     explanation,
     before: before.entries[position].diagnosis,
     after: amendment.diagnosis,
-    changes: history.load(state, viewer).changes_since(before),
+    changes: changes.between(before, history.load(state, viewer)),
   }
 
   record(edit state, edit tx, elevator, row)
