@@ -1,8 +1,9 @@
 // Chooses the earlier visit whose episode a report joins.
 part of episodes
 
-// Returns the visit whose episode `finding` joins, as things stood at `moment`, or none if it's a
-// new fault. It found no damage. `job_returns_to` is the visit that its whole job came back to.
+// Returns the visit whose episode a report that isn't for damage joins, as things stood at
+// `moment`, or none if it's a new fault. `job_returns_to` is the visit that its whole job came back
+// to.
 fn Grouping.choose(
   self,
   earlier: [Finding],
@@ -121,6 +122,7 @@ fn Grouping.latest_fit(
   })
 }
 
+// Returns the latest repair that `finding` fits and could be a return to.
 fn Grouping.failed_repair(
   self,
   earlier: [Finding],

@@ -232,6 +232,7 @@ pub fn group(findings: [Finding], job_of: [Job]) -> List<Placement> {
       continue
     }
 
+    // What a job came back to is worked out once, at its first report, so its whole crew shares it.
     job = job_of[at]
     returns_to =
       returns_by_job.get_or_insert_by(job, () => grouping.choose_for_job(findings, job_of, at))
