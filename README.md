@@ -1,17 +1,23 @@
 # Included Elevator Callouts
 
-An HTTP service that decides whether an elevator repair visit is included in the contract,
-chargeable, or a free return to a fault that wasn't fixed. Mechanics report visits, building
-managers see their charges and remaining callouts, and supervisors correct a diagnosis and see the
-charges change. NOTES.md has the finer rules, and any open question.
+An elevator maker sells maintenance plans that include a number of repairs, called callouts, each
+year. This HTTP service decides whether a repair visit is included in the plan, chargeable, or a free
+return to a fault that wasn't fixed. It then divides the visit's cost between the plan, the
+manufacturer and the customer.
+
+Mechanics report their visits. Building managers see their charges and remaining callouts.
+Supervisors set the terms, and can correct a diagnosis and see the charges change.
 
 ## Running it
 
     stet build
     SUPERVISOR_NAME=sabine SUPERVISOR_PASSWORD='a long password' tmp/main
 
-That makes the first supervisor. The server listens on `HOST`:`PORT` (127.0.0.1:8080), and keeps its
-data in the folder `DATA` (data). In another shell:
+That starts the server and makes the first supervisor. The server listens on `HOST`:`PORT`
+(127.0.0.1:8080), and keeps its data in the folder `DATA` (data).
+
+Run this in another shell. It sets up an elevator, reports a repair that takes two visits, and then
+corrects the diagnosis. Amounts are net euros.
 
 ```sh
 URL=http://127.0.0.1:8080
@@ -51,240 +57,161 @@ api "/elevators/e1/visits/$visit/corrections" --json '{"explanation":"The door w
 
 ## How a visit is decided
 
-A contract year has the plan's `base_callouts`, and one more for each full `trips_per_extra_callout`
-in the elevator's agreed `trips_per_year`.
+A contract runs for a year. It has its plan's `base_callouts`, and one more for each full
+`trips_per_extra_callout` in the elevator's agreed `trips_per_year`.
 
-A visit joins an earlier visit's **fault episode** if their components are related, and the failure
-came within both the days and the trips of that visit's repeat window. A failure that was already
-there when the visit ended is within it, whatever the trip counters say. Components are related if one
-is or contains the other, or if they have the same parent. A cause is `wear`, `manufacturing_defect`,
-`not_found`, `misuse` or `external`. The last two are damage, and new damage never joins an episode
-that has had a repair. A report that's neither damage nor a follow-up is a free return if it fits an
-earlier free return, even a release alone, whatever else it fits.
+Each mechanic reports their own visit, which costs a travel fee, its time and its parts. The report
+gives the time of the failure, the trip counter at that time, and a diagnosis, which is a component and
+a cause. The service uses these terms:
 
-The window's trips count from the visit's `trip_counter`, or from its `trip_counter_at_finish` if it has
-one. That's the reading when the visit ended, and any report may give it. **Give it whenever the two
-differ,** as when the elevator ran on between the failure and the repair, or a new controller reads
-lower. It has `trip_counter`'s limits and decides nothing else, apart from the order of colleagues'
-reports of damage with the very same times. The visit shows it only if it was given, and a null counts
-as left out.
+- **Damage** is the cause `misuse` or `external`. The other causes are `wear`, `manufacturing_defect`
+  and `not_found`.
+- A **release** is the freeing of a trapped passenger, and its report gives `passenger_freed_at`. With
+  `"release_only":true` it's a **release alone**. Every other visit is a **repair**.
+- Components form a tree. Two are **related** if one is or contains the other, or if they have the same
+  parent.
+- Each visit opens a **repeat window**, which closes after the tariff's days or trips, whichever pass
+  first. The trips count from `trip_counter`, or from `trip_counter_at_finish` if the report gives that
+  reading at the visit's end. Give it whenever the two differ, as when the elevator ran on before the
+  repair, or has a new controller.
+- A report **fits** an earlier visit, and so looks like the same fault, if their components are related
+  and its failure came before that visit's repeat window closed.
+- A fault **episode** is the visits for one fault. A report joins the episode of a visit that it fits,
+  but new damage never joins one that has had a repair.
+- A **job** is repairs for the same fault whose times overlap, directly or through another of them. Its
+  mechanics are a **crew**. After a repair from 09:00 to 10:00, one from 10:00 is a new job.
 
-Repairs for the same fault whose times overlap, directly or through another of them, are one **job**.
-Times that only touch don't overlap: after a repair from 09:00 to 10:00, one from 10:00 is a return.
-A release alone that begins during a job belongs to it, but isn't a repair, and doesn't lengthen it.
-If a crew comes back to a fault that wasn't fixed, all its reports are free returns, except those of
-new damage. Each report keeps its own cost, travel fee included, and is decided on its own cause and
-day of failure, by the first row that fits:
+Each report is decided on its own cause and day of failure, by the first row that applies.
 
 | When | Decision | Reason | Who pays |
 |-|-|-|-|
 | The episode has had a repair in an earlier job | `free_return` | `fault_not_fixed` | The manufacturer |
-| No contract covers the day of the failure | `chargeable` | `no_contract` | The customer |
-| The visit only freed a passenger | `included` | `passenger_release` | The plan |
+| No contract covers the day of the failure | `chargeable` | `no_contract` | The customer, even for a release |
+| The visit is a release alone | `included` | `passenger_release` | The plan |
 | The cause is damage | `chargeable` | `damage` | The customer, but the plan pays for a release |
 | The episode has already used a callout | `included` | `same_callout` | As for `callout_used`, but it uses none |
 | The year's callouts are used up | `chargeable` | `no_callouts_left` | The customer, but the plan pays for a release |
 | Otherwise, using one callout | `included` | `callout_used` | The plan, but the customer pays for the parts and the weekend surcharge that it doesn't cover |
 
-After a manufacturing defect, the manufacturer always pays for the parts.
+After a manufacturing defect, the manufacturer always pays for the parts. If a crew comes back to a
+fault that wasn't fixed, all its reports are free returns, except those of new damage. NOTES.md has the
+finer rules, such as those for ties and for a report that fits several episodes.
 
-## Follow-ups
+### Follow-ups
 
-A repair's report announces a follow-up with `work_left`, which can't be added later. The visit then
-shows `follow_up`. That's `cancelled` if a supervisor cancelled it, `done` while a report that isn't
-withdrawn follows it, and otherwise `open`.
+A mechanic who has to come back, as with a part, says so in the repair's `work_left`. The later visit is
+a **follow-up**. Its report has `follows`, the first visit's id, in place of `failed_at` and
+`diagnosis`. Its `trip_counter` is that day's reading, and it may have `work_left` itself.
 
-A **follow-up** is a report with `follows`, that visit's id. It leaves out `failed_at` and
-`diagnosis`, and has that visit's, as last corrected. Its `trip_counter` is the reading at the
-follow-up, and it may have `work_left` itself.
+A follow-up is in the first visit's episode whatever the cause and the wait, and is a free return just
+when that visit is. Otherwise the table decides it, under the contract of the day of the failure, and it
+never uses a callout.
 
-It's in that visit's episode, whatever the days and trips between them, and for damage too. It's a
-free return just when that visit is one. Otherwise the rest of the table decides it, under the
-contract of the day of the failure, so it never uses a callout. It's priced by its own day's tariff
-and opens a new repeat window, but doesn't lengthen a job. A breakdown within the repeat window during
-the wait is a free return, which leaves the follow-up open and doesn't make it free.
+The first visit shows `follow_up`. That's `cancelled` if a supervisor cancelled it, `done` while a
+report that isn't withdrawn follows it, and otherwise `open`.
 
-A follow-up for damage makes another report a free return only if it had ended when that report's job
-began. Other visits can still make that report free.
-
-| A report gets the first that fits | When |
-|-|-|
-| 400 `bad_follow_up` | A release alone has `work_left`, a follow-up has `failed_at`, `diagnosis` or a release, or `follows` is withdrawn or isn't this elevator's visit |
-| 400 `bad_times` | A follow-up starts before the visit that it follows ended |
-| 409 `no_follow_up` | That visit has no `open` follow-up. But a colleague may follow a `done` one, if their times overlap those of at least one report, not withdrawn, that follows it |
-
-That's checked only when a report is made, so withdrawing the one that linked two others leaves both as
-follow-ups.
-
-## Order numbers
+### Order numbers
 
 Some managers pay for a repair beyond their callouts only if the bill quotes their order number. A
-supervisor gives their elevators `"needs_order":true`, and every elevator shows that field.
-
-Any report may have `order_number`, a text of 1 to 200 bytes, which the visit then shows. It can't be
-added or changed later, and several reports may give the same one.
-
-At an elevator with `needs_order`, a new report whose own reason would be `no_callouts_left` gets 409
-`order_needed` if it has no number. Nothing is stored, and the mechanic can send it again with one.
-Colleagues and follow-ups each give it themselves. Other refusals come first, apart from the quota's.
-But a report with `passenger_freed_at` needs no number, even if its repair is charged, since freeing a
-passenger is never refused for lack of callouts.
-
-This is checked only when the report is made. A visit without a number can become `no_callouts_left`
-through a late report, a correction, a withdrawal or a change of contract, and is charged as usual.
+supervisor gives their elevators `"needs_order":true`. There, a new report that would be
+`no_callouts_left` gets 409 `order_needed`, and the mechanic sends it again with an `order_number`.
+A report that freed a passenger needs none.
 
 ## Limits
 
-Each of a follow-up's crew must give `follows`. One who forgets can be taken for a free return, until
-that report is withdrawn and made again.
+**Mechanics should know** that the service believes what they report.
+- Only one of a crew should list a part or give `work_left`, or it counts twice. A follow-up never
+  lapses, so a supervisor cancels a spare one.
+- Each of a follow-up's crew must give `follows`. One who forgets can be taken for a free return, until
+  that report is withdrawn and made again.
+- A mechanic's second report for one stay, as after lunch, can be a free return unless it's a follow-up.
+- A release without `release_only` counts as a repair.
+- A `failed_at` more than 300 days before `started_at` is refused, which catches a year that's too early.
+  A wrong month isn't noticed, and can change who pays. Nor is the same wrong year in all the times.
+- `work_left` and `order_number` can't be added later. So a bill may quote no number, if its report
+  freed a passenger or became chargeable afterward.
 
-A new breakdown can't be told from that. So it's a free return, even outside every repeat window, if a
-follow-up on a related component begins during its repair, unless either is damage. One follow-up does
-that for every such breakdown, but doesn't make their repairs one job.
-
-A report on a broad component, such as the doors, can link two faults and so make or hide a free
-return. A supervisor puts that right by correcting it to the exact component.
-
-A new report gets 400 `bad_times` if its `failed_at` is more than 300 days of 24 hours before its
-`started_at`. That catches a `failed_at` that's a year too early. A smaller slip, such as a wrong
-month, isn't noticed, and can change who pays. Nor is the same wrong year in all of a report's times.
-The 300 days don't apply to a follow-up.
-
-A report that freed a passenger is accepted without an order number, and one can't be added later. So
-the bill for its repair may quote none.
-
-A report gets 409 once its elevator has 2,000 that aren't withdrawn. One with `passenger_freed_at`
-gets it only at 2,100. Withdrawn reports are kept, and take no room.
+**Supervisors should know** what they may have to put right.
+- Each of a crew's reports must be corrected, or one job can use two callouts.
+- A withdrawn report can't be read. If it's made again, it loses its correction.
+- A report on a broad component, such as the doors, can link two faults and so make or hide a free
+  return. Correcting it to the exact component puts that right.
+- A new breakdown is a free return, even outside every repeat window, if a follow-up on a related
+  component begins during its repair, unless either is damage. It can't be told from the report of a
+  mechanic who forgot `follows`.
+- A mistyped tariff stays on the reports that it priced, until each is withdrawn and made again.
+- Members' names can look alike, so go by the id when you give someone a role or an elevator.
+- An elevator has room for 2,000 reports that aren't withdrawn, and the next gets 409. One that freed a
+  passenger gets that only at 2,100.
 
 ## Routes
 
-Bodies are JSON, and amounts are net euros. Lists take `?limit=` and `?from=`, which is the last
-page's `next`. If that item has left the list since, the list goes on with those after it. A write
-may have an `Idempotency-Key` header. Each role may do what those above it may.
+Bodies are JSON. Lists take `?limit=` and `?from=`, which is the last page's `next`. A write may have an
+`Idempotency-Key` header. Each role may do what those above it may.
 
 | Who | Route | Notes |
 |-|-|-|
-| Anyone | `POST /join`, `POST /login` | `name` and `password`. The reply has the member's `id` and `token` |
+| Anyone | `POST /join`, `POST /login` | They take `name` and `password`, and return the member's `id` and `token`. |
 | | `GET /healthz` | |
 | Manager | `POST /logout` | |
-| | `GET /elevators`, `GET /elevators/:code` | A manager sees only their own, here and below |
-| | `GET /elevators/:code/callouts` | What remains today, and each contract year |
-| | `GET /elevators/:code/visits`, `…/visits/:id` | Each report as last corrected, with its cost, episode, decision and shares |
-| | `GET /elevators/:code/corrections` | |
-| | `GET /follow-ups` | The visits whose follow-up is `open`, by elevator code and then as reported. Each has `elevator`, `visit`, `work_left`, `diagnosis` and `since`, when it ended |
-| Mechanic | `POST /elevators/:code/visits` | Except in a follow-up, `trip_counter` is the reading at the failure, and not at the visit. After a release add `passenger_freed_at`, and `"release_only":true` if no repair was tried |
+| | `GET /elevators`, `GET /elevators/:code` | A manager sees only their own, here and below. |
+| | `GET /elevators/:code/callouts` | It shows what remains today, and each contract year. |
+| | `GET /elevators/:code/visits`, `…/visits/:id` | They show each report as last corrected, with its cost and charge. |
+| | `GET /elevators/:code/corrections` | It lists withdrawals and cancellations too. |
+| | `GET /follow-ups` | This waiting list has the visits whose follow-up is `open`. |
+| Mechanic | `POST /elevators/:code/visits` | It reports a visit. |
 | | `GET /components`, `/tariffs`, `/plans` | |
-| Supervisor | `POST /elevators/:code/visits/:id/corrections` | The reply has each changed charge, before and after. It corrects the visit's whole chain of follow-ups, and a follow-up itself gets 409 `is_follow_up` |
-| | `POST /elevators/:code/visits/:id/withdrawal` | `explanation`. For a report with wrong times or parts. A visit whose follow-up is `done` gets 409 `has_follow_up` |
-| | `POST /elevators/:code/visits/:id/follow-up/cancellation` | `explanation`. Cancels an `open` follow-up for good, and any other gets 409 `no_follow_up`. It's kept as a correction with `"cancels_follow_up":true` |
+| Supervisor | `POST /elevators/:code/visits/:id/corrections` | It corrects a visit and its follow-ups, and returns each changed charge, before and after. |
+| | `POST /elevators/:code/visits/:id/withdrawal` | It takes an `explanation`, and withdraws a report for good, as for wrong times or parts. |
+| | `POST /elevators/:code/visits/:id/follow-up/cancellation` | It takes an `explanation`, and cancels an `open` follow-up for good. |
 | | `POST /components`, `/tariffs`, `/plans` | |
-| | `POST /elevators`, `PUT /elevators/:code` | `address`, and `manager`, a member's id. Without one, it has no manager. `needs_order` is false if it's left out, in a `PUT` too |
+| | `POST /elevators`, `PUT /elevators/:code` | They take `address`, `manager` (a member's id) and `needs_order`. Leaving out either of the last two clears it, in a `PUT` too. |
 | | `POST /elevators/:code/contracts`, `DELETE …/contracts/:starts_on` | |
-| | `GET /members`, `PUT /members/:id/role` | `role` is `manager`, `mechanic` or `supervisor` |
+| | `GET /members`, `PUT /members/:id/role` | `role` is `manager`, `mechanic` or `supervisor`. |
 
-## What's proved, and what's tested
+## What's proved, and what's only tested
 
-The proofs cover the calculation and the checks below, and trust sign-in and the store. That a route
-stores just the reports that pass, as they were sent, and replies with what was calculated, is only
-tested.
+The proofs cover the calculation and some checks on a new report, for any visits and contracts. They
+trust sign-in and the store. That the routes store just the reports that pass, and reply with what was
+calculated, is only tested. SPEC.md has three rules:
 
-**Proved of callouts,** for any visits and contracts:
-- A contract year runs up to the day before its anniversary, and has the allowance given above.
-- A year never gives more callouts than that, and a visit is `no_callouts_left` only if all of its
-  year's are used. That the earliest visits get them is only tested, as is the `remaining` that's shown.
-- One fault episode uses at most one callout. A report is `same_callout` only if its episode has used
-  one, and from then on none of its reports is `no_callouts_left`.
-- Two reports for the same fault never both use a callout, with one exception. The later may use one
-  if it also fits a second fault, which failed outside that contract year and got no callout.
+1. **One fault episode uses at most one callout.** That's proved. It's also proved that a report joins
+   an episode only if it fits a visit there, or is a free return whose job has a report that does. And
+   a report with the same diagnosis, failure time and trip counter as an earlier repair is proved to
+   share its episode or be a free return, apart from damage and follow-ups. Otherwise, which episode a
+   report joins when it fits several is only tested.
+2. **Freeing a trapped passenger is never refused for lack of allowance.** It's proved that under a
+   contract a release adds nothing to the customer's share, and that a release alone is never
+   chargeable there and uses no callout. It's also proved that a release never needs an order number.
+   That its report is accepted with no callouts left is only tested.
+3. **Each visit's cost is divided exactly.** It's proved that each line of the cost is its exact price,
+   rounded to the cent, and is paid as the table and the plan say, so that the three shares add up.
+   Finding the day's tariff, German dates and weekends are only tested.
 
-**Proved of episodes and free returns:**
-- Two reports count as the same fault just when the tree, the days and the trips say so, as above.
-- A visit joins an episode only if it's for the same fault as an earlier visit there. The exception is
-  a free return, for which another report on its job may show the fault, if neither is for damage. So
-  may a follow-up for that job's fault that begins during it.
-- For a free return, that earlier visit is never just a follow-up for damage that hadn't ended when the
-  return's job began. A job begins no later than any of its reports, and just when is only tested.
-- An episode's first visit is never a free return, and nor is a repair of damage.
-- A follow-up is in the episode of the visit that it follows, and is a free return just when that is.
-  It never uses a callout, and is `same_callout` if that visit used or shared one. That it's a repair
-  with that visit's fault, cause and day of failure is checked on every call.
+These are proved too:
+- A year never gives more callouts than its allowance, and a visit is `no_callouts_left` only if all are
+  used. That the earliest visits get them is only tested.
+- A follow-up is a free return just when the visit that it follows is one, and never uses a callout. Any
+  other report is a free return just when its episode's first job was over when it began. A repair of
+  damage is never free.
+- A report that's neither damage nor a follow-up is free if it fits a free return. It's also free if it
+  fits a repair whose episode's first job was over, unless that's a follow-up for damage that hadn't
+  ended when the report's job began.
+- Overlapping repairs of one fault are one job, apart from follow-ups. Keeping unrelated jobs apart, the
+  job of a release or a follow-up, and that all of a returning crew is free are only tested.
+- A failure from more than 300 days before its visit is refused. So is a follow-up that wasn't
+  announced, or that's already done by reports that it doesn't overlap.
+- Charges come from the elevator's own contracts and reports, each once and as last corrected, leaving
+  out withdrawn ones. Order numbers play no part in them.
+- Comparing the charges before and after a correction lists just those that differ.
+- No route alters or removes a report or a correction, and a manager can open only the stored rows of
+  their own elevators. That no reply tells them of another's is only tested.
 
-The next five are proved of reports that aren't follow-ups:
-- Repairs for the same fault whose times overlap, directly or through another of them, are one job.
-- A visit is a free return just when its episode has had a repair, and the episode's first job was over
-  when the visit began.
-- A visit for the same fault as an earlier repair or follow-up is a free return if that episode's first
-  job was over, unless the visit is for damage. The job is always over if no repair, other than a
-  follow-up, was under way at the elevator. A follow-up for damage counts only if it had ended when the
-  visit's job began.
-- A visit for the same fault as an earlier free return of any kind is free too, unless it's for damage.
-- A report is either a free return or in an earlier repair's episode if the two give the same diagnosis,
-  failure time and trip counter, and that isn't damage. The same goes for the first repair that it
-  fits, if neither is damage and it fits no repair or follow-up of another fault.
+Every change to the data is checked as it's made, for the caller's role, the quotas and overlapping
+contracts. The waiting list, the order of refusals, crashes, retries and simultaneous requests are only
+tested. So is the rule that colleagues who report the same fault get the same shares whoever reports
+first. NOTES.md gives that rule exactly, with its rare exception.
 
-**Proved of the money:**
-- Each line of a visit's cost is its exact price, rounded to the nearest cent, and none of a release's
-  travel or time is priced as the repair's. Which of the time was on a weekend is only tested.
-- Each visit gets the first reason in the table that fits. Each line is paid as that row and the plan
-  of the visit's contract year say, to the cent, so the three shares add up to the cost.
-- A customer never pays more for a visit than if it were chargeable with no contract.
-- Under a contract, freeing a passenger adds nothing to the customer's share, and a visit that does
-  only that is never chargeable and uses no callout.
-
-**Proved of the checks on a new report:**
-- A failure from more than 300 days before the visit is refused. So a failure that's dated a year too
-  early is refused, if the visit's own times are right. A repair without a release passes this check
-  if its times are within the limits.
-- A follow-up to a visit that isn't withdrawn passes its check just if that visit announced it and had
-  ended, it wasn't cancelled, and it's that visit's only follow-up or overlaps another of them, leaving
-  out withdrawn ones. Finding a cancellation is only tested.
-- A repair without a release gets `order_needed` just if its elevator has `needs_order`, it has no
-  number and its reason is `no_callouts_left`. A report with `passenger_freed_at` never gets it. That
-  this check is given the right reason, and that a refusal leaves nothing behind, are only tested.
-
-**Proved of the stored data:**
-- The charges are worked out from the elevator's own contracts and reports. Each report counts once, as
-  last corrected, unless it's withdrawn. They're taken in the order that the visits began. The order of
-  visits that began together is only tested.
-- A follow-up is calculated with the visit that it's stored as following, and with the last correction
-  of the report that's stored as its chain's first. That the right two are stored is only tested.
-- Neither a report's order number nor an elevator's `needs_order` goes into the calculation.
-- A correction's list of changes has just the visits whose charges differ, each with both charges. That
-  it compares the charges from just before and just after the correction is only tested.
-- A list that goes on from a withdrawn visit skips no visit that began later, and repeats none that
-  began sooner. Finding that visit from a `next`, and its place among those that began with it, are
-  only tested.
-- No route alters or removes a report or a correction, or amends a report without adding a correction
-  for that elevator.
-- A manager can open only the stored rows of their own elevators.
-
-**Checked at run time:** no share is negative, only staff report, only a supervisor amends a report or
-changes the terms, a withdrawal is final, a new report is within its quota, and an elevator's contract
-years don't overlap.
-
-**Only tested:**
-- That who of a crew reports first changes no shares. src/history.tests swaps colleagues among other
-  visits, in about 190,000 histories of four reports and in drawn ones of up to eight. NOTES.md's open
-  question has a rare case where it does.
-- That a colleague on a first repair isn't taken for a free return, and that a follow-up frees every
-  related breakdown whose repair it begins during. src/episodes.tests tries that breakdown among all
-  pairs of 60 other visits.
-- Which episode a free return joins, if it fits several.
-- That new damage stays out of an episode that has had a repair, and that a release alone for damage
-  isn't a free return.
-- That overlapping repairs of unrelated faults are separate jobs, and which job a release or a
-  follow-up belongs to.
-- The waiting list, cancelling a follow-up, and which corrections and withdrawals are refused in a
-  chain. src/chains.tests checks drawn requests against a plain list of the reports.
-- That only a new report is refused for lack of an order number, and which refusal comes first.
-  src/orders.tests sends drawn requests to an elevator with order numbers and to a twin without them.
-- That all of a returning crew is free, and that work on another fault doesn't lengthen a job. A report
-  that fits both faults can change that, as Limits says.
-- German dates and weekends, that a report is priced by its day's tariff, and that a release is
-  accepted with no callouts left.
-- That a report isn't refused while its quota has room, and that a withdrawal makes room.
-- That no reply tells a manager of another's elevator.
-- Crashes, retries and simultaneous requests.
-
-test/walkthrough.sh runs the example above, and test/quota.stet fills elevators with reports.
-slow/largest.stet does that with the largest ones, and with the longest chain of follow-ups.
+`stet prove` checks the proofs, and `stet prove --list-claims` lists them all. `stet test --scripts` runs
+the tests, including the example above in test/walkthrough.sh. slow/largest.stet, which is run by hand,
+fills elevators with the largest reports.
